@@ -1,0 +1,3 @@
+# Keyboard Layouts And Keycaps
+
+An HTTP catalog of keyboard layouts, and of the keycap kits that cover them.

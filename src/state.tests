@@ -1,0 +1,38 @@
+// These tests break each rule in `State.rules` on purpose. The routes never do, so nothing else
+// would notice if a rule were weakened or removed.
+import ./layout { Key }
+
+// Returns whether the rules let `user_id` make this edit, starting from a State in which Ann has
+// one layout.
+fn is_allowed(user_id: Str, make_edit: fn(edit State)) -> Bool {
+  var before = State {}
+  put_layout(edit before, "0", "ann")
+  var after = copy before, tx = saved_state.fake_tx(user_id, Moment.epoch())
+  make_edit(edit after)
+  saved_state.run_rules(before, after, edit tx)
+  tx.broken_rule is none
+}
+
+fn put_layout(edit state: State, id: Str, owner: Str) {
+  key = Key { x: 0, y: 0, width: 1, row: "R1", label: "Esc" }
+  state.layouts.put(id, LayoutRow { owner, layout: Layout { name: "Pad", keys: [key] } })
+}
+
+test "only its designer changes a layout" {
+  expect is_allowed("ann", state => state.layouts.remove("0"))
+  expect not is_allowed("bo", state => state.layouts.remove("0"))
+  expect not is_allowed("bo", state => put_layout(edit state, "0", "bo"))
+  expect not is_allowed("bo", state => put_layout(edit state, "1", "ann"))
+}
+
+test "a member has at most 200 layouts" {
+  expect is_allowed("ann", state => for i in 1..200 { put_layout(edit state, "{i}", "ann") })
+  expect not is_allowed("ann", state => for i in 1..201 { put_layout(edit state, "{i}", "ann") })
+}
+
+test "a removed member's rows are deleted, and nobody else's are" {
+  var state = State {}, tx = saved_state.fake_tx("ann", Moment.epoch())
+  for owner in ["ann", "bo"] { put_layout(edit state, owner, owner) }
+  state.remove_member(edit tx, "ann")
+  expect state.layouts.all().keys() == ["bo"]
+}
