@@ -1,17 +1,38 @@
 // The routes for layouts.
+import error
 import format
 import json { Json }
-import server/http { Created, Reply, Request, Response, SignedIn }
+import server/http { Anyone, Created, Reply, Request, Response, SignedIn }
 import server/verbs { Verbs }
+import ./access
 import ./layout { Layout }
+import ./paging { Listing, Summary, Wanted }
 import ./state { database, LayoutRow }
 
-pub fn add_routes(edit router: http.Router<Text>) { router.write("POST /layouts", create) }
+pub fn add_routes(edit router: http.Router<Text>) {
+  router.read("GET /layouts", list)
+  router.read("GET /layouts/:id", show)
+  router.write("POST /layouts", create)
+  router.write("PUT /layouts/:id", update)
+  router.write("DELETE /layouts/:id", delete)
+}
 
 data LayoutReply is Json { id: Text, owner: Text, layout: format.Flat<Layout> }
 
 fn reply_for(id: Str, row: LayoutRow) -> LayoutReply {
   LayoutReply { id, owner: row.owner, layout: format.Flat(row.layout) }
+}
+
+fn list(_: Anyone, request: Request, wanted: Wanted) -> Listing {
+  database.read(request, state => {
+    Listing(state.layouts.all().page(wanted.from, wanted.limit, (id, row) => {
+      Summary { id, name: row.layout.name, owner: row.owner }
+    }))
+  })
+}
+
+fn show(_: Anyone, id: Str) -> LayoutReply {
+  reply_for(id, error.found(database.state().layouts.get(id)))
 }
 
 fn create(caller: SignedIn<Text>, request: Request, layout: Layout) -> Response {
@@ -20,5 +41,23 @@ fn create(caller: SignedIn<Text>, request: Request, layout: Layout) -> Response 
     row = LayoutRow { owner: tx.user_id, layout }
     state.layouts.insert(id, row)
     Created(reply_for(id, row)).respond()
+  })
+}
+
+fn update(caller: SignedIn<Text>, request: Request, id: Str, layout: Layout) -> Response {
+  database.write(request, caller, (state, tx) => {
+    var row = error.found(state.layouts.get(id))
+    access.check_owner(tx, row.owner)
+    row.layout = layout
+    state.layouts.put(id, row)
+    http.json_of(200, reply_for(id, row))
+  })
+}
+
+fn delete(caller: SignedIn<Text>, request: Request, id: Str) -> Response {
+  database.write(request, caller, (state, tx) => {
+    access.check_owner(tx, error.found(state.layouts.get(id)).owner)
+    state.layouts.remove(id)
+    http.empty(204)
   })
 }

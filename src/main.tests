@@ -1,4 +1,5 @@
 // These tests run the real server on a simulated network, disk and clock.
+import tasks
 import server/access_test { Customer }
 import server/request_search
 import server/scenarios { Reply, TestClient, anonymous, as_user, day, kill, start, wait }
@@ -56,17 +57,86 @@ test "a key that makes no sense is refused, and the reply says which" with scena
   })
 }
 
+fn add(client: TestClient, list: Str, body: Str) -> Text {
+  created = client.post(list, body)
+  expect created.status() == 201
+  created.text_at("id")
+}
+
+test "anyone can browse the layouts, a page at a time" with scenarios {
+  with_server(() => {
+    ann = sign_up("ann")
+    ids = ["a", "b", "c"].map(name => add(ann, "/layouts", pad.replace("Pad", name)))
+    first = anonymous().get("/layouts?limit=2")
+    expect first.int_at("items.size") == 2 and first.text_at("items.1.name") == "b"
+    last = anonymous().get("/layouts?limit=2&from={first.text_at("next")}")
+    expect last.text_at("items.0.id") == ids[2] and last.json_at("next") == "null"
+    expect anonymous().get("/layouts/{ids[0]}").text_at("keys.0.label") == "Esc"
+  })
+}
+
+test "only its designer edits or deletes a layout" with scenarios {
+  with_server(() => {
+    (ann, bo) = (sign_up("ann"), sign_up("bo"))
+    path = "/layouts/{add(ann, "/layouts", pad)}"
+    expect bo.put(path, pad).status() == 403 and bo.delete(path).status() == 403
+    expect ann.put(path, pad.replace("Esc", "Tab")).status() == 200
+    expect bo.get(path).text_at("keys.0.label") == "Tab"
+    expect ann.delete(path).status() == 204
+    expect ann.get(path).status() == 404 and ann.put(path, pad).status() == 404
+  })
+}
+
+test "an edit that races with two deletes never brings a layout back" with scenarios {
+  with_server(() => {
+    ann = sign_up("ann")
+    path = "/layouts/{add(ann, "/layouts", pad)}"
+    statuses = simulate(only: [], () => tasks.map_index(3, i => {
+      (if i == 0 { ann.put(path, pad) } else { ann.delete(path) }).status()
+    }))
+
+    expect statuses[1..].sorted() == [204, 404]
+    expect ann.get(path).status() == 404
+  })
+}
+
+fn add_pad_once(client: TestClient, i: Int) -> Reply {
+  client.with_header("idempotency-key", "key-{i}").post("/layouts", pad)
+}
+
+test "whatever fails, an acknowledged layout is kept and a retry doesn't save it twice"
+    with scenarios {
+  with_server(() => {
+    ann = sign_up("ann")
+    replies = simulate(() => tasks.map_index(3, i => add_pad_once(ann, i)))
+    saved = ann.get("/layouts")
+    for reply in replies {
+      if reply.end is :status(201) { expect saved.contains(reply.text_at("id")) }
+    }
+
+    retries = tasks.map_index(3, i => add_pad_once(ann, i))
+    expect retries.all(reply => reply.status() == 201)
+    expect ann.get("/layouts").int_at("items.size") == 3
+  })
+}
+
 // Every route
 
 fn set_up_customer(name: Str) -> Customer {
   (owner, spare) = (sign_up(name), log_in(name))
-  expect owner.post("/layouts", pad.replace("Pad", name)).status() == 201
+  _ = add(owner, "/layouts", pad.replace("Pad", name))
   Customer { people: [owner], leavers: [(spare, spare.new_request("POST", "/logout", ""))] }
 }
 
+// Anyone may read the whole catalog.
+const public_reads: List<access_test.Exception> = [
+  :shared("GET /layouts"),
+  :shared("GET /layouts/:id"),
+]
+
 test "no route lets one member change what's another's" with scenarios {
   set_time_limit(5m)
-  access_test.run(with_server, set_up_customer)
+  access_test.run(with_server, set_up_customer, public_reads)
 }
 
 test "no sequence of requests breaks a rule" (seed: request_search.Seed) with scenarios {
