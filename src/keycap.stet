@@ -18,3 +18,5 @@ pub type RowShape = Text
 pub type Name = Text
   where 1 <= it.size <= 200 and is_trimmed(it),
     "must have 1 to 200 bytes, and no space at either end"
+
+pub fn are_distinct(names: [Text]) -> Bool { Set.of(names).size == names.size }

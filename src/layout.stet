@@ -1,6 +1,7 @@
 // A keyboard's layout: where its keys are, and which cap each one needs.
+import error
 import json { Json }
-import ./keycap { Label, Length, Name, RowShape, Units }
+import ./keycap { are_distinct, Label, Length, Name, RowShape, Units }
 
 pub const max_keys = 300
 
@@ -16,6 +17,96 @@ pub data Key is Json {
   label: Label,
 }
 
-pub type Keys = List<Key> where 1 <= it.size <= max_keys
+// One way to fill an option, such as "split". It may have no keys, as for a blocker or a knob.
+pub data Choice is Json { name: Name, keys: List<Key> }
 
-pub data Layout is Json { name: Name, keys: Keys }
+pub type Choices = List<Choice>
+  where 1 <= it.size <= 20 and are_distinct(it.map(each => each.name)),
+    "must have 1 to 20 choices, with different names"
+
+// A part of the board that can be built in several ways, such as "space bar". The first choice is
+// the default.
+pub data Option is Json { name: Name, choices: Choices }
+
+pub type Options = List<Option>
+  where it.size <= 50 and are_distinct(it.map(each => each.name)),
+    "must have at most 50 options, with different names"
+
+pub type FixedKeys = List<Key> where not it.is_empty(), "must have a key"
+
+// `keys` are in every arrangement.
+pub data Layout is Json { name: Name, keys: FixedKeys, options: Options = [] }
+
+// The name of a choice, under the name of its option.
+pub type Selection = Map<Text, Text>
+
+// The keys of one arrangement.
+pub type Board { pub readonly keys: List<Key> }
+  claim are_apart(@keys)
+
+pub spec fn are_apart(keys: [Key]) -> Bool {
+  every j in 0..keys.size {
+    every i in 0..j { not overlap(keys[i], keys[j]) }
+  }
+}
+
+// Keys that only touch along an edge don't overlap.
+fn overlap(a: Key, b: Key) -> Bool {
+  a.x < b.x + b.width and b.x < a.x + a.width and a.y < b.y + b.height and b.y < a.y + a.height
+}
+
+pub fn Board.new(take keys: List<Key>) -> Board {
+  for j, b in keys {
+    for a in keys[..j] {
+      if overlap(a, b) {
+        fail error.new(
+          422,
+          "the keys at ({a.x}, {a.y}) and ({b.x}, {b.y}) overlap",
+          code: "overlap",
+        )
+      }
+    }
+  }
+
+  Board { keys }
+}
+
+// Returns the fixed keys, followed by those of each option's selected or default choice.
+pub fn Layout.arrange(self, selection: Selection) -> Board {
+  for name, _ in selection {
+    if not @options.any(option => option.name == name) {
+      fail unknown(name, error.new(422, "the layout has no such option", code: "unknown_option"))
+    }
+  }
+
+  var keys: List<Key> = copy @keys
+  for option in @options {
+    name = selection.get(option.name) else option.choices[0].name
+    choice = option.choices.first_where(each => each.name == name) else fail unknown(
+      option.name,
+      error.new(422, "it has no such choice", code: "unknown_choice"),
+    )
+    keys.extend(choice.keys)
+  }
+
+  Board(keys)
+}
+
+fn unknown(option: Str, take failure: error.Error) -> error.Error {
+  error.with_field(failure, "choices.{option}")
+}
+
+// Fails unless the layout is fit for the catalog. Choices of different options may overlap, since
+// a member needn't select them together. But the defaults may not, and a choice that overlaps
+// itself or a fixed key could never be built.
+pub fn Layout.validate(self) {
+  key_count = @keys.size + @options.sum(option => option.choices.sum(choice => choice.keys.size))
+  if key_count > max_keys {
+    fail error.new(422, "a layout has at most {max_keys} keys in all", code: "too_many_keys")
+  }
+
+  _ = @arrange(Map())
+  for option in @options {
+    for choice in option.choices { _ = Board(copy @keys + choice.keys) }
+  }
+}

@@ -5,13 +5,14 @@ import json { Json }
 import server/http { Anyone, Created, Reply, Request, Response, SignedIn }
 import server/verbs { Verbs }
 import ./access
-import ./layout { Layout }
+import ./layout { Key, Layout, Selection }
 import ./paging { Listing, Summary, Wanted }
 import ./state { database, LayoutRow }
 
 pub fn add_routes(edit router: http.Router<Text>) {
   router.read("GET /layouts", list)
   router.read("GET /layouts/:id", show)
+  router.read("POST /layouts/:id/arrangement", arrange)
   router.write("POST /layouts", create)
   router.write("PUT /layouts/:id", update)
   router.write("DELETE /layouts/:id", delete)
@@ -35,7 +36,16 @@ fn show(_: Anyone, id: Str) -> LayoutReply {
   reply_for(id, error.found(database.state().layouts.get(id)))
 }
 
+data Selected is Json { choices: Selection = Map() }
+data Arrangement is Json { keys: List<Key> }
+
+fn arrange(_: Anyone, id: Str, selected: Selected) -> Arrangement {
+  row = error.found(database.state().layouts.get(id))
+  Arrangement { keys: row.layout.arrange(selected.choices).keys }
+}
+
 fn create(caller: SignedIn<Text>, request: Request, layout: Layout) -> Response {
+  layout.validate()
   database.write(request, caller, (state, tx) => {
     id = tx.new_id()
     row = LayoutRow { owner: tx.user_id, layout }
@@ -45,6 +55,7 @@ fn create(caller: SignedIn<Text>, request: Request, layout: Layout) -> Response 
 }
 
 fn update(caller: SignedIn<Text>, request: Request, id: Str, layout: Layout) -> Response {
+  layout.validate()
   database.write(request, caller, (state, tx) => {
     var row = error.found(state.layouts.get(id))
     access.check_owner(tx, row.owner)

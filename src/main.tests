@@ -31,7 +31,16 @@ test "an old session needs the password to delete the account" with scenarios {
 const pad = `
   {"name":"Pad","keys":[
     {"x":0,"y":0,"width":1,"row":"R1","label":"Esc"},
-    {"x":1,"y":0,"width":1.25,"row":"R1","label":"Win"}]}
+    {"x":1,"y":0,"width":1.25,"row":"R1","label":"Win"}],
+   "options":[
+    {"name":"space","choices":[
+      {"name":"whole","keys":[{"x":0,"y":1,"width":2,"row":"R4","label":""}]},
+      {"name":"split","keys":[
+        {"x":0,"y":1,"width":1,"row":"R4","label":""},
+        {"x":1,"y":1,"width":1.25,"row":"R4","label":""}]}]},
+    {"name":"corner","choices":[
+      {"name":"blocker","keys":[]},
+      {"name":"fn","keys":[{"x":2,"y":1,"width":1,"row":"R4","label":"Fn"}]}]}]}
   `
 
 test "a member defines a layout, and a guest can't" with scenarios {
@@ -87,6 +96,41 @@ test "only its designer edits or deletes a layout" with scenarios {
   })
 }
 
+test "a layout whose keys overlap isn't saved" with scenarios {
+  with_server(() => {
+    ann = sign_up("ann")
+    crowded = pad.replace(`"x":1,"y":0`, `"x":0.75,"y":0`)
+    refused = ann.post("/layouts", crowded)
+    expect refused.status() == 422 and refused.text_at("error") == "overlap"
+    expect refused.text_at("message") == "the keys at (0.000, 0.000) and (0.750, 0.000) overlap"
+    expect ann.get("/layouts").int_at("items.size") == 0
+
+    path = "/layouts/{add(ann, "/layouts", pad)}"
+    expect ann.put(path, crowded).status() == 422
+    expect ann.get(path).json_at("keys.1.x") == "1.000"
+  })
+}
+
+test "anyone can see an arrangement, unless its keys overlap" with scenarios {
+  with_server(() => {
+    path = "/layouts/{add(sign_up("ann"), "/layouts", pad)}/arrangement"
+    expect anonymous().post(path, `{}`).int_at("keys.size") == 3
+    expect anonymous().post(path, `{"choices":{"space":"split"}}`).int_at("keys.size") == 4
+
+    clash = anonymous().post(path, `{"choices":{"space":"split","corner":"fn"}}`)
+    expect clash.status() == 422 and clash.text_at("error") == "overlap"
+    typo = anonymous().post(path, `{"choices":{"space":"spilt"}}`)
+    expect typo.status() == 422 and typo.text_at("field") == "choices.space"
+  })
+}
+
+test "two options or two choices can't share a name" with scenarios {
+  with_server(() => {
+    (name, taken) = each(("corner", "space"), ("split", "whole"))
+    expect sign_up("ann").post("/layouts", pad.replace(name, taken)).status() == 400
+  })
+}
+
 test "an edit that races with two deletes never brings a layout back" with scenarios {
   with_server(() => {
     ann = sign_up("ann")
@@ -124,7 +168,9 @@ test "whatever fails, an acknowledged layout is kept and a retry doesn't save it
 
 fn set_up_customer(name: Str) -> Customer {
   (owner, spare) = (sign_up(name), log_in(name))
-  _ = add(owner, "/layouts", pad.replace("Pad", name))
+  layout =
+    pad.replace("Pad", name).replace(`"width":1,"row":"R1"`, `"width":1,"height":1,"row":"R1"`)
+  expect owner.put("/layouts/{add(owner, "/layouts", layout)}", layout).status() == 200
   Customer { people: [owner], leavers: [(spare, spare.new_request("POST", "/logout", ""))] }
 }
 
@@ -132,6 +178,7 @@ fn set_up_customer(name: Str) -> Customer {
 const public_reads: List<access_test.Exception> = [
   :shared("GET /layouts"),
   :shared("GET /layouts/:id"),
+  :shared("POST /layouts/:id/arrangement"),
 ]
 
 test "no route lets one member change what's another's" with scenarios {
