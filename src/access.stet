@@ -1,9 +1,27 @@
 // Who may do what. Anyone may read the catalog, so this is all about changing it.
 import error
+import json { Json }
 import server/saved_state { Tx }
 
-pub fn check_owner(tx: Tx, owner: Str) {
-  if owner != tx.user_id {
-    fail error.forbidden("this is someone else's", code: "not_yours")
-  }
+// Each role includes those before it. Accounts store the rank, so a rank can't be changed.
+pub table Role | rank: Int {
+  member       | 0
+  vendor       | 1
+  moderator    | 2
+  admin        | 3
 }
+
+pub Role is Json
+
+pub fn has_role(tx: Tx, role: Role) -> Bool { tx.role >= role.rank }
+
+pub fn check_may_edit(tx: Tx, owner: Str) {
+  if owner != tx.user_id { fail not_yours() }
+}
+
+// A moderator may take down anything, but may not put words or prices in its owner's mouth.
+pub fn check_may_delete(tx: Tx, owner: Str) {
+  if owner != tx.user_id and not has_role(tx, :moderator) { fail not_yours() }
+}
+
+fn not_yours() -> error.Error { error.forbidden("this is someone else's", code: "not_yours") }

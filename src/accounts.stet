@@ -1,12 +1,17 @@
-// Signing up, logging in and leaving.
+// Signing up, logging in, roles and leaving.
+import error
+import json { Json }
 import server/account
-import server/http { Anyone, NoLimit, Request, Response, SignedIn }
+import server/http { Anyone, NoLimit, Request, Response, SignedIn, Staff }
 import server/members
 import server/verbs { Verbs }
+import ./access { Role }
 import ./state { database, State }
 
 pub fn add_routes(edit router: http.Router<Text>) {
   router.write("POST /logout", log_out)
+  router.read("GET /me", show_me)
+  router.write("PUT /members/:id/role", set_role)
 
   // These hash a password, so they get a longer time limit.
   router.with(members.slow, group => {
@@ -35,4 +40,22 @@ fn log_out(caller: SignedIn<Text>, request: Request) -> Response {
 fn leave(caller: SignedIn<Text>, request: Request) -> Response {
   password = account.password_if_sent(request)
   members.delete_account(request, caller, password, database, password_grace: 600s)
+}
+
+data Me is Json { id: Text, name: Text, role: Role }
+
+fn show_me(caller: SignedIn<Text>) -> Me {
+  member = error.found(database.members().get(caller.id))
+  role = Role.all.first_where(each => each.rank == member.role) else panic("a rank is a Role's")
+  Me { id: member.id, name: member.name, role }
+}
+
+data NewRole is Json { role: Role }
+
+// The library lets staff give a role up to their own, to a member whom they outrank.
+fn set_role(caller: Staff<Text>, request: Request, id: Str, new: NewRole) -> Response {
+  database.write(request, caller, (_, tx) => {
+    members.set_role(edit tx, id, new.role.rank, members.as_staff(caller), database)
+    http.empty(204)
+  })
 }

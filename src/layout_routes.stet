@@ -58,7 +58,7 @@ fn update(caller: SignedIn<Text>, request: Request, id: Str, layout: Layout) -> 
   layout.validate()
   database.write(request, caller, (state, tx) => {
     var row = error.found(state.layouts.get(id))
-    access.check_owner(tx, row.owner)
+    access.check_may_edit(tx, row.owner)
     row.layout = layout
     state.layouts.put(id, row)
     http.json_of(200, reply_for(id, row))
@@ -67,7 +67,7 @@ fn update(caller: SignedIn<Text>, request: Request, id: Str, layout: Layout) -> 
 
 fn delete(caller: SignedIn<Text>, request: Request, id: Str) -> Response {
   database.write(request, caller, (state, tx) => {
-    access.check_owner(tx, error.found(state.layouts.get(id)).owner)
+    access.check_may_delete(tx, error.found(state.layouts.get(id)).owner)
     state.layouts.remove(id)
     http.empty(204)
   })

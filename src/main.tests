@@ -1,10 +1,13 @@
 // These tests run the real server on a simulated network, disk and clock.
+import json
 import tasks
 import server/access_test { Customer }
 import server/request_search
 import server/scenarios { Reply, TestClient, anonymous, as_user, day, kill, start, wait }
 
-fn with_server(scenario: fn()) { scenarios.run(main, scenario) }
+fn with_server(scenario: fn()) {
+  scenarios.run(main, settings: ["ADMIN_NAME=root", "ADMIN_PASSWORD=root password"], scenario)
+}
 
 fn sign_up(name: Str) -> TestClient {
   as_user(name).with_login(anonymous().post("/join", "name={name}&password={name}+password", :form))
@@ -15,7 +18,30 @@ fn log_in(name: Str) -> TestClient {
     .with_login(anonymous().post("/login", "name={name}&password={name}+password", :form))
 }
 
+fn set_role(staff: TestClient, member: TestClient, role: Str) -> Int {
+  body = json.object().put("role", role).finish()
+  staff.put("/members/{member.get("/me").text_at("id")}/role", body).status()
+}
+
+fn sign_up_as(role: Str, name: Str) -> TestClient {
+  member = sign_up(name)
+  expect set_role(log_in("root"), member, role) == 204
+  member
+}
+
 // Accounts
+
+test "staff give roles up to their own, to those below them" with scenarios {
+  with_server(() => {
+    (mo, vi) = (sign_up_as("moderator", "mo"), sign_up("vi"))
+    expect vi.get("/me").text_at("role") == "member"
+    expect set_role(vi, vi, "vendor") == 403
+    expect set_role(mo, vi, "vendor") == 204 and vi.get("/me").text_at("role") == "vendor"
+    expect set_role(vi, sign_up("bo"), "vendor") == 403
+    expect set_role(mo, vi, "admin") == 403 and set_role(mo, log_in("root"), "member") == 403
+    expect mo.put("/members/nobody/role", `{"role":"vendor"}`).status() == 404
+  })
+}
 
 test "an old session needs the password to delete the account" with scenarios {
   with_server(() => {
@@ -96,6 +122,14 @@ test "only its designer edits or deletes a layout" with scenarios {
   })
 }
 
+test "a moderator can take a layout down, but can't edit it" with scenarios {
+  with_server(() => {
+    path = "/layouts/{add(sign_up("ann"), "/layouts", pad)}"
+    mo = sign_up_as("moderator", "mo")
+    expect mo.put(path, pad).status() == 403 and mo.delete(path).status() == 204
+  })
+}
+
 test "a layout whose keys overlap isn't saved" with scenarios {
   with_server(() => {
     ann = sign_up("ann")
@@ -171,7 +205,12 @@ fn set_up_customer(name: Str) -> Customer {
   layout =
     pad.replace("Pad", name).replace(`"width":1,"row":"R1"`, `"width":1,"height":1,"row":"R1"`)
   expect owner.put("/layouts/{add(owner, "/layouts", layout)}", layout).status() == 200
-  Customer { people: [owner], leavers: [(spare, spare.new_request("POST", "/logout", ""))] }
+  Customer {
+    people: [owner],
+    staff: [log_in("root")],
+    staff_only: ["/members/:id/role"],
+    leavers: [(spare, spare.new_request("POST", "/logout", ""))],
+  }
 }
 
 // Anyone may read the whole catalog.

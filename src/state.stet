@@ -2,6 +2,7 @@
 // synced to a log on disk before its response is sent. The whole catalog is public.
 import server/saved_state { Tx }
 import server/store
+import ./access { has_role }
 import ./layout { Layout }
 
 const max_layouts_per_member = 200
@@ -35,12 +36,11 @@ pub State is saved_state.Stored {
   fn rules(before: State, after: State, edit tx: Tx) {
     State { layouts } = after  // A new table won't compile until it's listed here.
 
-    only_own_layouts = layouts.all_changes(before.layouts, (_, old_row, new_row) => {
-      (old_row is none or old_row?.owner == tx.user_id)
-        and (new_row is none or new_row?.owner == tx.user_id)
+    layouts_by_owner = layouts.all_changes(before.layouts, (_, old_row, new_row) => {
+      respects_owner(tx, old_row?.owner, new_row?.owner)
     })
 
-    tx.guard_rule("only its designer changes a layout", only_own_layouts)
+    tx.guard_rule("only its designer edits a layout", layouts_by_owner)
 
     tx.guard_rule(
       "a member's layouts are within the quota",
@@ -48,4 +48,12 @@ pub State is saved_state.Stored {
       message: "You have too many layouts.",
     )
   }
+}
+
+// A row is saved only by its owner, who never changes. A moderator may remove it too. An owner is
+// none if the row didn't exist, or no longer does.
+fn respects_owner(tx: Tx, old_owner: Text?, new_owner: Text?) -> Bool {
+  was_own = old_owner is none or old_owner == tx.user_id
+  if new_owner is none { return was_own or has_role(tx, :moderator) }
+  was_own and new_owner == tx.user_id
 }

@@ -1,13 +1,14 @@
 // These tests break each rule in `State.rules` on purpose. The routes never do, so nothing else
 // would notice if a rule were weakened or removed.
+import ./access { Role }
 import ./layout { Key }
 
 // Returns whether the rules let `user_id` make this edit, starting from a State in which Ann has
 // one layout.
-fn is_allowed(user_id: Str, make_edit: fn(edit State)) -> Bool {
+fn is_allowed(user_id: Str, role: Role, make_edit: fn(edit State)) -> Bool {
   var before = State {}
   put_layout(edit before, "0", "ann")
-  var after = copy before, tx = saved_state.fake_tx(user_id, Moment.epoch())
+  var after = copy before, tx = saved_state.fake_tx(user_id, Moment.epoch(), role.rank)
   make_edit(edit after)
   saved_state.run_rules(before, after, edit tx)
   tx.broken_rule is none
@@ -19,15 +20,32 @@ fn put_layout(edit state: State, id: Str, owner: Str) {
 }
 
 test "only its designer changes a layout" {
-  expect is_allowed("ann", state => state.layouts.remove("0"))
-  expect not is_allowed("bo", state => state.layouts.remove("0"))
-  expect not is_allowed("bo", state => put_layout(edit state, "0", "bo"))
-  expect not is_allowed("bo", state => put_layout(edit state, "1", "ann"))
+  expect is_allowed("ann", :member, state => state.layouts.remove("0"))
+  expect not is_allowed("bo", :member, state => state.layouts.remove("0"))
+  expect not is_allowed("bo", :member, state => put_layout(edit state, "0", "bo"))
+  expect not is_allowed("bo", :member, state => put_layout(edit state, "1", "ann"))
+}
+
+test "a moderator may remove someone's layout, but not edit it or take it over" {
+  expect is_allowed("mo", :moderator, state => state.layouts.remove("0"))
+  expect not is_allowed("mo", :vendor, state => state.layouts.remove("0"))
+  expect not is_allowed("mo", :moderator, state => put_layout(edit state, "0", "mo"))
+  expect not is_allowed("mo", :moderator, state => {
+    _ = state.layouts.update("0", row => { row.layout.name = "Other" })
+  })
 }
 
 test "a member has at most 200 layouts" {
-  expect is_allowed("ann", state => for i in 1..200 { put_layout(edit state, "{i}", "ann") })
-  expect not is_allowed("ann", state => for i in 1..201 { put_layout(edit state, "{i}", "ann") })
+  expect is_allowed(
+    "ann",
+    :member,
+    state => for i in 1..200 { put_layout(edit state, "{i}", "ann") },
+  )
+  expect not is_allowed(
+    "ann",
+    :member,
+    state => for i in 1..201 { put_layout(edit state, "{i}", "ann") },
+  )
 }
 
 test "a removed member's rows are deleted, and nobody else's are" {
