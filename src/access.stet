@@ -2,16 +2,22 @@
 import error
 import json { Json }
 import server/saved_state { Tx }
+import server/verbs
+
+const vendor_rank = 1
 
 // Each role includes those before it. Accounts store the rank, so a rank can't be changed.
 pub table Role | rank: Int {
   member       | 0
-  vendor       | 1
+  vendor       | vendor_rank
   moderator    | 2
   admin        | 3
 }
 
 pub Role is Json
+
+// A caller who may list kits.
+pub type Vendor = verbs.HasRole<Text, vendor_rank>
 
 pub fn has_role(tx: Tx, role: Role) -> Bool { tx.role >= role.rank }
 

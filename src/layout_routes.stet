@@ -6,7 +6,7 @@ import server/http { Anyone, Created, Reply, Request, Response, SignedIn }
 import server/verbs { Verbs }
 import ./access
 import ./layout { Key, Layout, Selection }
-import ./paging { Listing, Summary, Wanted }
+import ./paging { Listing, Wanted }
 import ./state { database, LayoutRow }
 
 pub fn add_routes(edit router: http.Router<Text>) {
@@ -24,10 +24,12 @@ fn reply_for(id: Str, row: LayoutRow) -> LayoutReply {
   LayoutReply { id, owner: row.owner, layout: format.Flat(row.layout) }
 }
 
-fn list(_: Anyone, request: Request, wanted: Wanted) -> Listing {
+data LayoutSummary is Json { id: Text, name: Text, owner: Text }
+
+fn list(_: Anyone, request: Request, wanted: Wanted) -> Listing<LayoutSummary> {
   database.read(request, state => {
     Listing(state.layouts.all().page(wanted.from, wanted.limit, (id, row) => {
-      Summary { id, name: row.layout.name, owner: row.owner }
+      LayoutSummary { id, name: row.layout.name, owner: row.owner }
     }))
   })
 }

@@ -10,12 +10,14 @@ import server/members
 import server/saved_state
 import ./access { Role }
 import ./accounts
+import ./kit_routes
 import ./layout_routes
 import ./state { database }
 
 fn add_routes(edit router: http.Router<Text>) {
   accounts.add_routes(edit router)
   layout_routes.add_routes(edit router)
+  kit_routes.add_routes(edit router)
   router.health("/healthz", () => true)
 }
 

@@ -198,13 +198,65 @@ test "whatever fails, an acknowledged layout is kept and a retry doesn't save it
   })
 }
 
+// Kits
+
+// This covers `pad` with its whole space bar, but for the key that's labeled Win.
+const base_kit = `
+  {"name":"Base","shop":"Caps & Co","price":80.50,"caps":[
+    {"width":1,"row":"R1","label":"Esc","quantity":2},
+    {"width":1.25,"row":"R1","label":"Super"},
+    {"width":2,"height":1,"row":"R4","label":""}]}
+  `
+
+test "a vendor lists a kit, and only they change its price" with scenarios {
+  with_server(() => {
+    (vi, rival) = (sign_up_as("vendor", "vi"), sign_up_as("vendor", "rival"))
+    expect sign_up("ann").post("/kits", base_kit).status() == 403
+    path = "/kits/{add(vi, "/kits", base_kit)}"
+    expect anonymous().get(path).int_at("caps.0.quantity") == 2
+
+    expect rival.put(path, base_kit).status() == 403 and rival.delete(path).status() == 403
+    expect vi.put(path, base_kit.replace("80.50", "75")).status() == 200
+    expect anonymous().get("/kits").json_at("items.0.price") == "75.00"
+  })
+}
+
+test "a former vendor can withdraw a kit, but not edit it" with scenarios {
+  with_server(() => {
+    vi = sign_up_as("vendor", "vi")
+    path = "/kits/{add(vi, "/kits", base_kit)}"
+    expect set_role(log_in("root"), vi, "member") == 204
+    expect vi.put(path, base_kit).status() == 403 and vi.delete(path).status() == 204
+    expect vi.get(path).status() == 404
+  })
+}
+
+test "a kit with an impossible price or quantity is refused" with scenarios {
+  with_server(() => {
+    (good, bad) = each(("80.50", "-1"), ("80.50", "80.505"), (":2}", ":0}"), (":2}", ":499}"))
+    expect sign_up_as("vendor", "vi").post("/kits", base_kit.replace(good, bad)).status() == 400
+  })
+}
+
+test "a member's layouts and kits go when they leave" with scenarios {
+  with_server(() => {
+    vi = sign_up_as("vendor", "vi")
+    paths = ["/layouts/{add(vi, "/layouts", pad)}", "/kits/{add(vi, "/kits", base_kit)}"]
+    expect vi.delete("/me").status() == 204
+    wait(1m)
+    expect paths.all(path => anonymous().get(path).status() == 404)
+  })
+}
+
 // Every route
 
 fn set_up_customer(name: Str) -> Customer {
-  (owner, spare) = (sign_up(name), log_in(name))
+  (owner, spare) = (sign_up_as("vendor", name), log_in(name))
   layout =
     pad.replace("Pad", name).replace(`"width":1,"row":"R1"`, `"width":1,"height":1,"row":"R1"`)
   expect owner.put("/layouts/{add(owner, "/layouts", layout)}", layout).status() == 200
+  kit = base_kit.replace("Base", name)
+  expect owner.put("/kits/{add(owner, "/kits", kit)}", kit).status() == 200
   Customer {
     people: [owner],
     staff: [log_in("root")],
@@ -218,6 +270,8 @@ const public_reads: List<access_test.Exception> = [
   :shared("GET /layouts"),
   :shared("GET /layouts/:id"),
   :shared("POST /layouts/:id/arrangement"),
+  :shared("GET /kits"),
+  :shared("GET /kits/:id"),
 ]
 
 test "no route lets one member change what's another's" with scenarios {

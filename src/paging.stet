@@ -8,12 +8,9 @@ pub type PageSize = Int where 1 <= it <= 200
 // `from` is the previous page's `next`.
 pub data Wanted is http.Query { from: Text = "", limit: PageSize = 50 }
 
-// A list's pages are for finding an id. The whole of an item is at its own path.
-pub data Summary is Json { id: Text, name: Text, owner: Text }
+pub data Listing<T> { items: List<T>, next: Text? }
+pub Listing<T: Json> is Json { writes_null = true }
 
-pub data Listing { items: List<Summary>, next: Text? }
-pub Listing is Json { writes_null = true }
-
-pub fn Listing.new(take page: store.Page<Summary>) -> Listing {
+pub fn Listing.new<T: Owned>(take page: store.Page<T>) -> Listing<T> {
   Listing { items: page.items, next: page.next }
 }

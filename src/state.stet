@@ -3,11 +3,14 @@
 import server/saved_state { Tx }
 import server/store
 import ./access { has_role }
+import ./kit { Kit }
 import ./layout { Layout }
 
 const max_layouts_per_member = 200
+const max_kits_per_vendor = 2_000
 
 pub data LayoutRow { owner: Text, layout: Layout }
+pub data KitRow { owner: Text, kit: Kit }
 
 pub data ByOwner { owner: store.Index<Text> }
 
@@ -15,8 +18,13 @@ pub ByOwner is store.Indexes<Text, LayoutRow> {
   fn add_keys(edit self, _id: Text, row: LayoutRow) { @owner.add(row.owner) }
 }
 
+pub ByOwner is store.Indexes<Text, KitRow> {
+  fn add_keys(edit self, _id: Text, row: KitRow) { @owner.add(row.owner) }
+}
+
 pub type State {
   pub layouts: store.Table<Text, LayoutRow, store.InMemory, ByOwner> = store.Table(),
+  pub kits: store.Table<Text, KitRow, store.InMemory, ByOwner> = store.Table(),
 }
 
 pub State is store.Tables
@@ -25,8 +33,9 @@ pub const database = saved_state.Database<State>.new()
 
 // Deletes what a removed member had listed. The library calls it as that member.
 pub fn State.remove_member(edit self, edit tx: Tx, _member_id: Str) {
-  State { layouts: _ } = self  // A new table won't compile until it's listed here.
+  State { layouts: _, kits: _ } = self  // A new table won't compile until it's listed here.
   for id in @layouts.all_with_key(it => it.owner, tx.user_id).keys() { @layouts.remove(id) }
+  for id in @kits.all_with_key(it => it.owner, tx.user_id).keys() { @kits.remove(id) }
 }
 
 pub State is saved_state.Stored {
@@ -34,7 +43,7 @@ pub State is saved_state.Stored {
 
   // This runs after every change, whichever route made it. If a rule is broken, nothing is saved.
   fn rules(before: State, after: State, edit tx: Tx) {
-    State { layouts } = after  // A new table won't compile until it's listed here.
+    State { layouts, kits } = after  // A new table won't compile until it's listed here.
 
     layouts_by_owner = layouts.all_changes(before.layouts, (_, old_row, new_row) => {
       respects_owner(tx, old_row?.owner, new_row?.owner)
@@ -46,6 +55,19 @@ pub State is saved_state.Stored {
       "a member's layouts are within the quota",
       layouts.count_by(it => it.owner, tx.user_id) <= max_layouts_per_member,
       message: "You have too many layouts.",
+    )
+
+    kits_by_owner = kits.all_changes(before.kits, (_, old_row, new_row) => {
+      respects_owner(tx, old_row?.owner, new_row?.owner)
+        and (new_row is none or has_role(tx, :vendor))
+    })
+
+    tx.guard_rule("only its vendor edits a kit", kits_by_owner)
+
+    tx.guard_rule(
+      "a vendor's kits are within the quota",
+      kits.count_by(it => it.owner, tx.user_id) <= max_kits_per_vendor,
+      message: "You have too many kits.",
     )
   }
 }

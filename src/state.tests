@@ -1,13 +1,15 @@
 // These tests break each rule in `State.rules` on purpose. The routes never do, so nothing else
 // would notice if a rule were weakened or removed.
 import ./access { Role }
+import ./kit { Cap }
 import ./layout { Key }
 
 // Returns whether the rules let `user_id` make this edit, starting from a State in which Ann has
-// one layout.
+// one layout and one kit.
 fn is_allowed(user_id: Str, role: Role, make_edit: fn(edit State)) -> Bool {
   var before = State {}
   put_layout(edit before, "0", "ann")
+  put_kit(edit before, "0", "ann")
   var after = copy before, tx = saved_state.fake_tx(user_id, Moment.epoch(), role.rank)
   make_edit(edit after)
   saved_state.run_rules(before, after, edit tx)
@@ -17,6 +19,11 @@ fn is_allowed(user_id: Str, role: Role, make_edit: fn(edit State)) -> Bool {
 fn put_layout(edit state: State, id: Str, owner: Str) {
   key = Key { x: 0, y: 0, width: 1, row: "R1", label: "Esc" }
   state.layouts.put(id, LayoutRow { owner, layout: Layout { name: "Pad", keys: [key] } })
+}
+
+fn put_kit(edit state: State, id: Str, owner: Str, price: kit.Price = 10) {
+  caps: List<Cap> = [Cap { width: 1, row: "R1", label: "Esc" }]
+  state.kits.put(id, KitRow { owner, kit: Kit { name: "Base", shop: "Shop", price, caps } })
 }
 
 test "only its designer changes a layout" {
@@ -48,9 +55,36 @@ test "a member has at most 200 layouts" {
   )
 }
 
+test "only its vendor edits a kit, and only while they're a vendor" {
+  expect is_allowed("ann", :vendor, state => put_kit(edit state, "0", "ann", 12))
+  expect not is_allowed("ann", :member, state => put_kit(edit state, "0", "ann", 12))
+  expect not is_allowed("bo", :member, state => put_kit(edit state, "1", "bo"))
+  expect not is_allowed("bo", :admin, state => put_kit(edit state, "0", "ann", 12))
+  expect not is_allowed("bo", :vendor, state => put_kit(edit state, "0", "bo"))
+  expect not is_allowed("bo", :vendor, state => state.kits.remove("0"))
+  expect is_allowed("ann", :member, state => state.kits.remove("0"))
+}
+
+test "a vendor has at most 2,000 kits" {
+  expect is_allowed(
+    "ann",
+    :vendor,
+    state => for i in 1..2_000 { put_kit(edit state, "{i}", "ann") },
+  )
+  expect not is_allowed(
+    "ann",
+    :vendor,
+    state => for i in 1..2_001 { put_kit(edit state, "{i}", "ann") },
+  )
+}
+
 test "a removed member's rows are deleted, and nobody else's are" {
   var state = State {}, tx = saved_state.fake_tx("ann", Moment.epoch())
-  for owner in ["ann", "bo"] { put_layout(edit state, owner, owner) }
+  for owner in ["ann", "bo"] {
+    put_layout(edit state, owner, owner)
+    put_kit(edit state, owner, owner)
+  }
+
   state.remove_member(edit tx, "ann")
-  expect state.layouts.all().keys() == ["bo"]
+  expect state.layouts.all().keys() == ["bo"] and state.kits.all().keys() == ["bo"]
 }

@@ -1,0 +1,68 @@
+// The routes for kits.
+import error
+import format
+import json { Json }
+import server/http { Anyone, Created, Reply, Request, Response, SignedIn }
+import server/verbs { Verbs }
+import ./access { Vendor }
+import ./kit { Kit, Price }
+import ./paging { Listing, Wanted }
+import ./state { database, KitRow }
+
+pub fn add_routes(edit router: http.Router<Text>) {
+  router.read("GET /kits", list)
+  router.read("GET /kits/:id", show)
+  router.write("POST /kits", create)
+  router.write("PUT /kits/:id", update)
+  router.write("DELETE /kits/:id", delete)
+}
+
+data KitReply is Json { id: Text, owner: Text, kit: format.Flat<Kit> }
+
+fn reply_for(id: Str, row: KitRow) -> KitReply {
+  KitReply { id, owner: row.owner, kit: format.Flat(row.kit) }
+}
+
+pub data KitSummary is Json { id: Text, name: Text, shop: Text, price: Price }
+
+pub fn summarize(id: Str, kit: Kit) -> KitSummary {
+  KitSummary { id, name: kit.name, shop: kit.shop, price: kit.price }
+}
+
+fn list(_: Anyone, request: Request, wanted: Wanted) -> Listing<KitSummary> {
+  database.read(request, state => {
+    Listing(state.kits.all().page(wanted.from, wanted.limit, (id, row) => summarize(id, row.kit)))
+  })
+}
+
+fn show(_: Anyone, id: Str) -> KitReply {
+  reply_for(id, error.found(database.state().kits.get(id)))
+}
+
+fn create(vendor: Vendor, request: Request, kit: Kit) -> Response {
+  database.write(request, vendor.caller, (state, tx) => {
+    id = tx.new_id()
+    row = KitRow { owner: tx.user_id, kit }
+    state.kits.insert(id, row)
+    Created(reply_for(id, row)).respond()
+  })
+}
+
+fn update(vendor: Vendor, request: Request, id: Str, kit: Kit) -> Response {
+  database.write(request, vendor.caller, (state, tx) => {
+    var row = error.found(state.kits.get(id))
+    access.check_may_edit(tx, row.owner)
+    row.kit = kit
+    state.kits.put(id, row)
+    http.json_of(200, reply_for(id, row))
+  })
+}
+
+// Someone who is no longer a vendor can still withdraw their kits.
+fn delete(caller: SignedIn<Text>, request: Request, id: Str) -> Response {
+  database.write(request, caller, (state, tx) => {
+    access.check_may_delete(tx, error.found(state.kits.get(id)).owner)
+    state.kits.remove(id)
+    http.empty(204)
+  })
+}
