@@ -13,11 +13,13 @@ import ./accounts
 import ./kit_routes
 import ./layout_routes
 import ./state { database }
+import ./tolerance_routes
 
 fn add_routes(edit router: http.Router<Text>) {
   accounts.add_routes(edit router)
   layout_routes.add_routes(edit router)
   kit_routes.add_routes(edit router)
+  tolerance_routes.add_routes(edit router)
   router.health("/healthz", () => true)
 }
 

@@ -248,6 +248,31 @@ test "a member's layouts and kits go when they leave" with scenarios {
   })
 }
 
+// Tolerances
+
+const super_for_win = `{"name":"Super for Win","labels":[{"key":"Win","cap":"Super"}]}`
+
+test "only moderators define tolerances, and anyone can read them" with scenarios {
+  with_server(() => {
+    (mo, vi) = (sign_up_as("moderator", "mo"), sign_up_as("vendor", "vi"))
+    expect vi.post("/tolerances", super_for_win).status() == 403
+    path = "/tolerances/{add(mo, "/tolerances", super_for_win)}"
+    expect anonymous().get("/tolerances").text_at("items.0.name") == "Super for Win"
+
+    expect vi.put(path, super_for_win).status() == 403 and vi.delete(path).status() == 403
+    expect log_in("root").put(path, super_for_win.replace(`"Super"`, `"Cmd"`)).status() == 200
+    expect anonymous().get(path).text_at("labels.0.cap") == "Cmd"
+    expect mo.delete(path).status() == 204 and mo.put(path, super_for_win).status() == 404
+  })
+}
+
+test "a tolerance can't cover widths, and a misspelled side isn't a wildcard" with scenarios {
+  with_server(() => {
+    (good, bad) = each(("labels", "widths"), (`"cap"`, `"cpa"`))
+    expect log_in("root").post("/tolerances", super_for_win.replace(good, bad)).status() == 400
+  })
+}
+
 // Every route
 
 fn set_up_customer(name: Str) -> Customer {
@@ -257,10 +282,11 @@ fn set_up_customer(name: Str) -> Customer {
   expect owner.put("/layouts/{add(owner, "/layouts", layout)}", layout).status() == 200
   kit = base_kit.replace("Base", name)
   expect owner.put("/kits/{add(owner, "/kits", kit)}", kit).status() == 200
+  _ = add(log_in("root"), "/tolerances", super_for_win)
   Customer {
     people: [owner],
     staff: [log_in("root")],
-    staff_only: ["/members/:id/role"],
+    staff_only: ["/members/:id/role", "POST PUT DELETE /tolerances/*"],
     leavers: [(spare, spare.new_request("POST", "/logout", ""))],
   }
 }
@@ -272,6 +298,7 @@ const public_reads: List<access_test.Exception> = [
   :shared("POST /layouts/:id/arrangement"),
   :shared("GET /kits"),
   :shared("GET /kits/:id"),
+  :shared("GET /tolerances/*"),
 ]
 
 test "no route lets one member change what's another's" with scenarios {

@@ -5,6 +5,7 @@ import server/store
 import ./access { has_role }
 import ./kit { Kit }
 import ./layout { Layout }
+import ./tolerance { Tolerance }
 
 const max_layouts_per_member = 200
 const max_kits_per_vendor = 2_000
@@ -25,15 +26,18 @@ pub ByOwner is store.Indexes<Text, KitRow> {
 pub type State {
   pub layouts: store.Table<Text, LayoutRow, store.InMemory, ByOwner> = store.Table(),
   pub kits: store.Table<Text, KitRow, store.InMemory, ByOwner> = store.Table(),
+  pub tolerances: store.Table<Text, Tolerance> = store.Table(),
 }
 
 pub State is store.Tables
 
 pub const database = saved_state.Database<State>.new()
 
-// Deletes what a removed member had listed. The library calls it as that member.
+// Deletes what a removed member had listed. The library calls it as that member. A moderator's
+// tolerances stay, since they're the catalog's.
 pub fn State.remove_member(edit self, edit tx: Tx, _member_id: Str) {
-  State { layouts: _, kits: _ } = self  // A new table won't compile until it's listed here.
+  // A new table won't compile until it's listed here.
+  State { layouts: _, kits: _, tolerances: _ } = self
   for id in @layouts.all_with_key(it => it.owner, tx.user_id).keys() { @layouts.remove(id) }
   for id in @kits.all_with_key(it => it.owner, tx.user_id).keys() { @kits.remove(id) }
 }
@@ -43,7 +47,8 @@ pub State is saved_state.Stored {
 
   // This runs after every change, whichever route made it. If a rule is broken, nothing is saved.
   fn rules(before: State, after: State, edit tx: Tx) {
-    State { layouts, kits } = after  // A new table won't compile until it's listed here.
+    // A new table won't compile until it's listed here.
+    State { layouts, kits, tolerances } = after
 
     layouts_by_owner = layouts.all_changes(before.layouts, (_, old_row, new_row) => {
       respects_owner(tx, old_row?.owner, new_row?.owner)
@@ -69,6 +74,9 @@ pub State is saved_state.Stored {
       kits.count_by(it => it.owner, tx.user_id) <= max_kits_per_vendor,
       message: "You have too many kits.",
     )
+
+    by_moderator = tolerances.all_changes(before.tolerances, (_, _, _) => has_role(tx, :moderator))
+    tx.guard_rule("only a moderator changes a tolerance", by_moderator)
   }
 }
 

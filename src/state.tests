@@ -78,6 +78,12 @@ test "a vendor has at most 2,000 kits" {
   )
 }
 
+test "only a moderator changes a tolerance" {
+  tolerance = Tolerance { name: "Exact" }
+  expect is_allowed("mo", :moderator, state => state.tolerances.put("0", tolerance))
+  expect not is_allowed("ann", :vendor, state => state.tolerances.put("0", tolerance))
+}
+
 test "a removed member's rows are deleted, and nobody else's are" {
   var state = State {}, tx = saved_state.fake_tx("ann", Moment.epoch())
   for owner in ["ann", "bo"] {
