@@ -1,0 +1,92 @@
+// The answer to a member's question: what to buy and where each cap goes, or what's missing.
+import graph
+import ./cheapest { cents, Order }
+import ./cover { Build, covers, Piece, Stock }
+import ./kit { Cap }
+import ./layout { Key }
+
+pub type Plan =
+  | covered(order: Order, pieces: List<Piece>)  // Key i takes `pieces[i]`.
+  | missing(keys: List<Key>)                    // These are left bare even if every kit is bought.
+
+pub fn plan_for(build: Build) -> Plan {
+  claim if result is :covered(order, pieces) {
+    covers(build, order.buys, pieces) and order.total.units == cents(build.kits, order.buys)
+  }
+
+  // Nobody is told that their kits fall short when they don't, or pays more than they have to.
+  claim every buys: List<Bool> {
+    every pieces: List<Piece> {
+      if covers(build, buys, pieces) {
+        result is :covered(order, _) and order.total.units <= cents(build.kits, buys)
+      }
+    }
+  }
+
+  stock = Stock(build)
+  order = cheapest.cheapest_order(stock) else return :missing(bare_keys(stock))
+  :covered(order, assign(stock, order.buys))
+}
+
+// The library's assignment isn't proved, so it's checked before anyone relies on it.
+fn assign(stock: Stock, buys: [Bool]) -> List<Piece> {
+  proved require buys.size == stock.build.kits.size
+  claim covers(stock.build, buys, result)
+
+  candidates = stock.candidates_in(buys)
+  proposed = closest_fit(stock, candidates)
+  var pieces = List<Piece>()
+  for key, fitting in candidates {
+    at = proposed[key] else panic("the order covers every key")
+    if not fitting.has(at) or pieces.has(stock.pieces[at]) {
+      panic("a key's cap fits, and is its own")
+    }
+
+    pieces.push(stock.pieces[at])
+  }
+
+  pieces
+}
+
+fn bare_keys(stock: Stock) -> List<Key> {
+  var bare = List<Key>()
+  for key, cap in closest_fit(stock, stock.candidates) {
+    if cap is none { bare.push(stock.build.keys[key]) }
+  }
+
+  bare
+}
+
+// Returns a cap for as many keys as can have one, with as few substitutions as that allows. Just
+// any matching wouldn't do, since under "any label" it could put the W cap on Q, and the Q cap on
+// W.
+fn closest_fit(stock: Stock, candidates: [List<Size>]) -> List<Size?> {
+  (key_count, cap_count) = (candidates.size, stock.pieces.size)
+  misfit = u32(2 * key_count + 1)  // One bare key is worse than two substitutions on every key.
+  caps = stock.pieces.map(piece => stock.build.cap(piece))
+  var costs = List.filled(key_count * cap_count, misfit)
+  for key, fitting in candidates {
+    for at in fitting {
+      costs[key * cap_count + at] = u32(differences(stock.build.keys[key], caps[at]).size)
+    }
+  }
+
+  var fitted = List<Size?>()
+  for key, column in graph.min_cost_assignment(key_count, cap_count, costs) {
+    fitted.push(
+      if column is some(at) and costs[key * cap_count + at] < misfit { Int(at) } else { none }
+    )
+  }
+
+  fitted
+}
+
+pub type Difference = row | label
+
+// What's substituted when this cap goes on this key.
+pub fn differences(key: Key, cap: Cap) -> List<Difference> {
+  var found = List<Difference>()
+  if cap.row != key.row { found.push(:row) }
+  if cap.label != key.label { found.push(:label) }
+  found
+}
