@@ -12,6 +12,7 @@ import ./access { Role }
 import ./accounts
 import ./kit_routes
 import ./layout_routes
+import ./plan_routes
 import ./state { database }
 import ./tolerance_routes
 
@@ -20,6 +21,7 @@ fn add_routes(edit router: http.Router<Text>) {
   layout_routes.add_routes(edit router)
   kit_routes.add_routes(edit router)
   tolerance_routes.add_routes(edit router)
+  plan_routes.add_routes(edit router)
   router.health("/healthz", () => true)
 }
 

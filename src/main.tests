@@ -273,16 +273,125 @@ test "a tolerance can't cover widths, and a misspelled side isn't a wildcard" wi
   })
 }
 
+// Plans
+
+const win_kit =
+  `{"name":"Win","shop":"Odd Keys","price":6,"caps":[{"width":1.25,"row":"R1","label":"Win"}]}`
+
+// The ids of `pad`, `base_kit`, `win_kit` and `super_for_win`, and the vendor of the kits.
+data Catalog { pad: Text, base: Text, win: Text, super_for_win: Text, vendor: TestClient }
+
+fn fill_catalog() -> Catalog {
+  vendor = sign_up_as("vendor", "vi")
+  Catalog {
+    pad: add(vendor, "/layouts", pad),
+    base: add(vendor, "/kits", base_kit),
+    win: add(vendor, "/kits", win_kit),
+    super_for_win: add(log_in("root"), "/tolerances", super_for_win),
+    vendor,
+  }
+}
+
+fn ask(
+  member: TestClient,
+  layout: Str,
+  kits: [Text],
+  tolerances: [Text] = [],
+  choices: [(Text, Text)] = [],
+) -> Reply {
+  body = json.object()
+    .put("kits", kits)
+    .put("tolerances", tolerances)
+    .put("choices", Map.of_pairs(choices))
+  member.post("/layouts/{layout}/plan", body.finish())
+}
+
+test "a member learns of the odd key, and covers it with a second kit" with scenarios {
+  with_server(() => {
+    (ann, ids) = (sign_up("ann"), fill_catalog())
+    short = ask(ann, ids.pad, [ids.base])
+    expect short.status() == 200 and short.text_at("result") == "not_covered"
+    expect short.int_at("missing.size") == 1 and short.text_at("missing.0.label") == "Win"
+
+    both = ask(ann, ids.pad, [ids.base, ids.win])
+    expect both.text_at("result") == "covered" and both.json_at("total") == "86.50"
+    expect both.int_at("kits.size") == 2 and both.int_at("assignments.size") == 3
+    expect [0, 1, 2].map(at => both.text_at("assignments.{at}.cap.kit"))
+      == [ids.base, ids.win, ids.base]
+    expect [0, 1, 2].map(at => both.int_at("assignments.{at}.cap.line")) == [0, 0, 2]
+  })
+}
+
+test "a tolerance saves a kit, and the plan says what's substituted" with scenarios {
+  with_server(() => {
+    (ann, ids) = (sign_up("ann"), fill_catalog())
+    plan = ask(ann, ids.pad, [ids.win, ids.base], [ids.super_for_win])
+    expect plan.json_at("total") == "80.50"
+    expect plan.int_at("kits.size") == 1 and plan.text_at("kits.0.id") == ids.base
+    expect plan.text_at("assignments.1.key.label") == "Win"
+    expect plan.text_at("assignments.1.cap.label") == "Super"
+    expect plan.json_at("assignments.1.substituted") == `["label"]`
+    expect plan.json_at("assignments.0.substituted") == "[]"
+  })
+}
+
+test "a plan is for the selected arrangement, which mustn't overlap" with scenarios {
+  with_server(() => {
+    (ann, ids) = (sign_up("ann"), fill_catalog())
+    split = ask(ann, ids.pad, [ids.base, ids.win], choices: [("space", "split")])
+    expect split.int_at("missing.size") == 2 and split.json_at("missing.1.width") == "1.250"
+
+    clash = ask(ann, ids.pad, [ids.base], choices: [("space", "split"), ("corner", "fn")])
+    expect clash.status() == 422 and clash.text_at("error") == "overlap"
+  })
+}
+
+test "a question that names something wrong is refused" with scenarios {
+  with_server(() => {
+    (ann, ids) = (sign_up("ann"), fill_catalog())
+    expect ask(anonymous(), ids.pad, [ids.base]).status() == 401
+    expect ask(ann, "gone", [ids.base]).status() == 404
+    expect ask(ann, ids.pad, [ids.base, "gone"]).text_at("field") == "kits[1]"
+    expect ask(ann, ids.pad, [ids.base], ["gone"]).text_at("error") == "unknown_tolerance"
+    expect ask(ann, ids.pad, []).status() == 400
+    expect ask(ann, ids.pad, [ids.base, ids.base]).status() == 400
+    expect ask(ann, ids.pad, List.filled_by(9, at => "{at}")).status() == 400
+  })
+}
+
+test "a plan that races with a vendor's edit sees the old kit or the new one" with scenarios {
+  with_server(() => {
+    (ann, ids) = (sign_up("ann"), fill_catalog())
+    improved = base_kit.replace("Super", "Win").replace("80.50", "82")
+    replies = simulate(only: [], () => tasks.map_index(3, i => {
+      if i == 1 {
+        ids.vendor.put("/kits/{ids.base}", improved)
+      } else {
+        ask(ann, ids.pad, [ids.base, ids.win])
+      }
+    }))
+
+    for plan in [replies[0], replies[2]] {
+      expect (plan.json_at("total"), plan.int_at("kits.size")) is ("86.50", 2) | ("82.00", 1)
+    }
+
+    expect ask(ann, ids.pad, [ids.base, ids.win]).json_at("total") == "82.00"
+  })
+}
+
 // Every route
 
 fn set_up_customer(name: Str) -> Customer {
   (owner, spare) = (sign_up_as("vendor", name), log_in(name))
   layout =
     pad.replace("Pad", name).replace(`"width":1,"row":"R1"`, `"width":1,"height":1,"row":"R1"`)
-  expect owner.put("/layouts/{add(owner, "/layouts", layout)}", layout).status() == 200
+  layout_id = add(owner, "/layouts", layout)
+  expect owner.put("/layouts/{layout_id}", layout).status() == 200
   kit = base_kit.replace("Base", name)
-  expect owner.put("/kits/{add(owner, "/kits", kit)}", kit).status() == 200
-  _ = add(log_in("root"), "/tolerances", super_for_win)
+  kit_id = add(owner, "/kits", kit)
+  expect owner.put("/kits/{kit_id}", kit).status() == 200
+  tolerance_id = add(log_in("root"), "/tolerances", super_for_win)
+  expect ask(owner, layout_id, [kit_id], [tolerance_id]).status() == 200
   Customer {
     people: [owner],
     staff: [log_in("root")],
@@ -296,6 +405,7 @@ const public_reads: List<access_test.Exception> = [
   :shared("GET /layouts"),
   :shared("GET /layouts/:id"),
   :shared("POST /layouts/:id/arrangement"),
+  :shared("POST /layouts/:id/plan"),
   :shared("GET /kits"),
   :shared("GET /kits/:id"),
   :shared("GET /tolerances/*"),

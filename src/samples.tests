@@ -10,7 +10,8 @@ pub fn kit_of(labels: Str, price: Price = 10) -> Kit {
   Kit { name: labels, shop: "Shop", price, caps }
 }
 
-// Each word of `labels` is one key. Each of `allowed` is a key's label and a cap's that may go on it.
+// Each word of `labels` is one key. Each of `allowed` is a key's label and a cap's that may go on
+// it.
 pub fn build_of(labels: Str, kits: [Kit], allowed: [(Str, Str)] = []) -> Build {
   keys = labels.words().map(label => Key { x: 0, y: 0, width: 1, row: "R1", label })
   substitutions = allowed.map(((key, cap)) => Substitution { key, cap })
