@@ -21,6 +21,11 @@ pub type Vendor = verbs.HasRole<Text, vendor_rank>
 
 pub fn has_role(tx: Tx, role: Role) -> Bool { tx.role >= role.rank }
 
+// A route's caller type has tested the role too, but the proofs of `State.rules` can't see that.
+pub fn check_role(tx: Tx, role: Role) {
+  if not has_role(tx, role) { fail error.forbidden("this needs the role {role}") }
+}
+
 pub fn check_may_edit(tx: Tx, owner: Str) {
   if owner != tx.user_id { fail not_yours() }
 }

@@ -46,12 +46,15 @@ fn total_of(kits: [Kit], buys: [Bool]) -> Money {
 
 // Every list of `count` Bools, with true before false.
 fn combinations(count: Size) -> List<List<Bool>> {
+  claim terminates
   claim every buys in result { buys.size == count }
   claim every buys: List<Bool> {
     if buys.size == count { result.has(buys) }
   }
 
   if count == 0 { return [[]] }
+
+  // allow(deep-input): it goes one level deeper for each kit on the shortlist
   shorter = combinations(count - 1)
   all = shorter.map(rest => List<Bool>() + [true] + rest)
     + shorter.map(rest => List<Bool>() + [false] + rest)

@@ -41,6 +41,7 @@ fn show(_: Anyone, id: Str) -> KitReply {
 
 fn create(vendor: Vendor, request: Request, kit: Kit) -> Response {
   database.write(request, vendor.caller, (state, tx) => {
+    access.check_role(tx, :vendor)
     id = tx.new_id()
     row = KitRow { owner: tx.user_id, kit }
     state.kits.insert(id, row)
@@ -50,6 +51,7 @@ fn create(vendor: Vendor, request: Request, kit: Kit) -> Response {
 
 fn update(vendor: Vendor, request: Request, id: Str, kit: Kit) -> Response {
   database.write(request, vendor.caller, (state, tx) => {
+    access.check_role(tx, :vendor)
     var row = error.found(state.kits.get(id))
     access.check_may_edit(tx, row.owner)
     row.kit = kit

@@ -50,12 +50,31 @@ pub spec fn are_apart(keys: [Key]) -> Bool {
   }
 }
 
+// Whether the key is over a point, which is given in thousandths of a unit.
+spec fn is_over(key: Key, x: Int, y: Int) -> Bool {
+  key.x.units <= x < key.x.units + key.width.units
+    and key.y.units <= y < key.y.units + key.height.units
+}
+
 // Keys that only touch along an edge don't overlap.
 fn overlap(a: Key, b: Key) -> Bool {
-  a.x < b.x + b.width and b.x < a.x + a.width and a.y < b.y + b.height and b.y < a.y + a.height
+  claim result == any x: Int {
+    any y: Int { is_over(a, x, y) and is_over(b, x, y) }
+  }
+
+  // If they share any point, they share this corner.
+  spec x = max(a.x.units, b.x.units)
+  spec y = max(a.y.units, b.y.units)
+  is_shared =
+    a.x < b.x + b.width and b.x < a.x + a.width and a.y < b.y + b.height and b.y < a.y + a.height
+  prove is_shared == (is_over(a, x, y) and is_over(b, x, y))
+  is_shared
 }
 
 pub fn Board.new(take keys: List<Key>) -> Board {
+  claim succeeds == are_apart(old keys)
+  claim if succeeds { result.keys == old keys }
+
   for j, b in keys {
     for a in keys[..j] {
       if overlap(a, b) {
@@ -107,6 +126,8 @@ pub fn Layout.validate(self) {
 
   _ = @arrange(Map())
   for option in @options {
-    for choice in option.choices { _ = Board(copy @keys + choice.keys) }
+    for choice in option.choices {
+      if not choice.keys.is_empty() { _ = Board(copy @keys + choice.keys) }
+    }
   }
 }

@@ -66,6 +66,9 @@ fn Placed.make_room(
 ) -> Size? {
   proved require key < candidates.size and visited.size == candidates.size
   proved require are_below(candidates, @holders.size) and are_candidates(candidates, @caps)
+  proved require not visited[key]
+  decreases visited.count(is_visited => not is_visited)
+  claim terminates
   claim @caps.size == (old @caps).size and @holders.size == (old @holders).size
   claim are_candidates(candidates, @caps)
   claim visited.size == candidates.size and visited[key]
@@ -92,6 +95,8 @@ fn Placed.make_room(
 
   for done, cap in candidates[key] {
     invariant self == old self
+    invariant visited.count(is_visited => not is_visited)
+      < (old visited).count(is_visited => not is_visited)
     invariant visited.size == candidates.size and visited[key]
     invariant every other in 0..visited.size {
       if (old visited)[other] { visited[other] }
@@ -106,6 +111,8 @@ fn Placed.make_room(
 
     holder = @holders[cap] else panic("none of the candidates is free")
     if visited[holder] { continue }
+
+    // allow(deep-input): it visits each of a board's keys at most once
     spare = @make_room(candidates, holder, edit visited) else continue
     @caps[holder] = spare
     @holders[spare] = holder

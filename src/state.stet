@@ -54,7 +54,8 @@ pub State is saved_state.Stored {
       respects_owner(tx, old_row?.owner, new_row?.owner)
     })
 
-    tx.guard_rule("only its designer edits a layout", layouts_by_owner)
+    kept_layouts_by_owner = tx.keeps_rule("only its designer edits a layout", layouts_by_owner)
+    proved require kept_layouts_by_owner
 
     tx.guard_rule(
       "a member's layouts are within the quota",
@@ -67,7 +68,8 @@ pub State is saved_state.Stored {
         and (new_row is none or has_role(tx, :vendor))
     })
 
-    tx.guard_rule("only its vendor edits a kit", kits_by_owner)
+    kept_kits_by_owner = tx.keeps_rule("only its vendor edits a kit", kits_by_owner)
+    proved require kept_kits_by_owner
 
     tx.guard_rule(
       "a vendor's kits are within the quota",
@@ -76,7 +78,8 @@ pub State is saved_state.Stored {
     )
 
     by_moderator = tolerances.all_changes(before.tolerances, (_, _, _) => has_role(tx, :moderator))
-    tx.guard_rule("only a moderator changes a tolerance", by_moderator)
+    kept_by_moderator = tx.keeps_rule("only a moderator changes a tolerance", by_moderator)
+    proved require kept_by_moderator
   }
 }
 

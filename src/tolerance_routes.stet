@@ -4,6 +4,7 @@ import format
 import json { Json }
 import server/http { Anyone, Created, Reply, Request, Response, Staff }
 import server/verbs { Verbs }
+import ./access
 import ./paging { Listing, Wanted }
 import ./state { database }
 import ./tolerance { Tolerance }
@@ -42,6 +43,7 @@ fn show(_: Anyone, id: Str) -> ToleranceReply {
 
 fn create(caller: Staff<Text>, request: Request, tolerance: Tolerance) -> Response {
   database.write(request, caller, (state, tx) => {
+    access.check_role(tx, :moderator)
     id = tx.new_id()
     state.tolerances.insert(id, tolerance)
     Created(reply_for(id, tolerance)).respond()
@@ -49,7 +51,8 @@ fn create(caller: Staff<Text>, request: Request, tolerance: Tolerance) -> Respon
 }
 
 fn update(caller: Staff<Text>, request: Request, id: Str, tolerance: Tolerance) -> Response {
-  database.write(request, caller, (state, _) => {
+  database.write(request, caller, (state, tx) => {
+    access.check_role(tx, :moderator)
     if not state.tolerances.has(id) { fail error.not_found() }
     state.tolerances.put(id, tolerance)
     http.json_of(200, reply_for(id, tolerance))
@@ -57,7 +60,8 @@ fn update(caller: Staff<Text>, request: Request, id: Str, tolerance: Tolerance) 
 }
 
 fn delete(caller: Staff<Text>, request: Request, id: Str) -> Response {
-  database.write(request, caller, (state, _) => {
+  database.write(request, caller, (state, tx) => {
+    access.check_role(tx, :moderator)
     if not state.tolerances.has(id) { fail error.not_found() }
     state.tolerances.remove(id)
     http.empty(204)
