@@ -36,7 +36,8 @@ fn main() {
   port = settings.port("PORT") else 8080
 
   http_config = http.Config {
-    max_body: 262_144,
+    max_body: 1 << 20,     // The largest layout takes about 300 KB, before any escapes.
+    calls_per_tenant: 16,  // so that one member's plans can't fill the server
     staff_role: Role.moderator.rank,
     logged_params: ["id"],  // The log shows each write's :id, so it mustn't be a secret.
   }

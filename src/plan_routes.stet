@@ -14,7 +14,8 @@ import ./plan { Difference }
 import ./state { database, State }
 
 pub fn add_routes(edit router: http.Router<Text>) {
-  router.read("POST /layouts/:id/plan", make_plan)
+  // The largest plans take longer than a request usually may, so they go on behind other work.
+  router.with(http.Options { slow: :cut }, group => group.read("POST /layouts/:id/plan", make_plan))
 }
 
 // The search takes twice as long with each kit.

@@ -1,0 +1,133 @@
+// Sends the built server the largest layout, shortlist and tolerances that it allows, kills it, and
+// asks for a plan that has to try every combination of kits.
+//
+// This runs in an empty folder, with the program's path in PROGRAM, a free port in PORT, and its
+// address in URL.
+import exec
+import json { Json }
+import settings
+import unix
+import web
+
+const key_count = 300
+const kit_count = 8
+const caps_per_kit = 500
+
+type Money = Decimal(2)
+type Units = Decimal(3)
+
+data Login is Json { name: Text, password: Text }
+data Session is Json { token: Text }
+data Saved is Json { id: Text }
+
+data Key is Json { x: Int, y: Int, width: Int, row: Text, label: Text }
+data Choice is Json { name: Text, keys: List<Key> = [] }
+data Option is Json { name: Text, choices: List<Choice> }
+data Layout is Json { name: Text, keys: List<Key>, options: List<Option> }
+data Cap is Json { width: Int, row: Text, label: Text }
+data Kit is Json { name: Text, shop: Text, price: Int, caps: List<Cap> }
+data Substitution is Json { key: Text?, cap: Text? }
+data Tolerance is Json { name: Text, labels: List<Substitution>, rows: List<Substitution> }
+data Question is Json { kits: List<Text>, tolerances: List<Text> }
+
+data AssignedCap is Json { kit: Text, line: Int, width: Units, label: Text }
+data AssignedKey is Json { width: Units, label: Text }
+data Assignment is Json { key: AssignedKey, cap: AssignedCap }
+data Plan is Json { total: Money, assignments: List<Assignment> }
+
+const admin = Login { name: "root", password: "a long password" }
+
+fn long_name(number: Int) -> Text { number.zero_pad(200) }
+fn long_label(number: Int) -> Text { number.zero_pad(64) }
+
+// Each of the last keys has a width that only one kit has, so the board needs them all. The rest
+// can take almost any cap.
+fn largest_layout() -> Layout {
+  keys = List.filled_by(key_count, at => Key {
+    x: 0,
+    y: at,
+    width: max(1, at - (key_count - kit_count) + 2),
+    row: long_label(0),
+    label: long_label(at),
+  })
+
+  choices = List.filled_by(20, at => Choice { name: long_name(at) })
+  options = List.filled_by(50, at => Option { name: long_name(at), choices })
+  Layout { name: long_name(0), keys, options }
+}
+
+fn largest_kit(number: Int) -> Kit {
+  caps = List.filled_by(caps_per_kit, at => Cap {
+    width: if at == 0 { number + 2 } else { 1 },
+    row: long_label(0),
+    label: long_label(at * kit_count + number),
+  })
+
+  Kit { name: long_name(number), shop: long_name(0), price: 100_000_000, caps }
+}
+
+// The first one allows any label.
+fn largest_tolerance(number: Int) -> Tolerance {
+  rows = List.filled_by(200, at => Substitution { key: none, cap: long_label(number * 200 + at) })
+  var labels = copy rows
+  if number == 0 { labels[0].cap = none }
+  Tolerance { name: long_name(number), labels, rows }
+}
+
+// Starts the server, and waits until it says that it's ready.
+fn start() -> exec.Child {
+  program = settings.program("PROGRAM") else panic("PROGRAM isn't set")
+  options = exec.Start {
+    output: :pipe,
+    error: :inherit,
+    overrides: exec.any_environment(),
+    settings: [
+      exec.EnvVar { name: "ADMIN_NAME", value: "root" },
+      exec.EnvVar { name: "ADMIN_PASSWORD", value: "a long password" },
+    ],
+  }
+
+  :started(server) = exec.start(program, options) else panic("the server didn't start")
+  if Exec.stream(server, :output)?.next() is none { panic("the server didn't start") }
+  server
+}
+
+fn main() {
+  url = settings.url("URL") else panic("URL isn't set")
+  var api = web.Client { site: web.site(url) }, server = start()
+  api.auth = web.bearer_from_secret(api.post_json<Session>("/login", json.encode(admin)).token, url)
+
+  layout = api.post_json<Saved>("/layouts", json.encode(largest_layout())).id
+  var question = Question { kits: [], tolerances: [] }
+  for number in 0..kit_count {
+    question.kits.push(api.post_json<Saved>("/kits", json.encode(largest_kit(number))).id)
+  }
+
+  for number in 0..50 {
+    body = json.encode(largest_tolerance(number))
+    question.tolerances.push(api.post_json<Saved>("/tolerances", body).id)
+  }
+
+  // All of that is really on the disk.
+  _ = exec.stop(server, :kill, 0s)
+  server = start()
+
+  began = Clock.monotonic()
+  plan = api.post_json<Plan>("/layouts/{layout}/plan", json.encode(question))
+  Console.print("The largest plan took {Clock.monotonic() - began}.")
+
+  if plan.total != 800_000_000 { panic("the plan doesn't buy every kit") }
+  caps = Set.of(plan.assignments.map(each => (each.cap.kit, each.cap.line)))
+  if caps.size != key_count { panic("some key doesn't have a cap to itself") }
+  if plan.assignments.any(each => each.cap.width != each.key.width) { panic("a width is wrong") }
+
+  // The kits have no 1-unit cap for the first 8 labels, and no wide cap for the last 8.
+  substituted = plan.assignments.count(each => each.cap.label != each.key.label)
+  if substituted != 2 * kit_count { panic("the plan has needless substitutions") }
+
+  // On Windows, :term is a kill.
+  stopped = exec.stop(server, :term, 10s)
+  if stopped is not :exited(0) and Process.system() is not :windows {
+    panic("the server didn't stop cleanly")
+  }
+}
