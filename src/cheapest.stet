@@ -62,7 +62,6 @@ fn combinations(count: Size) -> List<List<Bool>> {
     if buys.size == count { all.has(buys) }
   } by {
     prove shorter.has(buys[1..])
-    prove buys == [buys[0]] + buys[1..]
   }
 
   all

@@ -47,20 +47,8 @@ fn unpack(kits: [Kit]) -> List<Piece> {
 
   var pieces = List<Piece>()
   for kit in 0..kits.size {
-    invariant are_different(pieces)
-    invariant every piece: Piece {
-      pieces.has(piece) == (exists(kits, piece) and piece.kit < kit)
-    }
-
     for line, cap in kits[kit].caps {
-      invariant are_different(pieces)
-      invariant every piece: Piece {
-        pieces.has(piece)
-          == (exists(kits, piece) and (piece.kit < kit or (piece.kit == kit and piece.line < line)))
-      }
-
       for nth in 0..cap.quantity {
-        invariant are_different(pieces)
         invariant every piece: Piece {
           pieces.has(piece)
             == (exists(kits, piece)

@@ -27,11 +27,7 @@ fn Accepted.widen(edit self, wanted: Str, substitutions: [Substitution]) {
     @has(offered) == ((old self).has(offered) or allows(substitutions, wanted, offered))
   }
 
-  for done, each in substitutions {
-    invariant every offered: Text {
-      @has(offered) == ((old self).has(offered) or allows(substitutions[..done], wanted, offered))
-    }
-
+  for each in substitutions {
     if each.key is not none and each.key != wanted { continue }
     if each.cap is some(offered) { @values.add(offered) } else { @is_anything = true }
   }

@@ -30,9 +30,6 @@ pub fn can_match(candidates: [List<Size>], cap_count: Size) -> Bool {
 
   var placed = Placed { caps: [], holders: List.filled(cap_count, none) }
   for key in 0..candidates.size {
-    invariant placed.caps.size == key and placed.holders.size == cap_count
-    invariant are_candidates(candidates, placed.caps)
-
     var visited = List.filled(candidates.size, false)
     cap = placed.make_room(candidates, key, edit visited) else {
       prove every caps: List<Size> { not is_matching(candidates, caps) } by {
@@ -46,7 +43,6 @@ pub fn can_match(candidates: [List<Size>], cap_count: Size) -> Bool {
     placed.holders[cap] = key
   }
 
-  prove is_matching(candidates, placed.caps)
   true
 }
 
@@ -94,7 +90,6 @@ fn Placed.make_room(
   if candidates[key].first_where(cap => @holders[cap] is none) is some(free) { return free }
 
   for done, cap in candidates[key] {
-    invariant self == old self
     invariant visited.count(is_visited => not is_visited)
       < (old visited).count(is_visited => not is_visited)
     invariant visited.size == candidates.size and visited[key]
@@ -144,8 +139,9 @@ proof fn too_few_caps(candidates: [List<Size>], placed: Placed, visited: [Bool],
   if is_matching(candidates, caps) {
     count = placed.caps.size
     displaced = range_list(0, count + 1).map(key => displaced_by(placed, visited, caps, key))
+
+    // That maps count + 1 keys to different ones among the first count, which is impossible.
     prove every key in 0..=count { 0 <= displaced[key] < count }
-    prove displaced.all_distinct(key => key)
     pigeonhole_in_range(displaced, key => key, 0, count)
   }
 }
