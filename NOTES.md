@@ -19,3 +19,27 @@ SPEC.md is silent on these. Each says what the program does until the owner deci
 6. Nobody else can edit my layouts, kits or prices, and only moderators say which substitutions
    are acceptable.
 7. What the service said it saved is still there after a crash.
+
+## Other rules
+- Labels and row shapes are free text, and are compared exactly, so "Esc" isn't "ESC". One with a
+  space at either end is refused.
+- A substitution goes one way, and two don't chain. A cap whose row shape and label both differ needs
+  both to be allowed, by the same tolerance or by two.
+- Among combinations of the same price, the one with fewer kits wins, and then the one whose kits
+  come earlier on the shortlist. Substitutions play no part in that.
+- From the kits that it buys, a plan uses the fewest substitutions. A row shape and a label count as
+  one each.
+- The missing keys are as few as can be left bare with every shortlisted kit. Where keys compete for
+  a cap, the one that it fits best gets it, other things being equal.
+- A layout isn't saved if its default arrangement overlaps, or if a choice overlaps itself or a fixed
+  key. Other choices of different options may overlap, and are refused only when selected together.
+- Keys that only touch don't overlap.
+- A plan isn't saved, and uses the catalog as it is at one moment. An unknown kit, tolerance, option
+  or choice gets 422, and is never skipped.
+- Of two edits to the same thing, the later one wins.
+- Moderators and admins can give a role up to their own, to someone who is below them. So only an
+  admin can demote a moderator.
+- A former vendor's kits stay listed. They can withdraw them, but not edit them.
+- A member who leaves takes their layouts and kits with them, but not the tolerances that they
+  defined. Leaving needs their `password` if they logged in more than ten minutes ago.
+- Going over a quota gets 409, and more than 16 requests at once from one account get 429.

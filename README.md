@@ -1,3 +1,98 @@
 # Keyboard Layouts And Keycaps
 
-An HTTP catalog of keyboard layouts, and of the keycap kits that cover them.
+An HTTP catalog of keyboard layouts and keycap kits. A member picks a layout, its optional
+arrangements, a few kits and the substitutions that they'd put up with. They get the cheapest
+combination of those kits with a cap for every key, or else the keys that are missing.
+
+## Running it
+
+    stet build
+    ADMIN_NAME=root ADMIN_PASSWORD='a long password' tmp/main
+
+It listens on 127.0.0.1:8080 and keeps its data in data/. HOST, PORT and DATA change those. The two
+ADMIN settings add the first admin, who can do everything in this example:
+
+```sh
+api() { curl -s "127.0.0.1:8080$1" -H "Authorization: Bearer $TOKEN" --json "$2"; }
+field() { sed -E "s/.*\"$1\":\"([^\"]*)\".*/\1/"; }
+
+TOKEN=$(curl -s 127.0.0.1:8080/login --json '{"name": "root", "password": "a long password"}' | field token)
+
+LAYOUT=$(api /layouts '{"name": "Tiny",
+  "keys": [{"x": 0, "y": 0, "width": 1.25, "row": "R4", "label": "Win"}],
+  "options": [{"name": "space", "choices": [
+    {"name": "whole", "keys": [{"x": 1.25, "y": 0, "width": 4.5, "row": "R4", "label": ""}]},
+    {"name": "split", "keys": [{"x": 1.25, "y": 0, "width": 2.25, "row": "R4", "label": ""},
+                               {"x": 3.5, "y": 0, "width": 2.25, "row": "R4", "label": ""}]}]}]}' | field id)
+
+KIT=$(api /kits '{"name": "Mods", "shop": "Caps & Co", "price": 24.50, "caps": [
+  {"width": 1.25, "row": "R4", "label": "Super"},
+  {"width": 2.25, "row": "R4", "label": "", "quantity": 2}]}' | field id)
+
+SUPER=$(api /tolerances '{"name": "Super for Win", "labels": [{"key": "Win", "cap": "Super"}]}' | field id)
+
+# Not covered: Win and the whole space bar are missing.
+api /layouts/$LAYOUT/plan '{"kits": ["'$KIT'"]}'
+
+# Covered, for 24.50.
+api /layouts/$LAYOUT/plan '{"kits": ["'$KIT'"], "tolerances": ["'$SUPER'"], "choices": {"space": "split"}}'
+```
+
+## Routes
+
+| Route | Who | What |
+|-|-|-|
+| `POST /join`, `POST /login` | anyone | Take `name` and `password`, and return a bearer `token` |
+| `GET /me`, `POST /logout`, `DELETE /me` | member | Their id and role, logging out, and leaving |
+| `PUT /members/:id/role` | moderator | Sets `role` to `member`, `vendor`, `moderator` or `admin` |
+| `GET /layouts`, `/kits`, `/tolerances` | anyone | A page of `items`. Takes `?limit=`, and `?from=` with the last page's `next` |
+| `GET /layouts/:id`, `/kits/:id`, `/tolerances/:id` | anyone | The whole of one |
+| `POST /layouts` | member | Defines a layout |
+| `POST /kits` | vendor | Lists a kit |
+| `PUT /layouts/:id`, `/kits/:id` | its owner | Replaces it, from a body like the POST's |
+| `DELETE /layouts/:id`, `/kits/:id` | its owner, or a moderator | Removes it |
+| `POST /tolerances`, `PUT` or `DELETE /tolerances/:id` | moderator | Defines acceptable substitutions |
+| `POST /layouts/:id/arrangement` | anyone | The `keys` for some `choices` |
+| `POST /layouts/:id/plan` | member | What to buy, given `kits`, and optionally `choices` and `tolerances` |
+| `GET /healthz` | anyone | Whether the server is up |
+
+Each role includes those before it. A refusal has an `error` code, a `message`, and often the `field`
+at fault. Overlapping keys get 422 `overlap`.
+
+- **Keys and caps** are measured in units, where a letter key is 1 by 1, to three decimal places.
+  `x` and `y` are a key's top left corner. `height` and a cap's `quantity` default to 1.
+- **An option** takes its first choice unless `choices` names another.
+- **A tolerance** has `labels` and `rows`, which are lists of `{"key": …, "cap": …}`. Each lets a key
+  that asks for the first take a cap that has the second. A side that's left out stands for
+  anything, so `{"cap": ""}` accepts blank caps, and `{}` accepts any.
+- **A plan's** `result` is `covered` or `not_covered`. The first has the `total`, the `kits` to buy,
+  and `assignments`. Each of those has a `key`, its `cap` (with its `kit`, and its `line` in that kit's
+  `caps`, from 0), and what's `substituted`. The second has the `missing` keys.
+
+A layout has up to 300 keys in all, in up to 50 options of 20 choices. A kit has up to 500 caps, and
+a tolerance 200 substitutions of each kind. A plan takes up to 8 kits and 50 tolerances, and about a
+second at those limits. One account can have 200 layouts and 2,000 kits.
+
+## What's proved, and what isn't
+
+Proved, for any keys, kits and tolerances that the planner is given:
+- It never says that the kits fall short when some assignment would cover the board.
+- The kits that it picks can cover the board, the total is the sum of their prices, and no
+  combination that covers the board costs less.
+
+Also proved:
+- No two keys of an arrangement overlap, and keys that are apart aren't refused as overlapping.
+- Whatever the route, only its owner saves a layout or a kit, and only they or a moderator remove
+  it. Only a vendor saves a kit, and only a moderator changes a tolerance. This trusts the server
+  library's sign-in and store.
+
+Checked on every call: the final assignment comes from an unproved library. A proved check then
+makes sure that each key has a physical cap to itself, from a kit that's bought, of exactly its width
+and height, and with no substitution but those picked. If that ever failed, the reply would be a 500.
+
+Only tested:
+- That the check above passes, that the assignment has the fewest substitutions, and that the fewest
+  keys are called missing. These are compared with a search of every assignment, on small boards.
+- How ties in price are broken, and which keys an arrangement has.
+- The HTTP side: looking up the ids in a request, writing the reply, roles, quotas, racing requests,
+  and that saved data outlasts crashes and disk faults.
