@@ -90,8 +90,33 @@ pub fn Board.new(take keys: List<Key>) -> Board {
   Board { keys }
 }
 
-// Returns the fixed keys, followed by those of each option's selected or default choice.
+// The choice that a selection makes, or none if it names one that the option doesn't have.
+spec fn Option.selected(self, selection: Selection) -> Choice? {
+  name = selection.get(@name) else return @choices.first()
+  @choices.first_where(choice => choice.name == name)
+}
+
+spec fn Option.selected_keys(self, selection: Selection) -> [Key] {
+  if @selected(selection) is some(choice) { choice.keys } else { [] }
+}
+
+// The fixed keys, followed by those of each option's selected or default choice.
+pub spec fn Layout.selected_keys(self, selection: Selection) -> [Key] {
+  @keys + @options.flat_map(option => option.selected_keys(selection))
+}
+
+// Whether the layout has every option and choice that the selection names, and no two of the
+// selected keys overlap.
+pub spec fn Layout.can_arrange(self, selection: Selection) -> Bool {
+  (every name, _ in selection { @options.any(option => option.name == name) })
+    and (every option in @options { option.selected(selection) is not none })
+    and are_apart(@selected_keys(selection))
+}
+
 pub fn Layout.arrange(self, selection: Selection) -> Board {
+  claim succeeds == @can_arrange(selection)
+  claim if succeeds { result.keys == @selected_keys(selection) }
+
   for name, _ in selection {
     if not @options.any(option => option.name == name) {
       fail unknown(name, error.new(422, "the layout has no such option", code: "unknown_option"))
@@ -99,7 +124,9 @@ pub fn Layout.arrange(self, selection: Selection) -> Board {
   }
 
   var keys: List<Key> = copy @keys
-  for option in @options {
+  for done, option in @options {
+    invariant keys == @keys + @options[..done].flat_map(each => each.selected_keys(selection))
+
     name = selection.get(option.name) else option.choices[0].name
     choice = option.choices.first_where(each => each.name == name) else fail unknown(
       option.name,
