@@ -142,19 +142,59 @@ fn unknown(option: Str, take failure: error.Error) -> error.Error {
   error.with_field(failure, "choices.{option}")
 }
 
-// Fails unless the layout is fit for the catalog. Choices of different options may overlap, since
-// a member needn't select them together. But the defaults may not, and a choice that overlaps
-// itself or a fixed key could never be built.
-pub fn Layout.validate(self) {
+// Whether the layout is fit for the catalog. Choices of different options may overlap, since a
+// member needn't select them together. But the defaults may not, and a choice that overlaps itself
+// or a fixed key could never be built.
+spec fn Layout.is_fit(self) -> Bool {
+  @keys.size + @options.sum(option => option.choices.sum(choice => choice.keys.size)) <= 300
+    and are_apart(@keys + @options.flat_map(option => option.choices[0].keys))
+    and every option in @options {
+      every choice in option.choices { are_apart(@keys + choice.keys) }
+    }
+}
+
+fn Layout.validate(self) {
+  claim succeeds == @is_fit()
+
   key_count = @keys.size + @options.sum(option => option.choices.sum(choice => choice.keys.size))
   if key_count > max_keys {
     fail error.new(422, "a layout has at most {max_keys} keys in all", code: "too_many_keys")
   }
 
+  prove @selected_keys(Map()) == @keys + @options.flat_map(option => option.choices[0].keys)
   _ = @arrange(Map())
-  for option in @options {
-    for choice in option.choices {
+  prove are_apart(@keys)
+  for done, option in @options {
+    invariant every seen in @options[..done] {
+      every choice in seen.choices { are_apart(@keys + choice.keys) }
+    }
+
+    for at, choice in option.choices {
+      invariant every seen in option.choices[..at] { are_apart(@keys + seen.keys) }
+
       if not choice.keys.is_empty() { _ = Board(copy @keys + choice.keys) }
+      prove if choice.keys.is_empty() { @keys + choice.keys == @keys }
     }
   }
 }
+
+pub fn Layout.is_valid(self) -> Bool {
+  claim result == @is_fit()
+
+  @validate() catch _ { return false }
+  true
+}
+
+// Lets a route validate a layout before its change begins, and still prove `State.rules`.
+pub type Validated { layout: Layout }
+  claim @layout.is_fit()
+
+pub fn Validated.new(take layout: Layout) -> Validated {
+  claim succeeds == (old layout).is_fit()
+  claim if succeeds { result.value() == old layout }
+
+  layout.validate()
+  Validated { layout }
+}
+
+pub fn Validated.value(self) -> Layout { @layout }

@@ -5,7 +5,7 @@ import json { Json }
 import server/http { Anyone, Created, Reply, Request, Response, SignedIn }
 import server/verbs { Verbs }
 import ./access
-import ./layout { Key, Layout, Selection }
+import ./layout { Key, Layout, Selection, Validated }
 import ./paging { Listing, Wanted }
 import ./state { database, LayoutRow }
 
@@ -47,21 +47,21 @@ fn arrange(_: Anyone, id: Str, selected: Selected) -> Arrangement {
 }
 
 fn create(caller: SignedIn<Text>, request: Request, layout: Layout) -> Response {
-  layout.validate()
+  valid = Validated(layout)
   database.write(request, caller, (state, tx) => {
     id = tx.new_id()
-    row = LayoutRow { owner: tx.user_id, layout }
+    row = LayoutRow { owner: tx.user_id, layout: valid.value() }
     state.layouts.insert(id, row)
     Created(reply_for(id, row)).respond()
   })
 }
 
 fn update(caller: SignedIn<Text>, request: Request, id: Str, layout: Layout) -> Response {
-  layout.validate()
+  valid = Validated(layout)
   database.write(request, caller, (state, tx) => {
     var row = error.found(state.layouts.get(id))
     access.check_may_edit(tx, row.owner)
-    row.layout = layout
+    row.layout = valid.value()
     state.layouts.put(id, row)
     http.json_of(200, reply_for(id, row))
   })

@@ -57,6 +57,13 @@ pub State is saved_state.Stored {
     kept_layouts_by_owner = tx.keeps_rule("only its designer edits a layout", layouts_by_owner)
     proved require kept_layouts_by_owner
 
+    layouts_valid = layouts.all_changes(before.layouts, (_, _, new_row) => {
+      new_row is not some(row) or row.layout.is_valid()
+    })
+
+    kept_layouts_valid = tx.keeps_rule("a saved layout can be built", layouts_valid)
+    proved require kept_layouts_valid
+
     tx.guard_rule(
       "a member's layouts are within the quota",
       layouts.count_by(it => it.owner, tx.user_id) <= max_layouts_per_member,

@@ -2,7 +2,7 @@
 // would notice if a rule were weakened or removed.
 import ./access { Role }
 import ./kit { Cap }
-import ./layout { Key }
+import ./layout { Choice, Key, Option }
 
 // Returns whether the rules let `user_id` make this edit, starting from a State in which Ann has
 // one layout and one kit.
@@ -40,6 +40,26 @@ test "a moderator may remove someone's layout, but not edit it or take it over" 
   expect not is_allowed("mo", :moderator, state => {
     _ = state.layouts.update("0", row => { row.layout.name = "Other" })
   })
+}
+
+// Returns whether Ann may add an option whose second choice has a key at x, beside her key at 0.
+fn may_offer_key_at(x: layout.Position) -> Bool {
+  is_allowed("ann", :member, state => {
+    _ = state.layouts.update("0", row => {
+      extra = Choice { name: "extra", keys: [Key { ..row.layout.keys[0], x }] }
+      row.layout.options = [
+        Option { name: "corner", choices: [Choice { name: "blocker", keys: [] }, extra] },
+      ]
+    })
+  })
+}
+
+test "a layout that can't be built isn't saved, whether it's new or edited" {
+  expect may_offer_key_at(1) and not may_offer_key_at(0.999)
+
+  key = Key { x: 0, y: 0, width: 1, row: "R1", label: "Esc" }
+  crowded = LayoutRow { owner: "ann", layout: Layout { name: "Pad", keys: [key, key] } }
+  expect not is_allowed("ann", :member, state => state.layouts.put(each("0", "1"), crowded))
 }
 
 test "a member has at most 200 layouts" {
