@@ -53,7 +53,28 @@ fn make_plan(_: SignedIn<Text>, request: Request, id: Str, question: Question) -
   })
 }
 
+// Whether the catalog has all that the question names, and the selected keys don't overlap.
+spec fn is_answerable(state: State, layout_id: Str, question: Question) -> Bool {
+  state.layouts.row(layout_id) is some(row)
+    and row.layout.can_arrange(question.choices)
+    and (every id in question.kits { state.kits.row(id) is not none })
+    and (every id in question.tolerances { state.tolerances.row(id) is not none })
+}
+
+// Whether the build has just the keys, kits and tolerances that the question names, in its order.
+spec fn is_asked_about(build: Build, state: State, layout_id: Str, question: Question) -> Bool {
+  state.layouts.row(layout_id) is some(row)
+    and build.keys == row.layout.selected_keys(question.choices)
+    and build.kits.size == question.kits.size
+    and (every at, id in question.kits { state.kits.row(id)?.kit == build.kits[at] })
+    and build.tolerances.size == question.tolerances.size
+    and (every at, id in question.tolerances { state.tolerances.row(id) == build.tolerances[at] })
+}
+
 fn look_up(state: State, layout_id: Str, question: Question) -> Build {
+  claim succeeds == is_answerable(state, layout_id, question)
+  claim if succeeds { is_asked_about(result, state, layout_id, question) }
+
   board = error.found(state.layouts.get(layout_id)).layout.arrange(question.choices)
   var build = Build { keys: board.keys, kits: [], tolerances: [] }
   for at, id in question.kits {
