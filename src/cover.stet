@@ -35,6 +35,18 @@ pub spec fn are_different(pieces: [Piece]) -> Bool {
   }
 }
 
+// Different pieces take no more caps from a line than it has.
+pub proof fn line_isnt_overdrawn(kits: [Kit], pieces: [Piece], kit: Int, line: Int) {
+  require are_different(pieces), every piece in pieces { exists(kits, piece) }
+  require 0 <= kit < kits.size, 0 <= line < kits[kit].caps.size
+  claim pieces.count(piece => piece.kit == kit and piece.line == line)
+    <= kits[kit].caps[line].quantity
+
+  taken = pieces.filter(piece => piece.kit == kit and piece.line == line)
+  prove taken.all_distinct(piece => piece)
+  pigeonhole_in_range(taken, piece => piece.nth, 0, kits[kit].caps[line].quantity)
+}
+
 pub fn Build.cap(self, piece: Piece) -> Cap {
   proved require exists(@kits, piece)
 

@@ -7,7 +7,8 @@ import server/verbs { Verbs }
 import ./cheapest { Order }
 import ./cover { Build, Piece }
 import ./keycap { are_distinct, Label, Length, RowShape }
-import ./kit { Money }
+import ./fit
+import ./kit { Cap, Kit, Money }
 import ./kit_routes { KitSummary }
 import ./layout { Key, Selection }
 import ./plan { Difference }
@@ -96,15 +97,81 @@ fn look_up(state: State, layout_id: Str, question: Question) -> Build {
   build
 }
 
+// Whether a member who buys the kits that the reply lists, and follows its assignments, has a cap
+// that fits on every key. `kit_ids` are those of the build's kits.
+spec fn can_be_followed(reply: Covered, build: Build, kit_ids: [Text]) -> Bool {
+  reply.assignments.size == build.keys.size
+    and (every at, each in reply.assignments {
+      each.key == build.keys[at]
+        and reply.kits.any(listed => listed.id == each.cap.kit)
+        and cap_named(each.cap, build, kit_ids) is some(cap)
+        and fit.fits(each.key, cap, build.tolerances)
+        and tells_of(each, cap)
+    })
+}
+
+// The line of a kit that the reply sends the member to.
+spec fn cap_named(assigned: AssignedCap, build: Build, kit_ids: [Text]) -> Cap? {
+  (try build.kits.get(try kit_ids.find(assigned.kit))).caps.get(assigned.line)
+}
+
+// Whether an assignment describes this cap as it is, and owns up to each substitution.
+spec fn tells_of(assignment: Assignment, cap: Cap) -> Bool {
+  (key, shown) = (assignment.key, assignment.cap)
+  (shown.width, shown.height, shown.row, shown.label) == (cap.width, cap.height, cap.row, cap.label)
+    and assignment.substituted.has(:row) == (cap.row != key.row)
+    and assignment.substituted.has(:label) == (cap.label != key.label)
+}
+
+// Whether no line of a kit is put on more keys than it has caps.
+spec fn has_enough_caps(reply: Covered, build: Build, kit_ids: [Text]) -> Bool {
+  kit_ids.size == build.kits.size and every at, kit in build.kits {
+    every line, cap in kit.caps {
+      reply.assignments.count(each => each.cap.kit == kit_ids[at] and each.cap.line == line)
+        <= cap.quantity
+    }
+  }
+}
+
+// Whether the reply lists just the kits that `buys` marks, in the shortlist's order.
+spec fn lists(listed: [KitSummary], kits: [Kit], kit_ids: [Text], buys: [Bool]) -> Bool {
+  bought = range_list(0, kits.size).filter(at => buys.get(at) == true)
+  kit_ids.size == kits.size and listed.size == bought.size and every i, at in bought {
+    listed[i].id == kit_ids[at]
+      and listed[i].name == kits[at].name
+      and listed[i].shop == kits[at].shop
+      and listed[i].price == kits[at].price
+  }
+}
+
 fn describe(build: Build, kit_ids: [Text], order: Order, pieces: [Piece]) -> Covered {
   proved require cover.covers(build, order.buys, pieces)
+  proved require kit_ids.size == build.kits.size and kit_ids.all_distinct(id => id)
+  claim result.total == order.total
+  claim lists(result.kits, build.kits, kit_ids, order.buys)
+  claim result.kits.sum(listed => listed.price.units) == cheapest.cents(build.kits, order.buys)
+  claim can_be_followed(result, build, kit_ids)
+  claim has_enough_caps(result, build, kit_ids)
 
   var kits = List<KitSummary>(), assignments = List<Assignment>()
   for at, kit in build.kits {
     if order.buys[at] { kits.push(kit_routes.summarize(kit_ids[at], kit)) }
   }
 
+  prove every at in 0..build.kits.size {
+    if order.buys[at] { kits.any(listed => listed.id == kit_ids[at]) }
+  }
+
+  prove every at, id in kit_ids { kit_ids.find(id) == at }
   for at, piece in pieces {
+    invariant assignments.size == at
+    invariant every i, each in assignments {
+      each.key == build.keys[i]
+        and each.cap.kit == kit_ids[pieces[i].kit]
+        and each.cap.line == pieces[i].line
+        and tells_of(each, build.kits[pieces[i].kit].caps[pieces[i].line])
+    }
+
     (key, cap) = (build.keys[at], build.cap(piece))
     assigned = AssignedCap {
       kit: kit_ids[piece.kit],
@@ -116,6 +183,21 @@ fn describe(build: Build, kit_ids: [Text], order: Order, pieces: [Piece]) -> Cov
     }
 
     assignments.push(Assignment { key, cap: assigned, substituted: plan.differences(key, cap) })
+  }
+
+  prove every i, each in assignments {
+    cap_named(each.cap, build, kit_ids) == build.kits[pieces[i].kit].caps[pieces[i].line]
+  }
+
+  prove every at, kit in build.kits {
+    every line, cap in kit.caps {
+      assignments.count(each => each.cap.kit == kit_ids[at] and each.cap.line == line)
+        <= cap.quantity
+    }
+  } by {
+    prove assignments.count(each => each.cap.kit == kit_ids[at] and each.cap.line == line)
+      == pieces.count(piece => piece.kit == at and piece.line == line)
+    cover.line_isnt_overdrawn(build.kits, pieces, at, line)
   }
 
   Covered { total: order.total, kits, assignments }
