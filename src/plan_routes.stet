@@ -45,13 +45,45 @@ data AssignedCap {
 }
 
 fn make_plan(_: SignedIn<Text>, request: Request, id: Str, question: Question) -> Answer {
-  database.read(request, state => {
-    build = look_up(state, id, question)
-    match plan.plan_for(build) {
-      :covered(order, pieces) => :covered(describe(build, question.kits, order, pieces))
-      :missing(keys) => Answer.not_covered(NotCovered { missing: keys })
+  claim before answer(_, layout_id, asked) { layout_id == id and identical(asked, question) }
+  claim if succeeds {
+    any answer(_, _, _) returned reply { identical(reply, result) }
+  }
+
+  database.read(request, state => answer(state, id, question))
+}
+
+// These claims join the others, from the saved catalog to what the member reads.
+fn answer(state: State, layout_id: Str, question: Question) -> Answer {
+  claim succeeds == is_answerable(state, layout_id, question)
+  claim if look_up(state, layout_id, question) returns build {
+    if succeeds and result is :covered(reply) {
+      can_be_followed(reply, build, question.kits)
+        and has_enough_caps(reply, build, question.kits)
+        and reply.total.units == reply.kits.sum(listed => listed.price.units)
+        and every listed in reply.kits {
+          question.kits.has(listed.id) and state.kits.row(listed.id)?.kit.price == listed.price
+        }
     }
-  })
+  }
+
+  claim if look_up(state, layout_id, question) returns build {
+    every buys: List<Bool> {
+      every pieces: List<Piece> {
+        if cover.covers(build, buys, pieces) {
+          succeeds
+            and result is :covered(reply)
+            and reply.total.units <= cheapest.cents(build.kits, buys)
+        }
+      }
+    }
+  }
+
+  build = look_up(state, layout_id, question)
+  match plan.plan_for(build) {
+    :covered(order, pieces) => :covered(describe(build, question.kits, order, pieces))
+    :missing(keys) => :not_covered(NotCovered { missing: keys })
+  }
 }
 
 // Whether the catalog has all that the question names, and the selected keys don't overlap.
