@@ -25,8 +25,8 @@ SPEC.md is silent on these. Each says what the program does until the owner deci
   space at either end is refused.
 - A substitution goes one way, and two don't chain. A cap whose row shape and label both differ needs
   both to be allowed, by the same tolerance or by two.
-- Among combinations of the same price, the one with fewer kits wins, and then the one whose kits
-  come earlier on the shortlist. Substitutions play no part in that.
+- Among combinations of the same price, the one with fewer kits wins, and then the one with the
+  earliest kit on the shortlist that the other lacks. Substitutions play no part in that.
 - From the kits that it buys, a plan uses the fewest substitutions. A row shape and a label count as
   one each.
 - The missing keys are as few as can be left bare with every shortlisted kit. Where keys compete for

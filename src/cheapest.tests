@@ -19,6 +19,10 @@ test "the kit that's cheapest by the key needn't be in the cheapest order" {
 test "a tie goes to fewer kits, and then to the earlier ones" {
   expect bought("A B", [kit_of("A", 5), kit_of("B", 5), kit_of("A B", 10)]) == [false, false, true]
   expect bought("A", [kit_of("B", 0), kit_of("A"), kit_of("A")]) == [false, true, false]
+
+  // The earliest kit that only one of them has decides, however late its others come.
+  kits = [kit_of("A B"), kit_of("A C"), kit_of("B D"), kit_of("C D")]
+  expect bought("A B C D", kits) == [true, false, false, true]
 }
 
 test "there's no order if a key is in none of the kits" {

@@ -22,6 +22,22 @@ test "a key gives up its own cap if that covers the board" {
   expect describe(build_of("Alt AltGr", [kit_of("Alt Option")], allowed)) == "Option Alt"
 }
 
+// Every key but the first has its very own cap, so leaving the first one bare would save two
+// substitutions on each key. Drawn boards are too small to make that tempting.
+test "every key takes two substitutions, if that's the only way to cover the board" {
+  count = each(2, 40)
+  keys = List.filled_by(count, at => Key { x: 0, y: 0, width: 1, row: "{at}", label: "{at}" })
+  caps = List.filled_by(count, at => Cap { width: 1, row: "{at + 1}", label: "{at + 1}" })
+  next = List.filled_by(count, at => Substitution { key: "{at}", cap: "{at + 1}" })
+  build = Build {
+    keys,
+    kits: [Kit { name: "Shifted", shop: "Shop", price: 10, caps }],
+    tolerances: [Tolerance { name: "Next", labels: next, rows: next }],
+  }
+
+  expect describe(build) == caps.map(cap => cap.label).join(" ")
+}
+
 test "an exact cap in a kit that isn't bought isn't used" {
   expect describe(build_of("Win", [kit_of("Win", 11), kit_of("Cmd")], [("Win", "Cmd")])) == "Cmd"
 }
@@ -35,46 +51,64 @@ test "the odd keys that no kit has are named" {
 // few, so that keys often compete for a cap and prices often tie.
 
 type Word = a | b | c
-data Shape { is_wide: Bool, is_high_row: Bool, label: Word }
+data Shape { is_wide: Bool, is_tall: Bool, row: Word, label: Word }
 type Few = Int where 1 <= it <= 2
-data SmallKit { price: Few, lines: [(Shape, Few); 3] }
-data Rule { is_for_rows: Bool, key: Word?, cap: Word? }
+type Cents = Int where 0 <= it <= 2
+type KeyNumber = Int where 0 <= it < 4
 
-fn Shape.width(self) -> keycap.Length {
-  if @is_wide { 1.25 } else { 1 }
+// Most lines are made from one of the keys, or the kits would seldom cover the board.
+type Line =
+  | exact(KeyNumber)
+  | relabeled(KeyNumber, Word)
+  | of_same_size(KeyNumber, Word, Word)
+  | unrelated(Shape)
+
+data SmallKit { price: Cents, lines: [(Line, Few); 3] }
+data Rule { key: Word?, cap: Word? }
+type Rules = List<Rule> where it.size <= 3
+data SmallTolerance { rows: Rules, labels: Rules }
+type SmallTolerances = List<SmallTolerance> where it.size <= 4
+
+fn Line.shape(self, keys: [Shape]) -> Shape {
+  match self {
+    :exact(at) => keys[at]
+    :relabeled(at, label) => Shape { ..keys[at], label }
+    :of_same_size(at, row, label) => Shape { ..keys[at], row, label }
+    :unrelated(shape) => shape
+  }
 }
 
-fn Shape.row(self) -> Text {
-  if @is_high_row { "a" } else { "b" }
+fn Shape.cap(self, quantity: Few = 1) -> Cap {
+  Cap {
+    width: if @is_wide { 1.25 } else { 1 },
+    height: if @is_tall { 2 } else { 1 },
+    row: @row.name,
+    label: @label.name,
+    quantity,
+  }
 }
 
-fn small_build(shapes: [Shape], kits: [SmallKit], rules: [Rule]) -> Build {
+// Each key has a place of its own, so that two of one shape can be told apart.
+fn Shape.key(self, at: Size) -> Key {
+  Cap { width, height, row, label, .. } = @cap()
+  Key { x: keycap.Units.units(at * 2_000), y: 0, width, height, row, label }
+}
+
+fn Rule.substitution(self) -> Substitution { Substitution { key: @key?.name, cap: @cap?.name } }
+
+fn small_build(shapes: [Shape], kits: [SmallKit], tolerances: [SmallTolerance]) -> Build {
   Build {
-    keys: shapes.map(it => Key {
-      x: 0,
-      y: 0,
-      width: it.width(),
-      row: it.row(),
-      label: it.label.name,
-    }),
+    keys: List.filled_by(shapes.size, at => shapes[at].key(at)),
     kits: kits.map(each => Kit {
       name: "Kit",
       shop: "Shop",
       price: kit.Money.units(each.price),
-      caps: each.lines.map(((it, quantity)) => Cap {
-        width: it.width(),
-        row: it.row(),
-        label: it.label.name,
-        quantity,
-      }),
+      caps: each.lines.map(((line, quantity)) => line.shape(shapes).cap(quantity)),
     }),
-    tolerances: rules.map(rule => {
-      swap = Substitution { key: rule.key?.name, cap: rule.cap?.name }
-      if rule.is_for_rows {
-        Tolerance { name: "T", rows: [swap] }
-      } else {
-        Tolerance { name: "T", labels: [swap] }
-      }
+    tolerances: tolerances.map(each => Tolerance {
+      name: "T",
+      rows: each.rows.map(rule => rule.substitution()),
+      labels: each.labels.map(rule => rule.substitution()),
     }),
   }
 }
@@ -90,69 +124,85 @@ fn model_swaps(rules: [Substitution], wanted: Str, offered: Str) -> Int? {
 
 // How many substitutions it takes to put the cap on the key, or none if it can't go there.
 fn model_fit(build: Build, key: Key, cap: Cap) -> Int? {
-  if key.width != cap.width { return none }
+  if key.width != cap.width or key.height != cap.height { return none }
   rows = try model_swaps(build.tolerances.flat_map(each => each.rows), key.row, cap.row)
   rows + try model_swaps(build.tolerances.flat_map(each => each.labels), key.label, cap.label)
 }
 
-// The fewest bare keys, and then the fewest substitutions, from the key `from` on.
-fn model_best(build: Build, from: Size, edit box: List<Cap>) -> (Int, Int) {
-  if from == build.keys.size { return (0, 0) }
-  skipping = model_best(build, from + 1, edit box)
+// The fewest bare keys, and then the fewest substitutions. `box` has each cap that's left, and how
+// many of it.
+fn model_best(build: Build, keys: [Key], edit box: List<(Cap, Int)>) -> (Int, Int) {
+  key = keys.first() else return (0, 0)
+  skipping = model_best(build, keys[1..], edit box)
   var best = (skipping.0 + 1, skipping.1)
   for at in 0..box.size {
-    swaps = model_fit(build, build.keys[from], box[at]) else continue
-    cap = box.remove(at)
-    rest = model_best(build, from + 1, edit box)
+    if box[at].1 == 0 { continue }
+    swaps = model_fit(build, key, box[at].0) else continue
+    box[at].1 -= 1
+    rest = model_best(build, keys[1..], edit box)
     best = min(best, (rest.0, rest.1 + swaps))
-    box.insert(at, cap)
+    box[at].1 += 1
   }
 
   best
 }
 
-fn model_buying(build: Build, is_bought: fn(Int) -> Bool) -> (Int, Int) {
-  var box = List<Cap>()
-  for at, each in build.kits {
-    if is_bought(at) {
-      for cap in each.caps { box.grow_by(cap.quantity, cap) }
-    }
-  }
-
-  model_best(build, 0, edit box)
+// `bought` has positions on the shortlist.
+fn model_buying(build: Build, keys: [Key], bought: [Int]) -> (Int, Int) {
+  var box = bought.flat_map(at => build.kits[at].caps.map(cap => (cap, Int(cap.quantity))))
+  model_best(build, keys, edit box)
 }
 
-fn model_cheapest(build: Build) -> Int? {
-  var totals = List<Int>()
+fn positions_where(count: Size, is_wanted: fn(Int) -> Bool) -> List<Int> {
+  List.filled_by(count, at => Int(at)).filter(is_wanted)
+}
+
+// The total and the kits of the order that wins: the cheapest, then the one with the fewest kits,
+// and then the one whose kits come first.
+fn model_order(build: Build) -> (Int, List<Int>)? {
+  var orders = List<(Int, Int, List<Int>)>()
   for mask in 0..1 << build.kits.size {
-    if model_buying(build, at => ((mask >> at) & 1) == 1).0 > 0 { continue }
-    var total = 0
-    for at, each in build.kits { total += ((mask >> at) & 1) * each.price.units }
-    totals.push(total)
+    bought = positions_where(build.kits.size, at => ((mask >> at) & 1) == 1)
+    if model_buying(build, build.keys, bought).0 > 0 { continue }
+    orders.push((bought.sum(at => build.kits[at].price.units), bought.size, bought))
   }
 
-  totals.min()
+  (total, _, bought) = try orders.min()
+  (total, bought)
 }
 
-test "a plan agrees with trying every assignment" (
-  shapes: [Shape; 4],
-  kits: [SmallKit; 3],
-  rules: [Rule; 4],
-) {
-  build = small_build(shapes, kits, rules)
+fn expect_same_as_model(build: Build) {
   match plan_for(build) {
-    :missing(keys) => {
-      expect model_cheapest(build) is none
-      expect keys.size == model_buying(build, _ => true).0
+    :missing(missing) => {
+      expect model_order(build) is none
+      expect missing == build.keys.filter(key => missing.has(key))
+
+      // As few keys are missing as can be, the others can all be covered at once, and leaving out
+      // other keys wouldn't save a substitution.
+      every_kit = positions_where(build.kits.size, _ => true)
+      (bare, swaps) = model_buying(build, build.keys, every_kit)
+      expect missing.size == bare
+      expect model_buying(build, build.keys.filter(key => not missing.has(key)), every_kit)
+        == (0, swaps)
     }
     :covered(order, pieces) => {
-      expect model_cheapest(build) == order.total.units
+      bought = positions_where(build.kits.size, at => order.buys[at])
+      expect model_order(build) == (order.total.units, bought)
       var swaps = 0
       for at, key in build.keys {
         swaps += model_fit(build, key, build.cap(pieces[at])) else panic("the cap doesn't fit")
       }
 
-      expect model_buying(build, at => order.buys[at]) == (0, swaps)
+      expect model_buying(build, build.keys, bought) == (0, swaps)
     }
   }
+}
+
+// It takes four kits for the first and the last to tie with the two between them.
+test "a plan agrees with trying every assignment" (
+  shapes: [Shape; 4],
+  kits: [SmallKit; 4],
+  tolerances: SmallTolerances,
+) {
+  expect_same_as_model(small_build(shapes, kits, tolerances))
 }
