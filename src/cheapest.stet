@@ -10,7 +10,18 @@ pub spec fn cents(kits: [Kit], buys: [Bool]) -> Int {
   range_list(0, kits.size).sum(at => if buys.get(at) == true { kits[at].price.units } else { 0 })
 }
 
-// Among orders of the same price, it prefers fewer kits, and then those earlier on the shortlist.
+// Among orders of the same price, fewer kits win, and then those earlier on the shortlist.
+pub spec fn wins_tie(a: [Bool], b: [Bool]) -> Bool {
+  (a_count, b_count) = (a.count(is_bought => is_bought), b.count(is_bought => is_bought))
+  a_count < b_count or (a_count == b_count and is_as_early(a, b))
+}
+
+// Whether the first kit that only one of them has, if there is one, is in `a`.
+pub spec fn is_as_early(a: [Bool], b: [Bool]) -> Bool {
+  if a.is_empty() or b.is_empty() { return true }
+  if a[0] == b[0] { is_as_early(a[1..], b[1..]) } else { a[0] }
+}
+
 pub fn cheapest_order(stock: Stock) -> Order? {
   claim if result is some(order) {
     order.total.units == cents(stock.build.kits, order.buys)
@@ -25,11 +36,53 @@ pub fn cheapest_order(stock: Stock) -> Order? {
     }
   }
 
+  claim every buys: List<Bool> {
+    every pieces: List<Piece> {
+      if covers(stock.build, buys, pieces)
+          and result is some(order)
+          and order.total.units == cents(stock.build.kits, buys) {
+        wins_tie(order.buys, buys)
+      }
+    }
+  }
+
   kits = stock.build.kits
-  orders = combinations(kits.size)
-    .map(buys => Order { buys, total: total_of(kits, buys) })
-    .sorted_by(order => (order.total.units, order.buys.count(is_bought => is_bought)))
+  all = combinations(kits.size).map(buys => Order { buys, total: total_of(kits, buys) })
+  prove every j in 0..all.size {
+    every i in 0..=j { is_as_early(all[i].buys, all[j].buys) }
+  }
+
+  orders = by_preference(all)
+  prove every buys: List<Bool> {
+    if buys.size == kits.size {
+      any order in orders { order.buys == buys }
+    }
+  }
+
+  prove every order in orders {
+    order.buys.size == kits.size and order.total.units == cents(kits, order.buys)
+  }
+
   orders.first_where(order => stock.is_covered_by(order.buys))
+}
+
+// The sort is stable, which keeps the earlier kits ahead.
+fn by_preference(orders: [Order]) -> List<Order> {
+  proved require every j in 0..orders.size {
+    every i in 0..=j { is_as_early(orders[i].buys, orders[j].buys) }
+  }
+
+  claim every order in orders { result.has(order) }
+  claim every order in result { orders.has(order) }
+  claim every j in 0..result.size {
+    every i in 0..=j {
+      result[i].total.units < result[j].total.units
+        or (result[i].total.units == result[j].total.units
+          and wins_tie(result[i].buys, result[j].buys))
+    }
+  }
+
+  orders.sorted_by(order => (order.total.units, order.buys.count(is_bought => is_bought)))
 }
 
 fn total_of(kits: [Kit], buys: [Bool]) -> Money {
@@ -50,6 +103,10 @@ fn combinations(count: Size) -> List<List<Bool>> {
   claim every buys in result { buys.size == count }
   claim every buys: List<Bool> {
     if buys.size == count { result.has(buys) }
+  }
+
+  claim every j in 0..result.size {
+    every i in 0..=j { is_as_early(result[i], result[j]) }
   }
 
   if count == 0 { return [[]] }

@@ -1,6 +1,6 @@
 // The answer to a member's question: what to buy and where each cap goes, or what's missing.
 import graph
-import ./cheapest { cents, Order }
+import ./cheapest { cents, Order, wins_tie }
 import ./cover { Build, covers, Piece, Stock }
 import ./kit { Cap }
 import ./layout { Key }
@@ -18,7 +18,9 @@ pub fn plan_for(build: Build) -> Plan {
   claim every buys: List<Bool> {
     every pieces: List<Piece> {
       if covers(build, buys, pieces) {
-        result is :covered(order, _) and order.total.units <= cents(build.kits, buys)
+        result is :covered(order, _)
+          and order.total.units <= cents(build.kits, buys)
+          and (order.total.units < cents(build.kits, buys) or wins_tie(order.buys, buys))
       }
     }
   }

@@ -79,6 +79,17 @@ fn answer(state: State, layout_id: Str, question: Question) -> Answer {
     }
   }
 
+  // So the rest of what `plan_for` claims, about ties and missing keys, holds for the reply too.
+  claim if look_up(state, layout_id, question) returns build {
+    if succeeds and plan.plan_for(build) returns planned {
+      match planned {
+        :covered(order, _) =>
+          result is :covered(reply) and lists(reply.kits, build.kits, question.kits, order.buys)
+        :missing(keys) => result is :not_covered(reply) and reply.missing == keys
+      }
+    }
+  }
+
   build = look_up(state, layout_id, question)
   match plan.plan_for(build) {
     :covered(order, pieces) => :covered(describe(build, question.kits, order, pieces))
