@@ -23,6 +23,21 @@ pub spec fn covers(build: Build, buys: [Bool], pieces: [Piece]) -> Bool {
     }
 }
 
+// Whether the whole shortlist covers the board but for the `bare` keys, which are those whose piece
+// is none.
+pub spec fn covers_all_but(build: Build, bare: [Key], pieces: [Piece?]) -> Bool {
+  pieces.size == build.keys.size
+    and bare
+      == range_list(0, pieces.size).filter(at => pieces[at] is none).map(at => build.keys[at])
+    and every key, placed in pieces {
+      if placed is some(piece) {
+        exists(build.kits, piece)
+          and fits(build.keys[key], build.kits[piece.kit].caps[piece.line], build.tolerances)
+          and every other in 0..key { pieces[other] != piece }
+      }
+    }
+}
+
 pub spec fn exists(kits: [Kit], piece: Piece) -> Bool {
   piece.kit < kits.size
     and piece.line < kits[piece.kit].caps.size

@@ -1,7 +1,7 @@
 // The answer to a member's question: what to buy and where each cap goes, or what's missing.
 import graph
 import ./cheapest { cents, Order, wins_tie }
-import ./cover { Build, covers, Piece, Stock }
+import ./cover { Build, covers, covers_all_but, Piece, Stock }
 import ./kit { Cap }
 import ./layout { Key }
 
@@ -25,38 +25,59 @@ pub fn plan_for(build: Build) -> Plan {
     }
   }
 
+  // Someone who finds caps for the missing keys won't then discover that another is missing.
+  claim if result is :missing(keys) {
+    any pieces: List<Piece?> { covers_all_but(build, keys, pieces) }
+  }
+
   stock = Stock(build)
   order = cheapest.cheapest_order(stock) else return :missing(bare_keys(stock))
   :covered(order, assign(stock, order.buys))
 }
 
-// The library's assignment isn't proved, so it's checked before anyone relies on it.
 fn assign(stock: Stock, buys: [Bool]) -> List<Piece> {
   proved require buys.size == stock.build.kits.size
   claim covers(stock.build, buys, result)
 
-  candidates = stock.candidates_in(buys)
-  proposed = closest_fit(stock, candidates)
   var pieces = List<Piece>()
-  for key, fitting in candidates {
-    at = proposed[key] else panic("the order covers every key")
-    if not fitting.has(at) or pieces.has(stock.pieces[at]) {
-      panic("a key's cap fits, and is its own")
-    }
-
-    pieces.push(stock.pieces[at])
+  for at in checked_fit(stock, stock.candidates_in(buys)) {
+    pieces.push(stock.pieces[at else panic("the order covers every key")])
   }
 
   pieces
 }
 
 fn bare_keys(stock: Stock) -> List<Key> {
+  claim any pieces: List<Piece?> { covers_all_but(stock.build, result, pieces) }
+
+  pieces = checked_fit(stock, stock.candidates).map(cap => cap.map(at => stock.pieces[at]))
   var bare = List<Key>()
-  for key, cap in closest_fit(stock, stock.candidates) {
-    if cap is none { bare.push(stock.build.keys[key]) }
+  for key, piece in pieces {
+    invariant bare
+      == range_list(0, key).filter(at => pieces[at] is none).map(at => stock.build.keys[at])
+
+    if piece is none { bare.push(stock.build.keys[key]) }
   }
 
+  prove covers_all_but(stock.build, bare, pieces)
   bare
+}
+
+// The library's assignment isn't proved, so it's checked before anyone relies on it.
+fn checked_fit(stock: Stock, candidates: [List<Size>]) -> List<Size?> {
+  claim result.size == candidates.size
+  claim every key, cap in result {
+    if cap is some(at) { candidates[key].has(at) and not result[..key].has(cap) }
+  }
+
+  proposed = closest_fit(stock, candidates)
+  for key, cap in proposed {
+    if cap is some(at) and (not candidates[key].has(at) or proposed[..key].has(cap)) {
+      panic("a key's cap fits, and is its own")
+    }
+  }
+
+  proposed
 }
 
 // Returns a cap for as many keys as can have one, with as few substitutions as that allows. Just
