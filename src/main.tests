@@ -3,7 +3,9 @@ import json
 import tasks
 import server/access_test { Customer }
 import server/request_search
-import server/scenarios { Reply, TestClient, anonymous, as_user, day, kill, start, wait }
+import server/scenarios {
+  Call, Reply, TestClient, anonymous, as_user, day, kill, power_loss, start, wait,
+}
 
 fn with_server(scenario: fn()) {
   scenarios.run(main, settings: ["ADMIN_NAME=root", "ADMIN_PASSWORD=root password"], scenario)
@@ -376,6 +378,88 @@ test "a plan that races with a vendor's edit sees the old kit or the new one" wi
     }
 
     expect ask(ann, ids.pad, [ids.base, ids.win]).json_at("total") == "82.00"
+  })
+}
+
+// Faults
+
+// Sends one change under faults, and then cuts the power. `look` reads what the change is about,
+// which goes from `was` to `now`. A change that wasn't acknowledged may have been saved or not.
+fn expect_kept(change: Call, acknowledged: Int, was: Str, now: Str, look: fn() -> Text) {
+  expect look() == was
+  reply = simulate(() => change.send())
+  restart_after_power_loss()
+  seen = look()
+  expect seen == now or (seen == was and reply.end != :status(acknowledged))
+
+  // A retry finishes the job, or is told that it was done.
+  expect change.send().status() == acknowledged
+  restart_after_power_loss()
+  expect look() == now
+}
+
+fn restart_after_power_loss() {
+  power_loss()
+  start([])
+}
+
+fn repeatable(client: TestClient, method: Str, path: Str, body: Str = "") -> Call {
+  client.with_header("idempotency-key", "key").new_request(method, path, body)
+}
+
+test "whatever fails, an acknowledged price is the one in the next plan" with scenarios {
+  with_server(() => {
+    ids = fill_catalog()
+    cheaper = base_kit.replace("80.50", "70")
+    change = repeatable(ids.vendor, "PUT", "/kits/{ids.base}", cheaper)
+    expect_kept(change, 200, was: "86.50", now: "76.00", () => {
+      ask(ids.vendor, ids.pad, [ids.base, ids.win]).json_at("total")
+    })
+  })
+}
+
+test "whatever fails, what was acknowledged as deleted stays deleted" with scenarios {
+  with_server(() => {
+    ids = fill_catalog()
+    paths = ["/layouts/{ids.pad}", "/kits/{ids.base}", "/tolerances/{ids.super_for_win}"]
+    (at, now) = each((0, "404 200 200"), (1, "200 404 200"), (2, "200 200 404"))
+    expect_kept(
+      repeatable(log_in("root"), "DELETE", paths[at]),
+      204,
+      was: "200 200 200",
+      now,
+      () => {
+        paths.map(path => "{anonymous().get(path).status()}").join(" ")
+      },
+    )
+  })
+}
+
+test "whatever fails, an acknowledged change of role holds" with scenarios {
+  with_server(() => {
+    (was, now) = each(("member", "vendor"), ("moderator", "member"))
+    vi = sign_up_as(was, "vi")
+    path = "/members/{vi.get("/me").text_at("id")}/role"
+    change = repeatable(log_in("root"), "PUT", path, json.object().put("role", now).finish())
+    expect_kept(change, 204, was, now, () => {
+      role = vi.get("/me").text_at("role")
+      expect vi.post("/kits", win_kit).status() == if role == "member" { 403 } else { 201 }
+      role
+    })
+  })
+}
+
+test "whatever fails, a member who leaves goes with all of their rows, or stays with them"
+    with scenarios {
+  with_server(() => {
+    ids = fill_catalog()
+    reply = simulate(() => ids.vendor.delete("/me"))
+    restart_after_power_loss()
+    wait(1m)
+    paths = ["/layouts/{ids.pad}", "/kits/{ids.base}", "/kits/{ids.win}"]
+    seen = (ids.vendor.get("/me").status(), paths.map(path => anonymous().get(path).status()))
+    expect seen == (401, [404, 404, 404])
+      or (seen == (200, [200, 200, 200]) and reply.end is not :status(204))
   })
 }
 
