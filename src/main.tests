@@ -381,6 +381,52 @@ test "a plan that races with a vendor's edit sees the old kit or the new one" wi
   })
 }
 
+// Limits
+
+// Calls `meanwhile` while the member has this many plans open, and expects each to be answered.
+fn while_asking(member: TestClient, ids: Catalog, count: Size, meanwhile: concurrent fn()) {
+  slow = member.with_slow_body(4s)
+  (plans, _) = tasks.all(
+    () => tasks.map_index(count, _ => ask(slow, ids.pad, [ids.base])),
+    () => {
+      wait(1s)
+      meanwhile()
+    },
+  )
+  expect plans.all(plan => plan.status() == 200)
+}
+
+test "an account's 17th request at once gets 429, and nobody else's does" with scenarios {
+  with_server(() => {
+    (ann, bo, ids) = (sign_up("ann"), sign_up("bo"), fill_catalog())
+    other_session = log_in("ann")
+    while_asking(ann, ids, 15, () => { expect ask(ann, ids.pad, [ids.base]).status() == 200 })
+    while_asking(ann, ids, 16, () => {
+      expect ask(ann, ids.pad, [ids.base]).status() == 429
+      expect other_session.post("/layouts", pad).status() == 429
+      expect ask(bo, ids.pad, [ids.base]).status() == 200
+    })
+
+    expect ask(ann, ids.pad, [ids.base]).status() == 200
+    expect ann.get("/layouts").int_at("items.size") == 1
+  })
+}
+
+test "only one of several requests gets a member's last layout" with scenarios {
+  with_server(() => {
+    ann = sign_up("ann")
+    ids = List.filled_by(199, _ => add(ann, "/layouts", pad))
+    replies = tasks.map_index(3, _ => ann.post("/layouts", pad))
+    expect replies.map(reply => reply.status()).sorted() == [201, 409, 409]
+
+    // At the quota she can still edit and delete, and it's hers alone.
+    expect sign_up("bo").post("/layouts", pad).status() == 201
+    expect ann.put("/layouts/{ids[0]}", pad).status() == 200
+    expect ann.delete("/layouts/{ids[0]}").status() == 204
+    expect ann.post("/layouts", pad).status() == 201
+  })
+}
+
 // Faults
 
 // Sends one change under faults, and then cuts the power. `look` reads what the change is about,
