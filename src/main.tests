@@ -45,6 +45,15 @@ test "staff give roles up to their own, to those below them" with scenarios {
   })
 }
 
+test "only an admin demotes a moderator" with scenarios {
+  with_server(() => {
+    (mo, peer) = (sign_up_as("moderator", "mo"), sign_up("peer"))
+    expect set_role(mo, peer, "moderator") == 204 and set_role(mo, peer, "member") == 403
+    expect set_role(log_in("root"), peer, "member") == 204
+    expect peer.post("/tolerances", super_for_win).status() == 403
+  })
+}
+
 test "an old session needs the password to delete the account" with scenarios {
   with_server(() => {
     ann = sign_up("ann")
@@ -250,6 +259,38 @@ test "a member's layouts and kits go when they leave" with scenarios {
   })
 }
 
+test "a kit that's listed as its vendor leaves doesn't outlast them" with scenarios {
+  with_server(() => {
+    vi = sign_up_as("vendor", "vi")
+    statuses = simulate(only: [], () => tasks.map_index(3, i => {
+      (if i == 1 { vi.delete("/me") } else { vi.post("/kits", base_kit) }).status()
+    }))
+
+    wait(1m)
+    expect statuses is [201 | 401, 204, 201 | 401]
+    expect anonymous().get("/kits").int_at("items.size") == 0
+  })
+}
+
+test "an edit that's still arriving when its vendor is demoted isn't saved" with scenarios {
+  with_server(() => {
+    (vi, root) = (sign_up_as("vendor", "vi"), log_in("root"))
+    path = "/kits/{add(vi, "/kits", base_kit)}"
+
+    // After 3 s, the library checks the sign-in again, and drops the request before its handler.
+    (delay, refusal) = each((2s, 403), (4s, 503))
+    (edited, demoted) = tasks.all(
+      () => vi.with_slow_body(delay).put(path, base_kit.replace("80.50", "1")),
+      () => {
+        wait(1s)
+        set_role(root, vi, "member")
+      },
+    )
+    expect demoted == 204 and edited.status() == refusal
+    expect anonymous().get(path).json_at("price") == "80.50"
+  })
+}
+
 // Tolerances
 
 const super_for_win = `{"name":"Super for Win","labels":[{"key":"Win","cap":"Super"}]}`
@@ -265,6 +306,16 @@ test "only moderators define tolerances, and anyone can read them" with scenario
     expect log_in("root").put(path, super_for_win.replace(`"Super"`, `"Cmd"`)).status() == 200
     expect anonymous().get(path).text_at("labels.0.cap") == "Cmd"
     expect mo.delete(path).status() == 204 and mo.put(path, super_for_win).status() == 404
+  })
+}
+
+test "a moderator's tolerances stay when they leave" with scenarios {
+  with_server(() => {
+    mo = sign_up_as("moderator", "mo")
+    path = "/tolerances/{add(mo, "/tolerances", super_for_win)}"
+    expect mo.delete("/me").status() == 204
+    wait(1m)
+    expect anonymous().get(path).status() == 200
   })
 }
 
@@ -334,6 +385,35 @@ test "a tolerance saves a kit, and the plan says what's substituted" with scenar
     expect plan.text_at("assignments.1.cap.label") == "Super"
     expect plan.json_at("assignments.1.substituted") == `["label"]`
     expect plan.json_at("assignments.0.substituted") == "[]"
+  })
+}
+
+// The claims on `answer` end at its result, so this is what holds the JSON's names and numbers.
+test "a plan's JSON has every field that README.md promises" with scenarios {
+  with_server(() => {
+    vi = sign_up_as("vendor", "vi")
+    key = `{"x":1.000,"y":0.500,"width":1.250,"height":2.000,"row":"R2","label":"Enter"}`
+    layout = add(vi, "/layouts", `{"name":"Enter","keys":[KEY]}`.replace("KEY", key))
+    kit = add(
+      vi,
+      "/kits",
+      `
+        {"name":"Tall","shop":"Odd Keys","price":4.5,"caps":[
+          {"width":1.25,"row":"R2","label":"Enter"},
+          {"width":1.25,"height":2,"row":"R3","label":"Return"}]}
+        `,
+    )
+    anything = add(log_in("root"), "/tolerances", `{"name":"Any","labels":[{}],"rows":[{}]}`)
+    expect ask(vi, layout, [kit]).body
+      == `{"result":"not_covered","missing":[KEY]}`.replace("KEY", key)
+
+    covered = `{"result":"covered","total":4.50,`
+      + `"kits":[{"id":"KIT","name":"Tall","shop":"Odd Keys","price":4.50}],`
+      + `"assignments":[{"key":KEY,`
+      + `"cap":{"kit":"KIT","line":1,"width":1.250,"height":2.000,"row":"R3","label":"Return"},`
+      + `"substituted":["row","label"]}]}`
+    expect ask(vi, layout, [kit], [anything]).body
+      == covered.replace("KEY", key).replace("KIT", kit)
   })
 }
 
