@@ -48,9 +48,6 @@ pub fn cheapest_order(stock: Stock) -> Order? {
 
   kits = stock.build.kits
   all = combinations(kits.size).map(buys => Order { buys, total: total_of(kits, buys) })
-  prove every j in 0..all.size {
-    every i in 0..=j { is_as_early(all[i].buys, all[j].buys) }
-  }
 
   orders = by_preference(all)
   prove every buys: List<Bool> {

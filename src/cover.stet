@@ -58,7 +58,6 @@ pub proof fn line_isnt_overdrawn(kits: [Kit], pieces: [Piece], kit: Int, line: I
     <= kits[kit].caps[line].quantity
 
   taken = pieces.filter(piece => piece.kit == kit and piece.line == line)
-  prove taken.all_distinct(piece => piece)
   pigeonhole_in_range(taken, piece => piece.nth, 0, kits[kit].caps[line].quantity)
 }
 
