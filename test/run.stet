@@ -56,6 +56,28 @@ fn largest_layout() -> Layout {
   Layout { name: long_name(0), keys, options }
 }
 
+// Each choice is tested against all of the fixed keys, and the rules do that again while other
+// writers wait. This is about the most work that 300 keys can make of it.
+fn hardest_layout_to_save() -> Layout {
+  keys = List.filled_by(key_count, at => Key {
+    x: 0,
+    y: at,
+    width: 1,
+    row: long_label(0),
+    label: long_label(at),
+  })
+
+  options = List.filled_by(50, option => Option {
+    name: long_name(option),
+    choices: List.filled_by(2, at => Choice {
+      name: long_name(at),
+      keys: [keys[200 + 2 * option + at]],
+    }),
+  })
+
+  Layout { name: long_name(0), keys: keys[..200], options }
+}
+
 fn largest_kit(number: Int) -> Kit {
   caps = List.filled_by(caps_per_kit, at => Cap {
     width: if at == 0 { number + 2 } else { 1 },
@@ -97,6 +119,7 @@ fn main() {
   var api = web.Client { site: web.site(url) }, server = start()
   api.auth = web.bearer_from_secret(api.post_json<Session>("/login", json.encode(admin)).token, url)
 
+  _ = api.post_json<Saved>("/layouts", json.encode(hardest_layout_to_save()))
   layout = api.post_json<Saved>("/layouts", json.encode(largest_layout())).id
   var question = Question { kits: [], tolerances: [] }
   for number in 0..kit_count {
