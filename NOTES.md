@@ -29,8 +29,9 @@ SPEC.md is silent on these. Each says what the program does until the owner deci
   earliest kit on the shortlist that the other lacks. Substitutions play no part in that.
 - From the kits that it buys, a plan uses the fewest substitutions. A row shape and a label count as
   one each.
-- The missing keys are as few as can be left bare with every shortlisted kit. Where keys compete for
-  a cap, the one that it fits best gets it, other things being equal.
+- The missing keys are as few as can be left bare with every shortlisted kit, and the other keys can
+  all be covered at once. Where keys compete for a cap, the one that it fits best gets it, other
+  things being equal.
 - A layout isn't saved if its default arrangement overlaps, or if a choice overlaps itself or a fixed
   key. Other choices of different options may overlap, and are refused only when selected together.
 - Keys that only touch don't overlap.
@@ -39,7 +40,10 @@ SPEC.md is silent on these. Each says what the program does until the owner deci
 - Of two edits to the same thing, the later one wins.
 - Moderators and admins can give a role up to their own, to someone who is below them. So only an
   admin can demote a moderator.
+- A write that's still arriving when its sender is demoted isn't saved. It gets 403, or 503 if it
+  took over 3 s.
 - A former vendor's kits stay listed. They can withdraw them, but not edit them.
 - A member who leaves takes their layouts and kits with them, but not the tolerances that they
   defined. Leaving needs their `password` if they logged in more than ten minutes ago.
-- Going over a quota gets 409, and more than 16 requests at once from one account get 429.
+- Going over a quota gets 409, and more than 16 requests at once from one account get 429. Routes
+  that anyone may call aren't counted.

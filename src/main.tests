@@ -485,6 +485,7 @@ test "an account's 17th request at once gets 429, and nobody else's does" with s
       expect ask(ann, ids.pad, [ids.base]).status() == 429
       expect other_session.post("/layouts", pad).status() == 429
       expect ask(bo, ids.pad, [ids.base]).status() == 200
+      expect ann.get("/layouts").status() == 200  // A public route doesn't ask who is calling.
     })
 
     expect ask(ann, ids.pad, [ids.base]).status() == 200
