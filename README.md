@@ -75,24 +75,46 @@ second at those limits. One account can have 200 layouts and 2,000 kits.
 
 ## What's proved, and what isn't
 
-Proved, for any keys, kits and tolerances that the planner is given:
+**Proved of a plan,** for any saved catalog and any question:
+- It's made from the layout's fixed keys and those of each selected or default choice, and from just
+  the kits and tolerances that were named. Once the question has been read, the planner refuses it
+  only if it names something that doesn't exist, or if the selected keys overlap.
 - It never says that the kits fall short when some assignment would cover the board.
-- The kits that it picks can cover the board, the total is the sum of their prices, and no
-  combination that covers the board costs less.
+- The kits that it lists can cover the board, and have the catalog's ids, names, shops and prices.
+  The total is the sum of those prices, and no combination that covers the board costs less. A tie
+  goes to fewer kits, and then to the earlier ones.
 
-Also proved:
-- No two keys of an arrangement overlap, and keys that are apart aren't refused as overlapping.
+**Proved of layouts and saved data:**
+- An arrangement has just the fixed and selected keys, and no two of them overlap. Keys that are
+  apart aren't refused as overlapping.
+- Whatever the route, a layout isn't saved if its default arrangement overlaps, if a choice overlaps
+  itself or a fixed key, or if it has over 300 keys. Validation accepts every other layout.
 - Whatever the route, only its owner saves a layout or a kit, and only they or a moderator remove
-  it. Only a vendor saves a kit, and only a moderator changes a tolerance. This trusts the server
-  library's sign-in and store.
+  it. Only a vendor saves a kit, and only a moderator changes a tolerance.
 
-Checked on every call: the final assignment comes from an unproved library. A proved check then
-makes sure that each key has a physical cap to itself, from a kit that's bought, of exactly its width
-and height, and with no substitution but those picked. If that ever failed, the reply would be a 500.
+**Checked on every call:**
+- Which cap goes on which key is proposed by an unproved library, and then checked. If the check
+  ever failed, the reply would be a 500. It's proved that any plan which gets past it is right as
+  the member reads it:
+  - Every key is listed once, with a line of a kit that's bought, and no line is used more often
+    than its quantity. That cap has exactly the key's width and height, and no substitution but
+    those picked. The reply describes the cap as it is, and names each substitution.
+  - Or else the missing keys are keys of the board, and the shortlist covers all the others at once.
+- The quotas of layouts and kits are checked at every change.
 
-Only tested:
-- That the check above passes, that the assignment has the fewest substitutions, and that the fewest
-  keys are called missing. These are compared with a search of every assignment, on small boards.
-- How ties in price are broken, and which keys an arrangement has.
-- The HTTP side: looking up the ids in a request, writing the reply, roles, quotas, racing requests,
-  and that saved data outlasts crashes and disk faults.
+**Where the proofs stop.** They begin with a request that has been read, and end with the value that
+the plan's route returns, before it's written as JSON. They say nothing of a call that panics or
+runs out of time. They trust the server library's sign-in and store, and Stet's other libraries. The
+rules for saved data cover each row as it's written, and older rows aren't read again.
+
+**Only tested:**
+- That the library's assignment passes the check and has the fewest substitutions, and that the
+  fewest keys are called missing. These are compared with a search of every assignment, on drawn
+  boards of four keys and four kits.
+- The HTTP side: reading and writing JSON, each refusal's status and code, that the other routes
+  save and show what they were sent, who may give a role, leaving, and the 429 past 16 open
+  requests.
+- Races between edits, deletions, plans, a demotion and leaving.
+- That what was acknowledged outlasts crashes, power cuts and disk faults. That's simulated for a
+  new layout, a changed price, each kind of deletion, a change of role and leaving.
+- That the built server saves the largest layouts, kits and tolerances, and plans with them.
