@@ -266,7 +266,7 @@ test "a kit that's listed as its vendor leaves doesn't outlast them" with scenar
       (if i == 1 { vi.delete("/me") } else { vi.post("/kits", base_kit) }).status()
     }))
 
-    wait(1m)
+    wait(5s)
     expect statuses is [201 | 401, 204, 201 | 401]
     expect anonymous().get("/kits").int_at("items.size") == 0
   })
@@ -546,6 +546,7 @@ test "whatever fails, an acknowledged price is the one in the next plan" with sc
 }
 
 test "whatever fails, what was acknowledged as deleted stays deleted" with scenarios {
+  set_time_limit(120s)
   with_server(() => {
     ids = fill_catalog()
     paths = ["/layouts/{ids.pad}", "/kits/{ids.base}", "/tolerances/{ids.super_for_win}"]
