@@ -4,7 +4,7 @@ import tasks
 import server/access_test { Customer }
 import server/request_search
 import server/scenarios {
-  Call, Reply, TestClient, anonymous, as_user, day, kill, power_loss, start, wait,
+  Call, Reply, TestClient, anonymous, as_user, day, kill, power_loss, start, stored_rows, wait,
 }
 
 fn with_server(scenario: fn()) {
@@ -505,6 +505,32 @@ test "only one of several requests gets a member's last layout" with scenarios {
     expect ann.put("/layouts/{ids[0]}", pad).status() == 200
     expect ann.delete("/layouts/{ids[0]}").status() == 204
     expect ann.post("/layouts", pad).status() == 201
+  })
+}
+
+// All that the server keeps, including the library's own tables.
+fn stored_bytes() -> Int { stored_rows().sum(row => row.key.size + row.value.size) }
+
+// The JSON of a list with `count` copies of an item, in which N stands for the copy's position.
+fn numbered(item: Str, count: Size) -> Text {
+  "[{List.filled_by(count, at => item.replace("N", "{at}")).join(",")}]"
+}
+
+fn column_layout(key_count: Size) -> Text {
+  keys = numbered(`{"x":0,"y":N,"width":1,"row":"R1","label":"N"}`, key_count)
+  `{"name":"Column","keys":KEYS}`.replace("KEYS", keys)
+}
+
+test "saving one layout again and again doesn't take the room of many" with scenarios {
+  with_server(() => {
+    (ann, layout) = (sign_up("ann"), column_layout(300))
+    path = "/layouts/{add(ann, "/layouts", layout)}"
+    with_one = stored_bytes()
+    for i in 0..10 {
+      expect ann.with_header("idempotency-key", "key-{i}").put(path, layout).status() == 200
+    }
+
+    expect stored_bytes() < 2 * with_one
   })
 }
 
