@@ -534,6 +534,48 @@ test "saving one layout again and again doesn't take the room of many" with scen
   })
 }
 
+// Where each kind of thing is listed, and one that has `count` keys, caps or substitutions.
+fn catalog_samples(count: Size) -> List<(Text, Text)> {
+  caps = numbered(`{"width":1,"row":"R1","label":"N"}`, count)
+  labels = numbered(`{"cap":"N"}`, count)
+  [
+    ("/layouts", column_layout(count)),
+    ("/kits", `{"name":"Kit","shop":"Shop","price":1,"caps":CAPS}`.replace("CAPS", caps)),
+    ("/tolerances", `{"name":"Tolerance","labels":LABELS}`.replace("LABELS", labels)),
+  ]
+}
+
+fn send_twice(client: TestClient, method: Str, path: Str, body: Str = "") -> Reply {
+  call = client.with_header("idempotency-key", method).new_request(method, path, body)
+  (first, repeat) = (call.send(), call.send())
+  expect repeat.status() == first.status() and repeat.body == first.body
+  expect repeat.contains("x-already-done") and not first.contains("x-already-done")
+  first
+}
+
+type PartCount = Int where 1 <= it < 200
+
+test "a write of any size can be repeated, and leaves little behind once its row is gone" (
+  count: PartCount,
+) with scenarios {
+  with_server(() => {
+    (root, kind) = (log_in("root"), each(0..catalog_samples(1).size))
+    (list, body) = catalog_samples(count)[kind]
+    when_empty = stored_bytes()
+
+    created = send_twice(root, "POST", list, body)
+    path = "{list}/{created.text_at("id")}"
+    expect created.status() == 201 and created.body == root.get(path).body
+
+    edited = send_twice(root, "PUT", path, catalog_samples(count + 1)[kind].1)
+    expect edited.status() == 200 and edited.body == root.get(path).body
+    expect edited.body != created.body
+
+    expect send_twice(root, "DELETE", path).status() == 204
+    expect stored_bytes() <= when_empty + 3 * 1_000
+  })
+}
+
 // Faults
 
 // Sends one change under faults, and then cuts the power. `look` reads what the change is about,
