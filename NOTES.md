@@ -38,6 +38,8 @@ SPEC.md is silent on these. Each says what the program does until the owner deci
 - A plan isn't saved, and uses the catalog as it is at one moment. An unknown kit, tolerance, option
   or choice gets 422, and is never skipped.
 - Of two edits to the same thing, the later one wins.
+- A write that repeats an `idempotency-key` header within a day isn't done again, and gets the first
+  reply. An account can use 100,000 keys a day, and each takes under 1 KB, whatever was saved.
 - Moderators and admins can give a role up to their own, to someone who is below them. So only an
   admin can demote a moderator.
 - A write that's still arriving when its sender is demoted isn't saved. It gets 403, or 503 if it

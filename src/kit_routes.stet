@@ -2,11 +2,12 @@
 import error
 import format
 import json { Json }
-import server/http { Anyone, Created, Reply, Request, Response, SignedIn }
+import server/http { Anyone, Request, Response, SignedIn }
 import server/verbs { Verbs }
 import ./access { Vendor }
 import ./kit { Kit, Price }
 import ./paging { Listing, Wanted }
+import ./receipt
 import ./state { database, KitRow }
 
 pub fn add_routes(edit router: http.Router<Text>) {
@@ -40,24 +41,27 @@ fn show(_: Anyone, id: Str) -> KitReply {
 }
 
 fn create(vendor: Vendor, request: Request, kit: Kit) -> Response {
-  database.write(request, vendor.caller, (state, tx) => {
+  saved = database.write(request, vendor.caller, (state, tx) => {
     access.check_role(tx, :vendor)
     id = tx.new_id()
-    row = KitRow { owner: tx.user_id, kit }
-    state.kits.insert(id, row)
-    Created(reply_for(id, row)).respond()
+    state.kits.insert(id, KitRow { owner: tx.user_id, kit })
+    receipt.created(id)
   })
+
+  receipt.fill_in(saved, id => reply_for(id, KitRow { owner: vendor.caller.id, kit }))
 }
 
 fn update(vendor: Vendor, request: Request, id: Str, kit: Kit) -> Response {
-  database.write(request, vendor.caller, (state, tx) => {
+  saved = database.write(request, vendor.caller, (state, tx) => {
     access.check_role(tx, :vendor)
     var row = error.found(state.kits.get(id))
     access.check_may_edit(tx, row.owner)
     row.kit = kit
     state.kits.put(id, row)
-    http.json_of(200, reply_for(id, row))
+    receipt.updated(id)
   })
+
+  receipt.fill_in(saved, _ => reply_for(id, KitRow { owner: vendor.caller.id, kit }))
 }
 
 // Someone who is no longer a vendor can still withdraw their kits.

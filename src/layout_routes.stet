@@ -2,11 +2,12 @@
 import error
 import format
 import json { Json }
-import server/http { Anyone, Created, Reply, Request, Response, SignedIn }
+import server/http { Anyone, Request, Response, SignedIn }
 import server/verbs { Verbs }
 import ./access
 import ./layout { Key, Layout, Selection, Validated }
 import ./paging { Listing, Wanted }
+import ./receipt
 import ./state { database, LayoutRow }
 
 pub fn add_routes(edit router: http.Router<Text>) {
@@ -48,23 +49,26 @@ fn arrange(_: Anyone, id: Str, selected: Selected) -> Arrangement {
 
 fn create(caller: SignedIn<Text>, request: Request, layout: Layout) -> Response {
   valid = Validated(layout)
-  database.write(request, caller, (state, tx) => {
+  saved = database.write(request, caller, (state, tx) => {
     id = tx.new_id()
-    row = LayoutRow { owner: tx.user_id, layout: valid.value() }
-    state.layouts.insert(id, row)
-    Created(reply_for(id, row)).respond()
+    state.layouts.insert(id, LayoutRow { owner: tx.user_id, layout: valid.value() })
+    receipt.created(id)
   })
+
+  receipt.fill_in(saved, id => reply_for(id, LayoutRow { owner: caller.id, layout }))
 }
 
 fn update(caller: SignedIn<Text>, request: Request, id: Str, layout: Layout) -> Response {
   valid = Validated(layout)
-  database.write(request, caller, (state, tx) => {
+  saved = database.write(request, caller, (state, tx) => {
     var row = error.found(state.layouts.get(id))
     access.check_may_edit(tx, row.owner)
     row.layout = valid.value()
     state.layouts.put(id, row)
-    http.json_of(200, reply_for(id, row))
+    receipt.updated(id)
   })
+
+  receipt.fill_in(saved, _ => reply_for(id, LayoutRow { owner: caller.id, layout }))
 }
 
 fn delete(caller: SignedIn<Text>, request: Request, id: Str) -> Response {

@@ -13,6 +13,7 @@ import ./accounts
 import ./kit_routes
 import ./layout_routes
 import ./plan_routes
+import ./receipt
 import ./state { database }
 import ./tolerance_routes
 
@@ -38,6 +39,7 @@ fn main() {
   http_config = http.Config {
     max_body: 1 << 20,     // The largest layout takes about 300 KB, before any escapes.
     calls_per_tenant: 16,  // so that one member's plans can't fill the server
+    max_kept_response: receipt.max_bytes,
     staff_role: Role.moderator.rank,
     logged_params: ["id"],  // The log shows each write's :id, so it mustn't be a secret.
   }

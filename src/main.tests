@@ -570,6 +570,8 @@ test "a write of any size can be repeated, and leaves little behind once its row
     edited = send_twice(root, "PUT", path, catalog_samples(count + 1)[kind].1)
     expect edited.status() == 200 and edited.body == root.get(path).body
     expect edited.body != created.body
+    reused = root.with_header("idempotency-key", "PUT").put(path, body)
+    expect reused.status() == 409 and reused.text_at("error") == "key_reused"
 
     expect send_twice(root, "DELETE", path).status() == 204
     expect stored_bytes() <= when_empty + 3 * 1_000

@@ -2,10 +2,11 @@
 import error
 import format
 import json { Json }
-import server/http { Anyone, Created, Reply, Request, Response, Staff }
+import server/http { Anyone, Request, Response, Staff }
 import server/verbs { Verbs }
 import ./access
 import ./paging { Listing, Wanted }
+import ./receipt
 import ./state { database }
 import ./tolerance { Tolerance }
 
@@ -42,21 +43,25 @@ fn show(_: Anyone, id: Str) -> ToleranceReply {
 }
 
 fn create(caller: Staff<Text>, request: Request, tolerance: Tolerance) -> Response {
-  database.write(request, caller, (state, tx) => {
+  saved = database.write(request, caller, (state, tx) => {
     access.check_role(tx, :moderator)
     id = tx.new_id()
     state.tolerances.insert(id, tolerance)
-    Created(reply_for(id, tolerance)).respond()
+    receipt.created(id)
   })
+
+  receipt.fill_in(saved, id => reply_for(id, tolerance))
 }
 
 fn update(caller: Staff<Text>, request: Request, id: Str, tolerance: Tolerance) -> Response {
-  database.write(request, caller, (state, tx) => {
+  saved = database.write(request, caller, (state, tx) => {
     access.check_role(tx, :moderator)
     if not state.tolerances.has(id) { fail error.not_found() }
     state.tolerances.put(id, tolerance)
-    http.json_of(200, reply_for(id, tolerance))
+    receipt.updated(id)
   })
+
+  receipt.fill_in(saved, _ => reply_for(id, tolerance))
 }
 
 fn delete(caller: Staff<Text>, request: Request, id: Str) -> Response {
