@@ -388,6 +388,18 @@ test "a tolerance saves a kit, and the plan says what's substituted" with scenar
   })
 }
 
+test "a key's Ö takes a cap's Ö, even if one was sent as an O and two dots" with scenarios {
+  with_server(() => {
+    vi = sign_up_as("vendor", "vi")
+    layout = add(vi, "/layouts", pad.replace("Win", "\u{d6}"))
+    kit = add(vi, "/kits", base_kit.replace("Super", "O\u{308}"))
+    plan = ask(vi, layout, [kit])
+    expect plan.text_at("result") == "covered"
+    expect plan.json_at("assignments.1.substituted") == "[]"
+    expect plan.text_at("assignments.1.cap.label") == "O\u{308}"
+  })
+}
+
 // The claims on `answer` end at its result, so this is what holds the JSON's names and numbers.
 test "a plan's JSON has every field that README.md promises" with scenarios {
   with_server(() => {
