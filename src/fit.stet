@@ -1,4 +1,5 @@
 // Which caps may go on which keys.
+import unicode
 import ./kit { Cap }
 import ./layout { Key }
 import ./tolerance { Substitution, Tolerance }
@@ -6,16 +7,22 @@ import ./tolerance { Substitution, Tolerance }
 pub spec fn fits(key: Key, cap: Cap, tolerances: [Tolerance]) -> Bool {
   cap.width == key.width
     and cap.height == key.height
-    and (cap.row == key.row or any each in tolerances { allows(each.rows, key.row, cap.row) })
-    and (cap.label == key.label
+    and (are_same(cap.row, key.row)
+      or any each in tolerances { allows(each.rows, key.row, cap.row) })
+    and (are_same(cap.label, key.label)
       or any each in tolerances { allows(each.labels, key.label, cap.label) })
 }
 
 pub spec fn allows(substitutions: [Substitution], wanted: Str, offered: Str) -> Bool {
   any each in substitutions {
-    (each.key is none or each.key == wanted) and (each.cap is none or each.cap == offered)
+    (each.key is not some(key) or are_same(key, wanted))
+      and (each.cap is not some(cap) or are_same(cap, offered))
   }
 }
+
+// Whether Unicode says that two labels or row shapes are the same text. It can spell Ö as one
+// character, or as an O and two dots.
+pub spec fn are_same(a: Str, b: Str) -> Bool { unicode.nfc(a) == unicode.nfc(b) }
 
 // The labels, or the row shapes, that one key takes.
 type Accepted { is_anything: Bool = false, values: Set<Text> }

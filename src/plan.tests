@@ -1,3 +1,5 @@
+import random
+import unicode
 import ./kit { Kit }
 import ./samples { build_of, kit_of }
 import ./tolerance { Substitution, Tolerance }
@@ -205,4 +207,47 @@ test "a plan agrees with trying every assignment" (
   tolerances: SmallTolerances,
 ) {
   expect_same_as_model(small_build(shapes, kits, tolerances))
+}
+
+// Puts a dot above a word, in either of Unicode's spellings.
+fn with_dot(word: Str, edit rng: random.Rng) -> Text {
+  apart = "{word}\u{307}"
+  if rng.below(2) == 0 { apart } else { unicode.nfc(apart) }
+}
+
+fn add_dot(edit substitution: Substitution, edit rng: random.Rng) {
+  if substitution.key is some(word) { substitution.key = with_dot(word, edit rng) }
+  if substitution.cap is some(word) { substitution.cap = with_dot(word, edit rng) }
+}
+
+test "a plan doesn't depend on how each label and row shape is spelled" (
+  shapes: [Shape; 4],
+  kits: [SmallKit; 4],
+  tolerances: SmallTolerances,
+  seed: u64,
+) {
+  plain = small_build(shapes, kits, tolerances)
+  var dotted = copy plain, rng = random.new(seed)
+  for edit key in dotted.keys {
+    key.row = with_dot(key.row, edit rng)
+    key.label = with_dot(key.label, edit rng)
+  }
+
+  for edit listed in dotted.kits {
+    for edit cap in listed.caps {
+      cap.row = with_dot(cap.row, edit rng)
+      cap.label = with_dot(cap.label, edit rng)
+    }
+  }
+
+  for edit picked in dotted.tolerances {
+    for edit substitution in picked.rows { add_dot(edit substitution, edit rng) }
+    for edit substitution in picked.labels { add_dot(edit substitution, edit rng) }
+  }
+
+  match plan_for(plain) {
+    :covered(order, pieces) => expect plan_for(dotted) == :covered(order, pieces)
+    :missing(keys) => expect plan_for(dotted) is :missing(found)
+      and found.map(key => key.x) == keys.map(key => key.x)
+  }
 }

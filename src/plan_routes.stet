@@ -162,8 +162,8 @@ spec fn cap_named(assigned: AssignedCap, build: Build, kit_ids: [Text]) -> Cap? 
 spec fn tells_of(assignment: Assignment, cap: Cap) -> Bool {
   (key, shown) = (assignment.key, assignment.cap)
   (shown.width, shown.height, shown.row, shown.label) == (cap.width, cap.height, cap.row, cap.label)
-    and assignment.substituted.has(:row) == (cap.row != key.row)
-    and assignment.substituted.has(:label) == (cap.label != key.label)
+    and assignment.substituted.has(:row) == (not fit.are_same(cap.row, key.row))
+    and assignment.substituted.has(:label) == (not fit.are_same(cap.label, key.label))
 }
 
 // Whether no line of a kit is put on more keys than it has caps.
