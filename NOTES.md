@@ -21,8 +21,9 @@ SPEC.md is silent on these. Each says what the program does until the owner deci
 7. What the service said it saved is still there after a crash.
 
 ## Other rules
-- Labels and row shapes are free text, and are compared exactly, so "Esc" isn't "ESC". One with a
-  space at either end is refused.
+- Labels and row shapes are free text, and are compared exactly, so "Esc" isn't "ESC". But Unicode's
+  spellings of one text match (NFC), as Ö does an O with two dots. Each is saved and shown as it was
+  sent. One with a space at either end is refused.
 - A substitution goes one way, and two don't chain. A cap whose row shape and label both differ needs
   both to be allowed, by the same tolerance or by two.
 - Among combinations of the same price, the one with fewer kits wins, and then the one with the

@@ -115,7 +115,7 @@ pub fn Stock.new(take build: Build) -> Stock {
 
   pieces = unpack(build.kits)
   caps = pieces.map(piece => build.cap(piece))
-  candidates = build.keys.map(key => fit.fitting_caps(key, caps, build.tolerances))
+  candidates = fit.candidates(build.keys, caps, build.tolerances)
   Stock { build, pieces, candidates }
 }
 

@@ -10,6 +10,10 @@ const caps: List<Cap> = [
   Cap { width: 1.25, height: 2, row: "R4", label: "Win" },
 ]
 
+fn fitting_caps(key: Key, offered: [Cap], tolerances: [Tolerance]) -> List<Size> {
+  candidates([key], offered, tolerances)[0]
+}
+
 fn label_rule(key: Text?, cap: Text?) -> Tolerance {
   Tolerance { name: "Labels", labels: [Substitution { key, cap }] }
 }

@@ -2,7 +2,7 @@
 import graph
 import ./cheapest { cents, Order, wins_tie }
 import ./cover { Build, covers, covers_all_but, Piece, Stock }
-import ./kit { Cap }
+import ./fit { Form }
 import ./layout { Key }
 
 pub type Plan =
@@ -86,11 +86,12 @@ fn checked_fit(stock: Stock, candidates: [List<Size>]) -> List<Size?> {
 fn closest_fit(stock: Stock, candidates: [List<Size>]) -> List<Size?> {
   (key_count, cap_count) = (candidates.size, stock.pieces.size)
   misfit = u32(2 * key_count + 1)  // One bare key is worse than two substitutions on every key.
-  caps = stock.pieces.map(piece => stock.build.cap(piece))
+  keys = stock.build.keys.map(key => Form.of_key(key))
+  caps = stock.pieces.map(piece => Form.of_cap(stock.build.cap(piece)))
   var costs = List.filled(key_count * cap_count, misfit)
   for key, fitting in candidates {
     for at in fitting {
-      costs[key * cap_count + at] = u32(differences(stock.build.keys[key], caps[at]).size)
+      costs[key * cap_count + at] = u32(differences(keys[key], caps[at]).size)
     }
   }
 
@@ -107,7 +108,7 @@ fn closest_fit(stock: Stock, candidates: [List<Size>]) -> List<Size?> {
 pub type Difference = row | label
 
 // What's substituted when this cap goes on this key.
-pub fn differences(key: Key, cap: Cap) -> List<Difference> {
+pub fn differences(key: Form, cap: Form) -> List<Difference> {
   var found = List<Difference>()
   if cap.row != key.row { found.push(:row) }
   if cap.label != key.label { found.push(:label) }

@@ -1,6 +1,6 @@
 import random
 import unicode
-import ./kit { Kit }
+import ./kit { Cap, Kit }
 import ./samples { build_of, kit_of }
 import ./tolerance { Substitution, Tolerance }
 import ./keycap

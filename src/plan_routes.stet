@@ -7,7 +7,7 @@ import server/verbs { Verbs }
 import ./cheapest { Order }
 import ./cover { Build, Piece }
 import ./keycap { are_distinct, Label, Length, RowShape }
-import ./fit
+import ./fit { Form }
 import ./kit { Cap, Kit, Money }
 import ./kit_routes { KitSummary }
 import ./layout { Key, Selection }
@@ -225,7 +225,8 @@ fn describe(build: Build, kit_ids: [Text], order: Order, pieces: [Piece]) -> Cov
       label: cap.label,
     }
 
-    assignments.push(Assignment { key, cap: assigned, substituted: plan.differences(key, cap) })
+    substituted = plan.differences(Form.of_key(key), Form.of_cap(cap))
+    assignments.push(Assignment { key, cap: assigned, substituted })
   }
 
   prove every i, each in assignments {
