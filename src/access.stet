@@ -19,7 +19,15 @@ pub Role is Json
 // A caller who may list kits.
 pub type Vendor = verbs.HasRole<Text, vendor_rank>
 
-pub fn has_role(tx: Tx, role: Role) -> Bool { tx.role >= role.rank }
+pub fn has_role(tx: Tx, role: Role) -> Bool {
+  // The routes and `State.rules` both call this, so their proofs are only as good as it is. The
+  // numbers are the ranks in accounts that are already saved.
+  claim if role is :vendor { result == (tx.role >= 1) }
+  claim if role is :moderator { result == (tx.role >= 2) }
+  claim if role is :admin { result == (tx.role >= 3) }
+
+  tx.role >= role.rank
+}
 
 // A route's caller type has tested the role too, but the proofs of `State.rules` can't see that.
 pub fn check_role(tx: Tx, role: Role) {
