@@ -590,6 +590,20 @@ test "a write of any size can be repeated, and leaves little behind once its row
   })
 }
 
+test "each list's pages have all of its rows, once each" with scenarios {
+  with_server(() => {
+    (root, (list, body)) = (log_in("root"), each(catalog_samples(1)))
+    ids = List.filled_by(3, _ => add(root, list, body))
+    first = anonymous().get("{list}?limit=2")
+    last = anonymous().get("{list}?limit=2&from={first.text_at("next")}")
+    listed = [first, last].flat_map(page => {
+      List.filled_by(page.int_at("items.size"), at => page.text_at("items.{at}.id"))
+    })
+
+    expect listed == ids and last.json_at("next") == "null"
+  })
+}
+
 // Faults
 
 // Sends one change under faults, and then cuts the power. `look` reads what the change is about,
