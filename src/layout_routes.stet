@@ -43,6 +43,11 @@ data Selected is Json { choices: Selection = Map() }
 data Arrangement is Json { keys: List<Key> }
 
 fn arrange(_: Anyone, id: Str, selected: Selected) -> Arrangement {
+  claim before Layout.arrange(_, selection) { identical(selection, selected.choices) }
+  claim if succeeds {
+    any Layout.arrange(_, _) returned board { board.keys == result.keys }
+  }
+
   row = error.found(database.state().layouts.get(id))
   Arrangement { keys: row.layout.arrange(selected.choices).keys }
 }
