@@ -69,9 +69,9 @@ at fault. Overlapping keys get 422 `overlap`.
   and `assignments`. Each of those has a `key`, its `cap` (with its `kit`, and its `line` in that kit's
   `caps`, from 0), and what's `substituted`. The second has the `missing` keys.
 
-A layout has up to 300 keys in all, in up to 50 options of 20 choices. A kit has up to 500 caps, and
-a tolerance 200 substitutions of each kind. A plan takes up to 8 kits and 50 tolerances, and about a
-second at those limits. One account can have 200 layouts and 2,000 kits.
+A layout has at least one fixed key, and up to 300 keys in all, in up to 50 options of 20 choices. A
+kit has up to 500 caps, and a tolerance 200 substitutions of each kind. A plan takes up to 8 kits and
+50 tolerances, and about a second at those limits. One account can have 200 layouts and 2,000 kits.
 
 ## What's proved, and what isn't
 
@@ -88,7 +88,8 @@ second at those limits. One account can have 200 layouts and 2,000 kits.
 - An arrangement has just the fixed and selected keys, and no two of them overlap. Keys that are
   apart aren't refused as overlapping.
 - Whatever the route, a layout isn't saved if its default arrangement overlaps, if a choice overlaps
-  itself or a fixed key, or if it has over 300 keys. Validation accepts every other layout.
+  itself or a fixed key, or if it has over 300 keys. Validation accepts every other layout that has
+  been read, and reading refuses one that has no fixed key, repeats a name or is over a limit.
 - Whatever the route, only its owner saves a layout or a kit, and only they or a moderator remove
   it. Only a vendor saves a kit, and only a moderator changes a tolerance.
 
@@ -102,18 +103,20 @@ second at those limits. One account can have 200 layouts and 2,000 kits.
   - Or else the missing keys are keys of the board, and the shortlist covers all the others at once.
 - The quotas of layouts and kits are checked at every change.
 
-**Where the proofs stop.** They begin with a request that has been read, and end with the value that
-the plan's route returns, before it's written as JSON. They say nothing of a call that panics or
-runs out of time. They trust the server library's sign-in and store, and Stet's other libraries. The
-rules for saved data cover each row as it's written, and older rows aren't read again.
+**Where the proofs stop.** They begin with a request that has been read, and end with the plan or the
+arrangement that a route returns, before it's written as JSON. They say nothing of a call that panics
+or runs out of time. They trust the server library's sign-in and store, and Stet's other libraries,
+including the one that says which spellings are the same text. The rules for saved data cover each
+row as it's written, and older rows aren't read again.
 
 **Only tested:**
 - That the library's assignment passes the check and has the fewest substitutions, and that the
   fewest keys are called missing. These are compared with a search of every assignment, on drawn
   boards of four keys and four kits.
 - The HTTP side: reading and writing JSON, each refusal's status and code, that the other routes
-  save and show what they were sent, who may give a role, leaving, and the 429 past 16 open
-  requests.
+  save and show what they were sent, that an arrangement is of the layout that was named, the lists'
+  pages, who may give a role, leaving, and the 429 past 16 open requests.
+- That a repeated write gets its first reply, and that little is stored for that.
 - Races between edits, deletions, plans, a demotion and leaving.
 - That what was acknowledged outlasts crashes, power cuts and disk faults. That's simulated for a
   new layout, a changed price, each kind of deletion, a change of role and leaving.
