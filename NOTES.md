@@ -2,27 +2,10 @@
 
 ## Open questions
 SPEC.md is silent on these. Each says what the program does until the owner decides otherwise.
-- **Should sign-up be limited, and may staff remove an account?** Anyone can join, 600 times an hour
-  from one address, and each account can store about 60 MB of layouts. So six accounts fill a server
-  that has 512 MB, and then nobody can add anything (507). A moderator can only delete their layouts
-  one at a time. Invitations, or a quota in bytes, would make that harder.
 - **May a moderator make another?** Yes. So one who is demoted can be restored by an account that
   they promoted, and no route lists the moderators. It could be left to admins.
 - **May the last admin leave?** Yes, and anyone can then take their name, though not their role. It
   takes a restart with a new ADMIN_NAME to add another. Leaving could be refused.
-- **Can a password be changed or reset?** No, not even the admin's.
-- **May all of a layout's keys be in options?** No, one has to be fixed. So a pad that's either one
-  wide key or two narrow ones has to be two layouts. The rule could be that each arrangement has a key.
-- **Should labels that only look alike match?** No. If they differ in case, or by an invisible
-  character such as a zero-width space, the key is called missing unless a tolerance covers it.
-- **May a member buy a kit twice?** No. A shortlist names each kit once, and a repeat is refused.
-  So a plan may buy a dear kit where two of a cheap one would do.
-- **Who is a vendor?** Someone whom a moderator has made one. Anyone who joins is a member.
-- **Are there several currencies?** No. All prices are taken to be in the same one, without shipping.
-- **What about tall or L-shaped keys?** A key is an unrotated rectangle. It has a height too, which
-  has to match as its width does, or a 1×1 cap would pass for a numpad's 1×2 Enter. An ISO Enter is
-  entered as its 1.25×2 body with a row shape of its own, so its overhang isn't tested for overlap,
-  and a key under it is accepted. A second rectangle for each key would catch that.
 
 ## What must always hold
 1. Every key of my board gets a cap, and one physical cap never covers two keys.
@@ -34,11 +17,23 @@ SPEC.md is silent on these. Each says what the program does until the owner deci
 6. Nobody else can edit my layouts, kits or prices, and only moderators say which substitutions
    are acceptable.
 7. What the service said it saved is still there after a crash.
+8. My account is removed only by me, or by staff who outrank me, and nobody else's layouts or kits go
+   with it.
+9. Once I'm told that an account is removed or a password changed, the old password and tokens no
+   longer get in, even after a crash.
 
 ## Other rules
-- Labels and row shapes are free text, and are compared exactly, so "Esc" isn't "ESC". But Unicode's
-  spellings of one text match (NFC), as Ö does an O with two dots. Each is saved and shown as it was
-  sent. One with a space at either end is refused.
+- Anyone may join, as a member, and only the quotas limit what an account stores. A forgotten
+  password can't be reset.
+- Staff appoint vendors.
+- Prices are in one currency, without shipping.
+- A plan buys each kit once at most, and a shortlist that repeats one is refused.
+- A layout needs a fixed key.
+- A key is one unrotated rectangle whose height must match, so an ISO Enter's overhang isn't checked
+  for overlap.
+- Labels and row shapes are free text. Those that differ in case or by an invisible character don't
+  match. But Unicode's spellings of one text do (NFC), as Ö does an O with two dots. Each is saved
+  and shown as it was sent. One with a space at either end is refused.
 - A substitution goes one way, and two don't chain. A cap whose row shape and label both differ needs
   both to be allowed, by the same tolerance or by two.
 - Among combinations of the same price, the one with fewer kits wins, and then the one with the
@@ -61,9 +56,14 @@ SPEC.md is silent on these. Each says what the program does until the owner deci
 - A write that's still arriving when its sender is demoted isn't saved. It gets 403, or 503 if it
   took over 3 s.
 - A former vendor's kits stay listed. They can withdraw them, but not edit them.
-- A member who leaves takes their layouts and kits with them, within a few seconds, but not the
-  tolerances that they defined. Leaving needs their `password` if they logged in more than ten
-  minutes ago.
+- An account that leaves or is removed takes its layouts and kits with it, within a few seconds, but
+  not the tolerances that it defined. Its name is free, and whoever takes it inherits nothing.
+- Leaving needs the member's `password` if they logged in more than ten minutes ago.
+- Staff can remove an account even while the server refuses layouts with 507, and that frees its
+  room. Removing oneself, an equal or a superior gets 403, and an unknown id 404.
+- Only staff may list the members, and they see just each one's `id`, `name` and `role`.
+- A change of password ends all earlier tokens. A wrong old password gets 403, and a new one that
+  `/join` would refuse gets 400. Neither changes anything.
 - A label or a row shape has up to 64 bytes, and a name 200. A body of over 1 MiB gets 413.
 - A list that's given a `from` which it didn't issue starts at its first page.
 - Going over a quota gets 409, and more than 16 requests at once from one account get 429. Routes
