@@ -54,6 +54,16 @@ test "only an admin demotes a moderator" with scenarios {
   })
 }
 
+test "a demoted moderator can't be restored by another moderator" with scenarios {
+  with_server(() => {
+    (root, mo, ann) = (log_in("root"), sign_up_as("moderator", "mo"), sign_up("ann"))
+    expect set_role(mo, ann, "moderator") == 403 and ann.get("/me").text_at("role") == "member"
+    expect set_role(mo, ann, "vendor") == 204
+    expect set_role(root, ann, "moderator") == 204 and set_role(root, mo, "member") == 204
+    expect set_role(ann, mo, "moderator") == 403 and mo.get("/me").text_at("role") == "member"
+  })
+}
+
 test "an old session needs the password to delete the account" with scenarios {
   with_server(() => {
     ann = sign_up("ann")
