@@ -2,7 +2,7 @@
 // synced to a log on disk before its response is sent. The whole catalog is public.
 import server/saved_state { Tx }
 import server/store
-import ./access { has_role }
+import ./access { has_role, Role }
 import ./kit { Kit }
 import ./layout { Layout }
 import ./tolerance { Tolerance }
@@ -87,6 +87,9 @@ pub State is saved_state.Stored {
     by_moderator = tolerances.all_changes(before.tolerances, (_, _, _) => has_role(tx, :moderator))
     kept_by_moderator = tx.keeps_rule("only a moderator changes a tolerance", by_moderator)
     proved require kept_by_moderator
+
+    appoints_staff = tx.members.new_roles().any(given => given.role >= Role.moderator.rank)
+    tx.guard_rule("only an admin appoints staff", not appoints_staff or has_role(tx, :admin))
   }
 }
 

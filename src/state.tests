@@ -1,6 +1,6 @@
 // These tests break each rule in `State.rules` on purpose. The routes never do, so nothing else
 // would notice if a rule were weakened or removed.
-import ./access { Role }
+import server/members
 import ./kit { Cap }
 import ./layout { Choice, Key, Option }
 
@@ -102,6 +102,15 @@ test "only a moderator changes a tolerance" {
   tolerance = Tolerance { name: "Exact" }
   expect is_allowed("mo", :moderator, state => state.tolerances.put("0", tolerance))
   expect not is_allowed("ann", :vendor, state => state.tolerances.put("0", tolerance))
+}
+
+test "only an admin makes a moderator or an admin, whatever the library would permit" {
+  (giver, given) = (each(Role.all), each(Role.all))
+  var tx = saved_state.fake_tx("mo", Moment.epoch(), giver.rank)
+  ann = members.add_account(edit tx, "ann", members.no_password(), database)
+  members.set_role(edit tx, ann.id, given.rank, members.allowed_by_app(), database)
+  saved_state.run_rules(State {}, State {}, edit tx)
+  expect (tx.broken_rule is none) == (giver is :admin or given is :member | :vendor)
 }
 
 test "a removed member's rows are deleted, and nobody else's are" {
