@@ -2,8 +2,6 @@
 
 ## Open questions
 SPEC.md is silent on these. Each says what the program does until the owner decides otherwise.
-- **May a moderator make another?** Yes. So one who is demoted can be restored by an account that
-  they promoted, and no route lists the moderators. It could be left to admins.
 - **May the last admin leave?** Yes, and anyone can then take their name, though not their role. It
   takes a restart with a new ADMIN_NAME to add another. Leaving could be refused.
 
@@ -21,6 +19,7 @@ SPEC.md is silent on these. Each says what the program does until the owner deci
    with it.
 9. Once I'm told that an account is removed or a password changed, the old password and tokens no
    longer get in, even after a crash.
+10. Only an admin makes a moderator or an admin.
 
 ## Other rules
 - Anyone may join, as a member, and only the quotas limit what an account stores. A forgotten
@@ -51,8 +50,8 @@ SPEC.md is silent on these. Each says what the program does until the owner deci
 - Of two edits to the same thing, the later one wins.
 - A write that repeats an `idempotency-key` header within a day isn't done again, and gets the first
   reply. An account can use 100,000 keys a day, and each takes under 1 KB, whatever was saved.
-- Moderators and admins can give a role up to their own, to someone who is below them. So only an
-  admin can demote a moderator.
+- Staff can change the role only of someone below them. So a moderator makes and unmakes vendors,
+  only an admin demotes a moderator, and nobody demotes an admin.
 - A write that's still arriving when its sender is demoted isn't saved. It gets 403, or 503 if it
   took over 3 s.
 - A former vendor's kits stay listed. They can withdraw them, but not edit them.

@@ -44,7 +44,7 @@ api /layouts/$LAYOUT/plan '{"kits": ["'$KIT'"], "tolerances": ["'$SUPER'"], "cho
 |-|-|-|
 | `POST /join`, `POST /login` | anyone | Take `name` and `password`, and return a bearer `token` |
 | `GET /me`, `POST /logout`, `DELETE /me` | member | Their id and role, logging out, and leaving |
-| `PUT /members/:id/role` | moderator | Sets `role` to `member`, `vendor`, `moderator` or `admin` |
+| `PUT /members/:id/role` | moderator | Sets the `role` of someone below the caller to `member` or `vendor`. An admin may also give `moderator` or `admin` |
 | `GET /layouts`, `/kits`, `/tolerances` | anyone | A page of `items`. Takes `?limit=`, and `?from=` with the last page's `next` |
 | `GET /layouts/:id`, `/kits/:id`, `/tolerances/:id` | anyone | The whole of one |
 | `POST /layouts` | member | Defines a layout |

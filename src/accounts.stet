@@ -52,9 +52,10 @@ fn show_me(caller: SignedIn<Text>) -> Me {
 
 data NewRole is Json { role: Role }
 
-// The library lets staff give a role up to their own, to a member whom they outrank.
+// `as_staff` covers only members whom the caller outranks, so nobody can demote an admin.
 fn set_role(caller: Staff<Text>, request: Request, id: Str, new: NewRole) -> Response {
   database.write(request, caller, (_, tx) => {
+    if new.role is :moderator | :admin { access.check_role(tx, :admin) }
     members.set_role(edit tx, id, new.role.rank, members.as_staff(caller), database)
     http.empty(204)
   })

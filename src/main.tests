@@ -33,7 +33,7 @@ fn sign_up_as(role: Str, name: Str) -> TestClient {
 
 // Accounts
 
-test "staff give roles up to their own, to those below them" with scenarios {
+test "a moderator makes and unmakes vendors" with scenarios {
   with_server(() => {
     (mo, vi) = (sign_up_as("moderator", "mo"), sign_up("vi"))
     expect vi.get("/me").text_at("role") == "member"
@@ -41,14 +41,15 @@ test "staff give roles up to their own, to those below them" with scenarios {
     expect set_role(mo, vi, "vendor") == 204 and vi.get("/me").text_at("role") == "vendor"
     expect set_role(vi, sign_up("bo"), "vendor") == 403
     expect set_role(mo, vi, "admin") == 403 and set_role(mo, log_in("root"), "member") == 403
+    expect set_role(mo, vi, "member") == 204 and vi.get("/me").text_at("role") == "member"
     expect mo.put("/members/nobody/role", `{"role":"vendor"}`).status() == 404
   })
 }
 
 test "only an admin demotes a moderator" with scenarios {
   with_server(() => {
-    (mo, peer) = (sign_up_as("moderator", "mo"), sign_up("peer"))
-    expect set_role(mo, peer, "moderator") == 204 and set_role(mo, peer, "member") == 403
+    (mo, peer) = (sign_up_as("moderator", "mo"), sign_up_as("moderator", "peer"))
+    expect set_role(mo, peer, "member") == 403
     expect set_role(log_in("root"), peer, "member") == 204
     expect peer.post("/tolerances", super_for_win).status() == 403
   })
