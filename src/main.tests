@@ -74,6 +74,23 @@ test "an old session needs the password to delete the account" with scenarios {
   })
 }
 
+fn is_last_admin(reply: Reply) -> Bool {
+  reply.status() == 409 and reply.text_at("error") == "last_admin"
+}
+
+test "an admin may leave only while another remains" with scenarios {
+  with_server(() => {
+    (root, mo) = (log_in("root"), sign_up_as("moderator", "mo"))
+    path = "/layouts/{add(root, "/layouts", pad)}"
+    expect is_last_admin(root.delete("/me"))
+    wait(5s)
+    expect root.get("/me").text_at("role") == "admin" and root.get(path).status() == 200
+
+    expect set_role(root, mo, "admin") == 204 and root.delete("/me").status() == 204
+    expect is_last_admin(mo.delete("/me"))
+  })
+}
+
 // Layouts
 
 const pad = `
