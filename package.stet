@@ -8,3 +8,5 @@ limits src/main.stet
   may edit ($DATA or data) including $MORE_DATA
   // A change that skipped the proofs would make README.md's "whatever the route" false.
   nobody may use saved_state.Tx.skip_proof
+  // Each of these could take the last admin away, and the last would let anyone remove anyone.
+  nobody may use members.delete_account, members.disable, members.allowed_by_app

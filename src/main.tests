@@ -91,6 +91,95 @@ test "an admin may leave only while another remains" with scenarios {
   })
 }
 
+test "of two admins who leave at once, one stays" with scenarios {
+  with_server(() => {
+    admins = [log_in("root"), sign_up_as("admin", "mo")]
+    replies = simulate(only: [], () => tasks.map_index(2, i => admins[i].delete("/me")))
+    seen = [0, 1].map(i => (replies[i].status(), admins[i].get("/me").status()))
+    expect seen.sorted() == [(204, 401), (409, 200)] and replies.any(is_last_admin)
+  })
+}
+
+test "a member who becomes the only admin while they're leaving stays" with scenarios {
+  with_server(() => {
+    (root, ann) = (log_in("root"), sign_up("ann"))
+    (left, _) = tasks.all(
+      () => ann.with_slow_body(2s).call("DELETE", "/me", `{"password":"ann password"}`),
+      () => {
+        wait(1s)
+        expect set_role(root, ann, "admin") == 204 and root.delete("/me").status() == 204
+      },
+    )
+    expect is_last_admin(left) and ann.get("/me").text_at("role") == "admin"
+  })
+}
+
+table Person | first_role: Role {
+  root       | :admin
+  mo         | :moderator
+  may        | :moderator
+  val        | :vendor
+  ann        | :member
+}
+
+// A client for each Person, in their order.
+fn sign_up_everyone() -> List<TestClient> {
+  Person.all.map(person => {
+    if person is :root { log_in("root") } else { sign_up_as(person.first_role.name, person.name) }
+  })
+}
+
+type Act = give(Person, Role) | leave
+
+// A plain model of the accounts. It returns the status that the act should get.
+fn act_in_model(edit roles: Map<Person, Role>, caller: Person, act: Act) -> Int {
+  own = roles.get(caller) else return 401
+  match act {
+    :give(person, role) => {
+      if (own, role) is not (:admin, _) | (:moderator, :member | :vendor) { return 403 }
+      theirs = roles.get(person) else return 404
+      if theirs.rank >= own.rank { return 403 }
+      roles[person] = role
+    }
+    :leave => {
+      if own is :admin and roles.count((_, role) => role is :admin) == 1 { return 409 }
+      _ = roles.swap_remove(caller)
+    }
+  }
+
+  204
+}
+
+test "whatever people do, their roles follow the model and an admin remains" (
+  acts: List<(Person, Act)>,
+) with scenarios {
+  with_server(() => {
+    clients = sign_up_everyone()
+    ids = clients.map(client => client.get("/me").text_at("id"))
+    var roles = Map.of(Person.all, person => (person, person.first_role))
+    for (caller, act) in acts {
+      client = clients[Int(caller)]
+      reply = match act {
+        :give(person, role) => client.put(
+          "/members/{ids[Int(person)]}/role",
+          json.object().put("role", role.name).finish(),
+        )
+        :leave => client.delete("/me")
+      }
+
+      expect reply.status() == act_in_model(edit roles, caller, act)
+    }
+
+    shown = clients.map(client => {
+      me = client.get("/me")
+      if me.status() == 401 { none } else { Role.from_name(me.text_at("role")) }
+    })
+
+    expect shown.has(some(:admin))
+    expect shown == Person.all.map(person => roles.get(person))
+  })
+}
+
 // Layouts
 
 const pad = `
