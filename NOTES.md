@@ -1,9 +1,7 @@
 # Notes
 
 ## Open questions
-SPEC.md is silent on these. Each says what the program does until the owner decides otherwise.
-- **May the last admin leave?** Yes, and anyone can then take their name, though not their role. It
-  takes a restart with a new ADMIN_NAME to add another. Leaving could be refused.
+None.
 
 ## What must always hold
 1. Every key of my board gets a cap, and one physical cap never covers two keys.
@@ -19,7 +17,8 @@ SPEC.md is silent on these. Each says what the program does until the owner deci
    with it.
 9. Once I'm told that an account is removed or a password changed, the old password and tokens no
    longer get in, even after a crash.
-10. Only an admin makes a moderator or an admin.
+10. Only an admin makes a moderator or an admin, and a catalog that has an admin is never left
+    without one.
 
 ## Other rules
 - Anyone may join, as a member, and only the quotas limit what an account stores. A forgotten

@@ -39,7 +39,28 @@ fn log_out(caller: SignedIn<Text>, request: Request) -> Response {
 // Ten minutes after logging in, a member has to send their password to do this.
 fn leave(caller: SignedIn<Text>, request: Request) -> Response {
   password = account.password_if_sent(request)
-  members.delete_account(request, caller, password, database, password_grace: 600s)
+  members.confirm_caller(request, caller, password, database, grace: 600s)
+  database.write(request, caller, (_, tx) => {
+    if is_only_admin(tx.members, tx.user_id) {
+      fail error.conflict("make someone else an admin first", code: "last_admin")
+    }
+
+    tx.allow_when_full()
+    members.remove_account(edit tx, tx.user_id, members.as_self(), database)
+    http.empty(204)
+  })
+}
+
+// This reads the saved role, since a caller may have been promoted since their request began.
+// Accounts have no index by role, so it looks for another admin a page at a time.
+fn is_only_admin(everyone: members.Members, id: Str) -> Bool {
+  if everyone.get(id)?.role != Role.admin.rank { return false }
+  var cursor = ""
+  loop {
+    page = everyone.list(cursor, 1_000)
+    if page.items.any(other => other.role == Role.admin.rank and other.id != id) { return false }
+    cursor = page.next else return true
+  }
 }
 
 data Me is Json { id: Text, name: Text, role: Role }
