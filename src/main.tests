@@ -65,6 +65,32 @@ test "a demoted moderator can't be restored by another moderator" with scenarios
   })
 }
 
+fn credentials(name: Str, password: Str) -> Text {
+  json.object().put("name", name).put("password", password).finish()
+}
+
+test "joining and logging in give the role by name, beside the account's other fields"
+    with scenarios {
+  with_server(() => {
+    (name, role) = (each("zed", "zed@example.com"), each("member", "vendor", "moderator", "admin"))
+    joined = anonymous().post("/join", credentials(name, "zed password"))
+    expect set_role(log_in("root"), as_user("zed").with_login(joined), role) == 204
+    logged_in = anonymous().post("/login", credentials(name, "zed password"))
+    for (reply, shown) in [(joined, "member"), (logged_in, role)] {
+      expected = json.object()
+        .put("id", as_user("zed").with_login(reply).get("/me").text_at("id"))
+        .put("name", name)
+        .put("role", shown)
+        .put("disabled", false)
+        .put("invited", false)
+        .put("guest", false)
+        .put("unconfirmed", name.has('@'))
+        .put("token", reply.text_at("token"))
+      expect reply.status() == 200 and reply.body == expected.finish()
+    }
+  })
+}
+
 test "an old session needs the password to delete the account" with scenarios {
   with_server(() => {
     ann = sign_up("ann")
