@@ -10,3 +10,5 @@ limits src/main.stet
   nobody may use saved_state.Tx.skip_proof
   // Each of these could take the last admin away, and the last would let anyone remove anyone.
   nobody may use members.delete_account, members.disable, members.allowed_by_app
+  // These reply with a role's saved rank, and clients know a role only by its name.
+  nobody may use members.sign_up_by_name, members.log_in_by_name, members.Member.to_response
