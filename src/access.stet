@@ -16,6 +16,10 @@ pub table Role | rank: Int {
 
 pub Role is Json
 
+pub fn Role.of_rank(rank: Int) -> Role {
+  Role.all.first_where(role => role.rank == rank) else panic("a saved rank is a Role's")
+}
+
 // A caller who may list kits.
 pub type Vendor = verbs.HasRole<Text, vendor_rank>
 

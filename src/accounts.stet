@@ -3,7 +3,7 @@ import error
 import json { Json }
 import server/account
 import server/http { Anyone, NoLimit, Request, Response, SignedIn, Staff }
-import server/members
+import server/members { Member }
 import server/verbs { Verbs }
 import ./access { Role }
 import ./state { database, State }
@@ -23,13 +23,32 @@ pub fn add_routes(edit router: http.Router<Text>) {
   members.on_removed(edit router, database, State.remove_member)
 }
 
+// The library adds a `token` to this.
+data LoginReply is Json {
+  id: Text,
+  name: Text,
+  role: Role,
+  disabled: Bool,
+  invited: Bool,
+  guest: Bool,
+  unconfirmed: Bool,
+}
+
+fn welcome(member: Member) -> Response {
+  Member { id, name, role: rank, disabled, invited, guest, unconfirmed } = member
+  role = Role.of_rank(rank)
+  http.json_of(200, LoginReply { id, name, role, disabled, invited, guest, unconfirmed })
+}
+
 // server/members limits these two itself.
 fn join(_: Anyone<NoLimit>, request: Request) -> Response {
-  members.sign_up_by_name(request, database)
+  login = members.login_in(request, "name")
+  members.sign_up_and_log_in(request, login, database, (_, new) => welcome(new.to_member()))
 }
 
 fn log_in(_: Anyone<NoLimit>, request: Request) -> Response {
-  members.log_in_by_name(request, database)
+  login = members.login_in(request, "name")
+  members.log_in(request, login, database, (_, member) => welcome(member))
 }
 
 fn log_out(caller: SignedIn<Text>, request: Request) -> Response {
@@ -67,8 +86,7 @@ data Me is Json { id: Text, name: Text, role: Role }
 
 fn show_me(caller: SignedIn<Text>) -> Me {
   member = error.found(database.members().get(caller.id))
-  role = Role.all.first_where(each => each.rank == member.role) else panic("a rank is a Role's")
-  Me { id: member.id, name: member.name, role }
+  Me { id: member.id, name: member.name, role: Role.of_rank(member.role) }
 }
 
 data NewRole is Json { role: Role }
