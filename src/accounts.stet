@@ -12,6 +12,7 @@ pub fn add_routes(edit router: http.Router<Text>) {
   router.write("POST /logout", log_out)
   router.read("GET /me", show_me)
   router.write("PUT /members/:id/role", set_role)
+  router.write("DELETE /members/:id", remove)
 
   // These hash a password, so they get a longer time limit.
   router.with(members.slow, group => {
@@ -96,6 +97,15 @@ fn set_role(caller: Staff<Text>, request: Request, id: Str, new: NewRole) -> Res
   database.write(request, caller, (_, tx) => {
     if new.role is :moderator | :admin { access.check_role(tx, :admin) }
     members.set_role(edit tx, id, new.role.rank, members.as_staff(caller), database)
+    http.empty(204)
+  })
+}
+
+// `State.remove_member` deletes their rows afterward, as it does when a member leaves.
+fn remove(caller: Staff<Text>, request: Request, id: Str) -> Response {
+  database.write(request, caller, (_, tx) => {
+    tx.allow_when_full()
+    members.remove_account(edit tx, id, members.as_staff(caller), database)
     http.empty(204)
   })
 }

@@ -20,9 +20,11 @@ fn log_in(name: Str) -> TestClient {
     .with_login(anonymous().post("/login", "name={name}&password={name}+password", :form))
 }
 
+fn path_of(member: TestClient) -> Text { "/members/{member.get("/me").text_at("id")}" }
+
 fn set_role(staff: TestClient, member: TestClient, role: Str) -> Int {
   body = json.object().put("role", role).finish()
-  staff.put("/members/{member.get("/me").text_at("id")}/role", body).status()
+  staff.put("{path_of(member)}/role", body).status()
 }
 
 fn sign_up_as(role: Str, name: Str) -> TestClient {
@@ -155,7 +157,7 @@ fn sign_up_everyone() -> List<TestClient> {
   })
 }
 
-type Act = give(Person, Role) | leave
+type Act = give(Person, Role) | remove(Person) | leave
 
 // A plain model of the accounts. It returns the status that the act should get.
 fn act_in_model(edit roles: Map<Person, Role>, caller: Person, act: Act) -> Int {
@@ -166,6 +168,12 @@ fn act_in_model(edit roles: Map<Person, Role>, caller: Person, act: Act) -> Int 
       theirs = roles.get(person) else return 404
       if theirs.rank >= own.rank { return 403 }
       roles[person] = role
+    }
+    :remove(person) => {
+      if own is :member | :vendor { return 403 }
+      theirs = roles.get(person) else return 404
+      if theirs.rank >= own.rank { return 403 }
+      _ = roles.swap_remove(person)
     }
     :leave => {
       if own is :admin and roles.count((_, role) => role is :admin) == 1 { return 409 }
@@ -190,6 +198,7 @@ test "whatever people do, their roles follow the model and an admin remains" (
           "/members/{ids[Int(person)]}/role",
           json.object().put("role", role.name).finish(),
         )
+        :remove(person) => client.delete("/members/{ids[Int(person)]}")
         :leave => client.delete("/me")
       }
 
@@ -616,6 +625,93 @@ test "a plan that races with a vendor's edit sees the old kit or the new one" wi
   })
 }
 
+// Removing an account
+
+fn login_status(name: Str, password: Str) -> Int {
+  anonymous().post("/login", credentials(name, password)).status()
+}
+
+test "an account is removed only by staff who outrank it" with scenarios {
+  with_server(() => {
+    (own, theirs) = (each(Role.all), each(Role.all))
+    (caller, other) = (sign_up_as(own.name, "caller"), sign_up_as(theirs.name, "other"))
+    expect anonymous().delete(path_of(other)).status() == 401
+    expect caller.delete(path_of(caller)).status() == 403
+    expect caller.delete("/members/nobody").status()
+      == if own is :moderator | :admin { 404 } else { 403 }
+
+    outranks = (own, theirs) is (:moderator | :admin, :member | :vendor) | (:admin, :moderator)
+    seen = (caller.delete(path_of(other)).status(), other.get("/me").status())
+    expect seen == if outranks { (204, 401) } else { (403, 200) }
+  })
+}
+
+test "a removed vendor is shut out at once, her rows go despite a kill, and her name is free"
+    with scenarios {
+  with_server(() => {
+    (mo, val, ann) = (sign_up_as("moderator", "mo"), sign_up_as("vendor", "val"), sign_up("ann"))
+    (layout, kit) = (add(val, "/layouts", pad), add(val, "/kits", base_kit))
+    (anns_layout, account) = (add(ann, "/layouts", pad), path_of(val))
+    expect mo.delete(account).status() == 204
+    if each(true, false) { restart_after_kill() }
+    expect val.get("/me").status() == 401 and login_status("val", "val password") == 401
+
+    restart_after_kill()
+    wait(3s)
+    expect ann.get("/layouts/{layout}").status() == 404 and ann.get("/kits/{kit}").status() == 404
+    expect ann.get("/layouts/{anns_layout}").status() == 200
+    plan = ask(ann, anns_layout, [kit])
+    expect plan.status() == 422 and plan.text_at("error") == "unknown_kit"
+
+    namesake = sign_up("val")
+    expect path_of(namesake) != account and namesake.get("/me").text_at("role") == "member"
+    expect mo.delete(account).status() == 404 and val.get("/me").status() == 401
+  })
+}
+
+test "a removed moderator's tolerance can still be read and used" with scenarios {
+  with_server(() => {
+    (may, ids) = (sign_up_as("moderator", "may"), fill_catalog())
+    tolerance = add(may, "/tolerances", super_for_win)
+    expect log_in("root").delete(path_of(may)).status() == 204
+    wait(1m)
+    expect anonymous().get("/tolerances/{tolerance}").status() == 200
+    expect ask(ids.vendor, ids.pad, [ids.base], [tolerance]).text_at("result") == "covered"
+  })
+}
+
+test "a kit or a login that races with its account's removal doesn't outlast it" with scenarios {
+  with_server(() => {
+    (root, val) = (log_in("root"), sign_up_as("vendor", "val"))
+    calls = [
+      val.new_request("POST", "/kits", base_kit),
+      root.new_request("DELETE", path_of(val), ""),
+      anonymous().new_request("POST", "/login", credentials("val", "val password")),
+    ]
+    replies = simulate(only: [], () => tasks.map_index(3, i => calls[i].send()))
+    expect replies.map(reply => reply.status()) is [201 | 401, 204, 200 | 401]
+    expect not gave_live_token(replies[2])
+    wait(3s)
+    expect anonymous().get("/kits").int_at("items.size") == 0
+  })
+}
+
+fn gave_live_token(reply: Reply) -> Bool {
+  reply.end is :status(200) and as_user("holder").with_login(reply).get("/me").status() == 200
+}
+
+test "a moderator can't remove someone who has just become their equal" with scenarios {
+  with_server(() => {
+    (root, mo, ann) = (log_in("root"), sign_up_as("moderator", "mo"), sign_up("ann"))
+    calls = [
+      mo.new_request("DELETE", path_of(ann), ""),
+      root.new_request("PUT", "{path_of(ann)}/role", `{"role":"moderator"}`),
+    ]
+    statuses = simulate(only: [], () => tasks.map_index(2, i => calls[i].send().status()))
+    expect (statuses, ann.get("/me").status()) is ([204, 404], 401) | ([403, 204], 200)
+  })
+}
+
 // Limits
 
 // Calls `meanwhile` while the member has this many plans open, and expects each to be answered.
@@ -764,6 +860,11 @@ fn expect_kept(change: Call, acknowledged: Int, was: Str, now: Str, look: fn() -
   expect look() == now
 }
 
+fn restart_after_kill() {
+  kill()
+  start([])
+}
+
 fn restart_after_power_loss() {
   power_loss()
   start([])
@@ -806,7 +907,7 @@ test "whatever fails, an acknowledged change of role holds" with scenarios {
   with_server(() => {
     (was, now) = each(("member", "vendor"), ("moderator", "member"))
     vi = sign_up_as(was, "vi")
-    path = "/members/{vi.get("/me").text_at("id")}/role"
+    path = "{path_of(vi)}/role"
     change = repeatable(log_in("root"), "PUT", path, json.object().put("role", now).finish())
     expect_kept(change, 204, was, now, () => {
       role = vi.get("/me").text_at("role")
@@ -830,6 +931,28 @@ test "whatever fails, a member who leaves goes with all of their rows, or stays 
   })
 }
 
+test "whatever fails, an acknowledged removal holds, and takes just that account's rows"
+    with scenarios {
+  set_time_limit(120s)
+  with_server(() => {
+    (root, ids) = (log_in("root"), fill_catalog())
+    paths = ["/layouts/{ids.pad}", "/kits/{ids.base}", "/kits/{add(root, "/kits", win_kit)}"]
+    removal = repeatable(root, "DELETE", path_of(ids.vendor))
+    expect_kept(
+      removal,
+      204,
+      was: "200 200 [200, 200, 200]",
+      now: "401 401 [404, 404, 200]",
+      () => {
+        (by_token, by_password) =
+          (ids.vendor.get("/me").status(), login_status("vi", "vi password"))
+        wait(5s)
+        "{by_token} {by_password} {paths.map(path => anonymous().get(path).status())}"
+      },
+    )
+  })
+}
+
 // Every route
 
 fn set_up_customer(name: Str) -> Customer {
@@ -846,7 +969,7 @@ fn set_up_customer(name: Str) -> Customer {
   Customer {
     people: [owner],
     staff: [log_in("root")],
-    staff_only: ["/members/:id/role", "POST PUT DELETE /tolerances/*"],
+    staff_only: ["/members/*", "POST PUT DELETE /tolerances/*"],
     leavers: [(spare, spare.new_request("POST", "/logout", ""))],
   }
 }

@@ -36,10 +36,41 @@ pub const database = saved_state.Database<State>.new()
 // Deletes what a removed member had listed. The library calls it as that member. A moderator's
 // tolerances stay, since they're the catalog's.
 pub fn State.remove_member(edit self, edit tx: Tx, _member_id: Str) {
+  claim every id: Text {
+    was = (old @layouts).row(id)
+    identical(@layouts.row(id), if was?.owner == tx.user_id { none } else { was })
+  }
+
+  claim every id: Text {
+    was = (old @kits).row(id)
+    identical(@kits.row(id), if was?.owner == tx.user_id { none } else { was })
+  }
+
+  claim identical(@tolerances, old @tolerances)
+
   // A new table won't compile until it's listed here.
   State { layouts: _, kits: _, tolerances: _ } = self
-  for id in @layouts.all_with_key(it => it.owner, tx.user_id).keys() { @layouts.remove(id) }
-  for id in @kits.all_with_key(it => it.owner, tx.user_id).keys() { @kits.remove(id) }
+
+  layout_ids = @layouts.all_with_key(it => it.owner, tx.user_id).keys()
+  for done, layout_id in layout_ids {
+    invariant every id: Text {
+      identical(
+        @layouts.row(id),
+        if layout_ids[..done].has(id) { none } else { (old @layouts).row(id) },
+      )
+    }
+
+    @layouts.remove(layout_id)
+  }
+
+  kit_ids = @kits.all_with_key(it => it.owner, tx.user_id).keys()
+  for done, kit_id in kit_ids {
+    invariant every id: Text {
+      identical(@kits.row(id), if kit_ids[..done].has(id) { none } else { (old @kits).row(id) })
+    }
+
+    @kits.remove(kit_id)
+  }
 }
 
 pub State is saved_state.Stored {
