@@ -1,11 +1,13 @@
 // Sends the built server the largest layout, shortlist and tolerances that it allows, kills it, and
-// asks for a plan that has to try every combination of kits.
+// asks for a plan that has to try every combination of kits. Then it fills a server that has little
+// memory, and removes an account to make room.
 //
 // This runs in an empty folder, with the program's path in PROGRAM, a free port in PORT, and its
 // address in URL.
 import exec
 import json { Json }
 import settings
+import tasks
 import unix
 import web
 
@@ -17,7 +19,7 @@ type Money = Decimal(2)
 type Units = Decimal(3)
 
 data Login is Json { name: Text, password: Text }
-data Session is Json { token: Text }
+data Session is Json { id: Text, token: Text }
 data Saved is Json { id: Text }
 
 data Key is Json { x: Int, y: Int, width: Int, row: Text, label: Text }
@@ -97,13 +99,13 @@ fn largest_tolerance(number: Int) -> Tolerance {
 }
 
 // Starts the server, and waits until it says that it's ready.
-fn start() -> exec.Child {
+fn start(more_settings: List<exec.EnvVar> = []) -> exec.Child {
   program = settings.program("PROGRAM") else panic("PROGRAM isn't set")
   options = exec.Start {
     output: :pipe,
     error: :inherit,
     overrides: exec.any_environment(),
-    settings: [
+    settings: more_settings + [
       exec.EnvVar { name: "ADMIN_NAME", value: "root" },
       exec.EnvVar { name: "ADMIN_PASSWORD", value: "a long password" },
     ],
@@ -114,10 +116,26 @@ fn start() -> exec.Child {
   server
 }
 
-fn main() {
+fn stop(server: exec.Child) {
+  // On Windows, :term is a kill.
+  stopped = exec.stop(server, :term, 10s)
+  if stopped is not :exited(0) and Process.system() is not :windows {
+    panic("the server didn't stop cleanly")
+  }
+}
+
+// Joins or logs in, and returns the account's id and its client.
+fn enter(path: Url, login: Login) -> (Text, web.Client) {
   url = settings.url("URL") else panic("URL isn't set")
-  var api = web.Client { site: web.site(url) }, server = start()
-  api.auth = web.bearer_from_secret(api.post_json<Session>("/login", json.encode(admin)).token, url)
+  var api = web.Client { site: web.site(url) }
+  session = api.post_json<Session>(path, json.encode(login))
+  api.auth = web.bearer_from_secret(session.token, url)
+  (session.id, api)
+}
+
+fn plan_the_largest() {
+  var server = start()
+  (_, api) = enter("/login", admin)
 
   _ = api.post_json<Saved>("/layouts", json.encode(hardest_layout_to_save()))
   layout = api.post_json<Saved>("/layouts", json.encode(largest_layout())).id
@@ -148,9 +166,59 @@ fn main() {
   substituted = plan.assignments.count(each => each.cap.label != each.key.label)
   if substituted != 2 * kit_count { panic("the plan has needless substitutions") }
 
-  // On Windows, :term is a kill.
-  stopped = exec.stop(server, :term, 10s)
-  if stopped is not :exited(0) and Process.system() is not :windows {
-    panic("the server didn't stop cleanly")
+  stop(server)
+}
+
+fn status_of(api: web.Client, method: Str, path: Url, body: web.Body = :empty) -> Int {
+  :response(response) = api.send(path, web.Request { method, body }) else panic("no response came")
+  response.status
+}
+
+// Saves the layout until the server refuses it with 507 ten times in a row. At the edge of its
+// memory, it turns some large bodies away with 503 instead, and finds room for a few more.
+fn save_until_full(api: web.Client, layout: web.Body) {
+  var refusals = 0
+  for _ in 0..1_000 {
+    match status_of(api, "POST", "/layouts", layout) {
+      201 => refusals = 0
+      503 => {}
+      507 => refusals += 1
+      else => panic("a layout was refused, and not for lack of room")
+    }
+
+    if refusals == 10 { return }
   }
+
+  panic("the server never filled up")
+}
+
+fn make_room_on_a_full_server() {
+  small: List<exec.EnvVar> = [
+    exec.EnvVar { name: "STET_MEMORY", value: "160MB" },
+    exec.EnvVar { name: "DATA", value: "small" },
+  ]
+  server = start(small)
+  (mo_id, mo) = enter("/join", Login { ..admin, name: "mo" })
+  (hog_id, hog) = enter("/join", Login { ..admin, name: "hog" })
+  (_, ann) = enter("/join", Login { ..admin, name: "ann" })
+  (_, root) = enter("/login", admin)
+  promoted = status_of(root, "PUT", "/members/{mo_id}/role", :json(`{"role":"moderator"}`))
+  if promoted != 204 { panic("Mo isn't a moderator") }
+
+  layout = json.encode(largest_layout())
+  for _ in 0..200 { _ = hog.post_json<Saved>("/layouts", layout) }
+  save_until_full(ann, :json(layout))
+
+  if status_of(mo, "DELETE", "/members/{hog_id}") != 204 { panic("a full server removes nobody") }
+  _ = tasks.sleep(3s)
+
+  // One layout might have fitted anyway, so save most of what was freed.
+  _ = ann.post_json<Saved>("/layouts", layout)
+  for _ in 0..150 { _ = mo.post_json<Saved>("/layouts", layout) }
+  stop(server)
+}
+
+fn main() {
+  plan_the_largest()
+  make_room_on_a_full_server()
 }
