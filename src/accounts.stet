@@ -6,11 +6,13 @@ import server/http { Anyone, NoLimit, Request, Response, SignedIn, Staff }
 import server/members { Member }
 import server/verbs { Verbs }
 import ./access { Role }
+import ./paging { Listing, Wanted }
 import ./state { database, State }
 
 pub fn add_routes(edit router: http.Router<Text>) {
   router.write("POST /logout", log_out)
   router.read("GET /me", show_me)
+  router.read("GET /members", list)
   router.write("PUT /members/:id/role", set_role)
   router.write("DELETE /members/:id", remove)
 
@@ -83,11 +85,19 @@ fn is_only_admin(everyone: members.Members, id: Str) -> Bool {
   }
 }
 
-data Me is Json { id: Text, name: Text, role: Role }
+data Profile is Json { id: Text, name: Text, role: Role }
 
-fn show_me(caller: SignedIn<Text>) -> Me {
-  member = error.found(database.members().get(caller.id))
-  Me { id: member.id, name: member.name, role: Role.of_rank(member.role) }
+fn profile_of(member: Member) -> Profile {
+  Profile { id: member.id, name: member.name, role: Role.of_rank(member.role) }
+}
+
+fn show_me(caller: SignedIn<Text>) -> Profile {
+  profile_of(error.found(database.members().get(caller.id)))
+}
+
+fn list(_: Staff<Text>, wanted: Wanted) -> Listing<Profile> {
+  page = database.members().list(wanted.from, wanted.limit)
+  Listing { items: page.items.map(profile_of), next: page.next }
 }
 
 data NewRole is Json { role: Role }

@@ -157,6 +157,51 @@ fn sign_up_everyone() -> List<TestClient> {
   })
 }
 
+test "staff list the members a page at a time, as /me shows them" with scenarios {
+  with_server(() => {
+    everyone = sign_up_everyone()
+    staff = everyone[Int(each(Person.root, Person.mo))]
+    first = staff.get("/members?limit=2")
+    second = staff.get("/members?limit=2&from={first.text_at("next")}")
+    last = staff.get("/members?limit=2&from={second.text_at("next")}")
+    profiles = Person.all.map(person => {
+      id = everyone[Int(person)].get("/me").text_at("id")
+      json.object()
+        .put("id", id)
+        .put("name", person.name)
+        .put("role", person.first_role.name)
+        .finish()
+    })
+
+    expect everyone.map(client => client.get("/me").body) == profiles
+    expect [first, second, last].map(page => page.json_at("items"))
+      == profiles.chunks(2).map(page => "[{page.join(",")}]")
+    expect last.json_at("next") == "null"
+      and staff.get("/members?limit=5").json_at("next") == "null"
+  })
+}
+
+test "nobody else lists the members" with scenarios {
+  with_server(() => {
+    expect sign_up_as(each("member", "vendor"), "val").get("/members").status() == 403
+    expect anonymous().get("/members").status() == 401
+  })
+}
+
+test "the list of members treats an odd limit or cursor as the other lists do" with scenarios {
+  with_server(() => {
+    (root, ann, _) = (log_in("root"), sign_up("ann"), sign_up("bo"))
+    expect ["0", "201"].all(limit => root.get("/members?limit={limit}").status() == 400)
+    for never_issued in ["0", "zzz", ann.get("/me").text_at("id")] {
+      expect root.get("/members?from={never_issued}").body == root.get("/members").body
+    }
+
+    after_ann = root.get("/members?limit=2").text_at("next")
+    expect root.delete(path_of(ann)).status() == 204
+    expect root.get("/members?from={after_ann}").text_at("items.0.name") == "bo"
+  })
+}
+
 type Act = give(Person, Role) | remove(Person) | leave
 
 // A plain model of the accounts. It returns the status that the act should get.
