@@ -44,6 +44,7 @@ api /layouts/$LAYOUT/plan '{"kits": ["'$KIT'"], "tolerances": ["'$SUPER'"], "cho
 |-|-|-|
 | `POST /join`, `POST /login` | anyone | Take `name` and `password`, and return the account's `id`, `name` and `role`, and a bearer `token` |
 | `GET /me`, `POST /logout`, `DELETE /me` | member | Their id and role, logging out, and leaving. The only admin can't leave, and gets 409 `last_admin` |
+| `PUT /me/password` | member | Takes `old_password` and `new_password`, and replies as `/login` does. All earlier tokens stop working |
 | `GET /members` | moderator | Each account's `id`, `name` and `role`, in pages like the lists below |
 | `PUT /members/:id/role` | moderator | Sets the `role` of someone below the caller to `member` or `vendor`. An admin may also give `moderator` or `admin` |
 | `DELETE /members/:id` | moderator | Removes someone below the caller, as if they had left. Their layouts and kits go, and their tolerances stay |

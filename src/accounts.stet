@@ -1,6 +1,7 @@
-// Signing up, logging in, roles and leaving.
+// Signing up, logging in, passwords, roles, and removing an account.
 import error
 import json { Json }
+import unicode
 import server/account
 import server/http { Anyone, NoLimit, Request, Response, SignedIn, Staff }
 import server/members { Member }
@@ -20,6 +21,7 @@ pub fn add_routes(edit router: http.Router<Text>) {
   router.with(members.slow, group => {
     group.write("POST /join", join)
     group.write("POST /login", log_in)
+    group.write("PUT /me/password", change_password)
     group.write("DELETE /me", leave)
   })
 
@@ -56,6 +58,37 @@ fn log_in(_: Anyone<NoLimit>, request: Request) -> Response {
 
 fn log_out(caller: SignedIn<Text>, request: Request) -> Response {
   members.log_out(request, caller, database)
+}
+
+// The library ends all of the caller's sessions, and adds a new one's `token` to the reply.
+fn change_password(caller: SignedIn<Text>, request: Request) -> Response {
+  old_password = account.password_in(request, "old_password")
+  new_password = account.password_in(request, "new_password")
+  if database.members().get(caller.id) is some(me) { check_new_password_is_not(me.name, request) }
+  members.new_password(request, caller, old_password, new_password, database, (_, member) => {
+    welcome(member)
+  })
+}
+
+// The library refuses a member's name as their password only when they join. A `Password` can't be
+// compared, so this reads the field again as text.
+fn check_new_password_is_not(name: Str, request: Request) {
+  // That fails if it has a NUL, which no name does.
+  password = account.text_in(request, "new_password") catch error.Error { status: 400, .. } {
+    return
+  }
+
+  if folded(password) == folded(name) {
+    fail error.bad_request(
+      "the password can't be the name that you sign in with",
+      code: "bad_password",
+    )
+  }
+}
+
+// Going through both cases makes "ẞ", "ß" and "ss" alike, as they are to /join.
+fn folded(text: Str) -> Text {
+  unicode.upper(unicode.lower(unicode.nfc(unicode.trim(text))))
 }
 
 // Ten minutes after logging in, a member has to send their password to do this.
