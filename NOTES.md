@@ -59,9 +59,8 @@ None.
 - Leaving needs the member's `password` if they logged in more than ten minutes ago.
 - Staff can remove an account even while the server refuses layouts with 507, and that frees its
   room. Removing oneself, an equal or a superior gets 403, and an unknown id 404.
-- Only staff may list the members, and they see just each one's `id`, `name` and `role`.
 - A change of password ends all earlier tokens. A wrong old password gets 403, and a new one that
-  `/join` would refuse gets 400. Neither changes anything.
+  `/join` would refuse gets 400, as does the member's name in any case. Neither changes anything.
 - A label or a row shape has up to 64 bytes, and a name 200. A body of over 1 MiB gets 413.
 - A list that's given a `from` which it didn't issue starts at its first page.
 - Going over a quota gets 409, and more than 16 requests at once from one account get 429. Routes

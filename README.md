@@ -72,9 +72,20 @@ at fault. Overlapping keys get 422 `overlap`.
   and `assignments`. Each of those has a `key`, its `cap` (with its `kit`, and its `line` in that kit's
   `caps`, from 0), and what's `substituted`. The second has the `missing` keys.
 
-A layout has at least one fixed key, and up to 300 keys in all, in up to 50 options of 20 choices. A
-kit has up to 500 caps, and a tolerance 200 substitutions of each kind. A plan takes up to 8 kits and
-50 tolerances, and about a second at those limits. One account can have 200 layouts and 2,000 kits.
+## Limits
+
+- A layout has at least one fixed key, and up to 300 keys in all, in up to 50 options of 20 choices.
+  A kit has up to 500 caps, and a tolerance 200 substitutions of each kind.
+- A key is one unrotated rectangle, whose height has to match its cap's. Enter an ISO Enter as its
+  1.25×2 body, with a row shape of its own. Its overhang isn't checked for overlap.
+- Labels that differ in case, or by an invisible character such as a zero-width space, don't match.
+- A plan takes up to 8 kits and 50 tolerances, and about a second at those limits. It buys each kit
+  once at most, so it may buy a dear kit where two of a cheap one would do.
+- Prices are all in one currency, without shipping.
+- Anyone may join, as a member. Staff appoint vendors. A forgotten password can't be reset.
+- One account can have 200 layouts and 2,000 kits, so a few accounts can fill a small server's
+  memory. Writes that add data then get 507, or sometimes 503 if they're large, until staff remove
+  an account. Give the server at least 112 MB (STET_MEMORY), or they may be unable to log in then.
 
 ## What's proved, and what isn't
 
@@ -95,6 +106,8 @@ kit has up to 500 caps, and a tolerance 200 substitutions of each kind. A plan t
   been read, and reading refuses one that has no fixed key, repeats a name or is over a limit.
 - Whatever the route, only its owner saves a layout or a kit, and only they or a moderator remove
   it. Only a vendor saves a kit, and only a moderator changes a tolerance.
+- The cleanup after an account deletes all of its layouts and kits, nobody else's, and no tolerance.
+  That it's run, and for the account that left or was removed, is only tested.
 
 **Checked on every call:**
 - Which cap goes on which key is proposed by an unproved library, and then checked. If the check
@@ -105,6 +118,7 @@ kit has up to 500 caps, and a tolerance 200 substitutions of each kind. A plan t
     those picked. The reply describes the cap as it is, and names each substitution.
   - Or else the missing keys are keys of the board, and the shortlist covers all the others at once.
 - The quotas of layouts and kits are checked at every change.
+- So is the rule that only an admin gives the role `moderator` or `admin`.
 
 **Where the proofs stop.** They begin with a request that has been read, and end with the plan or the
 arrangement that a route returns, before it's written as JSON. They say nothing of a call that panics
@@ -118,9 +132,14 @@ row as it's written, and older rows aren't read again.
   boards of four keys and four kits.
 - The HTTP side: reading and writing JSON, each refusal's status and code, that the other routes
   save and show what they were sent, that an arrangement is of the layout that was named, the lists'
-  pages, who may give a role, leaving, and the 429 past 16 open requests.
+  pages, and the 429 past 16 open requests.
+- Who may list the members, change whose role and remove whom, and that the last admin can't leave.
+  Drawn runs of role changes, removals and leaving are compared with a plain model.
+- That a removal or a new password shuts out the old password and tokens.
 - That a repeated write gets its first reply, and that little is stored for that.
-- Races between edits, deletions, plans, a demotion and leaving.
+- Races between edits, deletions, plans, changes of role or password, logins, removals and leaving.
 - That what was acknowledged outlasts crashes, power cuts and disk faults. That's simulated for a
-  new layout, a changed price, each kind of deletion, a change of role and leaving.
+  new layout, a changed price, each kind of deletion, a change of role or password, a removal and
+  leaving.
 - That the built server saves the largest layouts, kits and tolerances, and plans with them.
+- That a removal works while the built server's memory is full, and frees the room.
