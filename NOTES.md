@@ -4,21 +4,27 @@
 None.
 
 ## What must always hold
-1. Every key of my board gets a cap, and one physical cap never covers two keys.
+1. Every key of my board gets a cap, and one physical cap never covers two keys. A cap of mine is
+   never on two keys, in one build or across several, and a plan never counts on one that a build
+   holds.
 2. A cap is exactly as wide as its key. Its row shape and label are the key's too, unless a
    tolerance that I picked allows the difference.
-3. If my shortlisted kits can cover the board, I'm never told that they can't.
-4. No cheaper combination of my shortlisted kits would have covered it.
+3. If my shortlisted kits and the free caps of the sets that I named can cover the board, I'm never
+   told that they can't.
+4. No cheaper combination of my shortlisted kits would have covered it, together with those caps.
 5. A layout whose selected keys overlap is refused.
 6. Nobody else can edit my layouts, kits or prices, and only moderators say which substitutions
    are acceptable.
 7. What the service said it saved is still there after a crash.
-8. My account is removed only by me, or by staff who outrank me, and nobody else's layouts or kits go
-   with it.
+8. My account is removed only by me, or by staff who outrank me, and nobody else's layouts, kits,
+   sets or builds go with it.
 9. Once I'm told that an account is removed or a password changed, the old password and tokens no
    longer get in, even after a crash.
 10. Only an admin makes a moderator or an admin, and a catalog that has an admin is never left
     without one.
+11. Nobody else can see, use or remove my sets or builds, short of removing my account.
+12. A saved set is never edited, and a saved build is never rearranged. Editing or removing a layout,
+    kit or tolerance changes neither, and is never refused because of one.
 
 ## Other rules
 - Anyone may join, as a member, and only the quotas limit what an account stores. A forgotten
@@ -36,16 +42,21 @@ None.
   both to be allowed, by the same tolerance or by two.
 - Among combinations of the same price, the one with fewer kits wins, and then the one with the
   earliest kit on the shortlist that the other lacks. Substitutions play no part in that.
-- From the kits that it buys, a plan uses the fewest substitutions. A row shape and a label count as
-  one each.
-- The missing keys are as few as can be left bare with every shortlisted kit, and the other keys can
-  all be covered at once. Where keys compete for a cap, the one that it fits best gets it, other
-  things being equal.
+- From my free caps and the kits that it buys, a plan uses the fewest substitutions, and so does a
+  build. A row shape and a label count as one each. Where a cap of mine and a bought one fit equally
+  well, either may be used.
+- The missing keys are as few as can be left bare with my free caps and every shortlisted kit, and
+  the other keys can all be covered at once. Where keys compete for a cap, the one that it fits best
+  gets it, other things being equal.
 - A layout isn't saved if its default arrangement overlaps, or if a choice overlaps itself or a fixed
   key. Other choices of different options may overlap, and are refused only when selected together.
 - Keys that only touch don't overlap.
-- A plan isn't saved, and uses the catalog as it is at one moment. An unknown kit, tolerance, option
-  or choice gets 422, and is never skipped.
+- A plan isn't saved, holds nothing, and uses the catalog and my caps as they are at one moment. An
+  unknown kit, set, tolerance, option or choice gets 422, and is never skipped.
+- A build is made from the layout, the tolerances and my free caps as they are when it's saved. It
+  keeps its layout's id, even once that layout is gone.
+- A set that a build named, but took no cap from, can be deleted.
+- Two sets or two builds may share a name, and a kit may be copied to several sets.
 - Of two edits to the same thing, the later one wins.
 - A write that repeats an `idempotency-key` header within a day isn't done again, and gets the first
   reply. An account can use 100,000 keys a day, and each takes under 1 KB, whatever was saved.
@@ -54,8 +65,9 @@ None.
 - A write that's still arriving when its sender is demoted isn't saved. It gets 403, or 503 if it
   took over 3 s.
 - A former vendor's kits stay listed. They can withdraw them, but not edit them.
-- An account that leaves or is removed takes its layouts and kits with it, within a few seconds, but
-  not the tolerances that it defined. Its name is free, and whoever takes it inherits nothing.
+- An account that leaves or is removed takes its layouts, kits, sets and builds with it, within a
+  few seconds, but not the tolerances that it defined. Its name is free, and whoever takes it
+  inherits nothing.
 - Leaving needs the member's `password` if they logged in more than ten minutes ago.
 - Staff can remove an account even while the server refuses layouts with 507, and that frees its
   room. Removing oneself, an equal or a superior gets 403, and an unknown id 404.
