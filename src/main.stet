@@ -14,6 +14,7 @@ import ./kit_routes
 import ./layout_routes
 import ./plan_routes
 import ./receipt
+import ./set_routes
 import ./state { database }
 import ./tolerance_routes
 
@@ -23,6 +24,7 @@ fn add_routes(edit router: http.Router<Text>) {
   kit_routes.add_routes(edit router)
   tolerance_routes.add_routes(edit router)
   plan_routes.add_routes(edit router)
+  set_routes.add_routes(edit router)
   router.health("/healthz", () => true)
 }
 

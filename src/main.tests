@@ -3,6 +3,7 @@ import json
 import tasks
 import server/access_test { Customer }
 import server/request_search
+import ./keycap
 import server/scenarios {
   Call, Reply, TestClient, anonymous, as_user, day, kill, power_loss, start, stored_rows, wait,
 }
@@ -670,6 +671,106 @@ test "a plan that races with a vendor's edit sees the old kit or the new one" wi
   })
 }
 
+// Sets
+
+// These are for a key or a cap in row R1. A Shift is 1.75 wide, and "_" stands for a blank.
+fn sized(label: Str) -> json.Writer {
+  width: keycap.Units = if label == "Shift" { 1.75 } else { 1 }
+  json.object().put("width", width).put("row", "R1").put("label", label.replace("_", ""))
+}
+
+// Each word of `labels` is one line, such as "A", or "A*2" for two of them.
+fn caps_of(labels: Str) -> Text {
+  lines = labels.words().map(word => {
+    (label, count) = word.cut('*')
+    sized(label).put("quantity", (count else "1").to_int() else panic("a quantity")).finish()
+  })
+
+  "[{lines.join(",")}]"
+}
+
+fn set_of(labels: Str) -> Text {
+  `{"name":"Mine","caps":CAPS}`.replace("CAPS", caps_of(labels))
+}
+
+fn copy_of(kit: Str) -> Text { json.object().put("name", "Mine").put("kit", kit).finish() }
+
+fn ids_in(page: Reply) -> List<Text> {
+  List.filled_by(page.int_at("items.size"), at => page.text_at("items.{at}.id"))
+}
+
+fn refusal(reply: Reply) -> Text { "{reply.status()} {reply.text_at("error")}" }
+
+test "a member saves a set, reads it and deletes it" with scenarios {
+  with_server(() => {
+    ann = sign_up("ann")
+    created = send_twice(ann, "POST", "/me/sets", set_of("A*2 Shift"))
+    id = created.text_at("id")
+    summary = `{"id":"ID","name":"Mine"}`.replace("ID", id)
+    expect created.status() == 201 and created.body == summary
+    expect ann.get("/me/sets").json_at("items") == "[{summary}]"
+
+    whole = `{"id":"ID","name":"Mine","caps":[`
+      + `{"width":1.000,"height":1.000,"row":"R1","label":"A","quantity":2},`
+      + `{"width":1.750,"height":1.000,"row":"R1","label":"Shift","quantity":1}]}`
+    expect ann.get("/me/sets/{id}").body == whole.replace("ID", id)
+    expect ann.put("/me/sets/{id}", set_of("B")).status() == 405
+
+    expect send_twice(ann, "DELETE", "/me/sets/{id}").status() == 204
+    expect ann.get("/me/sets/{id}").status() == 404 and ann.delete("/me/sets/{id}").status() == 404
+  })
+}
+
+test "a set copies a kit as it is now, and the copy can be repeated once the kit is gone"
+    with scenarios {
+  with_server(() => {
+    (ann, ids) = (sign_up("ann"), fill_catalog())
+    copying = repeatable(ann, "POST", "/me/sets", copy_of(ids.base))
+    created = copying.send()
+    expect ids.vendor.delete("/kits/{ids.base}").status() == 204
+    set = ann.get("/me/sets/{created.text_at("id")}")
+    expect set.int_at("caps.size") == 3 and set.int_at("caps.0.quantity") == 2
+    expect set.text_at("name") == "Mine" and set.text_at("caps.1.label") == "Super"
+
+    expect copying.send().body == created.body
+    refused = ann.post("/me/sets", copy_of(ids.base))
+    expect refusal(refused) == "422 unknown_kit" and refused.text_at("field") == "kit"
+  })
+}
+
+test "a set takes a name, and either a kit or caps under a kit's rules" with scenarios {
+  with_server(() => {
+    (ann, ids) = (sign_up("ann"), fill_catalog())
+    both = set_of("A").replace(`"caps"`, `"kit":"KIT","caps"`).replace("KIT", ids.base)
+    bad_caps = ["", "A ".repeat(501), "A*500 B", "A*0"].map(labels => set_of(labels))
+    bad_names = ["", " Mine", "n".repeat(201)].map(name => set_of("A").replace("Mine", name))
+    for body in bad_caps + bad_names + [both, `{"name":"Mine"}`] {
+      expect ann.post("/me/sets", body).status() == 400
+    }
+
+    expect ids_in(ann.get("/me/sets")).is_empty()
+    expect ann.post("/me/sets", set_of("A ".repeat(500))).status() == 201
+  })
+}
+
+test "a member has at most 50 sets, and lists just their own, a page at a time" with scenarios {
+  with_server(() => {
+    (ann, bo) = (sign_up("ann"), sign_up("bo"))
+    ids = List.filled_by(49, _ => add(ann, "/me/sets", set_of("A")))
+    replies = tasks.map_index(3, _ => ann.post("/me/sets", set_of("A")))
+    expect replies.map(reply => reply.status()).sorted() == [201, 409, 409]
+
+    bos = add(bo, "/me/sets", set_of("A"))
+    first = ann.get("/me/sets?limit=49")
+    last = ann.get("/me/sets?limit=49&from={first.text_at("next")}")
+    expect ids_in(first) == ids and ids_in(last).size == 1 and last.json_at("next") == "null"
+    expect ids_in(bo.get("/me/sets?from={first.text_at("next")}")) == [bos]
+
+    expect ann.delete("/me/sets/{ids[0]}").status() == 204
+    expect ann.post("/me/sets", set_of("A")).status() == 201
+  })
+}
+
 // Removing an account
 
 fn login_status(name: Str, password: Str) -> Int {
@@ -1104,6 +1205,8 @@ fn set_up_customer(name: Str) -> Customer {
   expect owner.put("/kits/{kit_id}", kit).status() == 200
   tolerance_id = add(log_in("root"), "/tolerances", super_for_win)
   expect ask(owner, layout_id, [kit_id], [tolerance_id]).status() == 200
+  _ = add(owner, "/me/sets", set_of("Esc*2").replace("Mine", name))
+  _ = add(owner, "/me/sets", copy_of(kit_id))
   Customer {
     people: [owner],
     staff: [log_in("root")],
@@ -1121,6 +1224,7 @@ const public_reads: List<access_test.Exception> = [
   :shared("GET /kits"),
   :shared("GET /kits/:id"),
   :shared("GET /tolerances/*"),
+  :shared_input("POST /me/sets", "kit"),
 ]
 
 test "no route lets one member change what's another's" with scenarios {

@@ -121,13 +121,7 @@ fn look_up(state: State, layout_id: Str, question: Question) -> Build {
 
   board = error.found(state.layouts.get(layout_id)).layout.arrange(question.choices)
   var build = Build { keys: board.keys, kits: [], tolerances: [] }
-  for at, id in question.kits {
-    row = state.kits.get(id) else fail error.with_field(
-      error.new(422, "there's no such kit", code: "unknown_kit"),
-      "kits[{at}]",
-    )
-    build.kits.push(row.kit)
-  }
+  for at, id in question.kits { build.kits.push(state.listed_kit(id, field: "kits[{at}]")) }
 
   for at, id in question.tolerances {
     tolerance = state.tolerances.get(id) else fail error.with_field(

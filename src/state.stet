@@ -1,17 +1,26 @@
 // The stored data, and the rules that it follows. Rows are kept in memory, and each change is
-// synced to a log on disk before its response is sent. The whole catalog is public.
+// synced to a log on disk before its response is sent. The whole catalog is public, and a member's
+// own caps are private.
+import error
 import server/saved_state { Tx }
 import server/store
 import ./access { has_role, Role }
-import ./kit { Kit }
+import ./keycap { Name }
+import ./kit { Caps, Kit }
 import ./layout { Layout }
 import ./tolerance { Tolerance }
 
 const max_layouts_per_member = 200
 const max_kits_per_vendor = 2_000
+const max_sets_per_member = 50
 
 pub data LayoutRow { owner: Text, layout: Layout }
 pub data KitRow { owner: Text, kit: Kit }
+pub data SetRow { name: Name, caps: Caps }
+
+// The key of a private row: its owner's id, and then its own. So a route that looks for one under
+// its caller can't find anyone else's.
+pub type OwnKey = (Text, Text)
 
 pub data ByOwner { owner: store.Index<Text> }
 
@@ -27,13 +36,21 @@ pub type State {
   pub layouts: store.Table<Text, LayoutRow, store.InMemory, ByOwner> = store.Table(),
   pub kits: store.Table<Text, KitRow, store.InMemory, ByOwner> = store.Table(),
   pub tolerances: store.Table<Text, Tolerance> = store.Table(),
+  pub sets: store.Table<OwnKey, SetRow> = store.Table(),
 }
 
 pub State is store.Tables
 
 pub const database = saved_state.Database<State>.new()
 
-// Deletes what a removed member had listed. The library calls it as that member. A moderator's
+// The kit that a request names in `field`.
+pub fn State.listed_kit(self, id: Str, field: Str) -> Kit {
+  row = @kits.get(id)
+    else fail error.with_field(error.new(422, "there's no such kit", code: "unknown_kit"), field)
+  row.kit
+}
+
+// Deletes what a removed member had saved. The library calls it as that member. A moderator's
 // tolerances stay, since they're the catalog's.
 pub fn State.remove_member(edit self, edit tx: Tx, _member_id: Str) {
   claim every id: Text {
@@ -46,10 +63,14 @@ pub fn State.remove_member(edit self, edit tx: Tx, _member_id: Str) {
     identical(@kits.row(id), if was?.owner == tx.user_id { none } else { was })
   }
 
+  claim every key: OwnKey {
+    identical(@sets.row(key), if key.0 == tx.user_id { none } else { (old @sets).row(key) })
+  }
+
   claim identical(@tolerances, old @tolerances)
 
   // A new table won't compile until it's listed here.
-  State { layouts: _, kits: _, tolerances: _ } = self
+  State { layouts: _, kits: _, tolerances: _, sets: _ } = self
 
   layout_ids = @layouts.all_with_key(it => it.owner, tx.user_id).keys()
   for done, layout_id in layout_ids {
@@ -71,6 +92,8 @@ pub fn State.remove_member(edit self, edit tx: Tx, _member_id: Str) {
 
     @kits.remove(kit_id)
   }
+
+  _ = @sets.remove_range(:under(tx.user_id))
 }
 
 pub State is saved_state.Stored {
@@ -79,7 +102,7 @@ pub State is saved_state.Stored {
   // This runs after every change, whichever route made it. If a rule is broken, nothing is saved.
   fn rules(before: State, after: State, edit tx: Tx) {
     // A new table won't compile until it's listed here.
-    State { layouts, kits, tolerances } = after
+    State { layouts, kits, tolerances, sets } = after
 
     layouts_by_owner = layouts.all_changes(before.layouts, (_, old_row, new_row) => {
       respects_owner(tx, old_row?.owner, new_row?.owner)
@@ -118,6 +141,20 @@ pub State is saved_state.Stored {
     by_moderator = tolerances.all_changes(before.tolerances, (_, _, _) => has_role(tx, :moderator))
     kept_by_moderator = tx.keeps_rule("only a moderator changes a tolerance", by_moderator)
     proved require kept_by_moderator
+
+    sets_by_owner = sets.all_changes(before.sets, (key, old_row, new_row) => {
+      key.0 == tx.user_id and (old_row is none or new_row is none)
+    })
+
+    kept_sets_by_owner =
+      tx.keeps_rule("only its owner adds or removes a set, and nobody edits one", sets_by_owner)
+    proved require kept_sets_by_owner
+
+    tx.guard_rule(
+      "a member's sets are within the quota",
+      sets.count_under(tx.user_id) <= max_sets_per_member,
+      message: "You have too many sets.",
+    )
 
     appoints_staff = tx.members.new_roles().any(given => given.role >= Role.moderator.rank)
     tx.guard_rule("only an admin appoints staff", not appoints_staff or has_role(tx, :admin))

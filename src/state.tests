@@ -5,11 +5,12 @@ import ./kit { Cap }
 import ./layout { Choice, Key, Option }
 
 // Returns whether the rules let `user_id` make this edit, starting from a State in which Ann has
-// one layout and one kit.
+// one layout, one kit and one set.
 fn is_allowed(user_id: Str, role: Role, make_edit: fn(edit State)) -> Bool {
   var before = State {}
   put_layout(edit before, "0", "ann")
   put_kit(edit before, "0", "ann")
+  put_set(edit before, "0", "ann")
   var after = copy before, tx = saved_state.fake_tx(user_id, Moment.epoch(), role.rank)
   make_edit(edit after)
   saved_state.run_rules(before, after, edit tx)
@@ -24,6 +25,11 @@ fn put_layout(edit state: State, id: Str, owner: Str) {
 fn put_kit(edit state: State, id: Str, owner: Str, price: kit.Price = 10) {
   caps: List<Cap> = [Cap { width: 1, row: "R1", label: "Esc" }]
   state.kits.put(id, KitRow { owner, kit: Kit { name: "Base", shop: "Shop", price, caps } })
+}
+
+fn put_set(edit state: State, id: Str, owner: Str, quantity: kit.Quantity = 2) {
+  caps: List<Cap> = [Cap { width: 1, row: "R1", label: "Esc", quantity }]
+  state.sets.put((owner, id), SetRow { name: "Spares", caps })
 }
 
 test "only its designer changes a layout" {
@@ -104,6 +110,14 @@ test "only a moderator changes a tolerance" {
   expect not is_allowed("ann", :vendor, state => state.tolerances.put("0", tolerance))
 }
 
+test "only its owner adds or removes a set, and nobody edits one" {
+  expect is_allowed("ann", :member, state => put_set(edit state, "1", "ann"))
+  expect is_allowed("ann", :member, state => state.sets.remove(("ann", "0")))
+  expect not is_allowed("ann", :member, state => put_set(edit state, "0", "ann", 3))
+  expect not is_allowed("bo", :admin, state => put_set(edit state, "1", "ann"))
+  expect not is_allowed("bo", :admin, state => state.sets.remove(("ann", "0")))
+}
+
 test "only an admin makes a moderator or an admin, whatever the library would permit" {
   (giver, given) = (each(Role.all), each(Role.all))
   var tx = saved_state.fake_tx("mo", Moment.epoch(), giver.rank)
@@ -118,8 +132,10 @@ test "a removed member's rows are deleted, and nobody else's are" {
   for owner in ["ann", "bo"] {
     put_layout(edit state, owner, owner)
     put_kit(edit state, owner, owner)
+    put_set(edit state, owner, owner)
   }
 
   state.remove_member(edit tx, "ann")
   expect state.layouts.all().keys() == ["bo"] and state.kits.all().keys() == ["bo"]
+  expect state.sets.all().keys() == [("bo", "bo")]
 }

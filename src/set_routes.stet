@@ -1,0 +1,62 @@
+// The routes for sets, which are the caps that a member owns.
+import error
+import json { Json }
+import server/http { Request, Response, SignedIn }
+import server/verbs { Verbs }
+import ./keycap { Name }
+import ./kit { Caps }
+import ./paging { Listing, Wanted }
+import ./receipt
+import ./state { database, SetRow, State }
+
+pub fn add_routes(edit router: http.Router<Text>) {
+  router.read("GET /me/sets", list)
+  router.read("GET /me/sets/:id", show)
+  router.write("POST /me/sets", create)
+  router.write("DELETE /me/sets/:id", delete)
+}
+
+data SetSummary is Json { id: Text, name: Text }
+
+fn list(caller: SignedIn<Text>, request: Request, wanted: Wanted) -> Listing<SetSummary> {
+  database.read(request, state => {
+    Listing(state.sets.all()
+      .under(caller.id)
+      .page(wanted.from, wanted.limit, ((_, id), row) => { SetSummary { id, name: row.name } }))
+  })
+}
+
+data SetReply is Json { id: Text, name: Text, caps: Caps }
+
+fn show(caller: SignedIn<Text>, id: Str) -> SetReply {
+  row = error.found(database.state().sets.get((caller.id, id)))
+  SetReply { id, name: row.name, caps: row.caps }
+}
+
+data NewSet is Json { name: Name, caps: Caps? = none, kit: Text? = none }
+
+fn create(caller: SignedIn<Text>, request: Request, new: NewSet) -> Response {
+  saved = database.write(request, caller, (state, tx) => {
+    id = tx.new_id()
+    state.sets.insert((tx.user_id, id), SetRow { name: new.name, caps: caps_of(new, state) })
+    receipt.created(id)
+  })
+
+  receipt.fill_in(saved, id => SetSummary { id, name: new.name })
+}
+
+fn caps_of(new: NewSet, state: State) -> Caps {
+  match (new.caps, new.kit) {
+    (some(caps), none) => caps
+    (none, some(id)) => state.listed_kit(id, field: "kit").caps
+    else => fail error.bad_request("a set takes either caps or a kit")
+  }
+}
+
+fn delete(caller: SignedIn<Text>, request: Request, id: Str) -> Response {
+  database.write(request, caller, (state, tx) => {
+    if not state.sets.has((tx.user_id, id)) { fail error.not_found() }
+    state.sets.remove((tx.user_id, id))
+    http.empty(204)
+  })
+}
