@@ -1,5 +1,5 @@
-// Finds the cheapest combination of kits that covers a board. A shortlist is short, so this tries
-// every combination, in order of price.
+// Finds the cheapest combination of kits that covers a board, together with the member's free caps.
+// A shortlist is short, so this tries every combination, in order of price.
 import ./cover { covers, Piece, Stock }
 import ./kit { Kit, Money }
 

@@ -1,47 +1,73 @@
-// Whether some of a member's shortlisted kits cover their board.
+// Whether a member's free caps and some of their shortlisted kits cover their board.
 import ./fit { fits }
 import ./kit { Cap, Kit }
 import ./layout { Key }
 import ./matching
+import ./owned { OwnedLine }
 import ./tolerance { Tolerance }
 
-// What a member asks about. `kits` is their shortlist.
-pub data Build { keys: List<Key>, kits: List<Kit>, tolerances: List<Tolerance> }
+// What a member asks about. `kits` is their shortlist, and `sets` are caps that they own.
+pub data Build {
+  keys: List<Key>,
+  kits: List<Kit>,
+  sets: List<List<OwnedLine>> = [],
+  tolerances: List<Tolerance>,
+}
 
-// One physical cap: a kit of the shortlist, a line of its contents, and which of that line's caps.
-pub data Piece { kit: Size, line: Size, nth: Size }
+// A position in a Build's `kits`, or in its `sets`.
+pub type Source = kit(Size) | set(Size)
 
-// Whether the kits that `buys` marks cover the board, with `pieces[i]` on key i.
+// One physical cap: a kit or a set, a line of its contents, and which of that line's free caps.
+pub data Piece { source: Source, line: Size, nth: Size }
+
+// Whether the sets and the kits that `buys` marks cover the board, with `pieces[i]` on key i.
 pub spec fn covers(build: Build, buys: [Bool], pieces: [Piece]) -> Bool {
   buys.size == build.kits.size
     and pieces.size == build.keys.size
     and are_different(pieces)
     and every key, piece in pieces {
-      exists(build.kits, piece)
-        and buys[piece.kit]
-        and fits(build.keys[key], build.kits[piece.kit].caps[piece.line], build.tolerances)
+      exists(build, piece)
+        and (piece.source is not :kit(at) or buys[at])
+        and fits_on(build, build.keys[key], piece)
     }
 }
 
-// Whether the whole shortlist covers the board but for the `bare` keys, which are those whose piece
-// is none.
+// Whether the sets and the whole shortlist cover the board but for the `bare` keys, which are those
+// whose piece is none.
 pub spec fn covers_all_but(build: Build, bare: [Key], pieces: [Piece?]) -> Bool {
   pieces.size == build.keys.size
     and bare
       == range_list(0, pieces.size).filter(at => pieces[at] is none).map(at => build.keys[at])
     and every key, placed in pieces {
       if placed is some(piece) {
-        exists(build.kits, piece)
-          and fits(build.keys[key], build.kits[piece.kit].caps[piece.line], build.tolerances)
+        exists(build, piece)
+          and fits_on(build, build.keys[key], piece)
           and every other in 0..key { pieces[other] != piece }
       }
     }
 }
 
-pub spec fn exists(kits: [Kit], piece: Piece) -> Bool {
-  piece.kit < kits.size
-    and piece.line < kits[piece.kit].caps.size
-    and piece.nth < kits[piece.kit].caps[piece.line].quantity
+pub spec fn exists(build: Build, piece: Piece) -> Bool {
+  piece.nth < supply(build, piece.source, piece.line)
+}
+
+// How many caps a line has to offer, which is none if there's no such line.
+pub spec fn supply(build: Build, source: Source, line: Size) -> Int {
+  match source {
+    :kit(at) => build.kits.get(at)?.caps.get(line)?.quantity else 0
+    :set(at) => build.sets.get(at)?.get(line)?.free else 0
+  }
+}
+
+pub spec fn cap_of(build: Build, piece: Piece) -> Cap? {
+  match piece.source {
+    :kit(at) => build.kits.get(at)?.caps.get(piece.line)
+    :set(at) => build.sets.get(at)?.get(piece.line)?.cap
+  }
+}
+
+pub spec fn fits_on(build: Build, key: Key, piece: Piece) -> Bool {
+  cap_of(build, piece) is some(cap) and fits(key, cap, build.tolerances)
 }
 
 pub spec fn are_different(pieces: [Piece]) -> Bool {
@@ -51,85 +77,107 @@ pub spec fn are_different(pieces: [Piece]) -> Bool {
 }
 
 // Different pieces take no more caps from a line than it has.
-pub proof fn line_isnt_overdrawn(kits: [Kit], pieces: [Piece], kit: Int, line: Int) {
-  require are_different(pieces), every piece in pieces { exists(kits, piece) }
-  require 0 <= kit < kits.size, 0 <= line < kits[kit].caps.size
-  claim pieces.count(piece => piece.kit == kit and piece.line == line)
-    <= kits[kit].caps[line].quantity
+pub proof fn line_isnt_overdrawn(build: Build, pieces: [Piece], source: Source, line: Size) {
+  require are_different(pieces), every piece in pieces { exists(build, piece) }
+  claim pieces.count(piece => piece.source == source and piece.line == line)
+    <= supply(build, source, line)
 
-  taken = pieces.filter(piece => piece.kit == kit and piece.line == line)
-  pigeonhole_in_range(taken, piece => piece.nth, 0, kits[kit].caps[line].quantity)
+  taken = pieces.filter(piece => piece.source == source and piece.line == line)
+  pigeonhole_in_range(taken, piece => piece.nth, 0, supply(build, source, line))
 }
 
 pub fn Build.cap(self, piece: Piece) -> Cap {
-  proved require exists(@kits, piece)
+  proved require exists(self, piece)
+  claim cap_of(self, piece) == result
 
-  @kits[piece.kit].caps[piece.line]
+  match piece.source {
+    :kit(at) => @kits[at].caps[piece.line]
+    :set(at) => @sets[at][piece.line].cap
+  }
 }
 
-fn unpack(kits: [Kit]) -> List<Piece> {
+fn Build.pieces(self) -> List<Piece> {
   claim are_different(result)
-  claim every piece: Piece { result.has(piece) == exists(kits, piece) }
+  claim every piece: Piece { result.has(piece) == exists(self, piece) }
 
   var pieces = List<Piece>()
-  for kit in 0..kits.size {
-    for line, cap in kits[kit].caps {
-      for nth in 0..cap.quantity {
-        invariant every piece: Piece {
-          pieces.has(piece)
-            == (exists(kits, piece)
-              and (piece.kit < kit
-                or (piece.kit == kit
-                  and (piece.line < line or (piece.line == line and piece.nth < nth)))))
-        }
+  for at, lines in @sets {
+    pieces.append(unpack(:set(at), lines.map(line => line.free)))
+  }
 
-        pieces.push(Piece { kit, line, nth })
+  for at, kit in @kits {
+    pieces.append(unpack(:kit(at), kit.caps.map(cap => cap.quantity)))
+  }
+
+  pieces
+}
+
+// `counts` says how many caps each line has.
+fn unpack(source: Source, counts: [Size]) -> List<Piece> {
+  claim are_different(result)
+  claim every piece: Piece {
+    result.has(piece)
+      == (piece.source == source and piece.line < counts.size and piece.nth < counts[piece.line])
+  }
+
+  var pieces = List<Piece>()
+  for line, count in counts {
+    for nth in 0..count {
+      invariant every piece: Piece {
+        pieces.has(piece)
+          == (piece.source == source
+            and ((piece.line < line and piece.nth < counts[piece.line])
+              or (piece.line == line and piece.nth < nth)))
       }
+
+      pieces.push(Piece { source, line, nth })
     }
   }
 
   pieces
 }
 
-// Every physical cap on the shortlist, and for each key the positions of those that fit it.
+// Every free cap in the sets and on the shortlist, and for each key the positions of those that fit
+// it.
 pub type Stock {
   pub readonly build: Build,
   pub readonly pieces: List<Piece>,
   pub readonly candidates: List<List<Size>>,
 }
   claim are_different(@pieces)
-  claim every piece in @pieces { exists(@build.kits, piece) }
+  claim every piece in @pieces { exists(@build, piece) }
   claim every piece: Piece {
-    if exists(@build.kits, piece) { @pieces.has(piece) }
+    if exists(@build, piece) { @pieces.has(piece) }
   }
   claim @candidates.size == @build.keys.size and matching.are_below(@candidates, @pieces.size)
   claim every key in 0..@candidates.size {
     every at, piece in @pieces {
-      @candidates[key].has(at)
-        == fits(@build.keys[key], @build.kits[piece.kit].caps[piece.line], @build.tolerances)
+      @candidates[key].has(at) == fits_on(@build, @build.keys[key], piece)
     }
   }
 
 pub fn Stock.new(take build: Build) -> Stock {
   claim result.build == build
 
-  pieces = unpack(build.kits)
+  pieces = build.pieces()
   caps = pieces.map(piece => build.cap(piece))
   candidates = fit.candidates(build.keys, caps, build.tolerances)
   Stock { build, pieces, candidates }
 }
 
-// For each key, its candidates that are in the kits that `buys` marks.
+// For each key, its candidates that are in the sets, or in the kits that `buys` marks.
 pub fn Stock.candidates_in(self, buys: [Bool]) -> List<List<Size>> {
   proved require buys.size == @build.kits.size
   claim result.size == @candidates.size and matching.are_below(result, @pieces.size)
   claim every key in 0..result.size {
     every at, piece in @pieces {
-      result[key].has(at) == (@candidates[key].has(at) and buys[piece.kit])
+      result[key].has(at)
+        == (@candidates[key].has(at) and (piece.source is not :kit(kit) or buys[kit]))
     }
   }
 
-  @candidates.map(fitting => fitting.filter(at => buys[@pieces[at].kit]))
+  is_at_hand = @pieces.map(piece => piece.source is not :kit(kit) or buys[kit])
+  @candidates.map(fitting => fitting.filter(at => is_at_hand[at]))
 }
 
 pub fn Stock.is_covered_by(self, buys: [Bool]) -> Bool {

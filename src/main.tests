@@ -771,6 +771,148 @@ test "a member has at most 50 sets, and lists just their own, a page at a time" 
   })
 }
 
+// Plans with sets
+
+// Each word of `labels` is one key.
+fn layout_of(labels: Str) -> Text {
+  words = labels.words().list()
+  keys = List.filled_by(words.size, at => sized(words[at]).put("x", 0).put("y", at).finish())
+  `{"name":"Board","keys":[KEYS]}`.replace("KEYS", keys.join(","))
+}
+
+fn kit_of(labels: Str, price: Str) -> Text {
+  `{"name":"Kit","shop":"Shop","price":PRICE,"caps":CAPS}`
+    .replace("PRICE", price)
+    .replace("CAPS", caps_of(labels))
+}
+
+// Ann, who owns nothing yet, and the ids of Bob's layouts, Val's kits and Mo's tolerance.
+data Club {
+  ann: TestClient,
+  bob: TestClient,
+  val: TestClient,
+  mo: TestClient,
+  one: Text,
+  duo: Text,
+  pad: Text,
+  full: Text,
+  alphas: Text,
+  mods: Text,
+  gift: Text,
+  blanks: Text,
+}
+
+fn with_club(scenario: fn(Club)) {
+  with_server(() => {
+    (bob, val, mo) = (sign_up("bob"), sign_up_as("vendor", "val"), sign_up_as("moderator", "mo"))
+    scenario(Club {
+      ann: sign_up("ann"),
+      one: add(bob, "/layouts", layout_of("A")),
+      duo: add(bob, "/layouts", layout_of("A B")),
+      pad: add(bob, "/layouts", layout_of("A B Shift")),
+      full: add(val, "/kits", kit_of("A B Shift", "50")),
+      alphas: add(val, "/kits", kit_of("A B", "40")),
+      mods: add(val, "/kits", kit_of("Shift", "15")),
+      gift: add(val, "/kits", kit_of("A B", "0")),
+      blanks: add(mo, "/tolerances", `{"name":"Blanks","labels":[{"cap":""}]}`),
+      bob,
+      val,
+      mo,
+    })
+  })
+}
+
+// It leaves `kits` out if there are none.
+fn ask_with_sets(
+  member: TestClient,
+  layout: Str,
+  sets: [Text],
+  kits: [Text] = [],
+  tolerances: [Text] = [],
+) -> Reply {
+  var body = json.object().put("sets", sets).put("tolerances", tolerances)
+  if not kits.is_empty() { body = body.put("kits", kits) }
+  member.post("/layouts/{layout}/plan", body.finish())
+}
+
+// The total and the kits' ids, or else the labels of the missing keys.
+fn outcome(plan: Reply) -> Text {
+  if plan.text_at("result") == "not_covered" {
+    labels = List.filled_by(plan.int_at("missing.size"), at => plan.text_at("missing.{at}.label"))
+    return "missing {labels.join(" ")}"
+  }
+
+  kits = List.filled_by(plan.int_at("kits.size"), at => " {plan.text_at("kits.{at}.id")}")
+  plan.json_at("total") + kits.join("")
+}
+
+// For each key, its cap's kit or set, its line, and what's substituted.
+fn placed(reply: Reply) -> List<Text> {
+  List.filled_by(reply.int_at("assignments.size"), at => {
+    cap = json.parse(reply.json_at("assignments.{at}.cap")) catch _ { panic("a cap is JSON") }
+    sources = ["kit", "set"].filter_map(name => cap.at(name).as_text().map(id => "{name} {id}"))
+    line = reply.int_at("assignments.{at}.cap.line")
+    "{sources.join(" and ")} {line} {reply.json_at("assignments.{at}.substituted")}"
+  })
+}
+
+test "a member who owns the alphas buys just the mods" with scenarios {
+  with_club(club => {
+    Club { ann, alphas, mods, full, .. } = club
+    expect outcome(ask(ann, club.pad, [alphas, mods, full])) == "50.00 {full}"
+
+    set = add(ann, "/me/sets", copy_of(alphas))
+    plan = ask_with_sets(ann, club.pad, [set], [alphas, mods, full])
+    expect outcome(plan) == "15.00 {mods}"
+    expect placed(plan) == ["set {set} 0 []", "set {set} 1 []", "kit {mods} 0 []"]
+    expect plan.json_at("assignments.1.cap")
+      == `{"set":"ID","line":1,"width":1.000,"height":1.000,"row":"R1","label":"B"}`.replace(
+        "ID",
+        set,
+      )
+
+    expect outcome(ask_with_sets(ann, club.pad, [set])) == "missing Shift"
+    empty_shortlist = `{"kits":[],"sets":["ID"]}`.replace("ID", set)
+    expect outcome(ann.post("/layouts/{club.duo}/plan", empty_shortlist)) == "0.00"
+  })
+}
+
+test "own caps fit by a kit's rules, and give way to bought ones that fit better" with scenarios {
+  with_club(club => {
+    Club { ann, mods, full, blanks, .. } = club
+    set = add(ann, "/me/sets", set_of("_*2 Shift").replace("1.750", "1.5"))
+    expect outcome(ask_with_sets(ann, club.pad, [set], [], [blanks])) == "missing Shift"
+
+    cheap = ask_with_sets(ann, club.pad, [set], [full, mods], [blanks])
+    blank = `set ID 0 ["label"]`.replace("ID", set)
+    expect outcome(cheap) == "15.00 {mods}" and placed(cheap) == [blank, blank, "kit {mods} 0 []"]
+
+    exact = ask_with_sets(ann, club.pad, [set], [full], [blanks])
+    expect outcome(exact) == "50.00 {full}"
+    expect placed(exact) == [0, 1, 2].map(line => "kit {full} {line} []")
+    expect outcome(ask_with_sets(ann, club.pad, [set], [full, mods])) == "50.00 {full}"
+  })
+}
+
+test "a plan names a kit or a set, and up to 8 different sets of the member's own" with scenarios {
+  with_club(club => {
+    Club { ann, one, .. } = club
+    sets = List.filled_by(9, _ => add(ann, "/me/sets", set_of("A")))
+    expect outcome(ask_with_sets(ann, one, sets[..8])) == "0.00"
+    expect ask_with_sets(ann, one, sets).status() == 400
+    expect ask_with_sets(ann, one, [sets[0], sets[0]]).status() == 400
+    for body in [`{}`, `{"sets":[]}`, `{"kits":[],"sets":[]}`] {
+      refused = ann.post("/layouts/{one}/plan", body)
+      expect refusal(refused) == "400 bad_request" and refused.text_at("field") == "kits"
+    }
+
+    for unknown in [add(club.bob, "/me/sets", set_of("A")), "", "0".repeat(100_000)] {
+      refused = ask_with_sets(ann, one, [sets[0], unknown])
+      expect refusal(refused) == "422 unknown_set" and refused.text_at("field") == "sets[1]"
+    }
+  })
+}
+
 // Removing an account
 
 fn login_status(name: Str, password: Str) -> Int {
@@ -1205,7 +1347,8 @@ fn set_up_customer(name: Str) -> Customer {
   expect owner.put("/kits/{kit_id}", kit).status() == 200
   tolerance_id = add(log_in("root"), "/tolerances", super_for_win)
   expect ask(owner, layout_id, [kit_id], [tolerance_id]).status() == 200
-  _ = add(owner, "/me/sets", set_of("Esc*2").replace("Mine", name))
+  set_id = add(owner, "/me/sets", set_of("Esc*2").replace("Mine", name))
+  expect ask_with_sets(owner, layout_id, [set_id], [kit_id]).status() == 200
   _ = add(owner, "/me/sets", copy_of(kit_id))
   Customer {
     people: [owner],
@@ -1215,7 +1358,7 @@ fn set_up_customer(name: Str) -> Customer {
   }
 }
 
-// Anyone may read the whole catalog.
+// Anyone may read the whole catalog. A plan's `sets` are private, which scenes above test.
 const public_reads: List<access_test.Exception> = [
   :shared("GET /layouts"),
   :shared("GET /layouts/:id"),

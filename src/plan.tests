@@ -1,6 +1,7 @@
 import random
 import unicode
 import ./kit { Cap, Kit }
+import ./owned { OwnedLine }
 import ./samples { build_of, kit_of }
 import ./tolerance { Substitution, Tolerance }
 import ./keycap
@@ -49,8 +50,8 @@ test "the odd keys that no kit has are named" {
   expect describe(build_of("Fn Alt", [kit_of("Alt")], [("Fn", "Alt")])) == "missing Fn"
 }
 
-// A slow model, from the words of SPEC.md. It tries every way to put caps on keys. The values are
-// few, so that keys often compete for a cap and prices often tie.
+// A slow model, from the words of SPEC.md and README.md. It tries every way to put caps on keys.
+// The values are few, so that keys often compete for a cap and prices often tie.
 
 type Word = a | b | c
 data Shape { is_wide: Bool, is_tall: Bool, row: Word, label: Word }
@@ -66,6 +67,8 @@ type Line =
   | unrelated(Shape)
 
 data SmallKit { price: Cents, lines: [(Line, Few); 3] }
+type Free = Int where 0 <= it <= 2
+type SmallSets = List<[(Line, Free); 2]> where it.size <= 2
 data Rule { key: Word?, cap: Word? }
 type Rules = List<Rule> where it.size <= 3
 data SmallTolerance { rows: Rules, labels: Rules }
@@ -115,6 +118,17 @@ fn small_build(shapes: [Shape], kits: [SmallKit], tolerances: [SmallTolerance]) 
   }
 }
 
+// Builds hold the rest of each line's two caps.
+fn with_sets(take build: Build, shapes: [Shape], sets: SmallSets) -> Build {
+  Build {
+    ..build,
+    sets: sets.map(lines => lines.map(((line, free)) => OwnedLine {
+      cap: line.shape(shapes).cap(2),
+      free,
+    })),
+  }
+}
+
 fn model_swaps(rules: [Substitution], wanted: Str, offered: Str) -> Int? {
   if wanted == offered { return 0 }
   if rules.any(rule => (rule.key else wanted) == wanted and (rule.cap else offered) == offered) {
@@ -149,9 +163,10 @@ fn model_best(build: Build, keys: [Key], edit box: List<(Cap, Int)>) -> (Int, In
   best
 }
 
-// `bought` has positions on the shortlist.
+// `bought` has positions on the shortlist. The member's free caps are always at hand.
 fn model_buying(build: Build, keys: [Key], bought: [Int]) -> (Int, Int) {
   var box = bought.flat_map(at => build.kits[at].caps.map(cap => (cap, Int(cap.quantity))))
+  for lines in build.sets { box += lines.map(line => (line.cap, Int(line.free))) }
   model_best(build, keys, edit box)
 }
 
@@ -207,6 +222,16 @@ test "a plan agrees with trying every assignment" (
   tolerances: SmallTolerances,
 ) {
   expect_same_as_model(small_build(shapes, kits, tolerances))
+}
+
+test "a plan with the member's own caps agrees with trying every assignment" (
+  shapes: [Shape; 4],
+  kits: [SmallKit; 3],
+  sets: SmallSets,
+  tolerances: SmallTolerances,
+) {
+  shortlist = kits[..each(0, 1, 3)]
+  expect_same_as_model(with_sets(small_build(shapes, shortlist, tolerances), shapes, sets))
 }
 
 // Puts a dot above a word, in either of Unicode's spellings.

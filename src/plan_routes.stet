@@ -1,5 +1,5 @@
 // The route that tells a member which kits to buy. A plan isn't saved, so it always has the
-// catalog's current prices.
+// catalog's current prices, and holds none of their caps.
 import error
 import json { Json }
 import server/http { Request, SignedIn }
@@ -21,11 +21,19 @@ pub fn add_routes(edit router: http.Router<Text>) {
 
 // The search takes twice as long with each kit.
 type Shortlist = List<Text>
-  where 1 <= it.size <= 8 and are_distinct(it), "must have 1 to 8 different kits"
+  where it.size <= 8 and are_distinct(it), "must have 1 to 8 different kits"
+
+type SetIds = List<Text>
+  where it.size <= 8 and are_distinct(it), "must have at most 8 different sets"
 
 type ToleranceIds = List<Text> where it.size <= 50
 
-data Question is Json { choices: Selection = Map(), kits: Shortlist, tolerances: ToleranceIds = [] }
+data Question is Json {
+  choices: Selection = Map(),
+  kits: Shortlist = [],
+  sets: SetIds = [],
+  tolerances: ToleranceIds = [],
+}
 
 type Answer = covered(Covered) | not_covered(NotCovered)
 Answer is Json { tag = :member("result") }
@@ -34,9 +42,10 @@ data Covered { total: Money, kits: List<KitSummary>, assignments: List<Assignmen
 data NotCovered { missing: List<Key> }
 data Assignment { key: Key, cap: AssignedCap, substituted: List<Difference> }
 
-// `line` is the cap's position in its kit's `caps`.
+// It has either a `kit` or a `set`, and `line` is its position in that one's `caps`.
 data AssignedCap {
-  kit: Text,
+  kit: Text?,
+  set: Text?,
   line: Int,
   width: Length,
   height: Length,
@@ -44,22 +53,29 @@ data AssignedCap {
   label: Label,
 }
 
-fn make_plan(_: SignedIn<Text>, request: Request, id: Str, question: Question) -> Answer {
-  claim before answer(_, layout_id, asked) { layout_id == id and identical(asked, question) }
-  claim if succeeds {
-    any answer(_, _, _) returned reply { identical(reply, result) }
+fn make_plan(caller: SignedIn<Text>, request: Request, id: Str, question: Question) -> Answer {
+  claim before answer(_, member, layout_id, asked) {
+    member == caller.id and layout_id == id and identical(asked, question)
   }
 
-  database.read(request, state => answer(state, id, question))
+  claim if succeeds {
+    any answer(_, _, _, _) returned reply { identical(reply, result) }
+  }
+
+  if question.kits.is_empty() and question.sets.is_empty() {
+    fail error.with_field(error.bad_request("must have 1 to 8 different kits"), "kits")
+  }
+
+  database.read(request, state => answer(state, caller.id, id, question))
 }
 
 // These claims join the others, from the saved catalog to what the member reads.
-fn answer(state: State, layout_id: Str, question: Question) -> Answer {
-  claim succeeds == is_answerable(state, layout_id, question)
-  claim if look_up(state, layout_id, question) returns build {
+fn answer(state: State, member: Str, layout_id: Str, question: Question) -> Answer {
+  claim succeeds == is_answerable(state, member, layout_id, question)
+  claim if look_up(state, member, layout_id, question) returns build {
     if succeeds and result is :covered(reply) {
-      can_be_followed(reply, build, question.kits)
-        and has_enough_caps(reply, build, question.kits)
+      can_be_followed(reply, build, question)
+        and has_enough_caps(reply, build, question)
         and reply.total.units == reply.kits.sum(listed => listed.price.units)
         and every listed in reply.kits {
           question.kits.has(listed.id) and state.kits.row(listed.id)?.kit.price == listed.price
@@ -67,7 +83,7 @@ fn answer(state: State, layout_id: Str, question: Question) -> Answer {
     }
   }
 
-  claim if look_up(state, layout_id, question) returns build {
+  claim if look_up(state, member, layout_id, question) returns build {
     every buys: List<Bool> {
       every pieces: List<Piece> {
         if cover.covers(build, buys, pieces) {
@@ -80,7 +96,7 @@ fn answer(state: State, layout_id: Str, question: Question) -> Answer {
   }
 
   // So the rest of what `plan_for` claims, about ties and missing keys, holds for the reply too.
-  claim if look_up(state, layout_id, question) returns build {
+  claim if look_up(state, member, layout_id, question) returns build {
     if succeeds and plan.plan_for(build) returns planned {
       match planned {
         :covered(order, _) =>
@@ -90,38 +106,57 @@ fn answer(state: State, layout_id: Str, question: Question) -> Answer {
     }
   }
 
-  build = look_up(state, layout_id, question)
+  build = look_up(state, member, layout_id, question)
   match plan.plan_for(build) {
-    :covered(order, pieces) => :covered(describe(build, question.kits, order, pieces))
+    :covered(order, pieces) => :covered(describe(build, question, order, pieces))
     :missing(keys) => :not_covered(NotCovered { missing: keys })
   }
 }
 
-// Whether the catalog has all that the question names, and the selected keys don't overlap.
-spec fn is_answerable(state: State, layout_id: Str, question: Question) -> Bool {
+// Whether all that the question names exists, its sets are the member's own, and the selected keys
+// don't overlap.
+spec fn is_answerable(state: State, member: Str, layout_id: Str, question: Question) -> Bool {
   state.layouts.row(layout_id) is some(row)
     and row.layout.can_arrange(question.choices)
     and (every id in question.kits { state.kits.row(id) is not none })
+    and (every id in question.sets { state.sets.row((member, id)) is not none })
     and (every id in question.tolerances { state.tolerances.row(id) is not none })
 }
 
-// Whether the build has just the keys, kits and tolerances that the question names, in its order.
-spec fn is_asked_about(build: Build, state: State, layout_id: Str, question: Question) -> Bool {
+// Whether the build has just the keys, kits, sets and tolerances that the question names, in its
+// order.
+spec fn is_asked_about(
+  build: Build,
+  state: State,
+  member: Str,
+  layout_id: Str,
+  question: Question,
+) -> Bool {
   state.layouts.row(layout_id) is some(row)
     and build.keys == row.layout.selected_keys(question.choices)
     and build.kits.size == question.kits.size
     and (every at, id in question.kits { state.kits.row(id)?.kit == build.kits[at] })
+    and build.sets.size == question.sets.size
+    and (every at, id in question.sets { state.has_lines(member, id, build.sets[at]) })
     and build.tolerances.size == question.tolerances.size
     and (every at, id in question.tolerances { state.tolerances.row(id) == build.tolerances[at] })
 }
 
-fn look_up(state: State, layout_id: Str, question: Question) -> Build {
-  claim succeeds == is_answerable(state, layout_id, question)
-  claim if succeeds { is_asked_about(result, state, layout_id, question) }
+fn look_up(state: State, member: Str, layout_id: Str, question: Question) -> Build {
+  claim succeeds == is_answerable(state, member, layout_id, question)
+  claim if succeeds { is_asked_about(result, state, member, layout_id, question) }
 
   board = error.found(state.layouts.get(layout_id)).layout.arrange(question.choices)
   var build = Build { keys: board.keys, kits: [], tolerances: [] }
   for at, id in question.kits { build.kits.push(state.listed_kit(id, field: "kits[{at}]")) }
+
+  for at, id in question.sets {
+    lines = state.owned_lines(member, id) else fail error.with_field(
+      error.new(422, "you have no such set", code: "unknown_set"),
+      "sets[{at}]",
+    )
+    build.sets.push(lines)
+  }
 
   for at, id in question.tolerances {
     tolerance = state.tolerances.get(id) else fail error.with_field(
@@ -135,21 +170,25 @@ fn look_up(state: State, layout_id: Str, question: Question) -> Build {
 }
 
 // Whether a member who buys the kits that the reply lists, and follows its assignments, has a cap
-// that fits on every key. `kit_ids` are those of the build's kits.
-spec fn can_be_followed(reply: Covered, build: Build, kit_ids: [Text]) -> Bool {
+// that fits on every key. `question` has the ids of the build's kits and sets.
+spec fn can_be_followed(reply: Covered, build: Build, question: Question) -> Bool {
   reply.assignments.size == build.keys.size
     and (every at, each in reply.assignments {
       each.key == build.keys[at]
-        and reply.kits.any(listed => listed.id == each.cap.kit)
-        and cap_named(each.cap, build, kit_ids) is some(cap)
+        and (each.cap.kit is not some(id) or reply.kits.any(listed => listed.id == id))
+        and cap_named(each.cap, build, question) is some(cap)
         and fit.fits(each.key, cap, build.tolerances)
         and tells_of(each, cap)
     })
 }
 
-// The line of a kit that the reply sends the member to.
-spec fn cap_named(assigned: AssignedCap, build: Build, kit_ids: [Text]) -> Cap? {
-  (try build.kits.get(try kit_ids.find(assigned.kit))).caps.get(assigned.line)
+// The line of a kit or a set that the reply sends the member to.
+spec fn cap_named(assigned: AssignedCap, build: Build, question: Question) -> Cap? {
+  match (assigned.kit, assigned.set) {
+    (some(id), none) => (try build.kits.get(try question.kits.find(id))).caps.get(assigned.line)
+    (none, some(id)) => (try build.sets.get(try question.sets.find(id))).get(assigned.line)?.cap
+    else => none
+  }
 }
 
 // Whether an assignment describes this cap as it is, and owns up to each substitution.
@@ -160,14 +199,22 @@ spec fn tells_of(assignment: Assignment, cap: Cap) -> Bool {
     and assignment.substituted.has(:label) == (not fit.are_same(cap.label, key.label))
 }
 
-// Whether no line of a kit is put on more keys than it has caps.
-spec fn has_enough_caps(reply: Covered, build: Build, kit_ids: [Text]) -> Bool {
-  kit_ids.size == build.kits.size and every at, kit in build.kits {
-    every line, cap in kit.caps {
-      reply.assignments.count(each => each.cap.kit == kit_ids[at] and each.cap.line == line)
-        <= cap.quantity
-    }
-  }
+// Whether no line is put on more keys than a kit has caps of it, or a set has free ones.
+spec fn has_enough_caps(reply: Covered, build: Build, question: Question) -> Bool {
+  question.kits.size == build.kits.size
+    and question.sets.size == build.sets.size
+    and (every at, kit in build.kits {
+      every line, cap in kit.caps {
+        reply.assignments.count(each => each.cap.kit == question.kits[at] and each.cap.line == line)
+          <= cap.quantity
+      }
+    })
+    and (every at, lines in build.sets {
+      every line, mine in lines {
+        reply.assignments.count(each => each.cap.set == question.sets[at] and each.cap.line == line)
+          <= mine.free
+      }
+    })
 }
 
 // Whether the reply lists just the kits that `buys` marks, in the shortlist's order.
@@ -181,37 +228,40 @@ spec fn lists(listed: [KitSummary], kits: [Kit], kit_ids: [Text], buys: [Bool]) 
   }
 }
 
-fn describe(build: Build, kit_ids: [Text], order: Order, pieces: [Piece]) -> Covered {
+fn describe(build: Build, question: Question, order: Order, pieces: [Piece]) -> Covered {
   proved require cover.covers(build, order.buys, pieces)
-  proved require kit_ids.size == build.kits.size and kit_ids.all_distinct(id => id)
+  proved require question.kits.size == build.kits.size and question.kits.all_distinct(id => id)
+  proved require question.sets.size == build.sets.size and question.sets.all_distinct(id => id)
   claim result.total == order.total
-  claim lists(result.kits, build.kits, kit_ids, order.buys)
+  claim lists(result.kits, build.kits, question.kits, order.buys)
   claim result.kits.sum(listed => listed.price.units) == cheapest.cents(build.kits, order.buys)
-  claim can_be_followed(result, build, kit_ids)
-  claim has_enough_caps(result, build, kit_ids)
+  claim can_be_followed(result, build, question)
+  claim has_enough_caps(result, build, question)
 
   var kits = List<KitSummary>(), assignments = List<Assignment>()
   for at, kit in build.kits {
-    if order.buys[at] { kits.push(kit_routes.summarize(kit_ids[at], kit)) }
+    if order.buys[at] { kits.push(kit_routes.summarize(question.kits[at], kit)) }
   }
 
   prove every at in 0..build.kits.size {
-    if order.buys[at] { kits.any(listed => listed.id == kit_ids[at]) }
+    if order.buys[at] { kits.any(listed => listed.id == question.kits[at]) }
   }
 
-  prove every at, id in kit_ids { kit_ids.find(id) == at }
+  prove every at, id in question.kits { question.kits.find(id) == at }
+  prove every at, id in question.sets { question.sets.find(id) == at }
   for at, piece in pieces {
     invariant assignments.size == at
     invariant every i, each in assignments {
       each.key == build.keys[i]
-        and each.cap.kit == kit_ids[pieces[i].kit]
-        and each.cap.line == pieces[i].line
-        and tells_of(each, build.kits[pieces[i].kit].caps[pieces[i].line])
+        and points_to(each.cap, pieces[i], question)
+        and cover.cap_of(build, pieces[i]) is some(cap)
+        and tells_of(each, cap)
     }
 
     (key, cap) = (build.keys[at], build.cap(piece))
     assigned = AssignedCap {
-      kit: kit_ids[piece.kit],
+      kit: if piece.source is :kit(kit) { question.kits[kit] } else { none },
+      set: if piece.source is :set(set) { question.sets[set] } else { none },
       line: piece.line,
       width: cap.width,
       height: cap.height,
@@ -224,19 +274,39 @@ fn describe(build: Build, kit_ids: [Text], order: Order, pieces: [Piece]) -> Cov
   }
 
   prove every i, each in assignments {
-    cap_named(each.cap, build, kit_ids) == build.kits[pieces[i].kit].caps[pieces[i].line]
+    cap_named(each.cap, build, question) == cover.cap_of(build, pieces[i])
   }
 
   prove every at, kit in build.kits {
     every line, cap in kit.caps {
-      assignments.count(each => each.cap.kit == kit_ids[at] and each.cap.line == line)
+      assignments.count(each => each.cap.kit == question.kits[at] and each.cap.line == line)
         <= cap.quantity
     }
   } by {
-    prove assignments.count(each => each.cap.kit == kit_ids[at] and each.cap.line == line)
-      == pieces.count(piece => piece.kit == at and piece.line == line)
-    cover.line_isnt_overdrawn(build.kits, pieces, at, line)
+    prove assignments.count(each => each.cap.kit == question.kits[at] and each.cap.line == line)
+      == pieces.count(piece => piece.source == :kit(at) and piece.line == line)
+    cover.line_isnt_overdrawn(build, pieces, :kit(at), line)
+  }
+
+  prove every at, lines in build.sets {
+    every line, mine in lines {
+      assignments.count(each => each.cap.set == question.sets[at] and each.cap.line == line)
+        <= mine.free
+    }
+  } by {
+    prove assignments.count(each => each.cap.set == question.sets[at] and each.cap.line == line)
+      == pieces.count(piece => piece.source == :set(at) and piece.line == line)
+    cover.line_isnt_overdrawn(build, pieces, :set(at), line)
   }
 
   Covered { total: order.total, kits, assignments }
+}
+
+spec fn points_to(assigned: AssignedCap, piece: Piece, question: Question) -> Bool {
+  assigned.line == piece.line and match piece.source {
+    :kit(at) =>
+      at < question.kits.size and assigned.kit == question.kits[at] and assigned.set is none
+    :set(at) =>
+      at < question.sets.size and assigned.set == question.sets[at] and assigned.kit is none
+  }
 }

@@ -8,6 +8,7 @@ import ./access { has_role, Role }
 import ./keycap { Name }
 import ./kit { Caps, Kit }
 import ./layout { Layout }
+import ./owned { OwnedLine }
 import ./tolerance { Tolerance }
 
 const max_layouts_per_member = 200
@@ -48,6 +49,21 @@ pub fn State.listed_kit(self, id: Str, field: Str) -> Kit {
   row = @kits.get(id)
     else fail error.with_field(error.new(422, "there's no such kit", code: "unknown_kit"), field)
   row.kit
+}
+
+// Whether these are the lines of one of this member's sets.
+pub spec fn State.has_lines(self, member: Str, set_id: Str, lines: [OwnedLine]) -> Bool {
+  @sets.row((member, set_id)) is some(row)
+    and lines.size == row.caps.size
+    and every at, line in lines { line.cap == row.caps[at] and line.free == line.cap.quantity }
+}
+
+pub fn State.owned_lines(self, member: Str, set_id: Str) -> List<OwnedLine>? {
+  claim (result is none) == (@sets.row((member, set_id)) is none)
+  claim if result is some(lines) { @has_lines(member, set_id, lines) }
+
+  row = try @sets.get((member, set_id))
+  row.caps.map(cap => OwnedLine { cap, free: cap.quantity })
 }
 
 // Deletes what a removed member had saved. The library calls it as that member. A moderator's
