@@ -10,6 +10,7 @@ import server/members
 import server/saved_state
 import ./access { Role }
 import ./accounts
+import ./build_routes
 import ./kit_routes
 import ./layout_routes
 import ./plan_routes
@@ -25,6 +26,7 @@ fn add_routes(edit router: http.Router<Text>) {
   tolerance_routes.add_routes(edit router)
   plan_routes.add_routes(edit router)
   set_routes.add_routes(edit router)
+  build_routes.add_routes(edit router)
   router.health("/healthz", () => true)
 }
 

@@ -711,8 +711,8 @@ test "a member saves a set, reads it and deletes it" with scenarios {
     expect ann.get("/me/sets").json_at("items") == "[{summary}]"
 
     whole = `{"id":"ID","name":"Mine","caps":[`
-      + `{"width":1.000,"height":1.000,"row":"R1","label":"A","quantity":2},`
-      + `{"width":1.750,"height":1.000,"row":"R1","label":"Shift","quantity":1}]}`
+      + `{"width":1.000,"height":1.000,"row":"R1","label":"A","quantity":2,"free":2},`
+      + `{"width":1.750,"height":1.000,"row":"R1","label":"Shift","quantity":1,"free":1}]}`
     expect ann.get("/me/sets/{id}").body == whole.replace("ID", id)
     expect ann.put("/me/sets/{id}", set_of("B")).status() == 405
 
@@ -910,6 +910,129 @@ test "a plan names a kit or a set, and up to 8 different sets of the member's ow
       refused = ask_with_sets(ann, one, [sets[0], unknown])
       expect refusal(refused) == "422 unknown_set" and refused.text_at("field") == "sets[1]"
     }
+  })
+}
+
+// Builds
+
+fn build_of(
+  layout: Str,
+  sets: [Text],
+  tolerances: [Text] = [],
+  choices: [(Text, Text)] = [],
+) -> Text {
+  json.object()
+    .put("name", "Desk")
+    .put("layout", layout)
+    .put("sets", sets)
+    .put("tolerances", tolerances)
+    .put("choices", Map.of_pairs(choices))
+    .finish()
+}
+
+fn free_in(member: TestClient, set: Str) -> List<Int> {
+  shown = member.get("/me/sets/{set}")
+  List.filled_by(shown.int_at("caps.size"), at => shown.int_at("caps.{at}.free"))
+}
+
+test "a build holds its caps until it's deleted, and a plan holds none" with scenarios {
+  with_club(club => {
+    Club { ann, duo, alphas, .. } = club
+    set = add(ann, "/me/sets", set_of("A*2 B"))
+    plan = ask_with_sets(ann, duo, [set], [club.gift])
+    expect outcome(plan) == "0.00" and free_in(ann, set) == [2, 1]
+
+    created = ann.post("/me/builds", build_of(duo, [set]))
+    id = created.text_at("id")
+    summary = json.object().put("id", id).put("name", "Desk").finish()
+    expect created.status() == 201 and created.body == summary
+    expect ann.get("/me/builds").json_at("items") == "[{summary}]"
+    expect ann.get("/me/builds/{id}").body
+      == `{"id":"ID","name":"Desk","layout":"DUO","assignments":CAPS}`
+        .replace("ID", id)
+        .replace("DUO", duo)
+        .replace("CAPS", plan.json_at("assignments"))
+    expect free_in(ann, set) == [1, 0]
+
+    expect outcome(ask_with_sets(ann, duo, [set])) == "missing B"
+    expect outcome(ask_with_sets(ann, duo, [set], [alphas])) == "40.00 {alphas}"
+    expect refusal(ann.post("/me/builds", build_of(duo, [set]))) == "409 not_covered"
+    expect refusal(ann.delete("/me/sets/{set}")) == "409 in_use" and free_in(ann, set) == [1, 0]
+
+    expect ann.delete("/me/builds/{id}").status() == 204 and free_in(ann, set) == [2, 1]
+    expect ann.delete("/me/builds/{id}").status() == 404
+    expect ann.delete("/me/sets/{set}").status() == 204
+  })
+}
+
+test "a build takes the closest cap, and isn't rearranged to make room" with scenarios {
+  with_club(club => {
+    Club { ann, one, blanks, .. } = club
+    set = add(ann, "/me/sets", set_of("A _"))
+    path = "/me/builds/{add(ann, "/me/builds", build_of(one, [set], [blanks]))}"
+    first = ann.get(path)
+    expect placed(first) == ["set {set} 0 []"]
+    expect refusal(ann.post("/me/builds", build_of(one, [set]))) == "409 not_covered"
+
+    second = ann.get("/me/builds/{add(ann, "/me/builds", build_of(one, [set], [blanks]))}")
+    expect placed(second) == [`set ID 1 ["label"]`.replace("ID", set)]
+    expect ann.get(path).body == first.body
+  })
+}
+
+test "a build draws on several sets, and one that it didn't need can be deleted" with scenarios {
+  with_club(club => {
+    ann = club.ann
+    sets = ["C B", "C", "A*3"].map(labels => add(ann, "/me/sets", set_of(labels)))
+    build = ann.get("/me/builds/{add(ann, "/me/builds", build_of(club.duo, sets))}")
+    expect placed(build) == ["set {sets[2]} 0 []", "set {sets[0]} 1 []"]
+    expect sets.map(set => free_in(ann, set)) == [[1, 0], [1], [2]]
+    expect sets.map(set => ann.delete("/me/sets/{set}").status()) == [409, 204, 409]
+  })
+}
+
+test "a build is refused as a plan is, but for an unknown layout" with scenarios {
+  with_club(club => {
+    Club { ann, one, .. } = club
+    sets = List.filled_by(9, _ => add(ann, "/me/sets", set_of("A")))
+    (set, options) = (sets[..1], add(ann, "/layouts", pad))
+    for (body, expected, field) in [
+      (build_of(one, []), "400 bad_request", "sets"),
+      (build_of(one, sets), "400 bad_request", "sets"),
+      (build_of(one, [sets[0], sets[0]]), "400 bad_request", "sets"),
+      (build_of(one, set).replace("Desk", "Desk "), "400 bad_request", "name"),
+      (build_of("gone", set), "422 unknown_layout", "layout"),
+      (build_of(one, [sets[0], "gone"]), "422 unknown_set", "sets[1]"),
+      (build_of(one, set, ["gone"]), "422 unknown_tolerance", "tolerances[0]"),
+      (build_of(one, set, choices: [("space", "split")]), "422 unknown_option", "choices.space"),
+      (
+        build_of(options, set, choices: [("space", "spilt")]),
+        "422 unknown_choice",
+        "choices.space",
+      ),
+    ] {
+      refused = ann.post("/me/builds", body)
+      expect refusal(refused) == expected and refused.text_at("field") == field
+    }
+
+    clash = build_of(options, set, choices: [("space", "split"), ("corner", "fn")])
+    expect refusal(ann.post("/me/builds", clash)) == "422 overlap"
+    expect ids_in(ann.get("/me/builds")).is_empty()
+  })
+}
+
+test "a member has at most 50 builds, and one that's refused holds nothing" with scenarios {
+  with_club(club => {
+    ann = club.ann
+    set = add(ann, "/me/sets", set_of("A*60"))
+    body = build_of(club.one, [set])
+    ids = List.filled_by(50, _ => add(ann, "/me/builds", body))
+    expect ann.post("/me/builds", body).status() == 409 and free_in(ann, set) == [10]
+
+    first = ann.get("/me/builds?limit=30")
+    expect ids_in(first) + ids_in(ann.get("/me/builds?from={first.text_at("next")}")) == ids
+    expect ann.delete("/me/builds/{ids[0]}").status() == 204
+    expect ann.post("/me/builds", body).status() == 201
   })
 }
 
@@ -1334,6 +1457,15 @@ test "whatever fails, an acknowledged change of password shuts out the old one a
 
 // Every route
 
+// A tolerance is nobody's, so it's defined before the customers come. The access test would take
+// one that's made in a customer's set-up to be theirs.
+fn with_tolerance(scenario: fn()) {
+  with_server(() => {
+    _ = add(log_in("root"), "/tolerances", super_for_win)
+    scenario()
+  })
+}
+
 fn set_up_customer(name: Str) -> Customer {
   password = "{name} password"
   expect password_change(sign_up_as("vendor", name), password, password).send().status() == 200
@@ -1345,11 +1477,16 @@ fn set_up_customer(name: Str) -> Customer {
   kit = base_kit.replace("Base", name)
   kit_id = add(owner, "/kits", kit)
   expect owner.put("/kits/{kit_id}", kit).status() == 200
-  tolerance_id = add(log_in("root"), "/tolerances", super_for_win)
+  tolerance_id = anonymous().get("/tolerances").text_at("items.0.id")
   expect ask(owner, layout_id, [kit_id], [tolerance_id]).status() == 200
   set_id = add(owner, "/me/sets", set_of("Esc*2").replace("Mine", name))
   expect ask_with_sets(owner, layout_id, [set_id], [kit_id]).status() == 200
-  _ = add(owner, "/me/sets", copy_of(kit_id))
+  copy_id = add(owner, "/me/sets", copy_of(kit_id))
+  defaults: List<(Text, Text)> = [("space", "whole"), ("corner", "blocker")]
+  whole = build_of(layout_id, [set_id, copy_id], [tolerance_id, tolerance_id], defaults)
+  _ = add(owner, "/me/builds", whole.replace("Desk", name))
+  escape_id = add(owner, "/layouts", layout_of("Esc"))
+  _ = add(owner, "/me/builds", build_of(escape_id, [set_id], [tolerance_id]).replace("Desk", name))
   Customer {
     people: [owner],
     staff: [log_in("root")],
@@ -1368,13 +1505,14 @@ const public_reads: List<access_test.Exception> = [
   :shared("GET /kits/:id"),
   :shared("GET /tolerances/*"),
   :shared_input("POST /me/sets", "kit"),
+  :shared_input("POST /me/builds", "layout"),
 ]
 
 test "no route lets one member change what's another's" with scenarios {
   set_time_limit(5m)
-  access_test.run(with_server, set_up_customer, public_reads)
+  access_test.run(with_tolerance, set_up_customer, public_reads)
 }
 
 test "no sequence of requests breaks a rule" (seed: request_search.Seed) with scenarios {
-  request_search.run(with_server, seed, set_up_customer)
+  request_search.run(with_tolerance, seed, set_up_customer)
 }

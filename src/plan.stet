@@ -1,5 +1,6 @@
 // The answer to a member's question: what to buy and where each cap goes, or what's missing.
 import graph
+import ./assignment { Difference }
 import ./cheapest { cents, Order, wins_tie }
 import ./cover { Build, covers, covers_all_but, Piece, Stock }
 import ./fit { Form }
@@ -104,8 +105,6 @@ fn closest_fit(stock: Stock, candidates: [List<Size>]) -> List<Size?> {
 
   fitted
 }
-
-pub type Difference = row | label
 
 // What's substituted when this cap goes on this key.
 pub fn differences(key: Form, cap: Form) -> List<Difference> {

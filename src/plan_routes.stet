@@ -4,14 +4,15 @@ import error
 import json { Json }
 import server/http { Request, SignedIn }
 import server/verbs { Verbs }
+import ./assignment { AssignedCap, Assignment }
 import ./cheapest { Order }
 import ./cover { Build, Piece }
-import ./keycap { are_distinct, Label, Length, RowShape }
+import ./keycap { are_distinct }
 import ./fit { Form }
 import ./kit { Cap, Kit, Money }
 import ./kit_routes { KitSummary }
 import ./layout { Key, Selection }
-import ./plan { Difference }
+import ./plan
 import ./state { database, State }
 
 pub fn add_routes(edit router: http.Router<Text>) {
@@ -23,35 +24,23 @@ pub fn add_routes(edit router: http.Router<Text>) {
 type Shortlist = List<Text>
   where it.size <= 8 and are_distinct(it), "must have 1 to 8 different kits"
 
-type SetIds = List<Text>
+pub type SetIds = List<Text>
   where it.size <= 8 and are_distinct(it), "must have at most 8 different sets"
 
-type ToleranceIds = List<Text> where it.size <= 50
+pub type ToleranceIds = List<Text> where it.size <= 50
 
-data Question is Json {
+pub data Question is Json {
   choices: Selection = Map(),
   kits: Shortlist = [],
   sets: SetIds = [],
   tolerances: ToleranceIds = [],
 }
 
-type Answer = covered(Covered) | not_covered(NotCovered)
+pub type Answer = covered(Covered) | not_covered(NotCovered)
 Answer is Json { tag = :member("result") }
 
-data Covered { total: Money, kits: List<KitSummary>, assignments: List<Assignment> }
-data NotCovered { missing: List<Key> }
-data Assignment { key: Key, cap: AssignedCap, substituted: List<Difference> }
-
-// It has either a `kit` or a `set`, and `line` is its position in that one's `caps`.
-data AssignedCap {
-  kit: Text?,
-  set: Text?,
-  line: Int,
-  width: Length,
-  height: Length,
-  row: RowShape,
-  label: Label,
-}
+pub data Covered { total: Money, kits: List<KitSummary>, assignments: List<Assignment> }
+pub data NotCovered { missing: List<Key> }
 
 fn make_plan(caller: SignedIn<Text>, request: Request, id: Str, question: Question) -> Answer {
   claim before answer(_, member, layout_id, asked) {
@@ -70,7 +59,7 @@ fn make_plan(caller: SignedIn<Text>, request: Request, id: Str, question: Questi
 }
 
 // These claims join the others, from the saved catalog to what the member reads.
-fn answer(state: State, member: Str, layout_id: Str, question: Question) -> Answer {
+pub fn answer(state: State, member: Str, layout_id: Str, question: Question) -> Answer {
   claim succeeds == is_answerable(state, member, layout_id, question)
   claim if look_up(state, member, layout_id, question) returns build {
     if succeeds and result is :covered(reply) {

@@ -1,13 +1,15 @@
 // The routes for sets, which are the caps that a member owns.
 import error
+import format
 import json { Json }
 import server/http { Request, Response, SignedIn }
 import server/verbs { Verbs }
 import ./keycap { Name }
-import ./kit { Caps }
+import ./kit { Cap, Caps }
+import ./owned { SetRow }
 import ./paging { Listing, Wanted }
 import ./receipt
-import ./state { database, SetRow, State }
+import ./state { database, State }
 
 pub fn add_routes(edit router: http.Router<Text>) {
   router.read("GET /me/sets", list)
@@ -26,11 +28,19 @@ fn list(caller: SignedIn<Text>, request: Request, wanted: Wanted) -> Listing<Set
   })
 }
 
-data SetReply is Json { id: Text, name: Text, caps: Caps }
+data SetReply is Json { id: Text, name: Text, caps: List<LineReply> }
+data LineReply { cap: format.Flat<Cap>, free: Int }
 
-fn show(caller: SignedIn<Text>, id: Str) -> SetReply {
-  row = error.found(database.state().sets.get((caller.id, id)))
-  SetReply { id, name: row.name, caps: row.caps }
+fn show(caller: SignedIn<Text>, request: Request, id: Str) -> SetReply {
+  database.read(request, state => {
+    name = error.found(state.sets.get((caller.id, id))).name
+    lines = error.found(state.owned_lines(caller.id, id))
+    SetReply {
+      id,
+      name,
+      caps: lines.map(line => LineReply { cap: format.Flat(line.cap), free: line.free }),
+    }
+  })
 }
 
 data NewSet is Json { name: Name, caps: Caps? = none, kit: Text? = none }
@@ -55,7 +65,11 @@ fn caps_of(new: NewSet, state: State) -> Caps {
 
 fn delete(caller: SignedIn<Text>, request: Request, id: Str) -> Response {
   database.write(request, caller, (state, tx) => {
-    if not state.sets.has((tx.user_id, id)) { fail error.not_found() }
+    lines = error.found(state.owned_lines(tx.user_id, id))
+    if lines.any(line => line.free < line.cap.quantity) {
+      fail error.conflict("a build holds some of its caps", code: "in_use")
+    }
+
     state.sets.remove((tx.user_id, id))
     http.empty(204)
   })

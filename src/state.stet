@@ -5,19 +5,18 @@ import error
 import server/saved_state { Tx }
 import server/store
 import ./access { has_role, Role }
-import ./keycap { Name }
-import ./kit { Caps, Kit }
+import ./kit { Kit }
 import ./layout { Layout }
-import ./owned { OwnedLine }
+import ./owned { BuildRow, OwnedLine, SetRow }
 import ./tolerance { Tolerance }
 
 const max_layouts_per_member = 200
 const max_kits_per_vendor = 2_000
 const max_sets_per_member = 50
+const max_builds_per_member = 50
 
 pub data LayoutRow { owner: Text, layout: Layout }
 pub data KitRow { owner: Text, kit: Kit }
-pub data SetRow { name: Name, caps: Caps }
 
 // The key of a private row: its owner's id, and then its own. So a route that looks for one under
 // its caller can't find anyone else's.
@@ -38,6 +37,7 @@ pub type State {
   pub kits: store.Table<Text, KitRow, store.InMemory, ByOwner> = store.Table(),
   pub tolerances: store.Table<Text, Tolerance> = store.Table(),
   pub sets: store.Table<OwnKey, SetRow> = store.Table(),
+  pub builds: store.Table<OwnKey, BuildRow> = store.Table(),
 }
 
 pub State is store.Tables
@@ -51,11 +51,16 @@ pub fn State.listed_kit(self, id: Str, field: Str) -> Kit {
   row.kit
 }
 
-// Whether these are the lines of one of this member's sets.
+fn State.builds_of(self, member: Str) -> List<BuildRow> { @builds.all().under(member).values() }
+
+// Whether these are the lines of one of this member's sets, less the caps that their builds hold.
 pub spec fn State.has_lines(self, member: Str, set_id: Str, lines: [OwnedLine]) -> Bool {
   @sets.row((member, set_id)) is some(row)
     and lines.size == row.caps.size
-    and every at, line in lines { line.cap == row.caps[at] and line.free == line.cap.quantity }
+    and every at, line in lines {
+      line.cap == row.caps[at]
+        and line.free == line.cap.quantity - owned.held(@builds_of(member), set_id, at)
+    }
 }
 
 pub fn State.owned_lines(self, member: Str, set_id: Str) -> List<OwnedLine>? {
@@ -63,7 +68,7 @@ pub fn State.owned_lines(self, member: Str, set_id: Str) -> List<OwnedLine>? {
   claim if result is some(lines) { @has_lines(member, set_id, lines) }
 
   row = try @sets.get((member, set_id))
-  row.caps.map(cap => OwnedLine { cap, free: cap.quantity })
+  owned.lines_of(set_id, row.caps, @builds_of(member))
 }
 
 // Deletes what a removed member had saved. The library calls it as that member. A moderator's
@@ -83,10 +88,14 @@ pub fn State.remove_member(edit self, edit tx: Tx, _member_id: Str) {
     identical(@sets.row(key), if key.0 == tx.user_id { none } else { (old @sets).row(key) })
   }
 
+  claim every key: OwnKey {
+    identical(@builds.row(key), if key.0 == tx.user_id { none } else { (old @builds).row(key) })
+  }
+
   claim identical(@tolerances, old @tolerances)
 
   // A new table won't compile until it's listed here.
-  State { layouts: _, kits: _, tolerances: _, sets: _ } = self
+  State { layouts: _, kits: _, tolerances: _, sets: _, builds: _ } = self
 
   layout_ids = @layouts.all_with_key(it => it.owner, tx.user_id).keys()
   for done, layout_id in layout_ids {
@@ -110,6 +119,7 @@ pub fn State.remove_member(edit self, edit tx: Tx, _member_id: Str) {
   }
 
   _ = @sets.remove_range(:under(tx.user_id))
+  _ = @builds.remove_range(:under(tx.user_id))
 }
 
 pub State is saved_state.Stored {
@@ -118,7 +128,7 @@ pub State is saved_state.Stored {
   // This runs after every change, whichever route made it. If a rule is broken, nothing is saved.
   fn rules(before: State, after: State, edit tx: Tx) {
     // A new table won't compile until it's listed here.
-    State { layouts, kits, tolerances, sets } = after
+    State { layouts, kits, tolerances, sets, builds } = after
 
     layouts_by_owner = layouts.all_changes(before.layouts, (_, old_row, new_row) => {
       respects_owner(tx, old_row?.owner, new_row?.owner)
@@ -170,6 +180,20 @@ pub State is saved_state.Stored {
       "a member's sets are within the quota",
       sets.count_under(tx.user_id) <= max_sets_per_member,
       message: "You have too many sets.",
+    )
+
+    builds_by_owner = builds.all_changes(before.builds, (key, old_row, new_row) => {
+      key.0 == tx.user_id and (old_row is none or new_row is none)
+    })
+
+    kept_builds_by_owner =
+      tx.keeps_rule("only its owner adds or removes a build, and nobody edits one", builds_by_owner)
+    proved require kept_builds_by_owner
+
+    tx.guard_rule(
+      "a member's builds are within the quota",
+      builds.count_under(tx.user_id) <= max_builds_per_member,
+      message: "You have too many builds.",
     )
 
     appoints_staff = tx.members.new_roles().any(given => given.role >= Role.moderator.rank)

@@ -1,16 +1,18 @@
 // These tests break each rule in `State.rules` on purpose. The routes never do, so nothing else
 // would notice if a rule were weakened or removed.
 import server/members
+import ./assignment { AssignedCap, Assignment }
 import ./kit { Cap }
 import ./layout { Choice, Key, Option }
 
 // Returns whether the rules let `user_id` make this edit, starting from a State in which Ann has
-// one layout, one kit and one set.
+// one layout, one kit, a set of two caps and a build that holds one of them.
 fn is_allowed(user_id: Str, role: Role, make_edit: fn(edit State)) -> Bool {
   var before = State {}
   put_layout(edit before, "0", "ann")
   put_kit(edit before, "0", "ann")
   put_set(edit before, "0", "ann")
+  put_build(edit before, "0", "ann", "0", [0])
   var after = copy before, tx = saved_state.fake_tx(user_id, Moment.epoch(), role.rank)
   make_edit(edit after)
   saved_state.run_rules(before, after, edit tx)
@@ -30,6 +32,17 @@ fn put_kit(edit state: State, id: Str, owner: Str, price: kit.Price = 10) {
 fn put_set(edit state: State, id: Str, owner: Str, quantity: kit.Quantity = 2) {
   caps: List<Cap> = [Cap { width: 1, row: "R1", label: "Esc", quantity }]
   state.sets.put((owner, id), SetRow { name: "Spares", caps })
+}
+
+// The build takes a cap from each of these lines of a set.
+fn put_build(edit state: State, id: Str, owner: Str, set: Text?, lines: [Int]) {
+  assignments = lines.map(line => Assignment {
+    key: Key { x: 0, y: 0, width: 1, row: "R1", label: "Esc" },
+    cap: AssignedCap { kit: none, set, line, width: 1, height: 1, row: "R1", label: "Esc" },
+    substituted: [],
+  })
+
+  state.builds.put((owner, id), BuildRow { name: "Desk", layout: "0", assignments })
 }
 
 test "only its designer changes a layout" {
@@ -110,12 +123,25 @@ test "only a moderator changes a tolerance" {
   expect not is_allowed("ann", :vendor, state => state.tolerances.put("0", tolerance))
 }
 
+fn remove_set_and_build(edit state: State) {
+  state.sets.remove(("ann", "0"))
+  state.builds.remove(("ann", "0"))
+}
+
 test "only its owner adds or removes a set, and nobody edits one" {
   expect is_allowed("ann", :member, state => put_set(edit state, "1", "ann"))
-  expect is_allowed("ann", :member, state => state.sets.remove(("ann", "0")))
+  expect is_allowed("ann", :member, state => remove_set_and_build(edit state))
   expect not is_allowed("ann", :member, state => put_set(edit state, "0", "ann", 3))
   expect not is_allowed("bo", :admin, state => put_set(edit state, "1", "ann"))
-  expect not is_allowed("bo", :admin, state => state.sets.remove(("ann", "0")))
+  expect not is_allowed("bo", :admin, state => remove_set_and_build(edit state))
+}
+
+test "only its owner adds or removes a build, and nobody edits one" {
+  expect is_allowed("ann", :member, state => put_build(edit state, "1", "ann", "0", [0]))
+  expect is_allowed("ann", :member, state => state.builds.remove(("ann", "0")))
+  expect not is_allowed("ann", :member, state => put_build(edit state, "0", "ann", "0", [0, 0]))
+  expect not is_allowed("bo", :admin, state => put_build(edit state, "1", "ann", "0", [0]))
+  expect not is_allowed("bo", :admin, state => state.builds.remove(("ann", "0")))
 }
 
 test "only an admin makes a moderator or an admin, whatever the library would permit" {
@@ -133,9 +159,10 @@ test "a removed member's rows are deleted, and nobody else's are" {
     put_layout(edit state, owner, owner)
     put_kit(edit state, owner, owner)
     put_set(edit state, owner, owner)
+    put_build(edit state, owner, owner, owner, [0])
   }
 
   state.remove_member(edit tx, "ann")
   expect state.layouts.all().keys() == ["bo"] and state.kits.all().keys() == ["bo"]
-  expect state.sets.all().keys() == [("bo", "bo")]
+  expect state.sets.all().keys() == [("bo", "bo")] and state.builds.all().keys() == [("bo", "bo")]
 }
