@@ -71,6 +71,22 @@ pub fn State.owned_lines(self, member: Str, set_id: Str) -> List<OwnedLine>? {
   owned.lines_of(set_id, row.caps, @builds_of(member))
 }
 
+// Whether each key of this member's builds has a cap to itself, from a set of theirs. It shares
+// nothing with `owned_lines`, which the builds are made from, so it would catch a slip there.
+fn State.has_caps_for_builds(self, member: Str) -> Bool {
+  var taken = Map<(Text, Int), Int>()
+  for build in @builds_of(member) {
+    for each in build.assignments {
+      taken.increment((each.cap.set else return false, each.cap.line))
+    }
+  }
+
+  taken.all(((set_id, line), count) => {
+    @sets.read((member, set_id), row => row.caps.get(line) is some(cap) and count <= cap.quantity)
+      == true
+  })
+}
+
 // Deletes what a removed member had saved. The library calls it as that member. A moderator's
 // tolerances stay, since they're the catalog's.
 pub fn State.remove_member(edit self, edit tx: Tx, _member_id: Str) {
@@ -195,6 +211,16 @@ pub State is saved_state.Stored {
       builds.count_under(tx.user_id) <= max_builds_per_member,
       message: "You have too many builds.",
     )
+
+    // Neither is ever edited, so only a new build or a removed set can break this.
+    has_caps = builds.all_changes(before.builds, (key, _, new_row) => {
+      new_row is none or after.has_caps_for_builds(key.0)
+    })
+      and sets.all_changes(before.sets, (key, _, new_row) => {
+        new_row is not none or after.has_caps_for_builds(key.0)
+      })
+
+    tx.guard_rule("each key of a build has a cap to itself", has_caps)
 
     appoints_staff = tx.members.new_roles().any(given => given.role >= Role.moderator.rank)
     tx.guard_rule("only an admin appoints staff", not appoints_staff or has_role(tx, :admin))

@@ -144,6 +144,22 @@ test "only its owner adds or removes a build, and nobody edits one" {
   expect not is_allowed("bo", :admin, state => state.builds.remove(("ann", "0")))
 }
 
+test "a cap is never on two keys, in one build or across several" {
+  expect not is_allowed("ann", :member, state => put_build(edit state, "1", "ann", "0", [0, 0]))
+  (lines, is_enough) = each((2, true), (3, false))
+  expect is_enough == is_allowed("ann", :member, state => {
+    state.builds.remove(("ann", "0"))
+    put_build(edit state, "1", "ann", "0", List.filled(lines, 0))
+  })
+}
+
+test "a build's caps are from its owner's sets, which stay while it holds them" {
+  (set, line) = each((some("0"), 1), (some("0"), -1), (some("gone"), 0), (none, 0))
+  expect not is_allowed("ann", :member, state => put_build(edit state, "1", "ann", set, [line]))
+  expect not is_allowed("bo", :member, state => put_build(edit state, "1", "bo", "0", [0]))
+  expect not is_allowed("ann", :member, state => state.sets.remove(("ann", "0")))
+}
+
 test "only an admin makes a moderator or an admin, whatever the library would permit" {
   (giver, given) = (each(Role.all), each(Role.all))
   var tx = saved_state.fake_tx("mo", Moment.epoch(), giver.rank)
