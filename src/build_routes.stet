@@ -4,13 +4,14 @@ import json { Json }
 import server/http { Request, Response, SignedIn }
 import server/verbs { Verbs }
 import ./assignment { Assignment }
+import ./cover { Build }
 import ./keycap { Name }
 import ./layout { Selection }
 import ./owned { BuildRow }
 import ./paging { Listing, Wanted }
-import ./plan_routes { Question, SetIds, ToleranceIds }
+import ./plan_routes { Answer, Question, SetIds, ToleranceIds }
 import ./receipt
-import ./state { database }
+import ./state { database, State }
 
 pub fn add_routes(edit router: http.Router<Text>) {
   router.read("GET /me/builds", list)
@@ -51,24 +52,60 @@ fn NewBuild.question(self) -> Question {
   Question { choices: @choices, sets: @sets, tolerances: @tolerances }
 }
 
+// The status of a change whose draft was out of date. No client sees it.
+const search_again = 412
+
+// The search for an assignment can take most of a second, and every other writer would wait if it
+// ran inside the change. So it runs first, and again if its keys, caps or tolerances have changed.
 fn create(caller: SignedIn<Text>, request: Request, new: NewBuild) -> Response {
-  saved = database.write(request, caller, (state, tx) => {
-    if not state.layouts.has(new.layout) {
-      fail error.with_field(
-        error.new(422, "there's no such layout", code: "unknown_layout"),
-        "layout",
-      )
+  loop {
+    draft = database.read(request, state => draft_for(state, caller.id, new))
+    saved = database.write(request, caller, (state, tx) => {
+      row = row_for(state, tx.user_id, new, draft) else {
+        tx.rollback()
+        return http.empty(search_again)
+      }
+
+      id = tx.new_id()
+      state.builds.insert((tx.user_id, id), row)
+      receipt.created(id)
+    })
+
+    if saved.status != search_again {
+      return receipt.fill_in(saved, id => BuildSummary { id, name: new.name })
     }
+  }
+}
 
-    :covered(plan) = plan_routes.answer(state, tx.user_id, new.layout, new.question())
-      else fail error.conflict("the sets' free caps don't cover the board", code: "not_covered")
-    id = tx.new_id()
-    row = BuildRow { name: new.name, layout: new.layout, assignments: plan.assignments }
-    state.builds.insert((tx.user_id, id), row)
-    receipt.created(id)
-  })
+// What a search was given, and what it found.
+type Draft { build: Build, answer: Answer }
 
-  receipt.fill_in(saved, id => BuildSummary { id, name: new.name })
+// It leaves refusing to the change, since a repeated request has to get its first reply.
+fn draft_for(state: State, member: Str, new: NewBuild) -> Draft? {
+  question = new.question()
+  Draft {
+    build: plan_routes.look_up(state, member, new.layout, question),
+    answer: plan_routes.answer(state, member, new.layout, question),
+  } catch _ {
+    none
+  }
+}
+
+// Returns the build to save, or none if the draft is out of date.
+fn row_for(state: State, member: Str, new: NewBuild, draft: Draft?) -> BuildRow? {
+  if not state.layouts.has(new.layout) {
+    fail error.with_field(
+      error.new(422, "there's no such layout", code: "unknown_layout"),
+      "layout",
+    )
+  }
+
+  build = plan_routes.look_up(state, member, new.layout, new.question())
+  found = try draft
+  if found.build != build { return none }
+  :covered(plan) = found.answer
+    else fail error.conflict("the sets' free caps don't cover the board", code: "not_covered")
+  BuildRow { name: new.name, layout: new.layout, assignments: plan.assignments }
 }
 
 fn delete(caller: SignedIn<Text>, request: Request, id: Str) -> Response {

@@ -1036,6 +1036,67 @@ test "a member has at most 50 builds, and one that's refused holds nothing" with
   })
 }
 
+fn send_at_once(calls: [Call]) -> List<Reply> {
+  simulate(only: [], () => tasks.map_index(calls.size, i => calls[i].send()))
+}
+
+test "of ten builds at once, as many are saved as there are caps for" with scenarios {
+  set_time_limit(120s)
+  with_club(club => {
+    (ann, (labels, count)) = (club.ann, each(("A", 1), ("A A*2", 3)))
+    set = add(ann, "/me/sets", set_of(labels))
+    build = ann.new_request("POST", "/me/builds", build_of(club.one, [set]))
+    refused = send_at_once(List.filled(10, build)).filter(reply => reply.status() != 201)
+    expect refused.map(refusal) == List.filled(10 - count, "409 not_covered")
+    expect ids_in(ann.get("/me/builds")).size == count and free_in(ann, set).all(free => free == 0)
+  })
+}
+
+test "of a build and its set's deletion at once, just one succeeds" with scenarios {
+  with_club(club => {
+    ann = club.ann
+    set = add(ann, "/me/sets", set_of("A"))
+    replies = send_at_once([
+      ann.new_request("POST", "/me/builds", build_of(club.one, [set])),
+      ann.new_request("DELETE", "/me/sets/{set}", ""),
+    ])
+    if replies[0].status() == 201 {
+      expect refusal(replies[1]) == "409 in_use" and free_in(ann, set) == [0]
+    } else {
+      expect refusal(replies[0]) == "422 unknown_set" and replies[1].status() == 204
+      expect ids_in(ann.get("/me/builds")).is_empty()
+    }
+  })
+}
+
+test "a repeated build is saved once, even if it took the last cap" with scenarios {
+  with_club(club => {
+    (ann, (labels, left)) = (club.ann, each(("A*2", 1), ("A", 0)))
+    set = add(ann, "/me/sets", set_of(labels))
+    build = repeatable(ann, "POST", "/me/builds", build_of(club.one, [set]))
+    var replies = send_at_once([build, build])
+    expect club.bob.delete("/layouts/{club.one}").status() == 204
+    replies.push(build.send())
+    expect replies.all(reply => reply.status() == 201 and reply.body == replies[0].body)
+    expect free_in(ann, set) == [left]
+  })
+}
+
+test "builds that had to search again can still be repeated" with scenarios {
+  with_club(club => {
+    set = add(club.ann, "/me/sets", set_of("A A A A"))
+    builds = ["a", "b", "c"].map(key => {
+      club.ann.with_header("idempotency-key", key)
+        .new_request("POST", "/me/builds", build_of(club.one, [set]))
+    })
+
+    replies = send_at_once(builds)
+    expect replies.all(reply => reply.status() == 201)
+    expect builds.map(build => build.send().body) == replies.map(reply => reply.body)
+    expect free_in(club.ann, set).sum() == 1
+  })
+}
+
 // Removing an account
 
 fn login_status(name: Str, password: Str) -> Int {

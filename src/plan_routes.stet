@@ -131,7 +131,7 @@ spec fn is_asked_about(
     and (every at, id in question.tolerances { state.tolerances.row(id) == build.tolerances[at] })
 }
 
-fn look_up(state: State, member: Str, layout_id: Str, question: Question) -> Build {
+pub fn look_up(state: State, member: Str, layout_id: Str, question: Question) -> Build {
   claim succeeds == is_answerable(state, member, layout_id, question)
   claim if succeeds { is_asked_about(result, state, member, layout_id, question) }
 
