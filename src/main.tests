@@ -1036,6 +1036,72 @@ test "a member has at most 50 builds, and one that's refused holds nothing" with
   })
 }
 
+test "a set and a build outlast their kit, layout and tolerance, and a kill" with scenarios {
+  with_club(club => {
+    Club { ann, bob, val, duo, alphas, blanks, .. } = club
+    set = add(ann, "/me/sets", copy_of(alphas))
+    paths = [
+      "/me/sets/{set}",
+      "/me/builds/{add(ann, "/me/builds", build_of(duo, [set], [blanks]))}",
+    ]
+    before = paths.map(path => ann.get(path).body)
+
+    expect val.put("/kits/{alphas}", kit_of("C", "40")).status() == 200
+    expect val.delete("/kits/{alphas}").status() == 204
+    expect bob.put("/layouts/{duo}", layout_of("C D")).status() == 200
+    expect bob.delete("/layouts/{duo}").status() == 204
+    expect club.mo.delete("/tolerances/{blanks}").status() == 204
+    restart_after_kill()
+
+    expect paths.map(path => ann.get(path).body) == before and free_in(ann, set) == [0, 0]
+    expect ann.delete(paths[1]).status() == 204 and free_in(ann, set) == [1, 1]
+  })
+}
+
+// The member has no set or build, and can't reach this set or this build.
+fn expect_shut_out(member: TestClient, layout: Str, set: Str, build: Str) {
+  for path in ["/me/sets/{set}", "/me/builds/{build}"] {
+    expect member.get(path).status() == 404 and member.delete(path).status() == 404
+  }
+
+  expect refusal(ask_with_sets(member, layout, [set])) == "422 unknown_set"
+  expect refusal(member.post("/me/builds", build_of(layout, [set]))) == "422 unknown_set"
+  expect ["/me/sets", "/me/builds"].all(list => ids_in(member.get(list)).is_empty())
+}
+
+test "sets and builds are private, even from staff, and go with their account" with scenarios {
+  with_club(club => {
+    Club { ann, one, .. } = club
+    set = add(ann, "/me/sets", set_of("A*2"))
+    build = add(ann, "/me/builds", build_of(one, [set]))
+    for other in [club.bob, club.mo, log_in("root")] { expect_shut_out(other, one, set, build) }
+    for (list, id, body) in [
+      ("/me/sets", set, set_of("A")),
+      ("/me/builds", build, build_of(one, [set])),
+    ] {
+      (guest, path) = (anonymous(), "{list}/{id}")
+      replies = [guest.get(list), guest.post(list, body), guest.get(path), guest.delete(path)]
+      expect replies.all(reply => reply.status() == 401)
+    }
+
+    bobs = add(club.bob, "/me/sets", set_of("A"))
+    _ = add(club.bob, "/me/builds", build_of(one, [bobs]))
+    expect free_in(ann, set) == [1] and own_rows() == 4
+
+    is_removed = each(true, false)
+    expect (if is_removed { club.mo.delete(path_of(ann)) } else { ann.delete("/me") }).status()
+      == 204
+    expect_shut_out(sign_up("ann"), one, set, build)
+    wait(5s)
+    expect free_in(club.bob, bobs) == [0] and own_rows() == 2
+  })
+}
+
+// How many sets and builds the server keeps, of anyone's.
+fn own_rows() -> Int {
+  stored_rows().count(row => row.table == "sets" or row.table == "builds")
+}
+
 fn send_at_once(calls: [Call]) -> List<Reply> {
   simulate(only: [], () => tasks.map_index(calls.size, i => calls[i].send()))
 }
@@ -1094,6 +1160,20 @@ test "builds that had to search again can still be repeated" with scenarios {
     expect replies.all(reply => reply.status() == 201)
     expect builds.map(build => build.send().body) == replies.map(reply => reply.body)
     expect free_in(club.ann, set).sum() == 1
+  })
+}
+
+test "a set or a build that races with its owner's leaving doesn't outlast them" with scenarios {
+  with_club(club => {
+    ann = club.ann
+    set = add(ann, "/me/sets", set_of("A"))
+    replies = send_at_once([
+      ann.new_request("POST", "/me/builds", build_of(club.one, [set])),
+      ann.new_request("DELETE", "/me", ""),
+      ann.new_request("POST", "/me/sets", set_of("A")),
+    ])
+    wait(5s)
+    expect replies.map(reply => reply.status()) is [201 | 401, 204, 201 | 401] and own_rows() == 0
   })
 }
 
@@ -1449,6 +1529,25 @@ test "whatever fails, what was acknowledged as deleted stays deleted" with scena
         paths.map(path => "{anonymous().get(path).status()}").join(" ")
       },
     )
+  })
+}
+
+test "whatever fails, an acknowledged set or build is kept once, or stays deleted" with scenarios {
+  set_time_limit(120s)
+  with_server(() => {
+    ann = sign_up("ann")
+    one = add(ann, "/layouts", layout_of("A"))
+    (set, spare) = (add(ann, "/me/sets", set_of("A*3")), add(ann, "/me/sets", set_of("B")))
+    build = add(ann, "/me/builds", build_of(one, [set]))
+    (change, acknowledged, now) = [
+      (repeatable(ann, "POST", "/me/sets", set_of("C")), 201, "3 1 [2]"),
+      (repeatable(ann, "DELETE", "/me/sets/{spare}"), 204, "1 1 [2]"),
+      (repeatable(ann, "POST", "/me/builds", build_of(one, [set])), 201, "2 2 [1]"),
+      (repeatable(ann, "DELETE", "/me/builds/{build}"), 204, "2 0 [3]"),
+    ][each(0..4)]
+    expect_kept(change, acknowledged, was: "2 1 [2]", now, () => {
+      "{ids_in(ann.get("/me/sets")).size} {ids_in(ann.get("/me/builds")).size} {free_in(ann, set)}"
+    })
   })
 }
 
