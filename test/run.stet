@@ -1,6 +1,7 @@
 // Sends the built server the largest layout, shortlist and tolerances that it allows, kills it, and
-// asks for a plan that has to try every combination of kits. Then it fills a server that has little
-// memory, and removes an account to make room.
+// asks for a plan that has to try every combination of kits. It asks again with the largest sets,
+// and builds from those. Then it fills a server that has little memory, and removes an account to
+// make room.
 //
 // This runs in an empty folder, with the program's path in PROGRAM, a free port in PORT, and its
 // address in URL.
@@ -30,12 +31,15 @@ data Cap is Json { width: Int, row: Text, label: Text }
 data Kit is Json { name: Text, shop: Text, price: Int, caps: List<Cap> }
 data Substitution is Json { key: Text?, cap: Text? }
 data Tolerance is Json { name: Text, labels: List<Substitution>, rows: List<Substitution> }
-data Question is Json { kits: List<Text>, tolerances: List<Text> }
+data Question is Json { kits: List<Text>, sets: List<Text> = [], tolerances: List<Text> }
+data NewSet is Json { name: Text, caps: List<Cap> }
+data NewBuild is Json { name: Text, layout: Text, sets: List<Text>, tolerances: List<Text> }
 
-data AssignedCap is Json { kit: Text, line: Int, width: Units, label: Text }
+data AssignedCap is Json { kit: Text?, set: Text?, line: Int, width: Units, label: Text }
 data AssignedKey is Json { width: Units, label: Text }
 data Assignment is Json { key: AssignedKey, cap: AssignedCap }
 data Plan is Json { total: Money, assignments: List<Assignment> }
+data Build is Json { assignments: List<Assignment> }
 
 const admin = Login { name: "root", password: "a long password" }
 
@@ -88,6 +92,12 @@ fn largest_kit(number: Int) -> Kit {
   })
 
   Kit { name: long_name(number), shop: long_name(0), price: 100_000_000, caps }
+}
+
+// Together, the sets have one cap with each label from 0 to 3,999, and none that's wide.
+fn largest_set(number: Int) -> NewSet {
+  caps = largest_kit(number).caps.map(cap => Cap { ..cap, width: 1 })
+  NewSet { name: long_name(number), caps }
 }
 
 // The first one allows any label.
@@ -153,20 +163,66 @@ fn plan_the_largest() {
   _ = exec.stop(server, :kill, 0s)
   server = start()
 
-  began = Clock.monotonic()
-  plan = api.post_json<Plan>("/layouts/{layout}/plan", json.encode(question))
-  Console.print("The largest plan took {Clock.monotonic() - began}.")
-
-  if plan.total != 800_000_000 { panic("the plan doesn't buy every kit") }
-  caps = Set.of(plan.assignments.map(each => (each.cap.kit, each.cap.line)))
-  if caps.size != key_count { panic("some key doesn't have a cap to itself") }
-  if plan.assignments.any(each => each.cap.width != each.key.width) { panic("a width is wrong") }
-
   // The kits have no 1-unit cap for the first 8 labels, and no wide cap for the last 8.
-  substituted = plan.assignments.count(each => each.cap.label != each.key.label)
-  if substituted != 2 * kit_count { panic("the plan has needless substitutions") }
+  check_plan(api, layout, question, substituted: 2 * kit_count)
 
+  // The sets have the first 8.
+  for number in 0..8 {
+    question.sets.push(api.post_json<Saved>("/me/sets", json.encode(largest_set(number))).id)
+  }
+
+  check_plan(api, layout, question, substituted: kit_count)
+  build_the_largest(api, question)
   stop(server)
+}
+
+fn post_in_time<T: Json + Owned>(api: web.Client, what: Str, path: Url, body: Str) -> T {
+  began = Clock.monotonic()
+  reply = api.post_json<T>(path, body)
+  took = Clock.monotonic() - began
+  Console.print("{what} took {took}.")
+  if took > 10s { panic("that's too slow") }
+  reply
+}
+
+fn check_plan(api: web.Client, layout: Str, question: Question, substituted: Int) {
+  what = "The largest plan with {question.sets.size} sets"
+  plan = post_in_time<Plan>(api, what, "/layouts/{layout}/plan", json.encode(question))
+  if plan.total != 800_000_000 { panic("the plan doesn't buy every kit") }
+  check_assignments(plan.assignments, boards: 1, substituted)
+}
+
+fn check_assignments(assignments: [Assignment], boards: Int, substituted: Int) {
+  caps = Set.of(assignments.map(each => (each.cap.kit, each.cap.set, each.cap.line)))
+  if caps.size != boards * key_count { panic("some key doesn't have a cap to itself") }
+  if assignments.any(each => each.cap.width != each.key.width) { panic("a width is wrong") }
+  if assignments.count(each => each.cap.label != each.key.label) != substituted {
+    panic("there are needless substitutions")
+  }
+}
+
+// Every cap of the sets fits every key. One build goes alone, and then three go at once.
+fn build_the_largest(api: web.Client, question: Question) {
+  var narrow = largest_layout()
+  for edit key in narrow.keys { key.width = 1 }
+  layout = api.post_json<Saved>("/layouts", json.encode(narrow)).id
+  body = json.encode(NewBuild {
+    name: long_name(0),
+    layout,
+    sets: question.sets,
+    tolerances: question.tolerances,
+  })
+
+  first = post_in_time<Saved>(api, "The largest build", "/me/builds", body)
+  others = tasks.map_index(3, _ => api.post_json<Saved>("/me/builds", body))
+
+  var assignments = List<Assignment>()
+  for saved in others + [first] {
+    assignments += api.get_json<Build>("/me/builds/{saved.id}").assignments
+  }
+
+  // The first takes each key's own label.
+  check_assignments(assignments, boards: 4, substituted: 3 * key_count)
 }
 
 fn status_of(api: web.Client, method: Str, path: Url, body: web.Body = :empty) -> Int {
