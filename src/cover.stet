@@ -102,11 +102,21 @@ fn Build.pieces(self) -> List<Piece> {
 
   var pieces = List<Piece>()
   for at, lines in @sets {
+    invariant are_different(pieces)
+    invariant every piece: Piece {
+      pieces.has(piece) == (exists(self, piece) and piece.source is :set(set) and set < at)
+    }
+
     pieces.append(unpack(:set(at), lines.map(line => line.free)))
   }
 
-  for at, kit in @kits {
-    pieces.append(unpack(:kit(at), kit.caps.map(cap => cap.quantity)))
+  for at, listed in @kits {
+    invariant are_different(pieces)
+    invariant every piece: Piece {
+      pieces.has(piece) == (exists(self, piece) and (piece.source is not :kit(kit) or kit < at))
+    }
+
+    pieces.append(unpack(:kit(at), listed.caps.map(cap => cap.quantity)))
   }
 
   pieces
