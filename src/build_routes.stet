@@ -4,12 +4,12 @@ import json { Json }
 import server/http { Request, Response, SignedIn }
 import server/verbs { Verbs }
 import ./assignment { Assignment }
-import ./cover { Build }
+import ./cover { Build, Piece }
 import ./keycap { Name }
 import ./layout { Selection }
 import ./owned { BuildRow }
 import ./paging { Listing, Wanted }
-import ./plan_routes { Answer, Question, SetIds, ToleranceIds }
+import ./plan_routes { Answer, Covered, Question, SetIds, ToleranceIds }
 import ./receipt
 import ./state { database, State }
 
@@ -61,7 +61,7 @@ fn create(caller: SignedIn<Text>, request: Request, new: NewBuild) -> Response {
   loop {
     draft = database.read(request, state => draft_for(state, caller.id, new))
     saved = database.write(request, caller, (state, tx) => {
-      row = row_for(state, tx.user_id, new, draft) else {
+      row = row_for(state, tx.user_id, draft) else {
         tx.rollback()
         return http.empty(search_again)
       }
@@ -77,22 +77,60 @@ fn create(caller: SignedIn<Text>, request: Request, new: NewBuild) -> Response {
   }
 }
 
-// What a search was given, and what it found.
-type Draft { build: Build, answer: Answer }
-
-// It leaves refusing to the change, since a repeated request has to get its first reply.
-fn draft_for(state: State, member: Str, new: NewBuild) -> Draft? {
-  question = new.question()
-  Draft {
-    build: plan_routes.look_up(state, member, new.layout, question),
-    answer: plan_routes.answer(state, member, new.layout, question),
-  } catch _ {
-    none
+// A request, with what its search was given and what that found. There's no search if the request
+// named something wrong.
+type Draft { new: NewBuild, search: (Build, Answer)? }
+  claim if @search is some((build, answer)) {
+    match answer {
+      :covered(plan) => uses_free_caps(plan, build, @new)
+      :not_covered(_) => not can_be_covered(build)
+    }
   }
+
+spec fn uses_free_caps(plan: Covered, build: Build, new: NewBuild) -> Bool {
+  plan_routes.can_be_followed(plan, build, new.question())
+    and plan_routes.has_enough_caps(plan, build, new.question())
 }
 
-// Returns the build to save, or none if the draft is out of date.
-fn row_for(state: State, member: Str, new: NewBuild, draft: Draft?) -> BuildRow? {
+spec fn can_be_covered(build: Build) -> Bool {
+  any pieces: List<Piece> { cover.covers(build, [], pieces) }
+}
+
+// It leaves refusing to the change, since a repeated request has to get its first reply.
+fn draft_for(state: State, member: Str, new: NewBuild) -> Draft {
+  question = new.question()
+  search = some(
+    (
+      plan_routes.look_up(state, member, new.layout, question),
+      plan_routes.answer(state, member, new.layout, question),
+    )
+  ) catch _ {
+    none
+  }
+
+  Draft { new, search }
+}
+
+// Returns the build to save, or none if the draft is out of date. The claims are about the state
+// that it's saved in, however old the draft is.
+fn row_for(state: State, member: Str, draft: Draft) -> BuildRow? {
+  claim if succeeds and result is some(row) {
+    plan_routes.look_up(state, member, draft.new.layout, draft.new.question()) returns build
+      and any plan: Covered {
+        plan.assignments == row.assignments and uses_free_caps(plan, build, draft.new)
+      }
+  }
+
+  claim if plan_routes.look_up(
+    state,
+    member,
+    draft.new.layout,
+    draft.new.question(),
+  ) returns build {
+    if can_be_covered(build) { succeeds }
+  }
+
+  new = draft.new
   if not state.layouts.has(new.layout) {
     fail error.with_field(
       error.new(422, "there's no such layout", code: "unknown_layout"),
@@ -101,9 +139,9 @@ fn row_for(state: State, member: Str, new: NewBuild, draft: Draft?) -> BuildRow?
   }
 
   build = plan_routes.look_up(state, member, new.layout, new.question())
-  found = try draft
-  if found.build != build { return none }
-  :covered(plan) = found.answer
+  (searched, answer) = try draft.search
+  if searched != build { return none }
+  :covered(plan) = answer
     else fail error.conflict("the sets' free caps don't cover the board", code: "not_covered")
   BuildRow { name: new.name, layout: new.layout, assignments: plan.assignments }
 }

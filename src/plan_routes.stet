@@ -160,7 +160,7 @@ pub fn look_up(state: State, member: Str, layout_id: Str, question: Question) ->
 
 // Whether a member who buys the kits that the reply lists, and follows its assignments, has a cap
 // that fits on every key. `question` has the ids of the build's kits and sets.
-spec fn can_be_followed(reply: Covered, build: Build, question: Question) -> Bool {
+pub spec fn can_be_followed(reply: Covered, build: Build, question: Question) -> Bool {
   reply.assignments.size == build.keys.size
     and (every at, each in reply.assignments {
       each.key == build.keys[at]
@@ -189,7 +189,7 @@ spec fn tells_of(assignment: Assignment, cap: Cap) -> Bool {
 }
 
 // Whether no line is put on more keys than a kit has caps of it, or a set has free ones.
-spec fn has_enough_caps(reply: Covered, build: Build, question: Question) -> Bool {
+pub spec fn has_enough_caps(reply: Covered, build: Build, question: Question) -> Bool {
   question.kits.size == build.kits.size
     and question.sets.size == build.sets.size
     and (every at, kit in build.kits {

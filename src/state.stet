@@ -51,7 +51,20 @@ pub fn State.listed_kit(self, id: Str, field: Str) -> Kit {
   row.kit
 }
 
-fn State.builds_of(self, member: Str) -> List<BuildRow> { @builds.all().under(member).values() }
+fn State.builds_of(self, member: Str) -> List<BuildRow> {
+  // It has each of the member's builds once, and no others.
+  claim any keys: List<OwnKey> {
+    keys.size == result.size
+      and keys.all_distinct(key => key)
+      and (every key: OwnKey {
+        keys.has(key) == (key.0 == member and @builds.row(key) is not none)
+      })
+      and (every at, key in keys { @builds.row(key) == result[at] })
+  }
+
+  keys = @builds.keys_in(:under(member))
+  keys.map(key => @builds.get(key) else panic("the key was just listed"))
+}
 
 // Whether these are the lines of one of this member's sets, less the caps that their builds hold.
 pub spec fn State.has_lines(self, member: Str, set_id: Str, lines: [OwnedLine]) -> Bool {
@@ -71,8 +84,8 @@ pub fn State.owned_lines(self, member: Str, set_id: Str) -> List<OwnedLine>? {
   owned.lines_of(set_id, row.caps, @builds_of(member))
 }
 
-// Whether each key of this member's builds has a cap to itself, from a set of theirs. It shares
-// nothing with `owned_lines`, which the builds are made from, so it would catch a slip there.
+// Whether each key of this member's builds has a cap to itself, from a set of theirs. It counts
+// them afresh, and doesn't rely on the `owned_lines` that the builds are made from.
 fn State.has_caps_for_builds(self, member: Str) -> Bool {
   var taken = Map<(Text, Int), Int>()
   for build in @builds_of(member) {
