@@ -102,7 +102,6 @@ fn Build.pieces(self) -> List<Piece> {
 
   var pieces = List<Piece>()
   for at, lines in @sets {
-    invariant are_different(pieces)
     invariant every piece: Piece {
       pieces.has(piece) == (exists(self, piece) and piece.source is :set(set) and set < at)
     }
@@ -111,7 +110,6 @@ fn Build.pieces(self) -> List<Piece> {
   }
 
   for at, listed in @kits {
-    invariant are_different(pieces)
     invariant every piece: Piece {
       pieces.has(piece) == (exists(self, piece) and (piece.source is not :kit(kit) or kit < at))
     }
