@@ -2,7 +2,8 @@
 
 An HTTP catalog of keyboard layouts and keycap kits. A member picks a layout, its optional
 arrangements, a few kits and the substitutions that they'd put up with. They get the cheapest
-combination of those kits with a cap for every key, or else the keys that are missing.
+combination of those kits with a cap for every key, or else the keys that are missing. A plan can
+count the caps that they already own, and a build keeps track of which board those are on.
 
 ## Running it
 
@@ -36,6 +37,12 @@ api /layouts/$LAYOUT/plan '{"kits": ["'$KIT'"]}'
 
 # Covered, for 24.50.
 api /layouts/$LAYOUT/plan '{"kits": ["'$KIT'"], "tolerances": ["'$SUPER'"], "choices": {"space": "split"}}'
+
+# Once that kit is bought, the same board costs nothing. A build of it then holds the caps.
+SET=$(api /me/sets '{"name": "My mods", "kit": "'$KIT'"}' | field id)
+MINE='"sets": ["'$SET'"], "tolerances": ["'$SUPER'"], "choices": {"space": "split"}'
+api /layouts/$LAYOUT/plan "{$MINE}"
+api /me/builds '{"name": "Desk", "layout": "'$LAYOUT'", '"$MINE"'}'
 ```
 
 ## Routes
@@ -47,7 +54,7 @@ api /layouts/$LAYOUT/plan '{"kits": ["'$KIT'"], "tolerances": ["'$SUPER'"], "cho
 | `PUT /me/password` | member | Takes `old_password` and `new_password`, and replies as `/login` does. All earlier tokens stop working |
 | `GET /members` | moderator | Each account's `id`, `name` and `role`, in pages like the lists below |
 | `PUT /members/:id/role` | moderator | Sets the `role` of someone below the caller to `member` or `vendor`. An admin may also give `moderator` or `admin` |
-| `DELETE /members/:id` | moderator | Removes someone below the caller, as if they had left. Their layouts and kits go, and their tolerances stay |
+| `DELETE /members/:id` | moderator | Removes someone below the caller, as if they had left. Their layouts, kits, sets and builds go, and their tolerances stay |
 | `GET /layouts`, `/kits`, `/tolerances` | anyone | A page of `items`. Takes `?limit=`, and `?from=` with the last page's `next` |
 | `GET /layouts/:id`, `/kits/:id`, `/tolerances/:id` | anyone | The whole of one |
 | `POST /layouts` | member | Defines a layout |
@@ -56,7 +63,14 @@ api /layouts/$LAYOUT/plan '{"kits": ["'$KIT'"], "tolerances": ["'$SUPER'"], "cho
 | `DELETE /layouts/:id`, `/kits/:id` | its owner, or a moderator | Removes it |
 | `POST /tolerances`, `PUT` or `DELETE /tolerances/:id` | moderator | Defines acceptable substitutions |
 | `POST /layouts/:id/arrangement` | anyone | The `keys` for some `choices` |
-| `POST /layouts/:id/plan` | member | What to buy, given `kits`, and optionally `choices` and `tolerances` |
+| `POST /layouts/:id/plan` | member | What to buy, given `kits`, `sets` or both, and optionally `choices` and `tolerances` |
+| `POST /me/sets` | member | Saves caps that they own. Takes a `name`, and either `caps` or the id of a `kit` to copy |
+| `POST /me/builds` | member | Puts their free caps on a board and holds them, or gets 409 `not_covered`. Takes a `name`, a `layout` and `sets`, and optionally `choices` and `tolerances` |
+| `GET /me/sets`, `/me/builds` | member | A page of their own, with `id` and `name` |
+| `GET /me/sets/:id` | its owner | Its `caps`, and how many of each line are `free` |
+| `GET /me/builds/:id` | its owner | Its `layout`, and its `assignments` in a plan's form |
+| `DELETE /me/sets/:id` | its owner | Removes it, or gets 409 `in_use` while a build holds any of its caps |
+| `DELETE /me/builds/:id` | its owner | Removes it, and frees its caps |
 | `GET /healthz` | anyone | Whether the server is up |
 
 Each role includes those before it. A refusal has an `error` code, a `message`, and often the `field`
@@ -69,34 +83,46 @@ at fault. Overlapping keys get 422 `overlap`.
   that asks for the first take a cap that has the second. A side that's left out stands for
   anything, so `{"cap": ""}` accepts blank caps, and `{}` accepts any.
 - **A plan's** `result` is `covered` or `not_covered`. The first has the `total`, the `kits` to buy,
-  and `assignments`. Each of those has a `key`, its `cap` (with its `kit`, and its `line` in that kit's
-  `caps`, from 0), and what's `substituted`. The second has the `missing` keys.
+  and `assignments`. Each of those has a `key`, its `cap` (with its `kit` or its `set`, and its
+  `line` in that one's `caps`, from 0), and what's `substituted`. The second has the `missing` keys.
+- **Sets and builds** can't be edited, and are private, even from staff. Someone else's gets 404 in a
+  path, and 422 `unknown_set` in `sets`. A build of an unknown layout gets 422 `unknown_layout`.
 
 ## Limits
 
 - A layout has at least one fixed key, and up to 300 keys in all, in up to 50 options of 20 choices.
-  A kit has up to 500 caps, and a tolerance 200 substitutions of each kind.
+  A kit or a set has up to 500 caps, and a tolerance 200 substitutions of each kind.
 - A key is one unrotated rectangle, whose height has to match its cap's. Enter an ISO Enter as its
   1.25×2 body, with a row shape of its own. Its overhang isn't checked for overlap.
 - Labels that differ in case, or by an invisible character such as a zero-width space, don't match.
-- A plan takes up to 8 kits and 50 tolerances, and about a second at those limits. It buys each kit
-  once at most, so it may buy a dear kit where two of a cheap one would do.
+- A plan takes up to 8 kits, 8 sets and 50 tolerances, and about two seconds at those limits. It buys
+  each kit once at most, so it may buy a dear kit where two of a cheap one would do.
+- A build takes 1 to 8 sets, and about half a second at the limits. Builds that are sent at once from
+  the same sets search again as each is saved, so 15 of the largest take about ten seconds.
 - Prices are all in one currency, without shipping.
 - Anyone may join, as a member. Staff appoint vendors. A forgotten password can't be reset.
-- One account can have 200 layouts and 2,000 kits, so a few accounts can fill a small server's
-  memory. Writes that add data then get 507, or sometimes 503 if they're large, until staff remove
-  an account. Give the server at least 112 MB (STET_MEMORY), or they may be unable to log in then.
+- One account can have 200 layouts, 2,000 kits, 50 sets and 50 builds, so a few accounts can fill a
+  small server's memory. Writes that add data then get 507, or sometimes 503 if they're large, until
+  staff remove an account. Give the server at least 112 MB (STET_MEMORY), or they may be unable to
+  log in then.
 
 ## What's proved, and what isn't
 
 **Proved of a plan,** for any saved catalog and any question:
 - It's made from the layout's fixed keys and those of each selected or default choice, and from just
-  the kits and tolerances that were named. Once the question has been read, the planner refuses it
-  only if it names something that doesn't exist, or if the selected keys overlap.
-- It never says that the kits fall short when some assignment would cover the board.
-- The kits that it lists can cover the board, and have the catalog's ids, names, shops and prices.
-  The total is the sum of those prices, and no combination that covers the board costs less. A tie
-  goes to fewer kits, and then to the earlier ones.
+  the kits, sets and tolerances that were named. Once the question has been read, the planner refuses
+  it only if it names something that doesn't exist or a set that isn't the caller's, or if the
+  selected keys overlap.
+- The free caps that it counts are each line's quantity, less the keys of the caller's builds that
+  have a cap from that line.
+- It never says that keys are missing when some assignment of the kits and free caps would cover the
+  board.
+- The kits that it lists can cover the board together with the free caps, and have the catalog's
+  ids, names, shops and prices. The total is the sum of those prices, and no combination that covers
+  the board costs less. A tie goes to fewer kits, and then to the earlier ones.
+
+**Proved of a build,** whatever changed during its search: it isn't refused as `not_covered` if the
+free caps of its sets can cover the board. That it's then saved is only tested.
 
 **Proved of layouts and saved data:**
 - An arrangement has just the fixed and selected keys, and no two of them overlap. Keys that are
@@ -106,40 +132,49 @@ at fault. Overlapping keys get 422 `overlap`.
   been read, and reading refuses one that has no fixed key, repeats a name or is over a limit.
 - Whatever the route, only its owner saves a layout or a kit, and only they or a moderator remove
   it. Only a vendor saves a kit, and only a moderator changes a tolerance.
-- The cleanup after an account deletes all of its layouts and kits, nobody else's, and no tolerance.
-  That it's run, and for the account that left or was removed, is only tested.
+- Whatever the route, a set or a build is added or removed only as its owner, and is never edited.
+- The cleanup after an account deletes all of its layouts, kits, sets and builds, nobody else's, and
+  no tolerance. That it's run, and for the account that left or was removed, is only tested.
 
 **Checked on every call:**
 - Which cap goes on which key is proposed by an unproved library, and then checked. If the check
   ever failed, the reply would be a 500. It's proved that any plan which gets past it is right as
   the member reads it:
-  - Every key is listed once, with a line of a kit that's bought, and no line is used more often
-    than its quantity. That cap has exactly the key's width and height, and no substitution but
-    those picked. The reply describes the cap as it is, and names each substitution.
-  - Or else the missing keys are keys of the board, and the shortlist covers all the others at once.
-- The quotas of layouts and kits are checked at every change.
+  - Every key is listed once, with a line of a named set or of a kit that's bought. No line is used
+    more often than a kit has caps of it, or a set has free ones. That cap has exactly the key's
+    width and height, and no substitution but those picked. The reply describes the cap as it is,
+    and names each substitution.
+  - Or else the missing keys are keys of the board, and the shortlist and the free caps cover all
+    the others at once.
+  - The first of those holds for a build too, with the caps that are free as it's saved.
+- Whatever the route, a change is refused if it would leave a member's builds with more caps of a
+  line than the set has, or with a cap from a set that's gone or isn't theirs.
+- The quotas of layouts, kits, sets and builds are checked at every change.
 - So is the rule that only an admin gives the role `moderator` or `admin`.
 
 **Where the proofs stop.** They begin with a request that has been read, and end with the plan or the
-arrangement that a route returns, before it's written as JSON. They say nothing of a call that panics
-or runs out of time. They trust the server library's sign-in and store, and Stet's other libraries,
-including the one that says which spellings are the same text. The rules for saved data cover each
-row as it's written, and older rows aren't read again.
+arrangement that a route returns, before it's written as JSON, or with the build that it's given to
+save. They say nothing of a call that panics or runs out of time. They trust the server library's
+sign-in and store, and Stet's other libraries, including the one that says which spellings are the
+same text. The rules for saved data cover each row as it's written, and older rows aren't read again.
 
 **Only tested:**
 - That the library's assignment passes the check and has the fewest substitutions, and that the
   fewest keys are called missing. These are compared with a search of every assignment, on drawn
-  boards of four keys and four kits.
+  boards of four keys, with four kits, or with up to three kits and two sets.
 - The HTTP side: reading and writing JSON, each refusal's status and code, that the other routes
   save and show what they were sent, that an arrangement is of the layout that was named, the lists'
   pages, and the 429 past 16 open requests.
+- That nobody else can read or list a member's sets and builds, or build from those sets.
 - Who may list the members, change whose role and remove whom, and that the last admin can't leave.
   Drawn runs of role changes, removals and leaving are compared with a plain model.
 - That a removal or a new password shuts out the old password and tokens.
 - That a repeated write gets its first reply, and that little is stored for that.
-- Races between edits, deletions, plans, changes of role or password, logins, removals and leaving.
-- That what was acknowledged outlasts crashes, power cuts and disk faults. That's simulated for a
-  new layout, a changed price, each kind of deletion, a change of role or password, a removal and
+- Races between edits, deletions, plans, builds, changes of role or password, logins, removals and
   leaving.
-- That the built server saves the largest layouts, kits and tolerances, and plans with them.
+- That what was acknowledged outlasts crashes, power cuts and disk faults. That's simulated for a
+  new layout, set or build, a changed price, each kind of deletion, a change of role or password, a
+  removal and leaving.
+- That the built server saves the largest layouts, kits, sets and tolerances, and plans and builds
+  with them within ten seconds.
 - That a removal works while the built server's memory is full, and frees the room.

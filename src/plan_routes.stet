@@ -20,7 +20,7 @@ pub fn add_routes(edit router: http.Router<Text>) {
   router.with(http.Options { slow: :cut }, group => group.read("POST /layouts/:id/plan", make_plan))
 }
 
-// The search takes twice as long with each kit.
+// The search takes twice as long with each kit. It may be empty if the question names a set.
 type Shortlist = List<Text>
   where it.size <= 8 and are_distinct(it), "must have 1 to 8 different kits"
 
