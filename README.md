@@ -98,7 +98,8 @@ at fault. Overlapping keys get 422 `overlap`.
 - A plan takes up to 8 kits, 8 sets and 50 tolerances, and about two seconds at those limits. It buys
   each kit once at most, so it may buy a dear kit where two of a cheap one would do.
 - A build takes 1 to 8 sets, and about half a second at the limits. Builds that are sent at once from
-  the same sets search again as each is saved, so 15 of the largest take about ten seconds.
+  the same sets search again as each is saved, so 15 of the largest take about ten seconds. Each
+  takes about 35 MB meanwhile, and one that finds no memory gets 500 and holds nothing.
 - Prices are all in one currency, without shipping.
 - Anyone may join, as a member. Staff appoint vendors. A forgotten password can't be reset.
 - One account can have 200 layouts, 2,000 kits, 50 sets and 50 builds, so a few accounts can fill a
