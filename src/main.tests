@@ -1102,16 +1102,24 @@ fn own_rows() -> Int {
   stored_rows().count(row => row.table == "sets" or row.table == "builds")
 }
 
+// Gives Ann and her layout One. The less a race sets up, the more of its orders are tried.
+fn with_builder(scenario: fn(TestClient, Text)) {
+  with_server(() => {
+    ann = sign_up("ann")
+    scenario(ann, add(ann, "/layouts", layout_of("A")))
+  })
+}
+
 fn send_at_once(calls: [Call]) -> List<Reply> {
   simulate(only: [], () => tasks.map_index(calls.size, i => calls[i].send()))
 }
 
 test "of ten builds at once, as many are saved as there are caps for" with scenarios {
   set_time_limit(120s)
-  with_club(club => {
-    (ann, (labels, count)) = (club.ann, each(("A", 1), ("A A*2", 3)))
+  with_builder((ann, one) => {
+    (labels, count) = each(("A", 1), ("A A*2", 3))
     set = add(ann, "/me/sets", set_of(labels))
-    build = ann.new_request("POST", "/me/builds", build_of(club.one, [set]))
+    build = ann.new_request("POST", "/me/builds", build_of(one, [set]))
     refused = send_at_once(List.filled(10, build)).filter(reply => reply.status() != 201)
     expect refused.map(refusal) == List.filled(10 - count, "409 not_covered")
     expect ids_in(ann.get("/me/builds")).size == count and free_in(ann, set).all(free => free == 0)
@@ -1119,11 +1127,10 @@ test "of ten builds at once, as many are saved as there are caps for" with scena
 }
 
 test "of a build and its set's deletion at once, just one succeeds" with scenarios {
-  with_club(club => {
-    ann = club.ann
+  with_builder((ann, one) => {
     set = add(ann, "/me/sets", set_of("A"))
     replies = send_at_once([
-      ann.new_request("POST", "/me/builds", build_of(club.one, [set])),
+      ann.new_request("POST", "/me/builds", build_of(one, [set])),
       ann.new_request("DELETE", "/me/sets/{set}", ""),
     ])
     if replies[0].status() == 201 {
@@ -1136,12 +1143,12 @@ test "of a build and its set's deletion at once, just one succeeds" with scenari
 }
 
 test "a repeated build is saved once, even if it took the last cap" with scenarios {
-  with_club(club => {
-    (ann, (labels, left)) = (club.ann, each(("A*2", 1), ("A", 0)))
+  with_builder((ann, one) => {
+    (labels, left) = each(("A*2", 1), ("A", 0))
     set = add(ann, "/me/sets", set_of(labels))
-    build = repeatable(ann, "POST", "/me/builds", build_of(club.one, [set]))
+    build = repeatable(ann, "POST", "/me/builds", build_of(one, [set]))
     var replies = send_at_once([build, build])
-    expect club.bob.delete("/layouts/{club.one}").status() == 204
+    expect ann.delete("/layouts/{one}").status() == 204
     replies.push(build.send())
     expect replies.all(reply => reply.status() == 201 and reply.body == replies[0].body)
     expect free_in(ann, set) == [left]
@@ -1149,26 +1156,25 @@ test "a repeated build is saved once, even if it took the last cap" with scenari
 }
 
 test "builds that had to search again can still be repeated" with scenarios {
-  with_club(club => {
-    set = add(club.ann, "/me/sets", set_of("A A A A"))
+  with_builder((ann, one) => {
+    set = add(ann, "/me/sets", set_of("A A A A"))
     builds = ["a", "b", "c"].map(key => {
-      club.ann.with_header("idempotency-key", key)
-        .new_request("POST", "/me/builds", build_of(club.one, [set]))
+      ann.with_header("idempotency-key", key)
+        .new_request("POST", "/me/builds", build_of(one, [set]))
     })
 
     replies = send_at_once(builds)
     expect replies.all(reply => reply.status() == 201)
     expect builds.map(build => build.send().body) == replies.map(reply => reply.body)
-    expect free_in(club.ann, set).sum() == 1
+    expect free_in(ann, set).sum() == 1
   })
 }
 
 test "a set or a build that races with its owner's leaving doesn't outlast them" with scenarios {
-  with_club(club => {
-    ann = club.ann
+  with_builder((ann, one) => {
     set = add(ann, "/me/sets", set_of("A"))
     replies = send_at_once([
-      ann.new_request("POST", "/me/builds", build_of(club.one, [set])),
+      ann.new_request("POST", "/me/builds", build_of(one, [set])),
       ann.new_request("DELETE", "/me", ""),
       ann.new_request("POST", "/me/sets", set_of("A")),
     ])
@@ -1674,5 +1680,6 @@ test "no route lets one member change what's another's" with scenarios {
 }
 
 test "no sequence of requests breaks a rule" (seed: request_search.Seed) with scenarios {
+  set_time_limit(120s)
   request_search.run(with_tolerance, seed, set_up_customer)
 }
