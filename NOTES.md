@@ -1,7 +1,10 @@
 # Notes
 
 ## Open questions
-None.
+- What should a correction do to a cap that a build holds? The ticket lets any line be dropped or
+  changed, but a build would then have a key with no cap, or with one that doesn't fit (rules 1, 2
+  and 12). So just those corrections get 409 `in_use`, as deleting the set does, and the member
+  deletes the build first. A held cap may move to another line, and its build then shows that `line`.
 
 ## What must always hold
 1. Every key of my board gets a cap, and one physical cap never covers two keys. A cap of mine is
@@ -22,9 +25,11 @@ None.
    longer get in, even after a crash.
 10. Only an admin makes a moderator or an admin, and a catalog that has an admin is never left
     without one.
-11. Nobody else can see, use or remove my sets or builds, short of removing my account.
-12. A saved set is never edited, and a saved build is never rearranged. Editing or removing a layout,
-    kit or tolerance changes neither, and is never refused because of one.
+11. Nobody else can see, use, correct or remove my sets or builds, short of removing my account.
+12. A saved set changes only when I correct it, and a saved build is never rearranged: each key
+    keeps its cap. Editing or removing a layout, kit or tolerance changes neither, and is never
+    refused because of one.
+13. A correction is saved whole or not at all.
 
 ## Other rules
 - Anyone may join, as a member, and only the quotas limit what an account stores. A forgotten
@@ -56,6 +61,11 @@ None.
 - A build is made from the layout, the tolerances and my free caps as they are when it's saved. It
   keeps its layout's id, even once that layout is gone.
 - A set that a build named, but took no cap from, can be deleted.
+- In a correction, caps are the same if their width, height, row shape and label match, whatever a
+  build's tolerances were. It needs as many of each as builds hold, on any lines.
+- A held cap keeps its `line` if that still has such a cap for it, with older builds first. Otherwise
+  it takes the first line that has one to spare. Nothing else in its build changes, even a spelling.
+- A correction's body is judged before its id, so a bad one gets 400 or 422 even for an unknown set.
 - Two sets or two builds may share a name, and a kit may be copied to several sets.
 - Of two edits to the same thing, the later one wins.
 - A write that repeats an `idempotency-key` header within a day isn't done again, and gets the first
