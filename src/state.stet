@@ -84,20 +84,25 @@ pub fn State.owned_lines(self, member: Str, set_id: Str) -> List<OwnedLine>? {
   owned.lines_of(set_id, row.caps, @builds_of(member))
 }
 
-// Whether each key of this member's builds has a cap to itself, from a set of theirs. It counts
-// them afresh, and doesn't rely on the `owned_lines` that the builds are made from.
+// Whether each key of this member's builds has a cap to itself, from a set of theirs, and that cap
+// is as the build describes it. It counts them afresh, and doesn't rely on the `owned_lines` that
+// the builds are made from.
 fn State.has_caps_for_builds(self, member: Str) -> Bool {
   var taken = Map<(Text, Int), Int>()
   for build in @builds_of(member) {
     for each in build.assignments {
-      taken.increment((each.cap.set else return false, each.cap.line))
+      (set_id, line) = (each.cap.set else return false, each.cap.line)
+      edit count = taken.get_or_insert((set_id, line), 0)
+      count += 1
+      has_cap = @sets.read((member, set_id), row => {
+        row.caps.get(line) is some(cap) and count <= cap.quantity and each.cap.describes(cap)
+      })
+
+      if has_cap != true { return false }
     }
   }
 
-  taken.all(((set_id, line), count) => {
-    @sets.read((member, set_id), row => row.caps.get(line) is some(cap) and count <= cap.quantity)
-      == true
-  })
+  true
 }
 
 // Deletes what a removed member had saved. The library calls it as that member. A moderator's

@@ -160,6 +160,21 @@ test "a build's caps are from its owner's sets, which stay while it holds them" 
   expect not is_allowed("ann", :member, state => state.sets.remove(("ann", "0")))
 }
 
+test "a build's cap is the one on its line of the set" {
+  esc = Cap { width: 1, row: "R1", label: "Esc" }
+  cap = each(
+    esc,
+    Cap { ..esc, width: 1.001 },
+    Cap { ..esc, height: 2 },
+    Cap { ..esc, row: "R2" },
+    Cap { ..esc, label: "esc" },
+  )
+  expect (cap == esc) == is_allowed("ann", :member, state => {
+    state.sets.put(("ann", "1"), SetRow { name: "Other", caps: [cap, esc] })
+    put_build(edit state, "1", "ann", "1", [0])
+  })
+}
+
 test "only an admin makes a moderator or an admin, whatever the library would permit" {
   (giver, given) = (each(Role.all), each(Role.all))
   var tx = saved_state.fake_tx("mo", Moment.epoch(), giver.rank)
