@@ -714,7 +714,8 @@ test "a member saves a set, reads it and deletes it" with scenarios {
       + `{"width":1.000,"height":1.000,"row":"R1","label":"A","quantity":2,"free":2},`
       + `{"width":1.750,"height":1.000,"row":"R1","label":"Shift","quantity":1,"free":1}]}`
     expect ann.get("/me/sets/{id}").body == whole.replace("ID", id)
-    expect ann.put("/me/sets/{id}", set_of("B")).status() == 405
+    corrected = send_twice(ann, "PUT", "/me/sets/{id}", set_of("B"))
+    expect corrected.status() == 200 and corrected.body == summary
 
     expect send_twice(ann, "DELETE", "/me/sets/{id}").status() == 204
     expect ann.get("/me/sets/{id}").status() == 404 and ann.delete("/me/sets/{id}").status() == 404
@@ -1064,6 +1065,7 @@ fn expect_shut_out(member: TestClient, layout: Str, set: Str, build: Str) {
     expect member.get(path).status() == 404 and member.delete(path).status() == 404
   }
 
+  expect correct(member, set, "A*3").status() == 404
   expect refusal(ask_with_sets(member, layout, [set])) == "422 unknown_set"
   expect refusal(member.post("/me/builds", build_of(layout, [set]))) == "422 unknown_set"
   expect ["/me/sets", "/me/builds"].all(list => ids_in(member.get(list)).is_empty())
@@ -1180,6 +1182,151 @@ test "a set or a build that races with its owner's leaving doesn't outlast them"
     ])
     wait(5s)
     expect replies.map(reply => reply.status()) is [201 | 401, 204, 201 | 401] and own_rows() == 0
+  })
+}
+
+// Correcting a set
+
+fn correct(member: TestClient, set: Str, labels: Str, name: Str = "Mine") -> Reply {
+  member.put("/me/sets/{set}", set_of(labels).replace("Mine", name))
+}
+
+// The set's name and lines, as in "Mine: A*2 B*1".
+fn contents(member: TestClient, set: Str) -> Text {
+  shown = member.get("/me/sets/{set}")
+  lines = List.filled_by(shown.int_at("caps.size"), at => {
+    "{shown.text_at("caps.{at}.label")}*{shown.int_at("caps.{at}.quantity")}"
+  })
+
+  "{shown.text_at("name")}: {lines.join(" ")}"
+}
+
+test "a member corrects a mistyped width, and no longer has to buy that cap" with scenarios {
+  with_club(club => {
+    Club { ann, mods, .. } = club
+    mistyped = set_of("A B Shift").replace("Mine", "Drawr").replace("1.750", "1.5")
+    set = add(ann, "/me/sets", mistyped)
+    expect outcome(ask_with_sets(ann, club.pad, [set], [mods])) == "15.00 {mods}"
+
+    corrected = correct(ann, set, "Shift A B", "Drawer")
+    summary = json.object().put("id", set).put("name", "Drawer").finish()
+    expect corrected.status() == 200 and corrected.body == summary
+    expect ann.get("/me/sets").json_at("items") == "[{summary}]"
+
+    plan = ask_with_sets(ann, club.pad, [set], [mods])
+    expect outcome(plan) == "0.00" and placed(plan) == [1, 2, 0].map(line => "set {set} {line} []")
+  })
+}
+
+test "caps that a correction drops are in no later plan or build" with scenarios {
+  with_club(club => {
+    Club { ann, duo, .. } = club
+    set = add(ann, "/me/sets", set_of("A*3 B"))
+    expect correct(ann, set, "A").status() == 200
+    expect contents(ann, set) == "Mine: A*1" and free_in(ann, set) == [1]
+    expect outcome(ask_with_sets(ann, duo, [set])) == "missing B"
+    expect refusal(ann.post("/me/builds", build_of(duo, [set]))) == "409 not_covered"
+  })
+}
+
+test "spares can be added to a set that a build draws on" with scenarios {
+  with_club(club => {
+    ann = club.ann
+    set = add(ann, "/me/sets", set_of("A"))
+    path = "/me/builds/{add(ann, "/me/builds", build_of(club.one, [set]))}"
+    before = ann.get(path).body
+    expect correct(ann, set, "A*2 B").status() == 200 and free_in(ann, set) == [1, 1]
+    expect ann.post("/me/builds", build_of(club.duo, [set])).status() == 201
+    expect free_in(ann, set) == [0, 0] and ann.get(path).body == before
+  })
+}
+
+test "a correction copies a kit as it is now, and outlasts it and a kill" with scenarios {
+  with_club(club => {
+    Club { ann, val, alphas, .. } = club
+    set = add(ann, "/me/sets", set_of("Shift"))
+    copying = repeatable(ann, "PUT", "/me/sets/{set}", copy_of(alphas))
+    corrected = copying.send()
+    expect corrected.status() == 200 and contents(ann, set) == "Mine: A*1 B*1"
+
+    expect val.put("/kits/{alphas}", kit_of("C", "40")).status() == 200
+    expect val.delete("/kits/{alphas}").status() == 204
+    restart_after_kill()
+    expect contents(ann, set) == "Mine: A*1 B*1" and copying.send().body == corrected.body
+  })
+}
+
+test "a correction is refused as a new set is, and only its owner may make one" with scenarios {
+  with_club(club => {
+    ann = club.ann
+    set = add(ann, "/me/sets", set_of("A"))
+    (path, good) = ("/me/sets/{set}", set_of("B"))
+    before = ann.get(path).body
+    for (body, expected) in [
+      (good.replace(`"caps"`, `"kit":"KIT","caps"`).replace("KIT", club.alphas), "400 bad_request"),
+      (json.object().put("name", "Mine").finish(), "400 bad_request"),
+      (good.replace(`"name":"Mine",`, ""), "400 bad_request"),
+      (set_of(""), "400 bad_request"),
+      (set_of("A ".repeat(501)), "400 bad_request"),
+      (set_of("A*500 B"), "400 bad_request"),
+      (copy_of("gone"), "422 unknown_kit"),
+    ] {
+      refused = ann.put(path, body)
+      expect refusal(refused) == expected and refused.body == ann.post("/me/sets", body).body
+    }
+
+    for other in [club.bob, club.mo, log_in("root")] {
+      expect other.put(path, good).status() == 404 and ids_in(other.get("/me/sets")).is_empty()
+    }
+
+    expect anonymous().put(path, good).status() == 401
+    expect ["gone", "0".repeat(4_000)].all(id => correct(ann, id, "B").status() == 404)
+    expect correct(ann, "0".repeat(10_000), "B").status() == 414  // as on any route
+    expect ids_in(ann.get("/me/sets")) == [set] and ann.get(path).body == before
+  })
+}
+
+test "a correction works at the quota, and its repeat doesn't undo a later one" with scenarios {
+  with_server(() => {
+    ann = sign_up("ann")
+    sets = List.filled_by(50, _ => add(ann, "/me/sets", set_of("Shift")))
+    with_key = ann.with_header("idempotency-key", "key")
+    first = correct(with_key, sets[0], "A", "First")
+    expect first.status() == 200 and correct(ann, sets[0], "B", "Second").status() == 200
+
+    repeat = correct(with_key, sets[0], "A", "First")
+    expect repeat.status() == 200 and repeat.body == first.body
+    expect contents(ann, sets[0]) == "Second: B*1" and ids_in(ann.get("/me/sets?limit=60")) == sets
+  })
+}
+
+test "a correction can't drop or change a cap until its build is deleted" with scenarios {
+  with_club(club => {
+    ann = club.ann
+    set = add(ann, "/me/sets", set_of("A*3 B"))
+    builds = [club.one, club.duo].map(layout => {
+      "/me/builds/{add(ann, "/me/builds", build_of(layout, [set], [club.blanks]))}"
+    })
+
+    (path, kept) = ("/me/sets/{set}", set_of("A*3 B"))
+    before = (builds + [path]).map(shown => ann.get(shown).body)
+    for body in [
+      set_of("A*3"),
+      set_of("B A"),
+      set_of("A B"),
+      set_of("A*3 _"),
+      kept.replace("1.000", "1.25"),
+      kept.replace(`"row"`, `"height":2,"row"`),
+      kept.replace("R1", "R2"),
+      copy_of(club.alphas),
+    ] {
+      expect refusal(ann.put(path, body.replace("Mine", "Renamed"))) == "409 in_use"
+    }
+
+    expect (builds + [path]).map(shown => ann.get(shown).body) == before
+    expect correct(ann, set, "A*2 B").status() == 200 and free_in(ann, set) == [0, 0]
+    expect ann.delete(builds[1]).status() == 204
+    expect correct(ann, set, "A").status() == 200 and free_in(ann, set) == [0]
   })
 }
 
@@ -1647,7 +1794,9 @@ fn set_up_customer(name: Str) -> Customer {
   expect ask(owner, layout_id, [kit_id], [tolerance_id]).status() == 200
   set_id = add(owner, "/me/sets", set_of("Esc*2").replace("Mine", name))
   expect ask_with_sets(owner, layout_id, [set_id], [kit_id]).status() == 200
+  expect correct(owner, set_id, "Esc*3", name).status() == 200
   copy_id = add(owner, "/me/sets", copy_of(kit_id))
+  expect owner.put("/me/sets/{copy_id}", copy_of(kit_id)).status() == 200
   defaults: List<(Text, Text)> = [("space", "whole"), ("corner", "blocker")]
   whole = build_of(layout_id, [set_id, copy_id], [tolerance_id, tolerance_id], defaults)
   _ = add(owner, "/me/builds", whole.replace("Desk", name))
@@ -1671,6 +1820,7 @@ const public_reads: List<access_test.Exception> = [
   :shared("GET /kits/:id"),
   :shared("GET /tolerances/*"),
   :shared_input("POST /me/sets", "kit"),
+  :shared_input("PUT /me/sets/:id", "kit"),
   :shared_input("POST /me/builds", "layout"),
 ]
 

@@ -15,6 +15,7 @@ pub fn add_routes(edit router: http.Router<Text>) {
   router.read("GET /me/sets", list)
   router.read("GET /me/sets/:id", show)
   router.write("POST /me/sets", create)
+  router.write("PUT /me/sets/:id", correct)
   router.write("DELETE /me/sets/:id", delete)
 }
 
@@ -53,6 +54,16 @@ fn create(caller: SignedIn<Text>, request: Request, new: NewSet) -> Response {
   })
 
   receipt.fill_in(saved, id => SetSummary { id, name: new.name })
+}
+
+fn correct(caller: SignedIn<Text>, request: Request, id: Str, new: NewSet) -> Response {
+  saved = database.write(request, caller, (state, tx) => {
+    row = SetRow { name: new.name, caps: caps_of(new, state) }
+    state.correct_set(tx.user_id, id, row)
+    receipt.updated(id)
+  })
+
+  receipt.fill_in(saved, _ => SetSummary { id, name: new.name })
 }
 
 fn caps_of(new: NewSet, state: State) -> Caps {

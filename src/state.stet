@@ -84,6 +84,14 @@ pub fn State.owned_lines(self, member: Str, set_id: Str) -> List<OwnedLine>? {
   owned.lines_of(set_id, row.caps, @builds_of(member))
 }
 
+pub fn State.correct_set(edit self, member: Str, set_id: Str, row: SetRow) {
+  if not @sets.has((member, set_id)) { fail error.not_found() }
+  @sets.put((member, set_id), row)
+  if not @has_caps_for_builds(member) {
+    fail error.conflict("a build holds a cap that the set would no longer have", code: "in_use")
+  }
+}
+
 // Whether each key of this member's builds has a cap to itself, from a set of theirs, and that cap
 // is as the build describes it. It counts them afresh, and doesn't rely on the `owned_lines` that
 // the builds are made from.
@@ -202,12 +210,8 @@ pub State is saved_state.Stored {
     kept_by_moderator = tx.keeps_rule("only a moderator changes a tolerance", by_moderator)
     proved require kept_by_moderator
 
-    sets_by_owner = sets.all_changes(before.sets, (key, old_row, new_row) => {
-      key.0 == tx.user_id and (old_row is none or new_row is none)
-    })
-
-    kept_sets_by_owner =
-      tx.keeps_rule("only its owner adds or removes a set, and nobody edits one", sets_by_owner)
+    sets_by_owner = sets.all_changes(before.sets, (key, _, _) => key.0 == tx.user_id)
+    kept_sets_by_owner = tx.keeps_rule("only its owner changes a set", sets_by_owner)
     proved require kept_sets_by_owner
 
     tx.guard_rule(
@@ -230,12 +234,12 @@ pub State is saved_state.Stored {
       message: "You have too many builds.",
     )
 
-    // Neither is ever edited, so only a new build or a removed set can break this.
+    // Removing a build or adding a set can't break this.
     has_caps = builds.all_changes(before.builds, (key, _, new_row) => {
       new_row is none or after.has_caps_for_builds(key.0)
     })
-      and sets.all_changes(before.sets, (key, _, new_row) => {
-        new_row is not none or after.has_caps_for_builds(key.0)
+      and sets.all_changes(before.sets, (key, old_row, _) => {
+        old_row is none or after.has_caps_for_builds(key.0)
       })
 
     tx.guard_rule("each key of a build has a cap to itself", has_caps)

@@ -128,10 +128,11 @@ fn remove_set_and_build(edit state: State) {
   state.builds.remove(("ann", "0"))
 }
 
-test "only its owner adds or removes a set, and nobody edits one" {
+test "only its owner adds, corrects or removes a set" {
   expect is_allowed("ann", :member, state => put_set(edit state, "1", "ann"))
   expect is_allowed("ann", :member, state => remove_set_and_build(edit state))
-  expect not is_allowed("ann", :member, state => put_set(edit state, "0", "ann", 3))
+  expect is_allowed("ann", :member, state => put_set(edit state, "0", "ann", 3))
+  expect not is_allowed("bo", :admin, state => put_set(edit state, "0", "ann", 3))
   expect not is_allowed("bo", :admin, state => put_set(edit state, "1", "ann"))
   expect not is_allowed("bo", :admin, state => remove_set_and_build(edit state))
 }
@@ -172,6 +173,10 @@ test "a build's cap is the one on its line of the set" {
   expect (cap == esc) == is_allowed("ann", :member, state => {
     state.sets.put(("ann", "1"), SetRow { name: "Other", caps: [cap, esc] })
     put_build(edit state, "1", "ann", "1", [0])
+  })
+
+  expect (cap == esc) == is_allowed("ann", :member, state => {
+    state.sets.put(("ann", "0"), SetRow { name: "Corrected", caps: [cap, esc] })
   })
 }
 
