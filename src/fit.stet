@@ -1,5 +1,6 @@
 // Which caps may go on which keys.
 import unicode
+import ./assignment { AssignedCap }
 import ./keycap { Length }
 import ./kit { Cap }
 import ./layout { Key }
@@ -45,6 +46,10 @@ pub fn Form.of_cap(cap: Cap) -> Form {
     row: unicode.nfc(cap.row),
     label: unicode.nfc(cap.label),
   }
+}
+
+pub fn Form.of_assigned(cap: AssignedCap) -> Form {
+  Form.of_cap(Cap { width: cap.width, height: cap.height, row: cap.row, label: cap.label })
 }
 
 // A substitution, in the spelling of a Form.

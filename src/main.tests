@@ -1330,6 +1330,50 @@ test "a correction can't drop or change a cap until its build is deleted" with s
   })
 }
 
+test "builds keep their caps as lines are moved, dropped, split and merged" with scenarios {
+  with_club(club => {
+    Club { ann, one, duo, .. } = club
+    (set, other) = (add(ann, "/me/sets", set_of("C A*2 B")), add(ann, "/me/sets", set_of("Shift")))
+    paths = [club.pad, one].map(layout => {
+      "/me/builds/{add(ann, "/me/builds", build_of(layout, [set, other]))}"
+    })
+
+    // The lines are those of Pad's A and B, and of One's A.
+    for (labels, lines, free) in [
+      ("B C A*2", [2, 0, 2], "[0, 1, 0]"),
+      ("B A*2", [1, 0, 1], "[0, 0]"),
+      ("B A A*2", [1, 0, 2], "[0, 0, 1]"),
+      ("C B A A", [3, 1, 2], "[1, 0, 0, 0]"),
+      ("A*2 B A A", [3, 1, 2], "[2, 0, 0, 0]"),
+      ("A*2 B", [0, 1, 0], "[0, 0]"),
+    ] {
+      expect correct(ann, set, labels).status() == 200 and "{free_in(ann, set)}" == free
+      mine = lines.map(line => "set {set} {line} []")
+      expect paths.flat_map(path => placed(ann.get(path)))
+        == [mine[0], mine[1], "set {other} 0 []", mine[2]]
+      expect refusal(ann.post("/me/builds", build_of(duo, [set]))) == "409 not_covered"
+    }
+
+    expect outcome(ask_with_sets(ann, duo, [set])) == "missing A B"
+    expect ann.delete(paths[0]).status() == 204 and free_in(ann, set) == [1, 1]
+  })
+}
+
+test "a build keeps its stand-in when a correction adds the cap that it wanted" with scenarios {
+  with_club(club => {
+    ann = club.ann
+    set = add(ann, "/me/sets", set_of("_"))
+    path = "/me/builds/{add(ann, "/me/builds", build_of(club.one, [set], [club.blanks]))}"
+    before = ann.get(path).body
+    expect club.mo.delete("/tolerances/{club.blanks}").status() == 204
+    expect club.bob.delete("/layouts/{club.one}").status() == 204
+
+    expect refusal(correct(ann, set, "A")) == "409 in_use"
+    expect correct(ann, set, "A _").status() == 200 and free_in(ann, set) == [1, 0]
+    expect ann.get(path).body == before.replace(`"line":0`, `"line":1`)
+  })
+}
+
 // Removing an account
 
 fn login_status(name: Str, password: Str) -> Int {

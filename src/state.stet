@@ -84,11 +84,17 @@ pub fn State.owned_lines(self, member: Str, set_id: Str) -> List<OwnedLine>? {
   owned.lines_of(set_id, row.caps, @builds_of(member))
 }
 
+// A build knows a cap by its line, so the builds follow their caps to the set's new lines.
 pub fn State.correct_set(edit self, member: Str, set_id: Str, row: SetRow) {
   if not @sets.has((member, set_id)) { fail error.not_found() }
+  keys = @builds.keys_in(:under(member))
+  builds = keys.map(key => @builds.get(key) else panic("the key was just listed"))
+  renumbered = owned.renumber(set_id, row.caps, builds)
+    else fail error.conflict("a build holds a cap that the set would lose", code: "in_use")
+
   @sets.put((member, set_id), row)
-  if not @has_caps_for_builds(member) {
-    fail error.conflict("a build holds a cap that the set would no longer have", code: "in_use")
+  for at, key in keys {
+    if renumbered[at] != builds[at] { @builds.put(key, renumbered[at]) }
   }
 }
 
@@ -221,11 +227,12 @@ pub State is saved_state.Stored {
     )
 
     builds_by_owner = builds.all_changes(before.builds, (key, old_row, new_row) => {
-      key.0 == tx.user_id and (old_row is none or new_row is none)
+      key.0 == tx.user_id
+        and (old_row is not some(was) or new_row is not some(now) or was.differs_only_in_lines(now))
     })
 
     kept_builds_by_owner =
-      tx.keeps_rule("only its owner adds or removes a build, and nobody edits one", builds_by_owner)
+      tx.keeps_rule("only its owner changes a build, and nobody rearranges one", builds_by_owner)
     proved require kept_builds_by_owner
 
     tx.guard_rule(
@@ -234,14 +241,12 @@ pub State is saved_state.Stored {
       message: "You have too many builds.",
     )
 
-    // Removing a build or adding a set can't break this.
-    has_caps = builds.all_changes(before.builds, (key, _, new_row) => {
-      new_row is none or after.has_caps_for_builds(key.0)
-    })
-      and sets.all_changes(before.sets, (key, old_row, _) => {
-        old_row is none or after.has_caps_for_builds(key.0)
-      })
+    // Removing a build or adding a set can't break this. By the rules above, only the caller's can
+    // have changed, so they're counted once, however many builds a correction has renumbered.
+    only_frees_caps = builds.all_changes(before.builds, (_, _, new_row) => new_row is none)
+      and sets.all_changes(before.sets, (_, old_row, _) => old_row is none)
 
+    has_caps = only_frees_caps or after.has_caps_for_builds(tx.user_id)
     tx.guard_rule("each key of a build has a cap to itself", has_caps)
 
     appoints_staff = tx.members.new_roles().any(given => given.role >= Role.moderator.rank)

@@ -137,12 +137,48 @@ test "only its owner adds, corrects or removes a set" {
   expect not is_allowed("bo", :admin, state => remove_set_and_build(edit state))
 }
 
-test "only its owner adds or removes a build, and nobody edits one" {
+test "only its owner adds or removes a build, and nobody rearranges one" {
   expect is_allowed("ann", :member, state => put_build(edit state, "1", "ann", "0", [0]))
   expect is_allowed("ann", :member, state => state.builds.remove(("ann", "0")))
   expect not is_allowed("ann", :member, state => put_build(edit state, "0", "ann", "0", [0, 0]))
   expect not is_allowed("bo", :admin, state => put_build(edit state, "1", "ann", "0", [0]))
   expect not is_allowed("bo", :admin, state => state.builds.remove(("ann", "0")))
+}
+
+test "a build follows its cap to another line, and nothing else in it changes" {
+  esc = Cap { width: 1, row: "R1", label: "Esc" }
+  slip = each(0..=7)
+  expect (slip == 0) == is_allowed("ann", :member, state => {
+    for id in ["0", "1"] {
+      state.sets.put(("ann", id), SetRow { name: "Spares", caps: [Cap { ..esc, label: "" }, esc] })
+    }
+
+    _ = state.builds.update(("ann", "0"), build => {
+      build.assignments[0].cap.line = 1
+      match slip {
+        1 => build.name = "Other"
+        2 => build.layout = "1"
+        3 => build.assignments[0].key.x = 1
+        4 => build.assignments[0].substituted = [:label]
+        5 => build.assignments[0].cap.set = "1"
+        6 => build.assignments[0].cap = AssignedCap {
+          ..build.assignments[0].cap,
+          line: 0,
+          label: "",
+        }
+        7 => build.assignments[0].cap.line = 0
+        else => {}
+      }
+    })
+  })
+}
+
+test "a correction can't leave a line with fewer caps than builds hold" {
+  quantity: kit.Quantity = each(1, 2)
+  expect (quantity == 2) == is_allowed("ann", :member, state => {
+    put_build(edit state, "1", "ann", "0", [0])
+    put_set(edit state, "0", "ann", quantity)
+  })
 }
 
 test "a cap is never on two keys, in one build or across several" {
