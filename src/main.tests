@@ -1374,6 +1374,58 @@ test "a build keeps its stand-in when a correction adds the cap that it wanted" 
   })
 }
 
+test "of a build and a correction that drops its cap, just one succeeds" with scenarios {
+  with_builder((ann, one) => {
+    set = add(ann, "/me/sets", set_of("A"))
+    replies = send_at_once([
+      ann.new_request("POST", "/me/builds", build_of(one, [set])),
+      ann.new_request("PUT", "/me/sets/{set}", set_of("B")),
+    ])
+    seen = "{contents(ann, set)} {free_in(ann, set)}"
+    if replies[0].status() == 201 {
+      expect refusal(replies[1]) == "409 in_use" and seen == "Mine: A*1 [0]"
+    } else {
+      expect refusal(replies[0]) == "409 not_covered" and replies[1].status() == 200
+      expect seen == "Mine: B*1 [1]"
+    }
+  })
+}
+
+test "a build that races with two reorderings ends up on its cap's line" with scenarios {
+  with_builder((ann, one) => {
+    set = add(ann, "/me/sets", set_of("A B"))
+    replies = send_at_once([
+      ann.new_request("POST", "/me/builds", build_of(one, [set])),
+      ann.new_request("PUT", "/me/sets/{set}", set_of("B A").replace("Mine", "First")),
+      ann.new_request("PUT", "/me/sets/{set}", set_of("C B A").replace("Mine", "Second")),
+    ])
+    expect replies.map(reply => reply.status()) == [201, 200, 200]
+    expect set_and_line(ann, set, replies[0].text_at("id")) is "First: B*1 A*1 [1, 0] 1"
+      | "Second: C*1 B*1 A*1 [1, 1, 0] 2"
+  })
+}
+
+// The set's contents, what's free in it, and the line of the build's first cap.
+fn set_and_line(member: TestClient, set: Str, build: Str) -> Text {
+  line = member.get("/me/builds/{build}").int_at("assignments.0.cap.line")
+  "{contents(member, set)} {free_in(member, set)} {line}"
+}
+
+test "a correction that races with a deletion never brings a set back" with scenarios {
+  with_server(() => {
+    ann = sign_up("ann")
+    path = "/me/sets/{add(ann, "/me/sets", set_of("A"))}"
+    (deleted, too_late) = [(path, 404), ("/me", 401)][each(0, 1)]
+    replies = send_at_once([
+      ann.new_request("PUT", path, set_of("B")),
+      ann.new_request("DELETE", deleted, ""),
+    ])
+    wait(5s)
+    expect [200, too_late].has(replies[0].status()) and replies[1].status() == 204
+    expect own_rows() == 0
+  })
+}
+
 // Removing an account
 
 fn login_status(name: Str, password: Str) -> Int {
@@ -1744,6 +1796,18 @@ test "whatever fails, an acknowledged set or build is kept once, or stays delete
     ][each(0..4)]
     expect_kept(change, acknowledged, was: "2 1 [2]", now, () => {
       "{ids_in(ann.get("/me/sets")).size} {ids_in(ann.get("/me/builds")).size} {free_in(ann, set)}"
+    })
+  })
+}
+
+test "whatever fails, a correction is saved with its builds' lines or not at all" with scenarios {
+  set_time_limit(120s)
+  with_builder((ann, one) => {
+    set = add(ann, "/me/sets", set_of("A"))
+    build = add(ann, "/me/builds", build_of(one, [set]))
+    change = repeatable(ann, "PUT", "/me/sets/{set}", set_of("B A*2").replace("Mine", "Drawer"))
+    expect_kept(change, 200, was: "Mine: A*1 [0] 0", now: "Drawer: B*1 A*2 [1, 1] 1", () => {
+      set_and_line(ann, set, build)
     })
   })
 }
