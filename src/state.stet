@@ -86,6 +86,17 @@ pub fn State.owned_lines(self, member: Str, set_id: Str) -> List<OwnedLine>? {
 
 // A build knows a cap by its line, so the builds follow their caps to the set's new lines.
 pub fn State.correct_set(edit self, member: Str, set_id: Str, row: SetRow) {
+  claim if succeeds {
+    (old @sets).row((member, set_id)) is not none
+      and @sets.row((member, set_id)) == row
+      and @sets.differs_only_at(old @sets, (member, set_id))
+  }
+
+  claim if fails { identical(self, old self) }
+  claim every key: OwnKey {
+    (@builds.row(key) is none) == ((old @builds).row(key) is none)
+  }
+
   if not @sets.has((member, set_id)) { fail error.not_found() }
   keys = @builds.keys_in(:under(member))
   builds = keys.map(key => @builds.get(key) else panic("the key was just listed"))

@@ -1,7 +1,7 @@
 // Sends the built server the largest layout, shortlist and tolerances that it allows, kills it, and
 // asks for a plan that has to try every combination of kits. It asks again with the largest sets,
-// and builds from those. Then it fills a server that has little memory, and removes an account to
-// make room.
+// and builds from those. It corrects a set that 50 of the largest builds draw on. Then it fills a
+// server that has little memory, and removes an account to make room.
 //
 // This runs in an empty folder, with the program's path in PROGRAM, a free port in PORT, and its
 // address in URL.
@@ -173,12 +173,17 @@ fn plan_the_largest() {
 
   check_plan(api, layout, question, substituted: kit_count)
   build_the_largest(api, question)
+  correct_the_largest()
   stop(server)
 }
 
 fn post_in_time<T: Json + Owned>(api: web.Client, what: Str, path: Url, body: Str) -> T {
+  in_time(what, () => api.post_json<T>(path, body))
+}
+
+fn in_time<T: Owned, E>(what: Str, send: fn() -> T fails E) -> T {
   began = Clock.monotonic()
-  reply = api.post_json<T>(path, body)
+  reply = send()
   took = Clock.monotonic() - began
   Console.print("{what} took {took}.")
   if took > 10s { panic("that's too slow") }
@@ -223,6 +228,47 @@ fn build_the_largest(api: web.Client, question: Question) {
 
   // The first takes each key's own label.
   check_assignments(assignments, boards: 4, substituted: 3 * key_count)
+}
+
+// Each of 50 builds has 10 caps of one set, and reversing that moves them all.
+fn correct_the_largest() {
+  (_, api) = enter("/join", Login { ..admin, name: "ann" })
+  var board = largest_layout()
+  for at, edit key in board.keys {
+    key = Key { ..key, width: 1, label: long_label(min(at, 10)) }
+  }
+
+  layout = api.post_json<Saved>("/layouts", json.encode(board)).id
+
+  var common = largest_set(0), filler = largest_set(0)
+  for at, edit cap in common.caps { cap.label = long_label(at % 10) }
+  for edit cap in filler.caps { cap.label = long_label(10) }
+  set = api.post_json<Saved>("/me/sets", json.encode(common)).id
+
+  var fillers = List<Text>(), builds = List<Text>()
+  for number in 0..50 {
+    if number < 49 {
+      fillers.push(api.post_json<Saved>("/me/sets", json.encode(filler)).id)
+    }
+
+    sets = fillers.last_items(2) + [set]
+    body = json.encode(NewBuild { name: long_name(number), layout, sets, tolerances: [] })
+    builds.push(api.post_json<Saved>("/me/builds", body).id)
+  }
+
+  common.caps.reverse()
+  status = in_time("The largest correction", () => {
+    status_of(api, "PUT", "/me/sets/{set}", :json(json.encode(common)))
+  })
+
+  if status != 200 { panic("the correction was refused") }
+  assignments = builds.flat_map(id => api.get_json<Build>("/me/builds/{id}").assignments)
+  check_assignments(assignments, boards: 50, substituted: 0)
+  for each in assignments {
+    if each.cap.set == set and common.caps[each.cap.line].label != each.cap.label {
+      panic("a build didn't follow its cap")
+    }
+  }
 }
 
 fn status_of(api: web.Client, method: Str, path: Url, body: web.Body = :empty) -> Int {
