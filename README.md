@@ -65,6 +65,7 @@ api /me/builds '{"name": "Desk", "layout": "'$LAYOUT'", '"$MINE"'}'
 | `POST /layouts/:id/arrangement` | anyone | The `keys` for some `choices` |
 | `POST /layouts/:id/plan` | member | What to buy, given `kits`, `sets` or both, and optionally `choices` and `tolerances` |
 | `POST /me/sets` | member | Saves caps that they own. Takes a `name`, and either `caps` or the id of a `kit` to copy |
+| `PUT /me/sets/:id` | its owner | Corrects it, from a body like the POST's, and keeps its id. Gets 409 `in_use` if that would lose a cap that a build holds |
 | `POST /me/builds` | member | Puts their free caps on a board and holds them, or gets 409 `not_covered`. Takes a `name`, a `layout` and `sets`, and optionally `choices` and `tolerances` |
 | `GET /me/sets`, `/me/builds` | member | A page of their own, with `id` and `name` |
 | `GET /me/sets/:id` | its owner | Its `caps`, and how many of each line are `free` |
@@ -85,8 +86,11 @@ at fault. Overlapping keys get 422 `overlap`.
 - **A plan's** `result` is `covered` or `not_covered`. The first has the `total`, the `kits` to buy,
   and `assignments`. Each of those has a `key`, its `cap` (with its `kit` or its `set`, and its
   `line` in that one's `caps`, from 0), and what's `substituted`. The second has the `missing` keys.
-- **Sets and builds** can't be edited, and are private, even from staff. Someone else's gets 404 in a
-  path, and 422 `unknown_set` in `sets`. A build of an unknown layout gets 422 `unknown_layout`.
+- **Sets and builds** are private, even from staff. Someone else's gets 404 in a path, and 422
+  `unknown_set` in `sets`. A build can't be edited, and one of an unknown layout gets 422
+  `unknown_layout`.
+- **A correction** may add, drop, change or reorder a set's lines. Builds keep their caps, and show
+  the `line` that each is now on. To drop or change a cap that a build holds, delete the build first.
 
 ## Limits
 
@@ -100,6 +104,7 @@ at fault. Overlapping keys get 422 `overlap`.
 - A build takes 1 to 8 sets, and about half a second at the limits. Builds that are sent at once from
   the same sets search again as each is saved, so 15 of the largest take about ten seconds. Each
   takes about 35 MB meanwhile, and one that finds no memory gets 500 and holds nothing.
+- A correction takes under a tenth of a second, even if it moves caps of 50 of the largest builds.
 - Prices are all in one currency, without shipping.
 - Anyone may join, as a member. Staff appoint vendors. A forgotten password can't be reset.
 - One account can have 200 layouts, 2,000 kits, 50 sets and 50 builds, so a few accounts can fill a
@@ -133,7 +138,11 @@ free caps of its sets can cover the board. That it's then saved is only tested.
   been read, and reading refuses one that has no fixed key, repeats a name or is over a limit.
 - Whatever the route, only its owner saves a layout or a kit, and only they or a moderator remove
   it. Only a vendor saves a kit, and only a moderator changes a tolerance.
-- Whatever the route, a set or a build is added or removed only as its owner, and is never edited.
+- Whatever the route, a set or a build is added, changed or removed only as its owner, and nothing
+  in a saved build changes but its caps' line numbers.
+- A correction replaces one set that exists, with the name and caps that it's given, and adds or
+  removes no build. One that's refused as unknown or `in_use` changes nothing. That it's given what
+  the request sent is only tested.
 - The cleanup after an account deletes all of its layouts, kits, sets and builds, nobody else's, and
   no tolerance. That it's run, and for the account that left or was removed, is only tested.
 
@@ -149,7 +158,8 @@ free caps of its sets can cover the board. That it's then saved is only tested.
     the others at once.
   - The first of those holds for a build too, with the caps that are free as it's saved.
 - Whatever the route, a change is refused if it would leave a member's builds with more caps of a
-  line than the set has, or with a cap from a set that's gone or isn't theirs.
+  line than the set has, with a cap that differs from its line's, or with one from a set that's gone
+  or isn't theirs.
 - The quotas of layouts, kits, sets and builds are checked at every change.
 - So is the rule that only an admin gives the role `moderator` or `admin`.
 
@@ -167,15 +177,17 @@ same text. The rules for saved data cover each row as it's written, and older ro
   save and show what they were sent, that an arrangement is of the layout that was named, the lists'
   pages, and the 429 past 16 open requests.
 - That nobody else can read or list a member's sets and builds, or build from those sets.
+- That a correction gets `in_use` just if it has too few of a held cap, and that held caps stay on
+  their lines where they can. Drawn sets are compared with a plain count.
 - Who may list the members, change whose role and remove whom, and that the last admin can't leave.
   Drawn runs of role changes, removals and leaving are compared with a plain model.
 - That a removal or a new password shuts out the old password and tokens.
 - That a repeated write gets its first reply, and that little is stored for that.
-- Races between edits, deletions, plans, builds, changes of role or password, logins, removals and
-  leaving.
+- Races between edits, corrections, deletions, plans, builds, changes of role or password, logins,
+  removals and leaving.
 - That what was acknowledged outlasts crashes, power cuts and disk faults. That's simulated for a
-  new layout, set or build, a changed price, each kind of deletion, a change of role or password, a
-  removal and leaving.
-- That the built server saves the largest layouts, kits, sets and tolerances, and plans and builds
-  with them within ten seconds.
+  new layout, set or build, a changed price, a correction together with its builds' lines, each kind
+  of deletion, a change of role or password, a removal and leaving.
+- That the built server saves the largest layouts, kits, sets and tolerances, and plans, builds
+  and corrects with them within ten seconds.
 - That a removal works while the built server's memory is full, and frees the room.
