@@ -114,75 +114,76 @@ at fault. Overlapping keys get 422 `overlap`.
 
 ## What's proved, and what isn't
 
-**Proved of a plan,** for any saved catalog and any question:
-- It's made from the layout's fixed keys and those of each selected or default choice, and from just
-  the kits, sets and tolerances that were named. Once the question has been read, the planner refuses
-  it only if it names something that doesn't exist or a set that isn't the caller's, or if the
-  selected keys overlap.
-- The free caps that it counts are each line's quantity, less the keys of the caller's builds that
-  have a cap from that line.
-- It never says that keys are missing when some assignment of the kits and free caps would cover the
-  board.
-- The kits that it lists can cover the board together with the free caps, and have the catalog's
-  ids, names, shops and prices. The total is the sum of those prices, and no combination that covers
-  the board costs less. A tie goes to fewer kits, and then to the earlier ones.
+**Proved of a plan.** These count one of each shortlisted kit, so buying a kit twice might cover a
+board that the plan doesn't, or cost less.
+- It uses the layout's fixed keys and those of each selected or default choice, and just the kits,
+  sets and tolerances that were named.
+- There's no plan if the selected keys overlap, or if the request names something that doesn't exist
+  or someone else's set. The planner refuses nothing else.
+- It counts as free just those of the member's caps that none of their builds holds.
+- It never says that keys are missing if the kits and the free caps can cover the board.
+- The kits that it says to buy cover the board, together with the free caps. They have the catalog's
+  ids, names, shops and prices, and the total is the sum of those prices.
+- No cheaper combination of the shortlisted kits would do. A tie goes to fewer kits, and then to the
+  earlier ones.
 
-**Proved of a build,** whatever changed during its search: it isn't refused as `not_covered` if the
-free caps of its sets can cover the board. That it's then saved is only tested.
+**Proved of a build:** it isn't refused as `not_covered` if its sets' free caps can cover the board,
+even if they changed while it was being worked out.
 
 **Proved of layouts and saved data:**
 - An arrangement has just the fixed and selected keys, and no two of them overlap. Keys that are
   apart aren't refused as overlapping.
 - Whatever the route, a layout isn't saved if its default arrangement overlaps, if a choice overlaps
-  itself or a fixed key, or if it has over 300 keys. Validation accepts every other layout that has
-  been read, and reading refuses one that has no fixed key, repeats a name or is over a limit.
+  itself or a fixed key, or if it has over 300 keys. Nor is one that has no fixed key, repeats an
+  option's or a choice's name, or is over another limit. No other layout is judged invalid.
 - Whatever the route, only its owner saves a layout or a kit, and only they or a moderator remove
   it. Only a vendor saves a kit, and only a moderator changes a tolerance.
-- Whatever the route, a set or a build is added, changed or removed only as its owner, and nothing
-  in a saved build changes but its caps' line numbers.
-- A correction replaces one set that exists, with the name and caps that it's given, and adds or
-  removes no build. One that's refused as unknown or `in_use` changes nothing. That it's given what
-  the request sent is only tested.
-- The cleanup after an account deletes all of its layouts, kits, sets and builds, nobody else's, and
-  no tolerance. That it's run, and for the account that left or was removed, is only tested.
+- Whatever the route, only its owner adds, changes or removes a set or a build, short of staff
+  removing their account. Nothing in a saved build changes but its caps' line numbers.
+- An accepted correction replaces one existing set's name and caps. It changes no other set, and adds
+  or removes no build. One that's refused as unknown or `in_use` changes nothing.
+- Clearing up after a removed account deletes all of its layouts, kits, sets and builds, nobody
+  else's, and no tolerance. That this happens whenever someone leaves or is removed is only tested.
 
 **Checked on every call:**
-- Which cap goes on which key is proposed by an unproved library, and then checked. If the check
-  ever failed, the reply would be a 500. It's proved that any plan which gets past it is right as
-  the member reads it:
-  - Every key is listed once, with a line of a named set or of a kit that's bought. No line is used
-    more often than a kit has caps of it, or a set has free ones. That cap has exactly the key's
-    width and height, and no substitution but those picked. The reply describes the cap as it is,
-    and names each substitution.
-  - Or else the missing keys are keys of the board, and the shortlist and the free caps cover all
-    the others at once.
-  - The first of those holds for a build too, with the caps that are free as it's saved.
+- An unproved library picks which cap goes on which key. Its answer is checked, and a wrong one would
+  get a 500. It's proved that once the check has passed:
+  - In a `covered` plan or a new build, every key has a cap to itself. That's a free cap of a named
+    set, or one from a kit that the plan buys.
+  - Each cap has exactly its key's width and height, and differs in row shape or label only as a
+    picked tolerance allows. The cap is described as it is, and each substitution is named.
+  - In a `not_covered` plan, the missing keys are keys of the board, and the shortlist and the free
+    caps can cover all the others at once.
 - Whatever the route, a change is refused if it would leave a member's builds with more caps of a
   line than the set has, with a cap that differs from its line's, or with one from a set that's gone
   or isn't theirs.
 - The quotas of layouts, kits, sets and builds are checked at every change.
 - So is the rule that only an admin gives the role `moderator` or `admin`.
 
-**Where the proofs stop.** They begin with a request that has been read, and end with the plan or the
-arrangement that a route returns, before it's written as JSON, or with the build that it's given to
-save. They say nothing of a call that panics or runs out of time. They trust the server library's
-sign-in and store, and Stet's other libraries, including the one that says which spellings are the
-same text. The rules for saved data cover each row as it's written, and older rows aren't read again.
+**Where the proofs stop:**
+- They don't show that a route accepts a good request, or that a write saves what was sent. That's
+  only tested, for plans, builds and corrections as for the rest.
+- They say nothing of a call that panics, or runs out of time or memory. A server that's short of
+  memory can refuse a large plan with 503 or 507.
+- They trust the server library's sign-in and store, and Stet's other libraries, including the one
+  that says which spellings are the same text.
+- The rules for saved data apply as it's written. What was saved before a rule existed isn't checked.
 
 **Only tested:**
 - That the library's assignment passes the check and has the fewest substitutions, and that the
   fewest keys are called missing. These are compared with a search of every assignment, on drawn
   boards of four keys, with four kits, or with up to three kits and two sets.
-- The HTTP side: reading and writing JSON, each refusal's status and code, that the other routes
-  save and show what they were sent, that an arrangement is of the layout that was named, the lists'
-  pages, and the 429 past 16 open requests.
+- The HTTP side: reading and writing JSON, each refusal's status and code, that a route shows what
+  was saved, that an arrangement is of the layout that was named, the lists' pages, and the 429 past
+  16 open requests.
 - That nobody else can read or list a member's sets and builds, or build from those sets.
 - That a correction gets `in_use` just if it has too few of a held cap, and that held caps stay on
   their lines where they can. Drawn sets are compared with a plain count.
 - Who may list the members, change whose role and remove whom, and that the last admin can't leave.
   Drawn runs of role changes, removals and leaving are compared with a plain model.
 - That a removal or a new password shuts out the old password and tokens.
-- That a repeated write gets its first reply, and that little is stored for that.
+- That a repeated write gets its first reply, and that little is stored for that. Joining, logging in
+  and changing a password are exceptions, and don't get their first reply again.
 - Races between edits, corrections, deletions, plans, builds, changes of role or password, logins,
   removals and leaving.
 - That what was acknowledged outlasts crashes, power cuts and disk faults. That's simulated for a
