@@ -1,10 +1,7 @@
 # Notes
 
 ## Open questions
-- What should a correction do to a cap that a build holds? The ticket lets any line be dropped or
-  changed, but a build would then have a key with no cap, or with one that doesn't fit (rules 1, 2
-  and 12). So just those corrections get 409 `in_use`, as deleting the set does, and the member
-  deletes the build first. A held cap may move to another line, and its build then shows that `line`.
+None.
 
 ## What must always hold
 1. Every key of my board gets a cap, and one physical cap never covers two keys. A cap of mine is
@@ -14,7 +11,8 @@
    tolerance that I picked allows the difference.
 3. If my shortlisted kits and the free caps of the sets that I named can cover the board, I'm never
    told that they can't.
-4. No cheaper combination of my shortlisted kits would have covered it, together with those caps.
+4. No cheaper combination of the copies that I shortlisted would have covered it, together with
+   those caps.
 5. A layout whose selected keys overlap is refused.
 6. Nobody else can edit my layouts, kits or prices, and only moderators say which substitutions
    are acceptable.
@@ -25,7 +23,8 @@
    longer get in, even after a crash.
 10. Only an admin makes a moderator or an admin, and a catalog that has an admin is never left
     without one.
-11. Nobody else can see, use, correct or remove my sets or builds, short of removing my account.
+11. Nobody else can see, use, correct or remove my sets or builds, short of removing my account. A
+    refusal never names anyone else's build.
 12. A saved set changes only when I correct it, and a saved build is never rearranged: each key
     keeps its cap. Editing or removing a layout, kit or tolerance changes neither, and is never
     refused because of one.
@@ -36,7 +35,8 @@
   password can't be reset.
 - Staff appoint vendors.
 - Prices are in one currency, without shipping.
-- A plan buys each kit once at most, and a shortlist that repeats one is refused.
+- Each mention of a kit on a shortlist is one copy that may be bought, and counts as a kit of its own
+  for the total, the ties and the missing keys. A set that's named twice gets 400.
 - A layout needs a fixed key.
 - A key is one unrotated rectangle whose height must match, so an ISO Enter's overhang isn't checked
   for overlap.
@@ -62,7 +62,11 @@
   keeps its layout's id, even once that layout is gone.
 - A set that a build named, but took no cap from, can be deleted.
 - In a correction, caps are the same if their width, height, row shape and label match, whatever a
-  build's tolerances were. It needs as many of each as builds hold, on any lines.
+  build's tolerances were. It needs as many of each as builds hold, on any lines, or it gets 409
+  `in_use`.
+- `in_use` names each build in the way once, oldest first. For a deletion, those hold any of the set's
+  caps. For a correction, they hold from that set a cap of which it would have too few, even if
+  deleting just one of them would do.
 - A held cap keeps its `line` if that still has such a cap for it, with older builds first. Otherwise
   it takes the first line that has one to spare. Nothing else in its build changes, even a spelling.
 - A correction's body is judged before its id, so a bad one gets 400 or 422 even for an unknown set.
