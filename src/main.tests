@@ -143,6 +143,47 @@ test "a member who becomes the only admin while they're leaving stays" with scen
   })
 }
 
+fn restart_with_admin(name: Str) {
+  start(["ADMIN_NAME={name}", "ADMIN_PASSWORD={name} password"])
+}
+
+fn expect_out_of_reach(admin: TestClient, other: TestClient) {
+  expect set_role(admin, other, "member") == 403 and admin.delete(path_of(other)).status() == 403
+}
+
+test "the first admin can demote or remove those he appointed, who are equals" with scenarios {
+  with_server(() => {
+    (root, mo, may) = (log_in("root"), sign_up_as("admin", "mo"), sign_up_as("admin", "may"))
+    for other in [may, root] { expect_out_of_reach(mo, other) }
+    expect_out_of_reach(root, root)
+    expect set_role(root, mo, "member") == 204 and mo.get("/me").text_at("role") == "member"
+    expect root.delete(path_of(may)).status() == 204 and may.get("/me").status() == 401
+
+    expect is_last_admin(root.delete("/me"))
+    expect set_role(root, mo, "admin") == 204 and root.delete("/me").status() == 204
+    expect is_last_admin(mo.delete("/me"))
+  })
+}
+
+test "a restart with a new ADMIN_NAME takes the catalog back" with scenarios {
+  with_server(() => {
+    (root, mo) = (log_in("root"), sign_up_as("admin", "mo"))
+    restart_with_admin("rescue")
+    login = anonymous().post("/login", credentials("rescue", "rescue password"))
+    rescue = as_user("rescue").with_login(login)
+    expect login.text_at("role") == "admin" and rescue.get("/me").text_at("role") == "admin"
+    expect rescue.get("/members").json_at("items.2") == rescue.get("/me").body
+
+    expect_out_of_reach(root, rescue)
+    restart_with_admin("root")
+    expect_out_of_reach(root, rescue)
+    expect set_role(rescue, root, "member") == 204 and rescue.delete(path_of(mo)).status() == 204
+
+    restart_after_kill()
+    expect root.get("/me").text_at("role") == "member" and is_last_admin(rescue.delete("/me"))
+  })
+}
+
 table Person | first_role: Role {
   root       | :admin
   mo         | :moderator
