@@ -244,52 +244,99 @@ test "the list of members treats an odd limit or cursor as the other lists do" w
   })
 }
 
-type Act = give(Person, Role) | remove(Person) | leave
+// Each Person, and two who have no account until the settings name them.
+type Who = root | mo | may | val | ann | rescue | backup
 
-// A plain model of the accounts. It returns the status that the act should get.
-fn act_in_model(edit roles: Map<Person, Role>, caller: Person, act: Act) -> Int {
-  own = roles.get(caller) else return 401
+// A restart has the actor's name as ADMIN_NAME.
+type Act = give(Who, Role) | remove(Who) | leave | restart
+
+// A plain model of the accounts.
+data Accounts {
+  roles: Map<Who, Role> = Map(),
+  used_names: List<Who> = [:root],
+  from_settings: List<Who> = [:root],  // Oldest first. Any other admin is an appointed one.
+}
+
+fn Accounts.outranks(self, caller: Who, other: Who) -> Bool {
+  if @roles[caller] is :admin and @roles[other] is :admin {
+    return (@from_settings.find(caller) else -1) > (@from_settings.find(other) else -1)
+  }
+
+  @roles[caller].rank > @roles[other].rank
+}
+
+// Returns the status that the act should get. For a restart, it's that of a login with its
+// password.
+fn Accounts.act(edit self, caller: Who, act: Act) -> Int {
   match act {
     :give(person, role) => {
+      own = @roles.get(caller) else return 401
       if (own, role) is not (:admin, _) | (:moderator, :member | :vendor) { return 403 }
-      theirs = roles.get(person) else return 404
-      if theirs.rank >= own.rank { return 403 }
-      roles[person] = role
+      if not @roles.has(person) { return 404 }
+      if not @outranks(caller, person) { return 403 }
+      @roles[person] = role
+      if role is not :admin { @from_settings.retain(admin => admin != person) }
     }
     :remove(person) => {
+      own = @roles.get(caller) else return 401
       if own is :member | :vendor { return 403 }
-      theirs = roles.get(person) else return 404
-      if theirs.rank >= own.rank { return 403 }
-      _ = roles.swap_remove(person)
+      if not @roles.has(person) { return 404 }
+      if not @outranks(caller, person) { return 403 }
+      _ = @roles.swap_remove(person)
     }
     :leave => {
-      if own is :admin and roles.count((_, role) => role is :admin) == 1 { return 409 }
-      _ = roles.swap_remove(caller)
+      own = @roles.get(caller) else return 401
+      if own is :admin and @roles.count((_, role) => role is :admin) == 1 { return 409 }
+      _ = @roles.swap_remove(caller)
+    }
+    :restart => {
+      if @used_names.has(caller) { return 401 }
+      @used_names.push(caller)
+      if @roles.has(caller) { return 401 }
+      @roles[caller] = :admin
+      @from_settings.push(caller)
+      return 200
     }
   }
 
   204
 }
 
-test "whatever people do, their roles follow the model and an admin remains" (
-  acts: List<(Person, Act)>,
+// Drawn acts seldom make this many admins.
+const four_admins: List<(Who, Act)> = [
+  (:root, :give(:mo, :admin)),
+  (:rescue, :restart),
+  (:rescue, :give(:may, :admin)),
+]
+
+test "whatever people do, roles follow the model, an admin remains, and a restart overrules them" (
+  acts: List<(Who, Act)>,
 ) with scenarios {
+  set_time_limit(120s)
   with_server(() => {
-    clients = sign_up_everyone()
-    ids = clients.map(client => client.get("/me").text_at("id"))
-    var roles = Map.of(Person.all, person => (person, person.first_role))
-    for (caller, act) in acts {
+    var clients = sign_up_everyone(), model = Accounts {}
+    var paths = clients.map(path_of) + ["/members/nobody", "/members/nobody"]
+    clients += [anonymous(), anonymous()]
+    for at, person in Person.all { model.roles[Who.all[at]] = person.first_role }
+
+    for step, (caller, act) in four_admins[..each(0, four_admins.size)] + acts {
       client = clients[Int(caller)]
       reply = match act {
-        :give(person, role) => client.put(
-          "/members/{ids[Int(person)]}/role",
-          json.object().put("role", role.name).finish(),
-        )
-        :remove(person) => client.delete("/members/{ids[Int(person)]}")
+        :give(person, role) =>
+          client.put("{paths[Int(person)]}/role", json.object().put("role", role.name).finish())
+        :remove(person) => client.delete(paths[Int(person)])
         :leave => client.delete("/me")
+        :restart => {
+          start(["ADMIN_NAME={caller.name}", "ADMIN_PASSWORD=restart number {step}"])
+          anonymous().post("/login", credentials(caller.name, "restart number {step}"))
+        }
       }
 
-      expect reply.status() == act_in_model(edit roles, caller, act)
+      expect reply.status() == model.act(caller, act)
+      if act is :restart and reply.status() == 200 {
+        clients[Int(caller)] = as_user(caller.name).with_login(reply)
+        paths[Int(caller)] = "/members/{reply.text_at("id")}"
+      }
     }
 
     shown = clients.map(client => {
@@ -298,7 +345,12 @@ test "whatever people do, their roles follow the model and an admin remains" (
     })
 
     expect shown.has(some(:admin))
-    expect shown == Person.all.map(person => roles.get(person))
+    expect shown == Who.all.map(person => model.roles.get(person))
+
+    restart_with_admin("operator")
+    operator = log_in("operator")
+    for person, _ in model.roles { expect operator.delete(paths[Int(person)]).status() == 204 }
+    expect is_last_admin(operator.delete("/me"))
   })
 }
 
