@@ -22,7 +22,7 @@ None.
 9. Once I'm told that an account is removed or a password changed, the old password and tokens no
    longer get in, even after a crash.
 10. Only an admin makes a moderator or an admin, and a catalog that has an admin is never left
-    without one.
+    without one. Whoever runs the server can take the catalog back from any admin.
 11. Nobody else can see, use, correct or remove my sets or builds, short of removing my account. A
     refusal never names anyone else's build.
 12. A saved set changes only when I correct it, and a saved build is never rearranged: each key
@@ -75,7 +75,12 @@ None.
 - A write that repeats an `idempotency-key` header within a day isn't done again, and gets the first
   reply. An account can use 100,000 keys a day, and each takes under 1 KB, whatever was saved.
 - Staff can change the role only of someone below them. So a moderator makes and unmakes vendors,
-  only an admin demotes a moderator, and nobody demotes an admin.
+  only an admin demotes a moderator, and nobody demotes themselves, an equal or a superior.
+- An admin whom the settings add outranks every appointed admin, and those whom the settings added
+  earlier. Appointed admins are equals.
+- Giving `admin` to an admin changes nothing. One who is demoted and then made an admin again counts
+  as appointed.
+- A name that the settings gave while a member had it is used up, even once that member has left.
 - A write that's still arriving when its sender is demoted isn't saved. It gets 403, or 503 if it
   took over 3 s.
 - A former vendor's kits stay listed. They can withdraw them, but not edit them.

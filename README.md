@@ -45,6 +45,20 @@ api /layouts/$LAYOUT/plan "{$MINE}"
 api /me/builds '{"name": "Desk", "layout": "'$LAYOUT'", '"$MINE"'}'
 ```
 
+### Taking the catalog back
+
+An admin whom the settings add outranks every appointed admin, and every admin whom the settings
+added earlier. Appointed admins are equals, and so are all those saved before admins were ranked.
+Each shows the role `admin`. If an admin's account is stolen:
+
+1. Restart the server with a new ADMIN_PASSWORD, and an ADMIN_NAME that no member has and that the
+   settings never gave before. Any other name adds nobody, and changes nobody's standing.
+2. Log in as the new admin with `POST /login`, and find the account's `id` in `GET /members`.
+3. Demote it with `PUT /members/:id/role` and `{"role": "member"}`. Or shut it out altogether with
+   `DELETE /members/:id`, which also deletes its layouts, kits, sets and builds.
+4. Go through `GET /members` again, and do the same for anyone whom the thief appointed, until none
+   is left.
+
 ## Routes
 
 | Route | Who | What |

@@ -28,6 +28,21 @@ pub fn add_routes(edit router: http.Router<Text>) {
   members.on_removed(edit router, database, State.remove_member)
 }
 
+// The new admin outranks everyone, so whoever runs the server can always take the catalog back.
+// Call this before serving.
+pub fn add_admin_from_settings() {
+  // A member's name adds nobody, but the library warns that anyone below `rank` isn't an admin.
+  is_taken = Env.get("ADMIN_NAME") is some(name) and database.members().by_name(name) is not none
+  rank = if is_taken { Role.admin.rank } else { database.state().top_rank + 1 }
+  members.add_admin_from_env_with(
+    "ADMIN_NAME",
+    "ADMIN_PASSWORD",
+    database,
+    role: rank,
+    (draft, _) => { draft.state.top_rank = rank },
+  )
+}
+
 // The library adds a `token` to this.
 data LoginReply is Json {
   id: Text,
@@ -109,14 +124,16 @@ fn leave(caller: SignedIn<Text>, request: Request) -> Response {
 // This reads the saved role, since a caller may have been promoted since their request began.
 // Accounts have no index by role, so it looks for another admin a page at a time.
 fn is_only_admin(everyone: members.Members, id: Str) -> Bool {
-  if everyone.get(id)?.role != Role.admin.rank { return false }
+  if everyone.get(id) is not some(member) or not is_admin(member) { return false }
   var cursor = ""
   loop {
     page = everyone.list(cursor, 1_000)
-    if page.items.any(other => other.role == Role.admin.rank and other.id != id) { return false }
+    if page.items.any(other => is_admin(other) and other.id != id) { return false }
     cursor = page.next else return true
   }
 }
+
+fn is_admin(member: Member) -> Bool { Role.of_rank(member.role) is :admin }
 
 data Profile is Json { id: Text, name: Text, role: Role }
 
@@ -135,11 +152,15 @@ fn list(_: Staff<Text>, wanted: Wanted) -> Listing<Profile> {
 
 data NewRole is Json { role: Role }
 
-// `as_staff` covers only members whom the caller outranks, so nobody can demote an admin.
+// `as_staff` covers only members whom the caller outranks, so nobody demotes an equal.
 fn set_role(caller: Staff<Text>, request: Request, id: Str, new: NewRole) -> Response {
   database.write(request, caller, (_, tx) => {
     if new.role is :moderator | :admin { access.check_role(tx, :admin) }
-    members.set_role(edit tx, id, new.role.rank, members.as_staff(caller), database)
+
+    // An admin who is given `admin` again keeps their standing.
+    held = error.found(tx.members.get(id)).role
+    rank = if Role.of_rank(held) == new.role { held } else { new.role.rank }
+    members.set_role(edit tx, id, rank, members.as_staff(caller), database)
     http.empty(204)
   })
 }

@@ -166,21 +166,102 @@ test "the first admin can demote or remove those he appointed, who are equals" w
 }
 
 test "a restart with a new ADMIN_NAME takes the catalog back" with scenarios {
+  with_server(() => expect_rescue_from(log_in("root"), sign_up_as("admin", "mo")))
+}
+
+fn expect_rescue_from(root: TestClient, mo: TestClient) {
+  restart_with_admin("rescue")
+  login = anonymous().post("/login", credentials("rescue", "rescue password"))
+  rescue = as_user("rescue").with_login(login)
+  expect login.text_at("role") == "admin" and rescue.get("/me").text_at("role") == "admin"
+  expect rescue.get("/members").json_at("items.2") == rescue.get("/me").body
+
+  expect_out_of_reach(root, rescue)
+  restart_with_admin("root")
+  expect_out_of_reach(root, rescue)
+  expect set_role(rescue, root, "member") == 204 and rescue.delete(path_of(mo)).status() == 204
+
+  restart_after_kill()
+  expect root.get("/me").text_at("role") == "member" and is_last_admin(rescue.delete("/me"))
+}
+
+test "an ordinary restart doesn't warn that the admin is gone" with scenarios {
+  with_server(() => {
+    (_, name) = (sign_up("ann"), each("root", "ROOT", "ops@example.com"))
+    since = scenarios.checkpoint()
+    for _ in 0..2 { restart_with_admin(name) }
+    expect not since.was_logged("no working admin")
+    restart_with_admin("ann")
+    expect since.was_logged("no working admin")
+  })
+}
+
+// Earlier versions saved the settings' admin with an appointed admin's rank.
+fn main_on_earlier_data() -> u8 {
+  save_admin_as_appointed() catch _ { return 1 }
+  main()
+}
+
+fn save_admin_as_appointed() {
+  if not settings.has("EARLIER") { return }
+  with saved_state.Store = database.open() {
+    members.add_admin_from_env("ADMIN_NAME", "ADMIN_PASSWORD", database, role: 3)
+    database.close()
+  }
+}
+
+test "admins whom an earlier version saved count as appointed" with scenarios {
+  first = ["EARLIER=1", "ADMIN_NAME=root", "ADMIN_PASSWORD=root password"]
+  scenarios.run(main_on_earlier_data, settings: first, () => {
+    (root, mo) = (log_in("root"), sign_up_as("admin", "mo"))
+    start(["EARLIER="])
+    expect_out_of_reach(root, mo)
+    expect_out_of_reach(mo, root)
+    expect_rescue_from(root, mo)
+  })
+}
+
+test "an admin keeps his standing if he's given `admin` again, unless he was demoted first"
+    with scenarios {
   with_server(() => {
     (root, mo) = (log_in("root"), sign_up_as("admin", "mo"))
     restart_with_admin("rescue")
-    login = anonymous().post("/login", credentials("rescue", "rescue password"))
-    rescue = as_user("rescue").with_login(login)
-    expect login.text_at("role") == "admin" and rescue.get("/me").text_at("role") == "admin"
-    expect rescue.get("/members").json_at("items.2") == rescue.get("/me").body
+    (rescue, (first, status)) = (log_in("rescue"), each(("admin", 204), ("moderator", 403)))
+    expect set_role(rescue, root, first) == 204 and set_role(rescue, root, "admin") == 204
+    expect set_role(root, rescue, "admin") == 403 and set_role(root, mo, "member") == status
+  })
+}
 
-    expect_out_of_reach(root, rescue)
-    restart_with_admin("root")
-    expect_out_of_reach(root, rescue)
-    expect set_role(rescue, root, "member") == 204 and rescue.delete(path_of(mo)).status() == 204
+test "an admin who leaves while he ousts the only other one doesn't leave the catalog without any"
+    with scenarios {
+  with_server(() => {
+    (root, mo) = (log_in("root"), sign_up_as("admin", "mo"))
+    oust = [
+      root.new_request("PUT", "{path_of(mo)}/role", `{"role":"member"}`),
+      root.new_request("DELETE", path_of(mo), ""),
+    ][each(0, 1)]
+    _ = send_at_once([
+      oust,
+      root.new_request("DELETE", "/me", ""),
+      mo.new_request("DELETE", "/me", ""),
+    ])
+    expect [root, mo].count(client => client.get("/me").contains(`"role":"admin"`)) == 1
+  })
+}
 
-    restart_after_kill()
-    expect root.get("/me").text_at("role") == "member" and is_last_admin(rescue.delete("/me"))
+test "a thief's appointment that's still arriving when he's shut out isn't saved" with scenarios {
+  with_server(() => {
+    (thief, friend) = (log_in("root"), sign_up("friend"))
+    restart_with_admin("rescue")
+    rescue = log_in("rescue")
+    statuses = tasks.all(
+      () => set_role(thief.with_slow_body(2s), friend, "admin"),
+      () => {
+        wait(1s)
+        set_role(rescue, thief, "member")
+      },
+    )
+    expect statuses == (403, 204) and friend.get("/me").text_at("role") == "member"
   })
 }
 

@@ -38,6 +38,10 @@ pub type State {
   pub tolerances: store.Table<Text, Tolerance> = store.Table(),
   pub sets: store.Table<OwnKey, SetRow> = store.Table(),
   pub builds: store.Table<OwnKey, BuildRow> = store.Table(),
+
+  // The rank of the last admin whom the settings added, even if they've left. Nobody has a higher
+  // one.
+  pub top_rank: Int = Role.admin.rank,
 }
 
 pub State is store.Tables
@@ -154,7 +158,7 @@ pub fn State.remove_member(edit self, edit tx: Tx, _member_id: Str) {
   claim identical(@tolerances, old @tolerances)
 
   // A new table won't compile until it's listed here.
-  State { layouts: _, kits: _, tolerances: _, sets: _, builds: _ } = self
+  State { layouts: _, kits: _, tolerances: _, sets: _, builds: _, top_rank: _ } = self
 
   layout_ids = @layouts.all_with_key(it => it.owner, tx.user_id).keys()
   for done, layout_id in layout_ids {
@@ -187,7 +191,7 @@ pub State is saved_state.Stored {
   // This runs after every change, whichever route made it. If a rule is broken, nothing is saved.
   fn rules(before: State, after: State, edit tx: Tx) {
     // A new table won't compile until it's listed here.
-    State { layouts, kits, tolerances, sets, builds } = after
+    State { layouts, kits, tolerances, sets, builds, top_rank } = after
 
     layouts_by_owner = layouts.all_changes(before.layouts, (_, old_row, new_row) => {
       respects_owner(tx, old_row?.owner, new_row?.owner)
@@ -262,6 +266,11 @@ pub State is saved_state.Stored {
 
     appoints_staff = tx.members.new_roles().any(given => given.role >= Role.moderator.rank)
     tx.guard_rule("only an admin appoints staff", not appoints_staff or has_role(tx, :admin))
+
+    // The change that adds an admin from the settings has their rank as `tx.role`.
+    is_on_top = top_rank >= max(before.top_rank, tx.role)
+      and tx.members.new_roles().all(given => given.role <= top_rank)
+    tx.guard_rule("the settings' next admin will outrank everyone", is_on_top)
   }
 }
 

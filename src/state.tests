@@ -225,6 +225,15 @@ test "only an admin makes a moderator or an admin, whatever the library would pe
   expect (tx.broken_rule is none) == (giver is :admin or given is :member | :vendor)
 }
 
+test "no rank is above the top rank, which never falls" {
+  (was, now, giver, given) = (each(4, 5), each(4, 5), each(4, 5), each(4, 5))
+  var tx = saved_state.fake_tx("mo", Moment.epoch(), giver)
+  ann = members.add_account(edit tx, "ann", members.no_password(), database)
+  members.set_role(edit tx, ann.id, given, members.allowed_by_app(), database)
+  saved_state.run_rules(State { top_rank: was }, State { top_rank: now }, edit tx)
+  expect (tx.broken_rule is none) == (now == 5 or (was, giver, given) == (4, 4, 4))
+}
+
 test "a removed member's rows are deleted, and nobody else's are" {
   var state = State {}, tx = saved_state.fake_tx("ann", Moment.epoch())
   for owner in ["ann", "bo"] {
