@@ -1717,6 +1717,30 @@ test "a new password ends the old one and every earlier token, even the first ad
   })
 }
 
+const unused_password = "no admin was added, and ADMIN_PASSWORD wasn't used"
+
+test "a restart says that it didn't use a new ADMIN_PASSWORD" with scenarios {
+  scenarios.run(main, autostart: false, () => {
+    first = scenarios.checkpoint()
+    restart_with_admin("root")
+    expect not first.was_logged("ADMIN_PASSWORD")
+
+    start(["ADMIN_PASSWORD=a different password"])
+    expect first.was_logged(unused_password)
+    expect login_status("root", "root password") == 200
+    expect login_status("root", "a different password") == 401
+
+    (ann, second) = (sign_up("ann"), scenarios.checkpoint())
+    start(["ADMIN_NAME=ann"])
+    expect second.was_logged(unused_password) and ann.get("/me").text_at("role") == "member"
+
+    third = scenarios.checkpoint()
+    start(["ADMIN_NAME=", "ADMIN_PASSWORD="])
+    expect not third.was_logged("ADMIN_PASSWORD")
+    expect not first.was_logged("root password") and not first.was_logged("a different password")
+  })
+}
+
 test "a new password is held to the rules of /join" with scenarios {
   with_server(() => {
     name = "Ann \u{d6}stra\u{df}"
