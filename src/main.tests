@@ -1741,6 +1741,44 @@ test "a restart says that it didn't use a new ADMIN_PASSWORD" with scenarios {
   })
 }
 
+table AdminName         | text: Str {
+  root                  | "root"
+  root_in_capitals      | "ROOT"
+  of_member             | "ann"
+  of_unconfirmed_member | "zed@example.com"
+  new                   | "rescue"
+  invalid               | " "
+  unset                 | ""
+}
+
+type AdminPassword = good | too_short | unset
+
+test "each start with an ADMIN_NAME adds that admin or says that it didn't, and logs no password" (
+  starts: List<(AdminName, AdminPassword, Bool)>,
+) with scenarios {
+  set_time_limit(120s)
+  with_server(() => {
+    _ = (sign_up("ann"), sign_up("zed@example.com"))
+    for step, (name, kind, leaves) in starts {
+      password: Text = match kind {
+        :good => "s3cr3t number {step}"
+        :too_short => "s3cr3t"
+        :unset => ""
+      }
+
+      since = scenarios.checkpoint()
+      start(["ADMIN_NAME={name.text}", "ADMIN_PASSWORD={password}"])
+      login = anonymous().post("/login", credentials(name.text, password))
+      is_added = login.status() == 200
+      expect since.was_logged(unused_password) == (name is not :unset and not is_added)
+      expect not since.was_logged("s3cr3t")
+      if is_added and leaves {
+        expect as_user("admin").with_login(login).delete("/me").status() == 204
+      }
+    }
+  })
+}
+
 test "a new password is held to the rules of /join" with scenarios {
   with_server(() => {
     name = "Ann \u{d6}stra\u{df}"
