@@ -45,6 +45,19 @@ api /layouts/$LAYOUT/plan "{$MINE}"
 api /me/builds '{"name": "Desk", "layout": "'$LAYOUT'", '"$MINE"'}'
 ```
 
+### Changing a password
+
+The settings never change a password. Whenever ADMIN_NAME is set and adds nobody, the server logs
+that no admin was added, and that ADMIN_PASSWORD wasn't used. To change one, log in and send this,
+which also ends the account's earlier tokens:
+
+```sh
+curl -X PUT 127.0.0.1:8080/me/password -H "Authorization: Bearer $TOKEN" \
+  --json '{"old_password": "a long password", "new_password": "another long password"}'
+```
+
+If an admin's password is lost, or a thief has changed it, take the catalog back instead.
+
 ### Taking the catalog back
 
 An admin whom the settings add outranks every appointed admin, and every admin whom the settings

@@ -1,6 +1,7 @@
 // Signing up, logging in, passwords, roles, and removing an account.
 import error
 import json { Json }
+import settings
 import unicode
 import server/account
 import server/http { Anyone, NoLimit, Request, Response, SignedIn, Staff }
@@ -31,9 +32,11 @@ pub fn add_routes(edit router: http.Router<Text>) {
 // The new admin outranks everyone, so whoever runs the server can always take the catalog back.
 // Call this before serving.
 pub fn add_admin_from_settings() {
+  top_rank = database.state().top_rank
+
   // A member's name adds nobody, but the library warns that anyone below `rank` isn't an admin.
   is_taken = Env.get("ADMIN_NAME") is some(name) and database.members().by_name(name) is not none
-  rank = if is_taken { Role.admin.rank } else { database.state().top_rank + 1 }
+  rank = if is_taken { Role.admin.rank } else { top_rank + 1 }
   members.add_admin_from_env_with(
     "ADMIN_NAME",
     "ADMIN_PASSWORD",
@@ -41,6 +44,12 @@ pub fn add_admin_from_settings() {
     role: rank,
     (draft, _) => { draft.state.top_rank = rank },
   )
+
+  if settings.has("ADMIN_NAME") and database.state().top_rank == top_rank {
+    Log.line(
+      "app: no admin was added, and ADMIN_PASSWORD wasn't used. To change a password, use PUT /me/password"
+    )
+  }
 }
 
 // The library adds a `token` to this.
