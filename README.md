@@ -110,6 +110,9 @@ at fault. Overlapping keys get 422 `overlap`.
 - **A tolerance** has `labels` and `rows`, which are lists of `{"key": …, "cap": …}`. Each lets a key
   that asks for the first take a cap that has the second. A side that's left out stands for
   anything, so `{"cap": ""}` accepts blank caps, and `{}` accepts any.
+- **A shortlist,** which is a plan's `kits`, may name a kit more than once. Each mention is one copy
+  that may be bought, and the reply's `kits` has an entry for each copy bought, in the shortlist's
+  order. A kit that's named once is bought once at most, so name it twice if two might do.
 - **A plan's** `result` is `covered` or `not_covered`. The first has the `total`, the `kits` to buy,
   and `assignments`. Each of those has a `key`, its `cap` (with its `kit` or its `set`, and its
   `line` in that one's `caps`, from 0), and what's `substituted`. The second has the `missing` keys.
@@ -126,8 +129,7 @@ at fault. Overlapping keys get 422 `overlap`.
 - A key is one unrotated rectangle, whose height has to match its cap's. Enter an ISO Enter as its
   1.25×2 body, with a row shape of its own. Its overhang isn't checked for overlap.
 - Labels that differ in case, or by an invisible character such as a zero-width space, don't match.
-- A plan takes up to 8 kits, 8 sets and 50 tolerances, and about two seconds at those limits. It buys
-  each kit once at most, so it may buy a dear kit where two of a cheap one would do.
+- A plan takes up to 8 kits, 8 sets and 50 tolerances, and about two seconds at those limits.
 - A build takes 1 to 8 sets, and about half a second at the limits. Builds that are sent at once from
   the same sets search again as each is saved, so 15 of the largest take about ten seconds. Each
   takes about 35 MB meanwhile, and one that finds no memory gets 500 and holds nothing.
@@ -141,8 +143,8 @@ at fault. Overlapping keys get 422 `overlap`.
 
 ## What's proved, and what isn't
 
-**Proved of a plan.** These count one of each shortlisted kit, so buying a kit twice might cover a
-board that the plan doesn't, or cost less.
+**Proved of a plan.** Each mention on the shortlist counts here as a kit of its own. Buying more
+copies than were named might cover a board that the plan doesn't, or cost less.
 - It uses the layout's fixed keys and those of each selected or default choice, and just the kits,
   sets and tolerances that were named.
 - There's no plan if the selected keys overlap, or if the request names something that doesn't exist
@@ -176,7 +178,7 @@ even if they changed while it was being worked out.
 - An unproved library picks which cap goes on which key. Its answer is checked, and a wrong one would
   get a 500. It's proved that once the check has passed:
   - In a `covered` plan or a new build, every key has a cap to itself. That's a free cap of a named
-    set, or one from a kit that the plan buys.
+    set, or one from a copy of a kit that the plan buys.
   - Each cap has exactly its key's width and height, and differs in row shape or label only as a
     picked tolerance allows. The cap is described as it is, and each substitution is named.
   - In a `not_covered` plan, the missing keys are keys of the board, and the shortlist and the free

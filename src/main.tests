@@ -820,7 +820,6 @@ test "a question that names something wrong is refused" with scenarios {
     expect ask(ann, ids.pad, [ids.base, "gone"]).text_at("field") == "kits[1]"
     expect ask(ann, ids.pad, [ids.base], ["gone"]).text_at("error") == "unknown_tolerance"
     expect ask(ann, ids.pad, []).status() == 400
-    expect ask(ann, ids.pad, [ids.base, ids.base]).status() == 400
     expect ask(ann, ids.pad, List.filled_by(9, at => "{at}")).status() == 400
   })
 }
@@ -1085,6 +1084,48 @@ test "a plan names a kit or a set, and up to 8 different sets of the member's ow
       refused = ask_with_sets(ann, one, [sets[0], unknown])
       expect refusal(refused) == "422 unknown_set" and refused.text_at("field") == "sets[1]"
     }
+  })
+}
+
+// Copies of a kit
+
+test "a cheap kit is bought twice if it's named twice, and only then" with scenarios {
+  with_club(club => {
+    Club { ann, val, .. } = club
+    board = add(ann, "/layouts", layout_of("A A"))
+    (one, two) = (add(val, "/kits", kit_of("A", "5")), add(val, "/kits", kit_of("A*2", "90")))
+    for last in [two, one] {
+      plan = ask(ann, board, [one, one, last])
+      expect outcome(plan) == "10.00 {one} {one}"
+        and placed(plan) == List.filled(2, "kit {one} 0 []")
+    }
+
+    expect outcome(ask(ann, board, [one, two])) == "90.00 {two}"
+    expect outcome(ask(ann, board, [one])) == "missing A"
+    expect outcome(ask(ann, board, List.filled(8, one))) == "10.00 {one} {one}"
+    expect ask(ann, board, List.filled(9, one)).status() == 400
+  })
+}
+
+test "each copy counts as a kit, in a tie and for the missing keys" with scenarios {
+  with_club(club => {
+    Club { ann, val, .. } = club
+    (board, set) = (add(ann, "/layouts", layout_of("A A A A A")), add(ann, "/me/sets", set_of("A")))
+    (pair, five) = (add(val, "/kits", kit_of("A*2", "4")), add(val, "/kits", kit_of("A*5", "12")))
+    shortlist = [pair, pair, pair, five]
+    expect outcome(ask(ann, board, shortlist)) == "12.00 {five}"
+    expect outcome(ask_with_sets(ann, board, [set], shortlist)) == "8.00 {pair} {pair}"
+    expect outcome(ask(ann, board, [pair, pair])) == "missing A"
+    expect ask_with_sets(ann, board, [set, set], shortlist).status() == 400
+  })
+}
+
+test "the copies that a plan buys are in the shortlist's order" with scenarios {
+  with_club(club => {
+    Club { ann, alphas, mods, .. } = club
+    board = add(ann, "/layouts", layout_of("A Shift Shift"))
+    expect outcome(ask(ann, board, [mods, alphas, alphas, mods, mods]))
+      == "70.00 {mods} {alphas} {mods}"
   })
 }
 

@@ -20,9 +20,9 @@ pub fn add_routes(edit router: http.Router<Text>) {
   router.with(http.Options { slow: :cut }, group => group.read("POST /layouts/:id/plan", make_plan))
 }
 
-// The search takes twice as long with each kit. It may be empty if the question names a set.
-type Shortlist = List<Text>
-  where it.size <= 8 and are_distinct(it), "must have 1 to 8 different kits"
+// Each mention of a kit is one copy that may be bought, and doubles the time that the search takes.
+// It may be empty if the question names a set.
+type Shortlist = List<Text> where it.size <= 8, "must have 1 to 8 kits"
 
 pub type SetIds = List<Text>
   where it.size <= 8 and are_distinct(it), "must have at most 8 different sets"
@@ -52,7 +52,7 @@ fn make_plan(caller: SignedIn<Text>, request: Request, id: Str, question: Questi
   }
 
   if question.kits.is_empty() and question.sets.is_empty() {
-    fail error.with_field(error.bad_request("must have 1 to 8 different kits"), "kits")
+    fail error.with_field(error.bad_request("must have 1 to 8 kits"), "kits")
   }
 
   database.read(request, state => answer(state, caller.id, id, question))
@@ -188,14 +188,15 @@ spec fn tells_of(assignment: Assignment, cap: Cap) -> Bool {
     and assignment.substituted.has(:label) == (not fit.are_same(cap.label, key.label))
 }
 
-// Whether no line is put on more keys than a kit has caps of it, or a set has free ones.
+// Whether no line is put on more keys than the bought copies of a kit have caps of it, or a set has
+// free ones.
 pub spec fn has_enough_caps(reply: Covered, build: Build, question: Question) -> Bool {
   question.kits.size == build.kits.size
     and question.sets.size == build.sets.size
     and (every at, kit in build.kits {
       every line, cap in kit.caps {
         reply.assignments.count(each => each.cap.kit == question.kits[at] and each.cap.line == line)
-          <= cap.quantity
+          <= cap.quantity * reply.kits.count(listed => listed.id == question.kits[at])
       }
     })
     and (every at, lines in build.sets {
@@ -217,9 +218,33 @@ spec fn lists(listed: [KitSummary], kits: [Kit], kit_ids: [Text], buys: [Bool]) 
   }
 }
 
+fn list_bought(kits: [Kit], ids: [Text], buys: [Bool]) -> List<KitSummary> {
+  proved require ids.size == kits.size and buys.size == kits.size
+  claim lists(result, kits, ids, buys)
+  claim result.sum(listed => listed.price.units) == cheapest.cents(kits, buys)
+  claim every at in 0..kits.size {
+    if buys[at] { result.any(listed => listed.id == ids[at]) }
+  }
+
+  claim every id: Text {
+    result.count(listed => listed.id == id) == copies_bought(buys, ids, id, ids.size)
+  }
+
+  var bought = List<KitSummary>()
+  for at, kit in kits {
+    invariant every id: Text {
+      bought.count(listed => listed.id == id) == copies_bought(buys, ids, id, at)
+    }
+
+    if buys[at] { bought.push(kit_routes.summarize(ids[at], kit)) }
+  }
+
+  bought
+}
+
 fn describe(build: Build, question: Question, order: Order, pieces: [Piece]) -> Covered {
   proved require cover.covers(build, order.buys, pieces)
-  proved require question.kits.size == build.kits.size and question.kits.all_distinct(id => id)
+  proved require are_ids_of(question.kits, build.kits)
   proved require question.sets.size == build.sets.size and question.sets.all_distinct(id => id)
   claim result.total == order.total
   claim lists(result.kits, build.kits, question.kits, order.buys)
@@ -227,16 +252,12 @@ fn describe(build: Build, question: Question, order: Order, pieces: [Piece]) -> 
   claim can_be_followed(result, build, question)
   claim has_enough_caps(result, build, question)
 
-  var kits = List<KitSummary>(), assignments = List<Assignment>()
-  for at, kit in build.kits {
-    if order.buys[at] { kits.push(kit_routes.summarize(question.kits[at], kit)) }
+  kits = list_bought(build.kits, question.kits, order.buys)
+  var assignments = List<Assignment>()
+  prove every at, id in question.kits {
+    question.kits.find(id) is some(first) and build.kits[first] == build.kits[at]
   }
 
-  prove every at in 0..build.kits.size {
-    if order.buys[at] { kits.any(listed => listed.id == question.kits[at]) }
-  }
-
-  prove every at, id in question.kits { question.kits.find(id) == at }
   prove every at, id in question.sets { question.sets.find(id) == at }
   for at, piece in pieces {
     invariant assignments.size == at
@@ -269,12 +290,14 @@ fn describe(build: Build, question: Question, order: Order, pieces: [Piece]) -> 
   prove every at, kit in build.kits {
     every line, cap in kit.caps {
       assignments.count(each => each.cap.kit == question.kits[at] and each.cap.line == line)
-        <= cap.quantity
+        <= cap.quantity * kits.count(listed => listed.id == question.kits[at])
     }
   } by {
-    prove assignments.count(each => each.cap.kit == question.kits[at] and each.cap.line == line)
-      == pieces.count(piece => piece.source == :kit(at) and piece.line == line)
-    cover.line_isnt_overdrawn(build, pieces, :kit(at), line)
+    (ids, id) = (question.kits, question.kits[at])
+    prove assignments.count(each => each.cap.kit == id and each.cap.line == line)
+      == pieces.count(piece => is_from_copy(piece, ids, id, ids.size) and piece.line == line)
+    prove kits.count(listed => listed.id == id) == copies_bought(order.buys, ids, id, ids.size)
+    copies_arent_overdrawn(build, order.buys, pieces, ids, at, line, ids.size)
   }
 
   prove every at, lines in build.sets {
@@ -297,5 +320,53 @@ spec fn points_to(assigned: AssignedCap, piece: Piece, question: Question) -> Bo
       at < question.kits.size and assigned.kit == question.kits[at] and assigned.set is none
     :set(at) =>
       at < question.sets.size and assigned.set == question.sets[at] and assigned.kit is none
+  }
+}
+
+// Whether each kit has an id, and those that share one are copies of the same kit.
+spec fn are_ids_of(ids: [Text], kits: [Kit]) -> Bool {
+  ids.size == kits.size and every a in 0..ids.size {
+    every b in 0..ids.size { ids[a] != ids[b] or kits[a] == kits[b] }
+  }
+}
+
+// This and `copies_bought` look at just the first `count` places of the shortlist.
+spec fn is_from_copy(piece: Piece, ids: [Text], id: Str, count: Int) -> Bool {
+  piece.source is :kit(at) and at < count and ids.get(at) == id
+}
+
+spec fn copies_bought(buys: [Bool], ids: [Text], id: Str, count: Int) -> Int {
+  range_list(0, count).count(at => buys.get(at) == true and ids.get(at) == id)
+}
+
+// The copies of the kit at `at` give no more caps of a line than those that are bought have in all.
+proof fn copies_arent_overdrawn(
+  build: Build,
+  buys: [Bool],
+  pieces: [Piece],
+  ids: [Text],
+  at: Size,
+  line: Size,
+  count: Size,
+) {
+  require cover.covers(build, buys, pieces), are_ids_of(ids, build.kits)
+  require at < ids.size, line < build.kits[at].caps.size, count <= ids.size
+  claim pieces.count(piece => is_from_copy(piece, ids, ids[at], count) and piece.line == line)
+    <= build.kits[at].caps[line].quantity * copies_bought(buys, ids, ids[at], count)
+
+  if count > 0 {
+    (id, last) = (ids[at], count - 1)
+    copies_arent_overdrawn(build, buys, pieces, ids, at, line, last)
+    cover.line_isnt_overdrawn(build, pieces, :kit(last), line)
+    earlier = pieces.count(piece => is_from_copy(piece, ids, id, last) and piece.line == line)
+    in_all = pieces.count(piece => is_from_copy(piece, ids, id, count) and piece.line == line)
+    if buys[last] and ids[last] == id {
+      prove in_all
+        == earlier + pieces.count(piece => piece.source == :kit(last) and piece.line == line)
+      prove copies_bought(buys, ids, id, count) == copies_bought(buys, ids, id, last) + 1
+    } else {
+      prove in_all == earlier
+      prove copies_bought(buys, ids, id, count) == copies_bought(buys, ids, id, last)
+    }
   }
 }
