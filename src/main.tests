@@ -1207,6 +1207,36 @@ test "a build draws on several sets, and one that it didn't need can be deleted"
   })
 }
 
+// A board whose keys all differ, and for each key a set or a kit at 1.00 that has just its cap.
+data Scattered { board: Text, sets: List<Text>, kits: List<Text> }
+
+fn scatter(vendor: TestClient, set_count: Size, kit_count: Size) -> Scattered {
+  labels = List.filled_by(set_count + kit_count, at => "K{at}")
+  Scattered {
+    board: add(vendor, "/layouts", layout_of(labels.join(" "))),
+    sets: labels[..set_count].map(label => add(vendor, "/me/sets", set_of(label))),
+    kits: labels[set_count..].map(label => add(vendor, "/kits", kit_of(label, "1"))),
+  }
+}
+
+test "eight sets and the eight kits that a plan buys make a build" with scenarios {
+  with_server(() => {
+    ann = sign_up_as("vendor", "ann")
+    Scattered { board, sets, kits } = scatter(ann, 8, 8)
+    expect outcome(ask_with_sets(ann, board, sets, kits)) == "8.00 {kits.join(" ")}"
+
+    all = sets + kits.map(kit => add(ann, "/me/sets", copy_of(kit)))
+    plan = ask_with_sets(ann, board, all)
+    expect plan.status() == 200 and outcome(plan) == "0.00"
+    expect ask_with_sets(ann, board, all[..9], kits).status() == 400
+
+    too_many = all + [add(ann, "/me/sets", set_of("A"))]
+    expect ann.post("/me/builds", build_of(board, too_many)).status() == 400
+    expect ann.post("/me/builds", build_of(board, all)).status() == 201
+    expect all.all(set => free_in(ann, set) == [0])
+  })
+}
+
 test "a build is refused as a plan is, but for an unknown layout" with scenarios {
   with_club(club => {
     Club { ann, one, .. } = club
