@@ -1237,6 +1237,25 @@ test "eight sets and the eight kits that a plan buys make a build" with scenario
   })
 }
 
+test "any plan that's given can be built, and one is given for up to 16 kits and sets"
+    with scenarios {
+  set_time_limit(120s)
+  with_server(() => {
+    (root, set_count, kit_count) = (log_in("root"), each(0..=16), each(1..=9))
+    Scattered { board, sets, kits } = scatter(root, set_count, kit_count)
+    plan = ask_with_sets(root, board, sets, kits)
+    if plan.status() == 200 {
+      bought = List.filled_by(plan.int_at("kits.size"), at => {
+        add(root, "/me/sets", copy_of(plan.text_at("kits.{at}.id")))
+      })
+
+      expect root.post("/me/builds", build_of(board, sets + bought)).status() == 201
+    }
+
+    expect plan.status() == if kit_count <= 8 and set_count + kit_count <= 16 { 200 } else { 400 }
+  })
+}
+
 test "a build is refused as a plan is, but for an unknown layout" with scenarios {
   with_club(club => {
     Club { ann, one, .. } = club
