@@ -129,10 +129,11 @@ at fault. Overlapping keys get 422 `overlap`.
 - A key is one unrotated rectangle, whose height has to match its cap's. Enter an ISO Enter as its
   1.25×2 body, with a row shape of its own. Its overhang isn't checked for overlap.
 - Labels that differ in case, or by an invisible character such as a zero-width space, don't match.
-- A plan takes up to 8 kits, 8 sets and 50 tolerances, and about two seconds at those limits.
-- A build takes 1 to 8 sets, and about half a second at the limits. Builds that are sent at once from
+- A plan takes up to 16 kits and sets together, of which at most 8 are kits, counting each mention.
+  It takes up to 50 tolerances, and about two seconds at those limits.
+- A build takes 1 to 16 sets, and about half a second at the limits. Builds that are sent at once from
   the same sets search again as each is saved, so 15 of the largest take about ten seconds. Each
-  takes about 35 MB meanwhile, and one that finds no memory gets 500 and holds nothing.
+  takes about 70 MB meanwhile, and one that finds no memory gets 500 and holds nothing.
 - A correction takes under a tenth of a second, even if it moves caps of 50 of the largest builds.
 - Prices are all in one currency, without shipping.
 - Anyone may join, as a member. Staff appoint vendors. A forgotten password can't be reset.

@@ -1068,11 +1068,13 @@ test "own caps fit by a kit's rules, and give way to bought ones that fit better
   })
 }
 
-test "a plan names a kit or a set, and up to 8 different sets of the member's own" with scenarios {
+test "a plan names a kit or a set, and up to 16 different sets of the member's own" with scenarios {
   with_club(club => {
     Club { ann, one, .. } = club
-    sets = List.filled_by(9, _ => add(ann, "/me/sets", set_of("A")))
-    expect outcome(ask_with_sets(ann, one, sets[..8])) == "0.00"
+    sets = List.filled_by(17, _ => add(ann, "/me/sets", set_of("A")))
+    expect outcome(ask_with_sets(ann, one, sets[..16])) == "0.00"
+    with_copies = ask_with_sets(ann, one, sets[..15], [club.mods, club.mods])
+    expect refusal(with_copies) == "400 bad_request" and with_copies.text_at("field") == "sets"
     expect ask_with_sets(ann, one, sets).status() == 400
     expect ask_with_sets(ann, one, [sets[0], sets[0]]).status() == 400
     for body in [`{}`, `{"sets":[]}`, `{"kits":[],"sets":[]}`] {
@@ -1259,7 +1261,7 @@ test "any plan that's given can be built, and one is given for up to 16 kits and
 test "a build is refused as a plan is, but for an unknown layout" with scenarios {
   with_club(club => {
     Club { ann, one, .. } = club
-    sets = List.filled_by(9, _ => add(ann, "/me/sets", set_of("A")))
+    sets = List.filled_by(17, _ => add(ann, "/me/sets", set_of("A")))
     (set, options) = (sets[..1], add(ann, "/layouts", pad))
     for (body, expected, field) in [
       (build_of(one, []), "400 bad_request", "sets"),

@@ -24,8 +24,11 @@ pub fn add_routes(edit router: http.Router<Text>) {
 // It may be empty if the question names a set.
 type Shortlist = List<Text> where it.size <= 8, "must have 1 to 8 kits"
 
+// The most kits and sets in a plan. A build takes as many sets, since a bought kit becomes one.
+const max_sources = 16
+
 pub type SetIds = List<Text>
-  where it.size <= 8 and are_distinct(it), "must have at most 8 different sets"
+  where it.size <= max_sources and are_distinct(it), "must have at most 16 different sets"
 
 pub type ToleranceIds = List<Text> where it.size <= 50
 
@@ -53,6 +56,10 @@ fn make_plan(caller: SignedIn<Text>, request: Request, id: Str, question: Questi
 
   if question.kits.is_empty() and question.sets.is_empty() {
     fail error.with_field(error.bad_request("must have 1 to 8 kits"), "kits")
+  }
+
+  if question.kits.size + question.sets.size > max_sources {
+    fail error.with_field(error.bad_request("must have at most 16 kits and sets together"), "sets")
   }
 
   database.read(request, state => answer(state, caller.id, id, question))

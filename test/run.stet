@@ -94,9 +94,10 @@ fn largest_kit(number: Int) -> Kit {
   Kit { name: long_name(number), shop: long_name(0), price: 100_000_000, caps }
 }
 
-// Together, the sets have one cap with each label from 0 to 3,999, and none that's wide.
+// Together, the first 8 have one cap with each label from 0 to 3,999, and none that's wide. So do
+// the next 8.
 fn largest_set(number: Int) -> NewSet {
-  caps = largest_kit(number).caps.map(cap => Cap { ..cap, width: 1 })
+  caps = largest_kit(number % kit_count).caps.map(cap => Cap { ..cap, width: 1 })
   NewSet { name: long_name(number), caps }
 }
 
@@ -172,6 +173,10 @@ fn plan_the_largest() {
   }
 
   check_plan(api, layout, question, substituted: kit_count)
+  for number in 8..16 {
+    question.sets.push(api.post_json<Saved>("/me/sets", json.encode(largest_set(number))).id)
+  }
+
   build_the_largest(api, question)
   correct_the_largest()
   stop(server)
@@ -218,6 +223,10 @@ fn build_the_largest(api: web.Client, question: Question) {
     tolerances: question.tolerances,
   })
 
+  own = json.encode(Question { ..question, kits: [] })
+  plan = post_in_time<Plan>(api, "The largest plan with 16 sets", "/layouts/{layout}/plan", own)
+  check_assignments(plan.assignments, boards: 1, substituted: 0)
+
   first = post_in_time<Saved>(api, "The largest build", "/me/builds", body)
   others = tasks.map_index(3, _ => api.post_json<Saved>("/me/builds", body))
 
@@ -226,8 +235,8 @@ fn build_the_largest(api: web.Client, question: Question) {
     assignments += api.get_json<Build>("/me/builds/{saved.id}").assignments
   }
 
-  // The first takes each key's own label.
-  check_assignments(assignments, boards: 4, substituted: 3 * key_count)
+  // The first two take each key's own label.
+  check_assignments(assignments, boards: 4, substituted: 2 * key_count)
 }
 
 // Each of 50 builds has 10 caps of one set, and reversing that moves them all.
