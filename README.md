@@ -121,6 +121,9 @@ at fault. Overlapping keys get 422 `overlap`.
   `unknown_layout`.
 - **A correction** may add, drop, change or reorder a set's lines. Builds keep their caps, and show
   the `line` that each is now on. To drop or change a cap that a build holds, delete the build first.
+- **A 409 `in_use`** has `builds`, with the `id` and `name` of each build in the way, in the order of
+  `GET /me/builds`. For a deletion, those hold any of the set's caps. For a correction, they hold
+  from that set a cap of which it would have too few.
 
 ## Limits
 

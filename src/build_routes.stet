@@ -7,7 +7,7 @@ import ./assignment { Assignment }
 import ./cover { Build, Piece }
 import ./keycap { Name }
 import ./layout { Selection }
-import ./owned { BuildRow }
+import ./owned { BuildRow, BuildSummary }
 import ./paging { Listing, Wanted }
 import ./plan_routes { Answer, Covered, Question, SetIds, ToleranceIds }
 import ./receipt
@@ -19,8 +19,6 @@ pub fn add_routes(edit router: http.Router<Text>) {
   router.write("POST /me/builds", create)
   router.write("DELETE /me/builds/:id", delete)
 }
-
-data BuildSummary is Json { id: Text, name: Text }
 
 fn list(caller: SignedIn<Text>, request: Request, wanted: Wanted) -> Listing<BuildSummary> {
   database.read(request, state => {

@@ -1402,7 +1402,8 @@ test "of a build and its set's deletion at once, just one succeeds" with scenari
       ann.new_request("DELETE", "/me/sets/{set}", ""),
     ])
     if replies[0].status() == 201 {
-      expect refusal(replies[1]) == "409 in_use" and free_in(ann, set) == [0]
+      expect_in_use(replies[1], replies[..1])
+      expect free_in(ann, set) == [0]
     } else {
       expect refusal(replies[0]) == "422 unknown_set" and replies[1].status() == 204
       expect ids_in(ann.get("/me/builds")).is_empty()
@@ -1596,6 +1597,72 @@ test "a correction can't drop or change a cap until its build is deleted" with s
   })
 }
 
+fn add_build(member: TestClient, name: Str, labels: Str, sets: [Text]) -> Reply {
+  layout = add(member, "/layouts", layout_of(labels))
+  member.post("/me/builds", build_of(layout, sets).replace("Desk", name))
+}
+
+// `builds` are the replies that saved them, each of which has just the `id` and `name`.
+fn expect_in_use(refused: Reply, builds: [Reply]) {
+  expect refusal(refused) == "409 in_use"
+    and refused.text_at("message").starts_with("a build holds")
+  expect refused.json_at("builds") == "[{builds.map(build => build.body).join(",")}]"
+}
+
+test "in_use names the builds in the way, and only to their owner" with scenarios {
+  with_server(() => {
+    (ann, root) = (sign_up("ann"), log_in("root"))
+    expect add_build(root, "Root's", "A B", [add(root, "/me/sets", set_of("A B"))]).status() == 201
+    (mine, other) = (add(ann, "/me/sets", set_of("A*2 B C")), add(ann, "/me/sets", set_of("D")))
+    desk = add_build(ann, "Desk", "A", [mine])
+    travel = add_build(ann, "Travel", "B", [mine])
+    spare = add_build(ann, "Spare", "A", [mine])
+    expect add_build(ann, "Pad", "D", [mine, other]).status() == 201
+
+    path = "/me/sets/{mine}"
+    before = [path, "/me/builds"].map(shown => ann.get(shown).body)
+    expect_in_use(correct(ann, mine, "A B"), [desk, spare])
+    expect_in_use(correct(ann, mine, "A*2 C"), [travel])
+    expect_in_use(ann.delete(path), [desk, travel, spare])
+    for refused in [correct(root, mine, "A B"), correct(root, mine, "A*2 C"), root.delete(path)] {
+      expect refused.status() == 404 and not refused.contains("builds")
+    }
+
+    // A refusal doesn't use up its key.
+    with_key = ann.with_header("idempotency-key", "key")
+    expect_in_use(correct(with_key, mine, "A B"), [desk, spare])
+    expect [path, "/me/builds"].map(shown => ann.get(shown).body) == before
+    expect ann.delete("/me/builds/{spare.text_at("id")}").status() == 204
+    expect correct(with_key, mine, "A B").status() == 200
+  })
+}
+
+test "in_use names a build once, and not for the same cap from another set" with scenarios {
+  with_server(() => {
+    ann = sign_up("ann")
+    (mine, other) = (add(ann, "/me/sets", set_of("A A B C")), add(ann, "/me/sets", set_of("A")))
+    desk = add_build(ann, "Desk", "A A B", [mine])
+    travel = add_build(ann, "Travel", "A C", [mine, other])
+    expect_in_use(correct(ann, mine, "C"), [desk])
+    expect_in_use(ann.delete("/me/sets/{mine}"), [desk, travel])
+  })
+}
+
+test "in_use names 50 builds with the longest names, with an idempotency-key or without"
+    with scenarios {
+  with_server(() => {
+    ann = sign_up("ann")
+    set = add(ann, "/me/sets", set_of("A*50"))
+    builds = List.filled_by(50, at => add_build(ann, (50 - at).zero_pad(200), "A", [set]))
+    expect ids_in(ann.get("/me/builds")) == builds.map(build => build.text_at("id"))
+    with_key = ann.with_header("idempotency-key", "key")
+    for client in [ann, with_key, with_key] {
+      expect_in_use(client.delete("/me/sets/{set}"), builds)
+      expect_in_use(correct(client, set, "A*49"), builds)
+    }
+  })
+}
+
 test "builds keep their caps as lines are moved, dropped, split and merged" with scenarios {
   with_club(club => {
     Club { ann, one, duo, .. } = club
@@ -1649,7 +1716,8 @@ test "of a build and a correction that drops its cap, just one succeeds" with sc
     ])
     seen = "{contents(ann, set)} {free_in(ann, set)}"
     if replies[0].status() == 201 {
-      expect refusal(replies[1]) == "409 in_use" and seen == "Mine: A*1 [0]"
+      expect_in_use(replies[1], replies[..1])
+      expect seen == "Mine: A*1 [0]"
     } else {
       expect refusal(replies[0]) == "409 not_covered" and replies[1].status() == 200
       expect seen == "Mine: B*1 [1]"

@@ -1,5 +1,6 @@
 // The caps that a member owns, and the builds that hold them. No count is saved: what's free is
 // worked out from the builds, so the two can't disagree.
+import json { Json }
 import ./assignment { AssignedCap, Assignment }
 import ./fit { Form }
 import ./keycap { Name }
@@ -9,6 +10,8 @@ pub data SetRow { name: Name, caps: Caps }
 
 // It has its own copy of each key, since the layout may be edited or removed.
 pub data BuildRow { name: Name, layout: Text, assignments: List<Assignment> }
+
+pub data BuildSummary is Json { id: Text, name: Text }
 
 // Whether each key has the same cap in both, wherever its set now lists that cap.
 pub fn BuildRow.differs_only_in_lines(self, other: BuildRow) -> Bool {
@@ -87,4 +90,20 @@ fn first_spare_line(wanted: Form, forms: [Form], spare: [Int]) -> Size? {
   }
 
   none
+}
+
+// For each build, whether it holds from this set a cap of which `caps` has fewer than the builds
+// hold in all.
+pub fn are_in_the_way(set_id: Str, caps: [Cap], builds: [BuildRow]) -> List<Bool> {
+  holdings = builds.map(build => {
+    build.assignments.filter(each => each.cap.set == set_id).map(each => Form.of_assigned(each.cap))
+  })
+
+  var spare = Map<Form, Int>()
+  for cap in caps { spare.get_or_insert(Form.of_cap(cap), 0) += cap.quantity }
+  for forms in holdings {
+    for form in forms { spare.get_or_insert(form, 0) -= 1 }
+  }
+
+  holdings.map(forms => forms.any(form => spare[form] < 0))
 }

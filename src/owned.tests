@@ -52,6 +52,10 @@ fn expect_follows_the_count(was: [Line], now: [Line]) {
   result = renumber("mine", now.map(line => line.cap()), builds)
   expect (result is none) == Sample.all.any(sample => count_of(sample, now) < count_of(sample, was))
 
+  scarce = was.filter(line => count_of(line.sample, now) < count_of(line.sample, was))
+  expect are_in_the_way("mine", now.map(line => line.cap()), builds)
+    == List.filled_by(builds.size, nth => scarce.any(line => nth < line.quantity))
+
   before = builds.flat_map(build => build.assignments)
   after = (result else return).flat_map(build => build.assignments)
   for at, each in after {

@@ -6,10 +6,10 @@ import server/http { Request, Response, SignedIn }
 import server/verbs { Verbs }
 import ./keycap { Name }
 import ./kit { Cap, Caps }
-import ./owned { SetRow }
+import ./owned { BuildSummary, SetRow }
 import ./paging { Listing, Wanted }
 import ./receipt
-import ./state { database, State }
+import ./state { database, InUse, State }
 
 pub fn add_routes(edit router: http.Router<Text>) {
   router.read("GET /me/sets", list)
@@ -59,10 +59,15 @@ fn create(caller: SignedIn<Text>, request: Request, new: NewSet) -> Response {
 fn correct(caller: SignedIn<Text>, request: Request, id: Str, new: NewSet) -> Response {
   saved = database.write(request, caller, (state, tx) => {
     row = SetRow { name: new.name, caps: caps_of(new, state) }
-    state.correct_set(tx.user_id, id, row)
+    state.correct_set(tx.user_id, id, row) catch InUse {} {
+      builds = state.builds_in_the_way(tx.user_id, id, row.caps)
+      return in_use("a build holds a cap that the set would lose", builds)
+    }
+
     receipt.updated(id)
   })
 
+  if saved.status == 409 { return saved }
   receipt.fill_in(saved, _ => SetSummary { id, name: new.name })
 }
 
@@ -76,12 +81,18 @@ fn caps_of(new: NewSet, state: State) -> Caps {
 
 fn delete(caller: SignedIn<Text>, request: Request, id: Str) -> Response {
   database.write(request, caller, (state, tx) => {
-    lines = error.found(state.owned_lines(tx.user_id, id))
-    if lines.any(line => line.free < line.cap.quantity) {
-      fail error.conflict("a build holds some of its caps", code: "in_use")
-    }
+    if not state.sets.has((tx.user_id, id)) { fail error.not_found() }
+    builds = state.builds_in_the_way(tx.user_id, id, caps: [])
+    if not builds.is_empty() { return in_use("a build holds some of its caps", builds) }
 
     state.sets.remove((tx.user_id, id))
     http.empty(204)
   })
+}
+
+data InUseReply is Json { error: Text, message: Text, builds: List<BuildSummary> }
+
+// This is a response and not a failure, since `http.coded_errors` has no place for a list.
+fn in_use(message: Str, builds: [BuildSummary]) -> Response {
+  http.json(409, json.encode(InUseReply { error: "in_use", message, builds }))
 }

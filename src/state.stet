@@ -5,9 +5,9 @@ import error
 import server/saved_state { Tx }
 import server/store
 import ./access { has_role, Role }
-import ./kit { Kit }
+import ./kit { Cap, Kit }
 import ./layout { Layout }
-import ./owned { BuildRow, OwnedLine, SetRow }
+import ./owned { BuildRow, BuildSummary, OwnedLine, SetRow }
 import ./tolerance { Tolerance }
 
 const max_layouts_per_member = 200
@@ -88,6 +88,26 @@ pub fn State.owned_lines(self, member: Str, set_id: Str) -> List<OwnedLine>? {
   owned.lines_of(set_id, row.caps, @builds_of(member))
 }
 
+// The builds that keep this member's set from having just these `caps`.
+pub fn State.builds_in_the_way(self, member: Str, set_id: Str, caps: [Cap]) -> List<BuildSummary> {
+  // A refusal never names anyone else's build.
+  claim every named in result { @builds.row((member, named.id))?.name == named.name }
+
+  keys = @builds.keys_in(:under(member))
+  builds = keys.map(key => @builds.get(key) else panic("the key was just listed"))
+  var found = List<BuildSummary>()
+  for at, is_in_the_way in owned.are_in_the_way(set_id, caps, builds) {
+    if is_in_the_way {
+      found.push(BuildSummary { id: keys[at].1, name: builds[at].name })
+    }
+  }
+
+  found
+}
+
+// A correction would lose a cap that a build holds.
+pub data InUse {}
+
 // A build knows a cap by its line, so the builds follow their caps to the set's new lines.
 pub fn State.correct_set(edit self, member: Str, set_id: Str, row: SetRow) {
   claim if succeeds {
@@ -104,8 +124,7 @@ pub fn State.correct_set(edit self, member: Str, set_id: Str, row: SetRow) {
   if not @sets.has((member, set_id)) { fail error.not_found() }
   keys = @builds.keys_in(:under(member))
   builds = keys.map(key => @builds.get(key) else panic("the key was just listed"))
-  renumbered = owned.renumber(set_id, row.caps, builds)
-    else fail error.conflict("a build holds a cap that the set would lose", code: "in_use")
+  renumbered = owned.renumber(set_id, row.caps, builds) else fail InUse {}
 
   @sets.put((member, set_id), row)
   for at, key in keys {

@@ -265,6 +265,12 @@ fn correct_the_largest() {
     builds.push(api.post_json<Saved>("/me/builds", body).id)
   }
 
+  for (method, body) in [("PUT", web.Body.json(json.encode(filler))), ("DELETE", :empty)] {
+    refused =
+      in_time("The largest refused {method}", () => status_of(api, method, "/me/sets/{set}", body))
+    if refused != 409 { panic("a set that's in use wasn't refused as such") }
+  }
+
   common.caps.reverse()
   status = in_time("The largest correction", () => {
     status_of(api, "PUT", "/me/sets/{set}", :json(json.encode(common)))
