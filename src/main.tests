@@ -2222,6 +2222,21 @@ test "whatever fails, an acknowledged change of role holds" with scenarios {
   })
 }
 
+test "whatever fails as an admin is added, they outrank those before them and not the next"
+    with scenarios {
+  set_time_limit(120s)
+  with_server(() => {
+    root = log_in("root")
+    simulate(() => restart_with_admin("rescue"))
+    restart_after_power_loss()
+    rescue = log_in("rescue")
+    restart_with_admin("backup")
+    backup = log_in("backup")
+    expect_out_of_reach(rescue, backup)
+    expect set_role(rescue, root, "member") == 204 and set_role(backup, rescue, "member") == 204
+  })
+}
+
 test "whatever fails, a member who leaves goes with all of their rows, or stays with them"
     with scenarios {
   with_server(() => {

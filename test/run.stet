@@ -1,7 +1,8 @@
 // Sends the built server the largest layout, shortlist and tolerances that it allows, kills it, and
 // asks for a plan that has to try every combination of kits. It asks again with the largest sets,
 // and builds from those. It corrects a set that 50 of the largest builds draw on. Then it fills a
-// server that has little memory, and removes an account to make room.
+// server that has little memory, removes an account to make room, and fills it again before taking
+// it back from its admin.
 //
 // This runs in an empty folder, with the program's path in PROGRAM, a free port in PORT, and its
 // address in URL.
@@ -110,14 +111,14 @@ fn largest_tolerance(number: Int) -> Tolerance {
 }
 
 // Starts the server, and waits until it says that it's ready.
-fn start(more_settings: List<exec.EnvVar> = []) -> exec.Child {
+fn start(more_settings: List<exec.EnvVar> = [], admin_name: Setting = "root") -> exec.Child {
   program = settings.program("PROGRAM") else panic("PROGRAM isn't set")
   options = exec.Start {
     output: :pipe,
     error: :inherit,
     overrides: exec.any_environment(),
     settings: more_settings + [
-      exec.EnvVar { name: "ADMIN_NAME", value: "root" },
+      exec.EnvVar { name: "ADMIN_NAME", value: admin_name },
       exec.EnvVar { name: "ADMIN_PASSWORD", value: "a long password" },
     ],
   }
@@ -314,11 +315,11 @@ fn make_room_on_a_full_server() {
     exec.EnvVar { name: "STET_MEMORY", value: "160MB" },
     exec.EnvVar { name: "DATA", value: "small" },
   ]
-  server = start(small)
+  var server = start(small)
   (mo_id, mo) = enter("/join", Login { ..admin, name: "mo" })
   (hog_id, hog) = enter("/join", Login { ..admin, name: "hog" })
   (_, ann) = enter("/join", Login { ..admin, name: "ann" })
-  (_, root) = enter("/login", admin)
+  (root_id, root) = enter("/login", admin)
   promoted = status_of(root, "PUT", "/members/{mo_id}/role", :json(`{"role":"moderator"}`))
   if promoted != 204 { panic("Mo isn't a moderator") }
 
@@ -332,6 +333,13 @@ fn make_room_on_a_full_server() {
   // One layout might have fitted anyway, so save most of what was freed.
   _ = ann.post_json<Saved>("/layouts", layout)
   for _ in 0..150 { _ = mo.post_json<Saved>("/layouts", layout) }
+
+  // A thief can't keep an admin's account by filling the server.
+  save_until_full(root, :json(layout))
+  stop(server)
+  server = start(small, admin_name: "rescue")
+  (_, rescue) = enter("/login", Login { ..admin, name: "rescue" })
+  if status_of(rescue, "DELETE", "/members/{root_id}") != 204 { panic("the thief is still in") }
   stop(server)
 }
 
