@@ -303,7 +303,6 @@ fn describe(build: Build, question: Question, order: Order, pieces: [Piece]) -> 
     (ids, id) = (question.kits, question.kits[at])
     prove assignments.count(each => each.cap.kit == id and each.cap.line == line)
       == pieces.count(piece => is_from_copy(piece, ids, id, ids.size) and piece.line == line)
-    prove kits.count(listed => listed.id == id) == copies_bought(order.buys, ids, id, ids.size)
     copies_arent_overdrawn(build, order.buys, pieces, ids, at, line, ids.size)
   }
 
@@ -370,10 +369,8 @@ proof fn copies_arent_overdrawn(
     if buys[last] and ids[last] == id {
       prove in_all
         == earlier + pieces.count(piece => piece.source == :kit(last) and piece.line == line)
-      prove copies_bought(buys, ids, id, count) == copies_bought(buys, ids, id, last) + 1
     } else {
       prove in_all == earlier
-      prove copies_bought(buys, ids, id, count) == copies_bought(buys, ids, id, last)
     }
   }
 }
