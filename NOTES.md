@@ -1,7 +1,9 @@
 # Notes
 
 ## Open questions
-None.
+- What should giving `admin` do to an admin whom the settings added? The ticket doesn't say. It changes
+  nothing, so that a request that looks harmless can't lower them unseen. One who is demoted and then
+  made an admin again counts as appointed.
 
 ## What must always hold
 1. Every key of my board gets a cap, and one physical cap never covers two keys. A cap of mine is
@@ -78,8 +80,6 @@ None.
   only an admin demotes a moderator, and nobody demotes themselves, an equal or a superior.
 - An admin whom the settings add outranks every appointed admin, and those whom the settings added
   earlier. Appointed admins are equals.
-- Giving `admin` to an admin changes nothing. One who is demoted and then made an admin again counts
-  as appointed.
 - A name that the settings gave while a member had it is used up, even once that member has left.
 - A write that's still arriving when its sender is demoted isn't saved. It gets 403, or 503 if it
   took over 3 s.

@@ -137,6 +137,7 @@ at fault. Overlapping keys get 422 `overlap`.
 - A build takes 1 to 16 sets, and about half a second at the limits. Builds that are sent at once from
   the same sets search again as each is saved, so 15 of the largest take about ten seconds. Each
   takes about 70 MB meanwhile, and one that finds no memory gets 500 and holds nothing.
+- A kit counts in a build once it's saved as a set, and each copy's set counts toward the 50 below.
 - A correction takes under a tenth of a second, even if it moves caps of 50 of the largest builds.
 - Prices are all in one currency, without shipping.
 - Anyone may join, as a member. Staff appoint vendors. A forgotten password can't be reset.
@@ -175,6 +176,8 @@ even if they changed while it was being worked out.
   removing their account. Nothing in a saved build changes but its caps' line numbers.
 - An accepted correction replaces one existing set's name and caps. It changes no other set, and adds
   or removes no build. One that's refused as unknown or `in_use` changes nothing.
+- Each build that's found to be in the way of a member's correction or deletion is that member's own,
+  with its saved name. That the 409 shows just those, and leaves none out, is only tested.
 - Clearing up after a removed account deletes all of its layouts, kits, sets and builds, nobody
   else's, and no tolerance. That this happens whenever someone leaves or is removed is only tested.
 
@@ -192,6 +195,7 @@ even if they changed while it was being worked out.
   or isn't theirs.
 - The quotas of layouts, kits, sets and builds are checked at every change.
 - So is the rule that only an admin gives the role `moderator` or `admin`.
+- So is the rule that nobody gets a rank which the settings' next admin wouldn't outrank.
 
 **Where the proofs stop:**
 - They don't show that a route accepts a good request, or that a write saves what was sent. That's
@@ -210,10 +214,14 @@ even if they changed while it was being worked out.
   was saved, that an arrangement is of the layout that was named, the lists' pages, and the 429 past
   16 open requests.
 - That nobody else can read or list a member's sets and builds, or build from those sets.
-- That a correction gets `in_use` just if it has too few of a held cap, and that held caps stay on
-  their lines where they can. Drawn sets are compared with a plain count.
+- That a correction gets `in_use` just if it has too few of a held cap, which builds are in the way,
+  and that held caps stay on their lines where they can. Drawn sets are compared with a plain count.
 - Who may list the members, change whose role and remove whom, and that the last admin can't leave.
-  Drawn runs of role changes, removals and leaving are compared with a plain model.
+  Drawn runs of role changes, removals, leaving and restarts are compared with a plain model.
+- That a new ADMIN_NAME takes the catalog back, after any such run, after faults as it's added, and
+  on a built server whose memory is full.
+- That a start whose ADMIN_NAME adds nobody says so, and that no start logs the password.
+- That the sets and kits of a `covered` plan make a build, for each number of both that a plan takes.
 - That a removal or a new password shuts out the old password and tokens.
 - That a repeated write gets its first reply, and that little is stored for that. Joining, logging in
   and changing a password are exceptions, and don't get their first reply again.
