@@ -717,18 +717,28 @@ fn fill_catalog() -> Catalog {
   }
 }
 
+// It leaves out `kits` or `sets` if there are none.
+fn question_json(
+  kits: [Text],
+  sets: [Text] = [],
+  tolerances: [Text] = [],
+  choices: [(Text, Text)] = [],
+) -> Text {
+  var body = json.object()
+  if not kits.is_empty() { body = body.put("kits", kits) }
+  if not sets.is_empty() { body = body.put("sets", sets) }
+  body.put("tolerances", tolerances).put("choices", Map.of_pairs(choices)).finish()
+}
+
 fn ask(
   member: TestClient,
   layout: Str,
-  kits: [Text],
+  kits: [Text] = [],
+  sets: [Text] = [],
   tolerances: [Text] = [],
   choices: [(Text, Text)] = [],
 ) -> Reply {
-  body = json.object()
-    .put("kits", kits)
-    .put("tolerances", tolerances)
-    .put("choices", Map.of_pairs(choices))
-  member.post("/layouts/{layout}/plan", body.finish())
+  member.post("/layouts/{layout}/plan", question_json(kits, sets, tolerances, choices))
 }
 
 test "a member learns of the odd key, and covers it with a second kit" with scenarios {
@@ -750,7 +760,7 @@ test "a member learns of the odd key, and covers it with a second kit" with scen
 test "a tolerance saves a kit, and the plan says what's substituted" with scenarios {
   with_server(() => {
     (ann, ids) = (sign_up("ann"), fill_catalog())
-    plan = ask(ann, ids.pad, [ids.win, ids.base], [ids.super_for_win])
+    plan = ask(ann, ids.pad, [ids.win, ids.base], tolerances: [ids.super_for_win])
     expect plan.json_at("total") == "80.50"
     expect plan.int_at("kits.size") == 1 and plan.text_at("kits.0.id") == ids.base
     expect plan.text_at("assignments.1.key.label") == "Win"
@@ -796,7 +806,7 @@ test "a plan's JSON has every field that README.md promises" with scenarios {
       + `"assignments":[{"key":KEY,`
       + `"cap":{"kit":"KIT","line":1,"width":1.250,"height":2.000,"row":"R3","label":"Return"},`
       + `"substituted":["row","label"]}]}`
-    expect ask(vi, layout, [kit], [anything]).body
+    expect ask(vi, layout, [kit], tolerances: [anything]).body
       == covered.replace("KEY", key).replace("KIT", kit)
   })
 }
@@ -818,7 +828,8 @@ test "a question that names something wrong is refused" with scenarios {
     expect ask(anonymous(), ids.pad, [ids.base]).status() == 401
     expect ask(ann, "gone", [ids.base]).status() == 404
     expect ask(ann, ids.pad, [ids.base, "gone"]).text_at("field") == "kits[1]"
-    expect ask(ann, ids.pad, [ids.base], ["gone"]).text_at("error") == "unknown_tolerance"
+    expect ask(ann, ids.pad, [ids.base], tolerances: ["gone"]).text_at("error")
+      == "unknown_tolerance"
     expect ask(ann, ids.pad, []).status() == 400
     expect ask(ann, ids.pad, List.filled_by(9, at => "{at}")).status() == 400
   })
@@ -853,7 +864,7 @@ fn sized(label: Str) -> json.Writer {
 }
 
 // Each word of `labels` is one line, such as "A", or "A*2" for two of them.
-fn caps_of(labels: Str) -> Text {
+fn caps_json(labels: Str) -> Text {
   lines = labels.words().map(word => {
     (label, count) = word.cut('*')
     sized(label).put("quantity", (count else "1").to_int() else panic("a quantity")).finish()
@@ -862,11 +873,14 @@ fn caps_of(labels: Str) -> Text {
   "[{lines.join(",")}]"
 }
 
-fn set_of(labels: Str) -> Text {
-  `{"name":"Mine","caps":CAPS}`.replace("CAPS", caps_of(labels))
+fn set_json(labels: Str, name: Str = "Mine") -> Text {
+  json.object().put("name", name).raw("caps", caps_json(labels)).finish()
 }
 
-fn copy_of(kit: Str) -> Text { json.object().put("name", "Mine").put("kit", kit).finish() }
+// A set that copies a kit.
+fn copy_json(kit: Str, name: Str = "Mine") -> Text {
+  json.object().put("name", name).put("kit", kit).finish()
+}
 
 fn ids_in(page: Reply) -> List<Text> {
   List.filled_by(page.int_at("items.size"), at => page.text_at("items.{at}.id"))
@@ -877,7 +891,7 @@ fn refusal(reply: Reply) -> Text { "{reply.status()} {reply.text_at("error")}" }
 test "a member saves a set, reads it and deletes it" with scenarios {
   with_server(() => {
     ann = sign_up("ann")
-    created = send_twice(ann, "POST", "/me/sets", set_of("A*2 Shift"))
+    created = send_twice(ann, "POST", "/me/sets", set_json("A*2 Shift"))
     id = created.text_at("id")
     summary = `{"id":"ID","name":"Mine"}`.replace("ID", id)
     expect created.status() == 201 and created.body == summary
@@ -887,7 +901,7 @@ test "a member saves a set, reads it and deletes it" with scenarios {
       + `{"width":1.000,"height":1.000,"row":"R1","label":"A","quantity":2,"free":2},`
       + `{"width":1.750,"height":1.000,"row":"R1","label":"Shift","quantity":1,"free":1}]}`
     expect ann.get("/me/sets/{id}").body == whole.replace("ID", id)
-    corrected = send_twice(ann, "PUT", "/me/sets/{id}", set_of("B"))
+    corrected = send_twice(ann, "PUT", "/me/sets/{id}", set_json("B"))
     expect corrected.status() == 200 and corrected.body == summary
 
     expect send_twice(ann, "DELETE", "/me/sets/{id}").status() == 204
@@ -899,7 +913,7 @@ test "a set copies a kit as it is now, and the copy can be repeated once the kit
     with scenarios {
   with_server(() => {
     (ann, ids) = (sign_up("ann"), fill_catalog())
-    copying = repeatable(ann, "POST", "/me/sets", copy_of(ids.base))
+    copying = repeatable(ann, "POST", "/me/sets", copy_json(ids.base))
     created = copying.send()
     expect ids.vendor.delete("/kits/{ids.base}").status() == 204
     set = ann.get("/me/sets/{created.text_at("id")}")
@@ -907,7 +921,7 @@ test "a set copies a kit as it is now, and the copy can be repeated once the kit
     expect set.text_at("name") == "Mine" and set.text_at("caps.1.label") == "Super"
 
     expect copying.send().body == created.body
-    refused = ann.post("/me/sets", copy_of(ids.base))
+    refused = ann.post("/me/sets", copy_json(ids.base))
     expect refusal(refused) == "422 unknown_kit" and refused.text_at("field") == "kit"
   })
 }
@@ -915,49 +929,52 @@ test "a set copies a kit as it is now, and the copy can be repeated once the kit
 test "a set takes a name, and either a kit or caps under a kit's rules" with scenarios {
   with_server(() => {
     (ann, ids) = (sign_up("ann"), fill_catalog())
-    both = set_of("A").replace(`"caps"`, `"kit":"KIT","caps"`).replace("KIT", ids.base)
-    bad_caps = ["", "A ".repeat(501), "A*500 B", "A*0"].map(labels => set_of(labels))
-    bad_names = ["", " Mine", "n".repeat(201)].map(name => set_of("A").replace("Mine", name))
+    both = set_json("A").replace(`"caps"`, `"kit":"KIT","caps"`).replace("KIT", ids.base)
+    bad_caps = ["", "A ".repeat(501), "A*500 B", "A*0"].map(labels => set_json(labels))
+    bad_names = ["", " Mine", "n".repeat(201)].map(name => set_json("A", name))
     for body in bad_caps + bad_names + [both, `{"name":"Mine"}`] {
       expect ann.post("/me/sets", body).status() == 400
     }
 
     expect ids_in(ann.get("/me/sets")).is_empty()
-    expect ann.post("/me/sets", set_of("A ".repeat(500))).status() == 201
+    expect ann.post("/me/sets", set_json("A ".repeat(500))).status() == 201
   })
 }
 
 test "a member has at most 50 sets, and lists just their own, a page at a time" with scenarios {
   with_server(() => {
     (ann, bo) = (sign_up("ann"), sign_up("bo"))
-    ids = List.filled_by(49, _ => add(ann, "/me/sets", set_of("A")))
-    replies = tasks.map_index(3, _ => ann.post("/me/sets", set_of("A")))
+    ids = List.filled_by(49, _ => add(ann, "/me/sets", set_json("A")))
+    replies = tasks.map_index(3, _ => ann.post("/me/sets", set_json("A")))
     expect replies.map(reply => reply.status()).sorted() == [201, 409, 409]
 
-    bos = add(bo, "/me/sets", set_of("A"))
+    bos = add(bo, "/me/sets", set_json("A"))
     first = ann.get("/me/sets?limit=49")
     last = ann.get("/me/sets?limit=49&from={first.text_at("next")}")
     expect ids_in(first) == ids and ids_in(last).size == 1 and last.json_at("next") == "null"
     expect ids_in(bo.get("/me/sets?from={first.text_at("next")}")) == [bos]
 
     expect ann.delete("/me/sets/{ids[0]}").status() == 204
-    expect ann.post("/me/sets", set_of("A")).status() == 201
+    expect ann.post("/me/sets", set_json("A")).status() == 201
   })
 }
 
 // Plans with sets
 
 // Each word of `labels` is one key.
-fn layout_of(labels: Str) -> Text {
+fn layout_json(labels: Str) -> Text {
   words = labels.words().list()
   keys = List.filled_by(words.size, at => sized(words[at]).put("x", 0).put("y", at).finish())
-  `{"name":"Board","keys":[KEYS]}`.replace("KEYS", keys.join(","))
+  json.object().put("name", "Board").raw_list("keys", keys).finish()
 }
 
-fn kit_of(labels: Str, price: Str) -> Text {
-  `{"name":"Kit","shop":"Shop","price":PRICE,"caps":CAPS}`
-    .replace("PRICE", price)
-    .replace("CAPS", caps_of(labels))
+fn kit_json(labels: Str, price: Str) -> Text {
+  json.object()
+    .put("name", "Kit")
+    .put("shop", "Shop")
+    .raw("price", price)
+    .raw("caps", caps_json(labels))
+    .finish()
 }
 
 // Ann, who owns nothing yet, and the ids of Bob's layouts, Val's kits and Mo's tolerance.
@@ -981,32 +998,19 @@ fn with_club(scenario: fn(Club)) {
     (bob, val, mo) = (sign_up("bob"), sign_up_as("vendor", "val"), sign_up_as("moderator", "mo"))
     scenario(Club {
       ann: sign_up("ann"),
-      one: add(bob, "/layouts", layout_of("A")),
-      duo: add(bob, "/layouts", layout_of("A B")),
-      pad: add(bob, "/layouts", layout_of("A B Shift")),
-      full: add(val, "/kits", kit_of("A B Shift", "50")),
-      alphas: add(val, "/kits", kit_of("A B", "40")),
-      mods: add(val, "/kits", kit_of("Shift", "15")),
-      gift: add(val, "/kits", kit_of("A B", "0")),
+      one: add(bob, "/layouts", layout_json("A")),
+      duo: add(bob, "/layouts", layout_json("A B")),
+      pad: add(bob, "/layouts", layout_json("A B Shift")),
+      full: add(val, "/kits", kit_json("A B Shift", "50")),
+      alphas: add(val, "/kits", kit_json("A B", "40")),
+      mods: add(val, "/kits", kit_json("Shift", "15")),
+      gift: add(val, "/kits", kit_json("A B", "0")),
       blanks: add(mo, "/tolerances", `{"name":"Blanks","labels":[{"cap":""}]}`),
       bob,
       val,
       mo,
     })
   })
-}
-
-// It leaves `kits` out if there are none.
-fn ask_with_sets(
-  member: TestClient,
-  layout: Str,
-  sets: [Text],
-  kits: [Text] = [],
-  tolerances: [Text] = [],
-) -> Reply {
-  var body = json.object().put("sets", sets).put("tolerances", tolerances)
-  if not kits.is_empty() { body = body.put("kits", kits) }
-  member.post("/layouts/{layout}/plan", body.finish())
 }
 
 // The total and the kits' ids, or else the labels of the missing keys.
@@ -1035,8 +1039,8 @@ test "a member who owns the alphas buys just the mods" with scenarios {
     Club { ann, alphas, mods, full, .. } = club
     expect outcome(ask(ann, club.pad, [alphas, mods, full])) == "50.00 {full}"
 
-    set = add(ann, "/me/sets", copy_of(alphas))
-    plan = ask_with_sets(ann, club.pad, [set], [alphas, mods, full])
+    set = add(ann, "/me/sets", copy_json(alphas))
+    plan = ask(ann, club.pad, [alphas, mods, full], sets: [set])
     expect outcome(plan) == "15.00 {mods}"
     expect placed(plan) == ["set {set} 0 []", "set {set} 1 []", "kit {mods} 0 []"]
     expect plan.json_at("assignments.1.cap")
@@ -1045,45 +1049,47 @@ test "a member who owns the alphas buys just the mods" with scenarios {
         set,
       )
 
-    expect outcome(ask_with_sets(ann, club.pad, [set])) == "missing Shift"
+    expect outcome(ask(ann, club.pad, sets: [set])) == "missing Shift"
     empty_shortlist = `{"kits":[],"sets":["ID"]}`.replace("ID", set)
     expect outcome(ann.post("/layouts/{club.duo}/plan", empty_shortlist)) == "0.00"
+    no_sets = `{"kits":["ID"],"sets":[]}`.replace("ID", alphas)
+    expect outcome(ann.post("/layouts/{club.duo}/plan", no_sets)) == "40.00 {alphas}"
   })
 }
 
 test "own caps fit by a kit's rules, and give way to bought ones that fit better" with scenarios {
   with_club(club => {
     Club { ann, mods, full, blanks, .. } = club
-    set = add(ann, "/me/sets", set_of("_*2 Shift").replace("1.750", "1.5"))
-    expect outcome(ask_with_sets(ann, club.pad, [set], [], [blanks])) == "missing Shift"
+    set = add(ann, "/me/sets", set_json("_*2 Shift").replace("1.750", "1.5"))
+    expect outcome(ask(ann, club.pad, sets: [set], tolerances: [blanks])) == "missing Shift"
 
-    cheap = ask_with_sets(ann, club.pad, [set], [full, mods], [blanks])
+    cheap = ask(ann, club.pad, [full, mods], sets: [set], tolerances: [blanks])
     blank = `set ID 0 ["label"]`.replace("ID", set)
     expect outcome(cheap) == "15.00 {mods}" and placed(cheap) == [blank, blank, "kit {mods} 0 []"]
 
-    exact = ask_with_sets(ann, club.pad, [set], [full], [blanks])
+    exact = ask(ann, club.pad, [full], sets: [set], tolerances: [blanks])
     expect outcome(exact) == "50.00 {full}"
     expect placed(exact) == [0, 1, 2].map(line => "kit {full} {line} []")
-    expect outcome(ask_with_sets(ann, club.pad, [set], [full, mods])) == "50.00 {full}"
+    expect outcome(ask(ann, club.pad, [full, mods], sets: [set])) == "50.00 {full}"
   })
 }
 
 test "a plan names a kit or a set, and up to 16 different sets of the member's own" with scenarios {
   with_club(club => {
     Club { ann, one, .. } = club
-    sets = List.filled_by(17, _ => add(ann, "/me/sets", set_of("A")))
-    expect outcome(ask_with_sets(ann, one, sets[..16])) == "0.00"
-    with_copies = ask_with_sets(ann, one, sets[..15], [club.mods, club.mods])
+    sets = List.filled_by(17, _ => add(ann, "/me/sets", set_json("A")))
+    expect outcome(ask(ann, one, sets: sets[..16])) == "0.00"
+    with_copies = ask(ann, one, [club.mods, club.mods], sets: sets[..15])
     expect refusal(with_copies) == "400 bad_request" and with_copies.text_at("field") == "sets"
-    expect ask_with_sets(ann, one, sets).status() == 400
-    expect ask_with_sets(ann, one, [sets[0], sets[0]]).status() == 400
-    for body in [`{}`, `{"sets":[]}`, `{"kits":[],"sets":[]}`] {
+    expect ask(ann, one, sets: sets).status() == 400
+    expect ask(ann, one, sets: [sets[0], sets[0]]).status() == 400
+    for body in [`{}`, `{"kits":[]}`, `{"sets":[]}`, `{"kits":[],"sets":[]}`] {
       refused = ann.post("/layouts/{one}/plan", body)
       expect refusal(refused) == "400 bad_request" and refused.text_at("field") == "kits"
     }
 
-    for unknown in [add(club.bob, "/me/sets", set_of("A")), "", "0".repeat(100_000)] {
-      refused = ask_with_sets(ann, one, [sets[0], unknown])
+    for unknown in [add(club.bob, "/me/sets", set_json("A")), "", "0".repeat(100_000)] {
+      refused = ask(ann, one, sets: [sets[0], unknown])
       expect refusal(refused) == "422 unknown_set" and refused.text_at("field") == "sets[1]"
     }
   })
@@ -1094,8 +1100,8 @@ test "a plan names a kit or a set, and up to 16 different sets of the member's o
 test "a cheap kit is bought twice if it's named twice, and only then" with scenarios {
   with_club(club => {
     Club { ann, val, .. } = club
-    board = add(ann, "/layouts", layout_of("A A"))
-    (one, two) = (add(val, "/kits", kit_of("A", "5")), add(val, "/kits", kit_of("A*2", "90")))
+    board = add(ann, "/layouts", layout_json("A A"))
+    (one, two) = (add(val, "/kits", kit_json("A", "5")), add(val, "/kits", kit_json("A*2", "90")))
     for last in [two, one] {
       plan = ask(ann, board, [one, one, last])
       expect outcome(plan) == "10.00 {one} {one}"
@@ -1112,20 +1118,22 @@ test "a cheap kit is bought twice if it's named twice, and only then" with scena
 test "each copy counts as a kit, in a tie and for the missing keys" with scenarios {
   with_club(club => {
     Club { ann, val, .. } = club
-    (board, set) = (add(ann, "/layouts", layout_of("A A A A A")), add(ann, "/me/sets", set_of("A")))
-    (pair, five) = (add(val, "/kits", kit_of("A*2", "4")), add(val, "/kits", kit_of("A*5", "12")))
+    (board, set) =
+      (add(ann, "/layouts", layout_json("A A A A A")), add(ann, "/me/sets", set_json("A")))
+    (pair, five) =
+      (add(val, "/kits", kit_json("A*2", "4")), add(val, "/kits", kit_json("A*5", "12")))
     shortlist = [pair, pair, pair, five]
     expect outcome(ask(ann, board, shortlist)) == "12.00 {five}"
-    expect outcome(ask_with_sets(ann, board, [set], shortlist)) == "8.00 {pair} {pair}"
+    expect outcome(ask(ann, board, shortlist, sets: [set])) == "8.00 {pair} {pair}"
     expect outcome(ask(ann, board, [pair, pair])) == "missing A"
-    expect ask_with_sets(ann, board, [set, set], shortlist).status() == 400
+    expect ask(ann, board, shortlist, sets: [set, set]).status() == 400
   })
 }
 
 test "the copies that a plan buys are in the shortlist's order" with scenarios {
   with_club(club => {
     Club { ann, alphas, mods, .. } = club
-    board = add(ann, "/layouts", layout_of("A Shift Shift"))
+    board = add(ann, "/layouts", layout_json("A Shift Shift"))
     expect outcome(ask(ann, board, [mods, alphas, alphas, mods, mods]))
       == "70.00 {mods} {alphas} {mods}"
   })
@@ -1133,14 +1141,15 @@ test "the copies that a plan buys are in the shortlist's order" with scenarios {
 
 // Builds
 
-fn build_of(
+fn build_json(
   layout: Str,
   sets: [Text],
   tolerances: [Text] = [],
   choices: [(Text, Text)] = [],
+  name: Str = "Desk",
 ) -> Text {
   json.object()
-    .put("name", "Desk")
+    .put("name", name)
     .put("layout", layout)
     .put("sets", sets)
     .put("tolerances", tolerances)
@@ -1156,11 +1165,11 @@ fn free_in(member: TestClient, set: Str) -> List<Int> {
 test "a build holds its caps until it's deleted, and a plan holds none" with scenarios {
   with_club(club => {
     Club { ann, duo, alphas, .. } = club
-    set = add(ann, "/me/sets", set_of("A*2 B"))
-    plan = ask_with_sets(ann, duo, [set], [club.gift])
+    set = add(ann, "/me/sets", set_json("A*2 B"))
+    plan = ask(ann, duo, [club.gift], sets: [set])
     expect outcome(plan) == "0.00" and free_in(ann, set) == [2, 1]
 
-    created = ann.post("/me/builds", build_of(duo, [set]))
+    created = ann.post("/me/builds", build_json(duo, [set]))
     id = created.text_at("id")
     summary = json.object().put("id", id).put("name", "Desk").finish()
     expect created.status() == 201 and created.body == summary
@@ -1172,9 +1181,9 @@ test "a build holds its caps until it's deleted, and a plan holds none" with sce
         .replace("CAPS", plan.json_at("assignments"))
     expect free_in(ann, set) == [1, 0]
 
-    expect outcome(ask_with_sets(ann, duo, [set])) == "missing B"
-    expect outcome(ask_with_sets(ann, duo, [set], [alphas])) == "40.00 {alphas}"
-    expect refusal(ann.post("/me/builds", build_of(duo, [set]))) == "409 not_covered"
+    expect outcome(ask(ann, duo, sets: [set])) == "missing B"
+    expect outcome(ask(ann, duo, [alphas], sets: [set])) == "40.00 {alphas}"
+    expect refusal(ann.post("/me/builds", build_json(duo, [set]))) == "409 not_covered"
     expect refusal(ann.delete("/me/sets/{set}")) == "409 in_use" and free_in(ann, set) == [1, 0]
 
     expect ann.delete("/me/builds/{id}").status() == 204 and free_in(ann, set) == [2, 1]
@@ -1186,13 +1195,13 @@ test "a build holds its caps until it's deleted, and a plan holds none" with sce
 test "a build takes the closest cap, and isn't rearranged to make room" with scenarios {
   with_club(club => {
     Club { ann, one, blanks, .. } = club
-    set = add(ann, "/me/sets", set_of("A _"))
-    path = "/me/builds/{add(ann, "/me/builds", build_of(one, [set], [blanks]))}"
+    set = add(ann, "/me/sets", set_json("A _"))
+    path = "/me/builds/{add(ann, "/me/builds", build_json(one, [set], [blanks]))}"
     first = ann.get(path)
     expect placed(first) == ["set {set} 0 []"]
-    expect refusal(ann.post("/me/builds", build_of(one, [set]))) == "409 not_covered"
+    expect refusal(ann.post("/me/builds", build_json(one, [set]))) == "409 not_covered"
 
-    second = ann.get("/me/builds/{add(ann, "/me/builds", build_of(one, [set], [blanks]))}")
+    second = ann.get("/me/builds/{add(ann, "/me/builds", build_json(one, [set], [blanks]))}")
     expect placed(second) == [`set ID 1 ["label"]`.replace("ID", set)]
     expect ann.get(path).body == first.body
   })
@@ -1201,8 +1210,8 @@ test "a build takes the closest cap, and isn't rearranged to make room" with sce
 test "a build draws on several sets, and one that it didn't need can be deleted" with scenarios {
   with_club(club => {
     ann = club.ann
-    sets = ["C B", "C", "A*3"].map(labels => add(ann, "/me/sets", set_of(labels)))
-    build = ann.get("/me/builds/{add(ann, "/me/builds", build_of(club.duo, sets))}")
+    sets = ["C B", "C", "A*3"].map(labels => add(ann, "/me/sets", set_json(labels)))
+    build = ann.get("/me/builds/{add(ann, "/me/builds", build_json(club.duo, sets))}")
     expect placed(build) == ["set {sets[2]} 0 []", "set {sets[0]} 1 []"]
     expect sets.map(set => free_in(ann, set)) == [[1, 0], [1], [2]]
     expect sets.map(set => ann.delete("/me/sets/{set}").status()) == [409, 204, 409]
@@ -1215,9 +1224,9 @@ data Scattered { board: Text, sets: List<Text>, kits: List<Text> }
 fn scatter(vendor: TestClient, set_count: Size, kit_count: Size) -> Scattered {
   labels = List.filled_by(set_count + kit_count, at => "K{at}")
   Scattered {
-    board: add(vendor, "/layouts", layout_of(labels.join(" "))),
-    sets: labels[..set_count].map(label => add(vendor, "/me/sets", set_of(label))),
-    kits: labels[set_count..].map(label => add(vendor, "/kits", kit_of(label, "1"))),
+    board: add(vendor, "/layouts", layout_json(labels.join(" "))),
+    sets: labels[..set_count].map(label => add(vendor, "/me/sets", set_json(label))),
+    kits: labels[set_count..].map(label => add(vendor, "/kits", kit_json(label, "1"))),
   }
 }
 
@@ -1225,16 +1234,16 @@ test "eight sets and the eight kits that a plan buys make a build" with scenario
   with_server(() => {
     ann = sign_up_as("vendor", "ann")
     Scattered { board, sets, kits } = scatter(ann, 8, 8)
-    expect outcome(ask_with_sets(ann, board, sets, kits)) == "8.00 {kits.join(" ")}"
+    expect outcome(ask(ann, board, kits, sets)) == "8.00 {kits.join(" ")}"
 
-    all = sets + kits.map(kit => add(ann, "/me/sets", copy_of(kit)))
-    plan = ask_with_sets(ann, board, all)
+    all = sets + kits.map(kit => add(ann, "/me/sets", copy_json(kit)))
+    plan = ask(ann, board, sets: all)
     expect plan.status() == 200 and outcome(plan) == "0.00"
-    expect ask_with_sets(ann, board, all[..9], kits).status() == 400
+    expect ask(ann, board, kits, sets: all[..9]).status() == 400
 
-    too_many = all + [add(ann, "/me/sets", set_of("A"))]
-    expect ann.post("/me/builds", build_of(board, too_many)).status() == 400
-    expect ann.post("/me/builds", build_of(board, all)).status() == 201
+    too_many = all + [add(ann, "/me/sets", set_json("A"))]
+    expect ann.post("/me/builds", build_json(board, too_many)).status() == 400
+    expect ann.post("/me/builds", build_json(board, all)).status() == 201
     expect all.all(set => free_in(ann, set) == [0])
   })
 }
@@ -1245,13 +1254,13 @@ test "any plan that's given can be built, and one is given for up to 16 kits and
   with_server(() => {
     (root, set_count, kit_count) = (log_in("root"), each(0..=16), each(1..=9))
     Scattered { board, sets, kits } = scatter(root, set_count, kit_count)
-    plan = ask_with_sets(root, board, sets, kits)
+    plan = ask(root, board, kits, sets)
     if plan.status() == 200 {
       bought = List.filled_by(plan.int_at("kits.size"), at => {
-        add(root, "/me/sets", copy_of(plan.text_at("kits.{at}.id")))
+        add(root, "/me/sets", copy_json(plan.text_at("kits.{at}.id")))
       })
 
-      expect root.post("/me/builds", build_of(board, sets + bought)).status() == 201
+      expect root.post("/me/builds", build_json(board, sets + bought)).status() == 201
     }
 
     expect plan.status() == if kit_count <= 8 and set_count + kit_count <= 16 { 200 } else { 400 }
@@ -1261,19 +1270,19 @@ test "any plan that's given can be built, and one is given for up to 16 kits and
 test "a build is refused as a plan is, but for an unknown layout" with scenarios {
   with_club(club => {
     Club { ann, one, .. } = club
-    sets = List.filled_by(17, _ => add(ann, "/me/sets", set_of("A")))
+    sets = List.filled_by(17, _ => add(ann, "/me/sets", set_json("A")))
     (set, options) = (sets[..1], add(ann, "/layouts", pad))
     for (body, expected, field) in [
-      (build_of(one, []), "400 bad_request", "sets"),
-      (build_of(one, sets), "400 bad_request", "sets"),
-      (build_of(one, [sets[0], sets[0]]), "400 bad_request", "sets"),
-      (build_of(one, set).replace("Desk", "Desk "), "400 bad_request", "name"),
-      (build_of("gone", set), "422 unknown_layout", "layout"),
-      (build_of(one, [sets[0], "gone"]), "422 unknown_set", "sets[1]"),
-      (build_of(one, set, ["gone"]), "422 unknown_tolerance", "tolerances[0]"),
-      (build_of(one, set, choices: [("space", "split")]), "422 unknown_option", "choices.space"),
+      (build_json(one, []), "400 bad_request", "sets"),
+      (build_json(one, sets), "400 bad_request", "sets"),
+      (build_json(one, [sets[0], sets[0]]), "400 bad_request", "sets"),
+      (build_json(one, set, name: "Desk "), "400 bad_request", "name"),
+      (build_json("gone", set), "422 unknown_layout", "layout"),
+      (build_json(one, [sets[0], "gone"]), "422 unknown_set", "sets[1]"),
+      (build_json(one, set, ["gone"]), "422 unknown_tolerance", "tolerances[0]"),
+      (build_json(one, set, choices: [("space", "split")]), "422 unknown_option", "choices.space"),
       (
-        build_of(options, set, choices: [("space", "spilt")]),
+        build_json(options, set, choices: [("space", "spilt")]),
         "422 unknown_choice",
         "choices.space",
       ),
@@ -1282,7 +1291,7 @@ test "a build is refused as a plan is, but for an unknown layout" with scenarios
       expect refusal(refused) == expected and refused.text_at("field") == field
     }
 
-    clash = build_of(options, set, choices: [("space", "split"), ("corner", "fn")])
+    clash = build_json(options, set, choices: [("space", "split"), ("corner", "fn")])
     expect refusal(ann.post("/me/builds", clash)) == "422 overlap"
     expect ids_in(ann.get("/me/builds")).is_empty()
   })
@@ -1291,8 +1300,8 @@ test "a build is refused as a plan is, but for an unknown layout" with scenarios
 test "a member has at most 50 builds, and one that's refused holds nothing" with scenarios {
   with_club(club => {
     ann = club.ann
-    set = add(ann, "/me/sets", set_of("A*60"))
-    body = build_of(club.one, [set])
+    set = add(ann, "/me/sets", set_json("A*60"))
+    body = build_json(club.one, [set])
     ids = List.filled_by(50, _ => add(ann, "/me/builds", body))
     expect ann.post("/me/builds", body).status() == 409 and free_in(ann, set) == [10]
 
@@ -1306,16 +1315,16 @@ test "a member has at most 50 builds, and one that's refused holds nothing" with
 test "a set and a build outlast their kit, layout and tolerance, and a kill" with scenarios {
   with_club(club => {
     Club { ann, bob, val, duo, alphas, blanks, .. } = club
-    set = add(ann, "/me/sets", copy_of(alphas))
+    set = add(ann, "/me/sets", copy_json(alphas))
     paths = [
       "/me/sets/{set}",
-      "/me/builds/{add(ann, "/me/builds", build_of(duo, [set], [blanks]))}",
+      "/me/builds/{add(ann, "/me/builds", build_json(duo, [set], [blanks]))}",
     ]
     before = paths.map(path => ann.get(path).body)
 
-    expect val.put("/kits/{alphas}", kit_of("C", "40")).status() == 200
+    expect val.put("/kits/{alphas}", kit_json("C", "40")).status() == 200
     expect val.delete("/kits/{alphas}").status() == 204
-    expect bob.put("/layouts/{duo}", layout_of("C D")).status() == 200
+    expect bob.put("/layouts/{duo}", layout_json("C D")).status() == 200
     expect bob.delete("/layouts/{duo}").status() == 204
     expect club.mo.delete("/tolerances/{blanks}").status() == 204
     restart_after_kill()
@@ -1332,28 +1341,28 @@ fn expect_shut_out(member: TestClient, layout: Str, set: Str, build: Str) {
   }
 
   expect correct(member, set, "A*3").status() == 404
-  expect refusal(ask_with_sets(member, layout, [set])) == "422 unknown_set"
-  expect refusal(member.post("/me/builds", build_of(layout, [set]))) == "422 unknown_set"
+  expect refusal(ask(member, layout, sets: [set])) == "422 unknown_set"
+  expect refusal(member.post("/me/builds", build_json(layout, [set]))) == "422 unknown_set"
   expect ["/me/sets", "/me/builds"].all(list => ids_in(member.get(list)).is_empty())
 }
 
 test "sets and builds are private, even from staff, and go with their account" with scenarios {
   with_club(club => {
     Club { ann, one, .. } = club
-    set = add(ann, "/me/sets", set_of("A*2"))
-    build = add(ann, "/me/builds", build_of(one, [set]))
+    set = add(ann, "/me/sets", set_json("A*2"))
+    build = add(ann, "/me/builds", build_json(one, [set]))
     for other in [club.bob, club.mo, log_in("root")] { expect_shut_out(other, one, set, build) }
     for (list, id, body) in [
-      ("/me/sets", set, set_of("A")),
-      ("/me/builds", build, build_of(one, [set])),
+      ("/me/sets", set, set_json("A")),
+      ("/me/builds", build, build_json(one, [set])),
     ] {
       (guest, path) = (anonymous(), "{list}/{id}")
       replies = [guest.get(list), guest.post(list, body), guest.get(path), guest.delete(path)]
       expect replies.all(reply => reply.status() == 401)
     }
 
-    bobs = add(club.bob, "/me/sets", set_of("A"))
-    _ = add(club.bob, "/me/builds", build_of(one, [bobs]))
+    bobs = add(club.bob, "/me/sets", set_json("A"))
+    _ = add(club.bob, "/me/builds", build_json(one, [bobs]))
     expect free_in(ann, set) == [1] and own_rows() == 4
 
     is_removed = each(true, false)
@@ -1374,7 +1383,7 @@ fn own_rows() -> Int {
 fn with_builder(scenario: fn(TestClient, Text)) {
   with_server(() => {
     ann = sign_up("ann")
-    scenario(ann, add(ann, "/layouts", layout_of("A")))
+    scenario(ann, add(ann, "/layouts", layout_json("A")))
   })
 }
 
@@ -1386,8 +1395,8 @@ test "of ten builds at once, as many are saved as there are caps for" with scena
   set_time_limit(120s)
   with_builder((ann, one) => {
     (labels, count) = each(("A", 1), ("A A*2", 3))
-    set = add(ann, "/me/sets", set_of(labels))
-    build = ann.new_request("POST", "/me/builds", build_of(one, [set]))
+    set = add(ann, "/me/sets", set_json(labels))
+    build = ann.new_request("POST", "/me/builds", build_json(one, [set]))
     refused = send_at_once(List.filled(10, build)).filter(reply => reply.status() != 201)
     expect refused.map(refusal) == List.filled(10 - count, "409 not_covered")
     expect ids_in(ann.get("/me/builds")).size == count and free_in(ann, set).all(free => free == 0)
@@ -1396,9 +1405,9 @@ test "of ten builds at once, as many are saved as there are caps for" with scena
 
 test "of a build and its set's deletion at once, just one succeeds" with scenarios {
   with_builder((ann, one) => {
-    set = add(ann, "/me/sets", set_of("A"))
+    set = add(ann, "/me/sets", set_json("A"))
     replies = send_at_once([
-      ann.new_request("POST", "/me/builds", build_of(one, [set])),
+      ann.new_request("POST", "/me/builds", build_json(one, [set])),
       ann.new_request("DELETE", "/me/sets/{set}", ""),
     ])
     if replies[0].status() == 201 {
@@ -1414,8 +1423,8 @@ test "of a build and its set's deletion at once, just one succeeds" with scenari
 test "a repeated build is saved once, even if it took the last cap" with scenarios {
   with_builder((ann, one) => {
     (labels, left) = each(("A*2", 1), ("A", 0))
-    set = add(ann, "/me/sets", set_of(labels))
-    build = repeatable(ann, "POST", "/me/builds", build_of(one, [set]))
+    set = add(ann, "/me/sets", set_json(labels))
+    build = repeatable(ann, "POST", "/me/builds", build_json(one, [set]))
     var replies = send_at_once([build, build])
     expect ann.delete("/layouts/{one}").status() == 204
     replies.push(build.send())
@@ -1426,10 +1435,10 @@ test "a repeated build is saved once, even if it took the last cap" with scenari
 
 test "builds that had to search again can still be repeated" with scenarios {
   with_builder((ann, one) => {
-    set = add(ann, "/me/sets", set_of("A A A A"))
+    set = add(ann, "/me/sets", set_json("A A A A"))
     builds = ["a", "b", "c"].map(key => {
       ann.with_header("idempotency-key", key)
-        .new_request("POST", "/me/builds", build_of(one, [set]))
+        .new_request("POST", "/me/builds", build_json(one, [set]))
     })
 
     replies = send_at_once(builds)
@@ -1441,11 +1450,11 @@ test "builds that had to search again can still be repeated" with scenarios {
 
 test "a set or a build that races with its owner's leaving doesn't outlast them" with scenarios {
   with_builder((ann, one) => {
-    set = add(ann, "/me/sets", set_of("A"))
+    set = add(ann, "/me/sets", set_json("A"))
     replies = send_at_once([
-      ann.new_request("POST", "/me/builds", build_of(one, [set])),
+      ann.new_request("POST", "/me/builds", build_json(one, [set])),
       ann.new_request("DELETE", "/me", ""),
-      ann.new_request("POST", "/me/sets", set_of("A")),
+      ann.new_request("POST", "/me/sets", set_json("A")),
     ])
     wait(5s)
     expect replies.map(reply => reply.status()) is [201 | 401, 204, 201 | 401] and own_rows() == 0
@@ -1455,7 +1464,7 @@ test "a set or a build that races with its owner's leaving doesn't outlast them"
 // Correcting a set
 
 fn correct(member: TestClient, set: Str, labels: Str, name: Str = "Mine") -> Reply {
-  member.put("/me/sets/{set}", set_of(labels).replace("Mine", name))
+  member.put("/me/sets/{set}", set_json(labels, name))
 }
 
 // The set's name and lines, as in "Mine: A*2 B*1".
@@ -1471,16 +1480,16 @@ fn contents(member: TestClient, set: Str) -> Text {
 test "a member corrects a mistyped width, and no longer has to buy that cap" with scenarios {
   with_club(club => {
     Club { ann, mods, .. } = club
-    mistyped = set_of("A B Shift").replace("Mine", "Drawr").replace("1.750", "1.5")
+    mistyped = set_json("A B Shift", "Drawr").replace("1.750", "1.5")
     set = add(ann, "/me/sets", mistyped)
-    expect outcome(ask_with_sets(ann, club.pad, [set], [mods])) == "15.00 {mods}"
+    expect outcome(ask(ann, club.pad, [mods], sets: [set])) == "15.00 {mods}"
 
     corrected = correct(ann, set, "Shift A B", "Drawer")
     summary = json.object().put("id", set).put("name", "Drawer").finish()
     expect corrected.status() == 200 and corrected.body == summary
     expect ann.get("/me/sets").json_at("items") == "[{summary}]"
 
-    plan = ask_with_sets(ann, club.pad, [set], [mods])
+    plan = ask(ann, club.pad, [mods], sets: [set])
     expect outcome(plan) == "0.00" and placed(plan) == [1, 2, 0].map(line => "set {set} {line} []")
   })
 }
@@ -1488,22 +1497,22 @@ test "a member corrects a mistyped width, and no longer has to buy that cap" wit
 test "caps that a correction drops are in no later plan or build" with scenarios {
   with_club(club => {
     Club { ann, duo, .. } = club
-    set = add(ann, "/me/sets", set_of("A*3 B"))
+    set = add(ann, "/me/sets", set_json("A*3 B"))
     expect correct(ann, set, "A").status() == 200
     expect contents(ann, set) == "Mine: A*1" and free_in(ann, set) == [1]
-    expect outcome(ask_with_sets(ann, duo, [set])) == "missing B"
-    expect refusal(ann.post("/me/builds", build_of(duo, [set]))) == "409 not_covered"
+    expect outcome(ask(ann, duo, sets: [set])) == "missing B"
+    expect refusal(ann.post("/me/builds", build_json(duo, [set]))) == "409 not_covered"
   })
 }
 
 test "spares can be added to a set that a build draws on" with scenarios {
   with_club(club => {
     ann = club.ann
-    set = add(ann, "/me/sets", set_of("A"))
-    path = "/me/builds/{add(ann, "/me/builds", build_of(club.one, [set]))}"
+    set = add(ann, "/me/sets", set_json("A"))
+    path = "/me/builds/{add(ann, "/me/builds", build_json(club.one, [set]))}"
     before = ann.get(path).body
     expect correct(ann, set, "A*2 B").status() == 200 and free_in(ann, set) == [1, 1]
-    expect ann.post("/me/builds", build_of(club.duo, [set])).status() == 201
+    expect ann.post("/me/builds", build_json(club.duo, [set])).status() == 201
     expect free_in(ann, set) == [0, 0] and ann.get(path).body == before
   })
 }
@@ -1511,12 +1520,12 @@ test "spares can be added to a set that a build draws on" with scenarios {
 test "a correction copies a kit as it is now, and outlasts it and a kill" with scenarios {
   with_club(club => {
     Club { ann, val, alphas, .. } = club
-    set = add(ann, "/me/sets", set_of("Shift"))
-    copying = repeatable(ann, "PUT", "/me/sets/{set}", copy_of(alphas))
+    set = add(ann, "/me/sets", set_json("Shift"))
+    copying = repeatable(ann, "PUT", "/me/sets/{set}", copy_json(alphas))
     corrected = copying.send()
     expect corrected.status() == 200 and contents(ann, set) == "Mine: A*1 B*1"
 
-    expect val.put("/kits/{alphas}", kit_of("C", "40")).status() == 200
+    expect val.put("/kits/{alphas}", kit_json("C", "40")).status() == 200
     expect val.delete("/kits/{alphas}").status() == 204
     restart_after_kill()
     expect contents(ann, set) == "Mine: A*1 B*1" and copying.send().body == corrected.body
@@ -1526,17 +1535,17 @@ test "a correction copies a kit as it is now, and outlasts it and a kill" with s
 test "a correction is refused as a new set is, and only its owner may make one" with scenarios {
   with_club(club => {
     ann = club.ann
-    set = add(ann, "/me/sets", set_of("A"))
-    (path, good) = ("/me/sets/{set}", set_of("B"))
+    set = add(ann, "/me/sets", set_json("A"))
+    (path, good) = ("/me/sets/{set}", set_json("B"))
     before = ann.get(path).body
     for (body, expected) in [
       (good.replace(`"caps"`, `"kit":"KIT","caps"`).replace("KIT", club.alphas), "400 bad_request"),
       (json.object().put("name", "Mine").finish(), "400 bad_request"),
       (good.replace(`"name":"Mine",`, ""), "400 bad_request"),
-      (set_of(""), "400 bad_request"),
-      (set_of("A ".repeat(501)), "400 bad_request"),
-      (set_of("A*500 B"), "400 bad_request"),
-      (copy_of("gone"), "422 unknown_kit"),
+      (set_json(""), "400 bad_request"),
+      (set_json("A ".repeat(501)), "400 bad_request"),
+      (set_json("A*500 B"), "400 bad_request"),
+      (copy_json("gone"), "422 unknown_kit"),
     ] {
       refused = ann.put(path, body)
       expect refusal(refused) == expected and refused.body == ann.post("/me/sets", body).body
@@ -1556,7 +1565,7 @@ test "a correction is refused as a new set is, and only its owner may make one" 
 test "a correction works at the quota, and its repeat doesn't undo a later one" with scenarios {
   with_server(() => {
     ann = sign_up("ann")
-    sets = List.filled_by(50, _ => add(ann, "/me/sets", set_of("Shift")))
+    sets = List.filled_by(50, _ => add(ann, "/me/sets", set_json("Shift")))
     with_key = ann.with_header("idempotency-key", "key")
     first = correct(with_key, sets[0], "A", "First")
     expect first.status() == 200 and correct(ann, sets[0], "B", "Second").status() == 200
@@ -1570,24 +1579,24 @@ test "a correction works at the quota, and its repeat doesn't undo a later one" 
 test "a correction can't drop or change a cap until its build is deleted" with scenarios {
   with_club(club => {
     ann = club.ann
-    set = add(ann, "/me/sets", set_of("A*3 B"))
+    set = add(ann, "/me/sets", set_json("A*3 B"))
     builds = [club.one, club.duo].map(layout => {
-      "/me/builds/{add(ann, "/me/builds", build_of(layout, [set], [club.blanks]))}"
+      "/me/builds/{add(ann, "/me/builds", build_json(layout, [set], [club.blanks]))}"
     })
 
-    (path, kept) = ("/me/sets/{set}", set_of("A*3 B"))
+    (path, kept) = ("/me/sets/{set}", set_json("A*3 B", "Renamed"))
     before = (builds + [path]).map(shown => ann.get(shown).body)
     for body in [
-      set_of("A*3"),
-      set_of("B A"),
-      set_of("A B"),
-      set_of("A*3 _"),
+      set_json("A*3", "Renamed"),
+      set_json("B A", "Renamed"),
+      set_json("A B", "Renamed"),
+      set_json("A*3 _", "Renamed"),
       kept.replace("1.000", "1.25"),
       kept.replace(`"row"`, `"height":2,"row"`),
       kept.replace("R1", "R2"),
-      copy_of(club.alphas),
+      copy_json(club.alphas, "Renamed"),
     ] {
-      expect refusal(ann.put(path, body.replace("Mine", "Renamed"))) == "409 in_use"
+      expect refusal(ann.put(path, body)) == "409 in_use"
     }
 
     expect (builds + [path]).map(shown => ann.get(shown).body) == before
@@ -1598,8 +1607,8 @@ test "a correction can't drop or change a cap until its build is deleted" with s
 }
 
 fn add_build(member: TestClient, name: Str, labels: Str, sets: [Text]) -> Reply {
-  layout = add(member, "/layouts", layout_of(labels))
-  member.post("/me/builds", build_of(layout, sets).replace("Desk", name))
+  layout = add(member, "/layouts", layout_json(labels))
+  member.post("/me/builds", build_json(layout, sets, name: name))
 }
 
 // `builds` are the replies that saved them, each of which has just the `id` and `name`.
@@ -1612,8 +1621,9 @@ fn expect_in_use(refused: Reply, builds: [Reply]) {
 test "in_use names the builds in the way, and only to their owner" with scenarios {
   with_server(() => {
     (ann, root) = (sign_up("ann"), log_in("root"))
-    expect add_build(root, "Root's", "A B", [add(root, "/me/sets", set_of("A B"))]).status() == 201
-    (mine, other) = (add(ann, "/me/sets", set_of("A*2 B C")), add(ann, "/me/sets", set_of("D")))
+    expect add_build(root, "Root's", "A B", [add(root, "/me/sets", set_json("A B"))]).status()
+      == 201
+    (mine, other) = (add(ann, "/me/sets", set_json("A*2 B C")), add(ann, "/me/sets", set_json("D")))
     desk = add_build(ann, "Desk", "A", [mine])
     travel = add_build(ann, "Travel", "B", [mine])
     spare = add_build(ann, "Spare", "A", [mine])
@@ -1640,7 +1650,7 @@ test "in_use names the builds in the way, and only to their owner" with scenario
 test "in_use names a build once, and not for the same cap from another set" with scenarios {
   with_server(() => {
     ann = sign_up("ann")
-    (mine, other) = (add(ann, "/me/sets", set_of("A A B C")), add(ann, "/me/sets", set_of("A")))
+    (mine, other) = (add(ann, "/me/sets", set_json("A A B C")), add(ann, "/me/sets", set_json("A")))
     desk = add_build(ann, "Desk", "A A B", [mine])
     travel = add_build(ann, "Travel", "A C", [mine, other])
     expect_in_use(correct(ann, mine, "C"), [desk])
@@ -1652,7 +1662,7 @@ test "in_use names 50 builds with the longest names, with an idempotency-key or 
     with scenarios {
   with_server(() => {
     ann = sign_up("ann")
-    set = add(ann, "/me/sets", set_of("A*50"))
+    set = add(ann, "/me/sets", set_json("A*50"))
     builds = List.filled_by(50, at => add_build(ann, (50 - at).zero_pad(200), "A", [set]))
     expect ids_in(ann.get("/me/builds")) == builds.map(build => build.text_at("id"))
     with_key = ann.with_header("idempotency-key", "key")
@@ -1666,9 +1676,10 @@ test "in_use names 50 builds with the longest names, with an idempotency-key or 
 test "builds keep their caps as lines are moved, dropped, split and merged" with scenarios {
   with_club(club => {
     Club { ann, one, duo, .. } = club
-    (set, other) = (add(ann, "/me/sets", set_of("C A*2 B")), add(ann, "/me/sets", set_of("Shift")))
+    (set, other) =
+      (add(ann, "/me/sets", set_json("C A*2 B")), add(ann, "/me/sets", set_json("Shift")))
     paths = [club.pad, one].map(layout => {
-      "/me/builds/{add(ann, "/me/builds", build_of(layout, [set, other]))}"
+      "/me/builds/{add(ann, "/me/builds", build_json(layout, [set, other]))}"
     })
 
     // The lines are those of Pad's A and B, and of One's A.
@@ -1684,10 +1695,10 @@ test "builds keep their caps as lines are moved, dropped, split and merged" with
       mine = lines.map(line => "set {set} {line} []")
       expect paths.flat_map(path => placed(ann.get(path)))
         == [mine[0], mine[1], "set {other} 0 []", mine[2]]
-      expect refusal(ann.post("/me/builds", build_of(duo, [set]))) == "409 not_covered"
+      expect refusal(ann.post("/me/builds", build_json(duo, [set]))) == "409 not_covered"
     }
 
-    expect outcome(ask_with_sets(ann, duo, [set])) == "missing A B"
+    expect outcome(ask(ann, duo, sets: [set])) == "missing A B"
     expect ann.delete(paths[0]).status() == 204 and free_in(ann, set) == [1, 1]
   })
 }
@@ -1695,8 +1706,8 @@ test "builds keep their caps as lines are moved, dropped, split and merged" with
 test "a build keeps its stand-in when a correction adds the cap that it wanted" with scenarios {
   with_club(club => {
     ann = club.ann
-    set = add(ann, "/me/sets", set_of("_"))
-    path = "/me/builds/{add(ann, "/me/builds", build_of(club.one, [set], [club.blanks]))}"
+    set = add(ann, "/me/sets", set_json("_"))
+    path = "/me/builds/{add(ann, "/me/builds", build_json(club.one, [set], [club.blanks]))}"
     before = ann.get(path).body
     expect club.mo.delete("/tolerances/{club.blanks}").status() == 204
     expect club.bob.delete("/layouts/{club.one}").status() == 204
@@ -1709,10 +1720,10 @@ test "a build keeps its stand-in when a correction adds the cap that it wanted" 
 
 test "of a build and a correction that drops its cap, just one succeeds" with scenarios {
   with_builder((ann, one) => {
-    set = add(ann, "/me/sets", set_of("A"))
+    set = add(ann, "/me/sets", set_json("A"))
     replies = send_at_once([
-      ann.new_request("POST", "/me/builds", build_of(one, [set])),
-      ann.new_request("PUT", "/me/sets/{set}", set_of("B")),
+      ann.new_request("POST", "/me/builds", build_json(one, [set])),
+      ann.new_request("PUT", "/me/sets/{set}", set_json("B")),
     ])
     seen = "{contents(ann, set)} {free_in(ann, set)}"
     if replies[0].status() == 201 {
@@ -1727,11 +1738,11 @@ test "of a build and a correction that drops its cap, just one succeeds" with sc
 
 test "a build that races with two reorderings ends up on its cap's line" with scenarios {
   with_builder((ann, one) => {
-    set = add(ann, "/me/sets", set_of("A B"))
+    set = add(ann, "/me/sets", set_json("A B"))
     replies = send_at_once([
-      ann.new_request("POST", "/me/builds", build_of(one, [set])),
-      ann.new_request("PUT", "/me/sets/{set}", set_of("B A").replace("Mine", "First")),
-      ann.new_request("PUT", "/me/sets/{set}", set_of("C B A").replace("Mine", "Second")),
+      ann.new_request("POST", "/me/builds", build_json(one, [set])),
+      ann.new_request("PUT", "/me/sets/{set}", set_json("B A", "First")),
+      ann.new_request("PUT", "/me/sets/{set}", set_json("C B A", "Second")),
     ])
     expect replies.map(reply => reply.status()) == [201, 200, 200]
     expect set_and_line(ann, set, replies[0].text_at("id")) is "First: B*1 A*1 [1, 0] 1"
@@ -1748,10 +1759,10 @@ fn set_and_line(member: TestClient, set: Str, build: Str) -> Text {
 test "a correction that races with a deletion never brings a set back" with scenarios {
   with_server(() => {
     ann = sign_up("ann")
-    path = "/me/sets/{add(ann, "/me/sets", set_of("A"))}"
+    path = "/me/sets/{add(ann, "/me/sets", set_json("A"))}"
     (deleted, too_late) = [(path, 404), ("/me", 401)][each(0, 1)]
     replies = send_at_once([
-      ann.new_request("PUT", path, set_of("B")),
+      ann.new_request("PUT", path, set_json("B")),
       ann.new_request("DELETE", deleted, ""),
     ])
     wait(5s)
@@ -1811,7 +1822,8 @@ test "a removed moderator's tolerance can still be read and used" with scenarios
     expect log_in("root").delete(path_of(may)).status() == 204
     wait(1m)
     expect anonymous().get("/tolerances/{tolerance}").status() == 200
-    expect ask(ids.vendor, ids.pad, [ids.base], [tolerance]).text_at("result") == "covered"
+    expect ask(ids.vendor, ids.pad, [ids.base], tolerances: [tolerance]).text_at("result")
+      == "covered"
   })
 }
 
@@ -2036,19 +2048,12 @@ test "only one of several requests gets a member's last layout" with scenarios {
 // All that the server keeps, including the library's own tables.
 fn stored_bytes() -> Int { stored_rows().sum(row => row.key.size + row.value.size) }
 
-// The JSON of a list with `count` copies of an item, in which N stands for the copy's position.
-fn numbered(item: Str, count: Size) -> Text {
-  "[{List.filled_by(count, at => item.replace("N", "{at}")).join(",")}]"
-}
-
-fn column_layout(key_count: Size) -> Text {
-  keys = numbered(`{"x":0,"y":N,"width":1,"row":"R1","label":"N"}`, key_count)
-  `{"name":"Column","keys":KEYS}`.replace("KEYS", keys)
-}
+// That many different labels, as in "0 1 2".
+fn numbers(count: Size) -> Text { List.filled_by(count, at => "{at}").join(" ") }
 
 test "saving one layout again and again doesn't take the room of many" with scenarios {
   with_server(() => {
-    (ann, layout) = (sign_up("ann"), column_layout(300))
+    (ann, layout) = (sign_up("ann"), layout_json(numbers(300)))
     path = "/layouts/{add(ann, "/layouts", layout)}"
     with_one = stored_bytes()
     for i in 0..10 {
@@ -2061,12 +2066,12 @@ test "saving one layout again and again doesn't take the room of many" with scen
 
 // Where each kind of thing is listed, and one that has `count` keys, caps or substitutions.
 fn catalog_samples(count: Size) -> List<(Text, Text)> {
-  caps = numbered(`{"width":1,"row":"R1","label":"N"}`, count)
-  labels = numbered(`{"cap":"N"}`, count)
+  labels = numbers(count)
+  substitutions = labels.words().map(label => json.object().put("cap", label).finish())
   [
-    ("/layouts", column_layout(count)),
-    ("/kits", `{"name":"Kit","shop":"Shop","price":1,"caps":CAPS}`.replace("CAPS", caps)),
-    ("/tolerances", `{"name":"Tolerance","labels":LABELS}`.replace("LABELS", labels)),
+    ("/layouts", layout_json(labels)),
+    ("/kits", kit_json(labels, "1")),
+    ("/tolerances", json.object().put("name", "Any").raw_list("labels", substitutions).finish()),
   ]
 }
 
@@ -2181,13 +2186,13 @@ test "whatever fails, an acknowledged set or build is kept once, or stays delete
   set_time_limit(120s)
   with_server(() => {
     ann = sign_up("ann")
-    one = add(ann, "/layouts", layout_of("A"))
-    (set, spare) = (add(ann, "/me/sets", set_of("A*3")), add(ann, "/me/sets", set_of("B")))
-    build = add(ann, "/me/builds", build_of(one, [set]))
+    one = add(ann, "/layouts", layout_json("A"))
+    (set, spare) = (add(ann, "/me/sets", set_json("A*3")), add(ann, "/me/sets", set_json("B")))
+    build = add(ann, "/me/builds", build_json(one, [set]))
     (change, acknowledged, now) = [
-      (repeatable(ann, "POST", "/me/sets", set_of("C")), 201, "3 1 [2]"),
+      (repeatable(ann, "POST", "/me/sets", set_json("C")), 201, "3 1 [2]"),
       (repeatable(ann, "DELETE", "/me/sets/{spare}"), 204, "1 1 [2]"),
-      (repeatable(ann, "POST", "/me/builds", build_of(one, [set])), 201, "2 2 [1]"),
+      (repeatable(ann, "POST", "/me/builds", build_json(one, [set])), 201, "2 2 [1]"),
       (repeatable(ann, "DELETE", "/me/builds/{build}"), 204, "2 0 [3]"),
     ][each(0..4)]
     expect_kept(change, acknowledged, was: "2 1 [2]", now, () => {
@@ -2199,9 +2204,9 @@ test "whatever fails, an acknowledged set or build is kept once, or stays delete
 test "whatever fails, a correction is saved with its builds' lines or not at all" with scenarios {
   set_time_limit(120s)
   with_builder((ann, one) => {
-    set = add(ann, "/me/sets", set_of("A"))
-    build = add(ann, "/me/builds", build_of(one, [set]))
-    change = repeatable(ann, "PUT", "/me/sets/{set}", set_of("B A*2").replace("Mine", "Drawer"))
+    set = add(ann, "/me/sets", set_json("A"))
+    build = add(ann, "/me/builds", build_json(one, [set]))
+    change = repeatable(ann, "PUT", "/me/sets/{set}", set_json("B A*2", "Drawer"))
     expect_kept(change, 200, was: "Mine: A*1 [0] 0", now: "Drawer: B*1 A*2 [1, 1] 1", () => {
       set_and_line(ann, set, build)
     })
@@ -2310,17 +2315,17 @@ fn set_up_customer(name: Str) -> Customer {
   kit_id = add(owner, "/kits", kit)
   expect owner.put("/kits/{kit_id}", kit).status() == 200
   tolerance_id = anonymous().get("/tolerances").text_at("items.0.id")
-  expect ask(owner, layout_id, [kit_id], [tolerance_id]).status() == 200
-  set_id = add(owner, "/me/sets", set_of("Esc*2").replace("Mine", name))
-  expect ask_with_sets(owner, layout_id, [set_id], [kit_id]).status() == 200
+  expect ask(owner, layout_id, [kit_id], tolerances: [tolerance_id]).status() == 200
+  set_id = add(owner, "/me/sets", set_json("Esc*2", name))
+  expect ask(owner, layout_id, [kit_id], sets: [set_id]).status() == 200
   expect correct(owner, set_id, "Esc*3", name).status() == 200
-  copy_id = add(owner, "/me/sets", copy_of(kit_id))
-  expect owner.put("/me/sets/{copy_id}", copy_of(kit_id)).status() == 200
+  copy_id = add(owner, "/me/sets", copy_json(kit_id))
+  expect owner.put("/me/sets/{copy_id}", copy_json(kit_id)).status() == 200
   defaults: List<(Text, Text)> = [("space", "whole"), ("corner", "blocker")]
-  whole = build_of(layout_id, [set_id, copy_id], [tolerance_id, tolerance_id], defaults)
-  _ = add(owner, "/me/builds", whole.replace("Desk", name))
-  escape_id = add(owner, "/layouts", layout_of("Esc"))
-  _ = add(owner, "/me/builds", build_of(escape_id, [set_id], [tolerance_id]).replace("Desk", name))
+  whole = build_json(layout_id, [set_id, copy_id], [tolerance_id, tolerance_id], defaults, name)
+  _ = add(owner, "/me/builds", whole)
+  escape_id = add(owner, "/layouts", layout_json("Esc"))
+  _ = add(owner, "/me/builds", build_json(escape_id, [set_id], [tolerance_id], name: name))
   Customer {
     people: [owner],
     staff: [log_in("root")],
