@@ -123,7 +123,7 @@ test "an admin may leave only while another remains" with scenarios {
 test "of two admins who leave at once, one stays" with scenarios {
   with_server(() => {
     admins = [log_in("root"), sign_up_as("admin", "mo")]
-    replies = simulate(only: [], () => tasks.map_index(2, i => admins[i].delete("/me")))
+    replies = send_at_once(admins.map(admin => admin.new_request("DELETE", "/me", "")))
     seen = [0, 1].map(i => (replies[i].status(), admins[i].get("/me").status()))
     expect seen.sorted() == [(204, 401), (409, 200)] and replies.any(is_last_admin)
   })
@@ -552,30 +552,26 @@ test "an edit that races with two deletes never brings a layout back" with scena
   with_server(() => {
     ann = sign_up("ann")
     path = "/layouts/{add(ann, "/layouts", pad)}"
-    statuses = simulate(only: [], () => tasks.map_index(3, i => {
-      (if i == 0 { ann.put(path, pad) } else { ann.delete(path) }).status()
-    }))
+    (edit_it, delete_it) = (ann.new_request("PUT", path, pad), ann.new_request("DELETE", path, ""))
+    statuses = send_at_once([edit_it, delete_it, delete_it]).map(reply => reply.status())
 
     expect statuses[1..].sorted() == [204, 404]
     expect ann.get(path).status() == 404
   })
 }
 
-fn add_pad_once(client: TestClient, i: Int) -> Reply {
-  client.with_header("idempotency-key", "key-{i}").post("/layouts", pad)
-}
-
 test "whatever fails, an acknowledged layout is kept and a retry doesn't save it twice"
     with scenarios {
   with_server(() => {
     ann = sign_up("ann")
-    replies = simulate(() => tasks.map_index(3, i => add_pad_once(ann, i)))
+    calls = ["a", "b", "c"].map(key => repeatable(ann, "POST", "/layouts", pad, key))
+    replies = simulate(() => tasks.map_index(3, i => calls[i].send()))
     saved = ann.get("/layouts")
     for reply in replies {
       if reply.end is :status(201) { expect saved.contains(reply.text_at("id")) }
     }
 
-    retries = tasks.map_index(3, i => add_pad_once(ann, i))
+    retries = tasks.map_index(3, i => calls[i].send())
     expect retries.all(reply => reply.status() == 201)
     expect ann.get("/layouts").int_at("items.size") == 3
   })
@@ -634,9 +630,8 @@ test "a member's layouts and kits go when they leave" with scenarios {
 test "a kit that's listed as its vendor leaves doesn't outlast them" with scenarios {
   with_server(() => {
     vi = sign_up_as("vendor", "vi")
-    statuses = simulate(only: [], () => tasks.map_index(3, i => {
-      (if i == 1 { vi.delete("/me") } else { vi.post("/kits", base_kit) }).status()
-    }))
+    (list, leave) = (vi.new_request("POST", "/kits", base_kit), vi.new_request("DELETE", "/me", ""))
+    statuses = send_at_once([list, leave, list]).map(reply => reply.status())
 
     wait(5s)
     expect statuses is [201 | 401, 204, 201 | 401]
@@ -839,13 +834,9 @@ test "a plan that races with a vendor's edit sees the old kit or the new one" wi
   with_server(() => {
     (ann, ids) = (sign_up("ann"), fill_catalog())
     improved = base_kit.replace("Super", "Win").replace("80.50", "82")
-    replies = simulate(only: [], () => tasks.map_index(3, i => {
-      if i == 1 {
-        ids.vendor.put("/kits/{ids.base}", improved)
-      } else {
-        ask(ann, ids.pad, [ids.base, ids.win])
-      }
-    }))
+    asking = ann.new_request("POST", "/layouts/{ids.pad}/plan", question_json([ids.base, ids.win]))
+    replies =
+      send_at_once([asking, ids.vendor.new_request("PUT", "/kits/{ids.base}", improved), asking])
 
     for plan in [replies[0], replies[2]] {
       expect (plan.json_at("total"), plan.int_at("kits.size")) is ("86.50", 2) | ("82.00", 1)
@@ -1437,8 +1428,7 @@ test "builds that had to search again can still be repeated" with scenarios {
   with_builder((ann, one) => {
     set = add(ann, "/me/sets", set_json("A A A A"))
     builds = ["a", "b", "c"].map(key => {
-      ann.with_header("idempotency-key", key)
-        .new_request("POST", "/me/builds", build_json(one, [set]))
+      repeatable(ann, "POST", "/me/builds", build_json(one, [set]), key)
     })
 
     replies = send_at_once(builds)
@@ -1835,7 +1825,7 @@ test "a kit or a login that races with its account's removal doesn't outlast it"
       root.new_request("DELETE", path_of(val), ""),
       anonymous().new_request("POST", "/login", credentials("val", "val password")),
     ]
-    replies = simulate(only: [], () => tasks.map_index(3, i => calls[i].send()))
+    replies = send_at_once(calls)
     expect replies.map(reply => reply.status()) is [201 | 401, 204, 200 | 401]
     expect not gave_live_token(replies[2])
     wait(3s)
@@ -1854,7 +1844,7 @@ test "a moderator can't remove someone who has just become their equal" with sce
       mo.new_request("DELETE", path_of(ann), ""),
       root.new_request("PUT", "{path_of(ann)}/role", `{"role":"moderator"}`),
     ]
-    statuses = simulate(only: [], () => tasks.map_index(2, i => calls[i].send().status()))
+    statuses = send_at_once(calls).map(reply => reply.status())
     expect (statuses, ann.get("/me").status()) is ([204, 404], 401) | ([403, 204], 200)
   })
 }
@@ -1989,7 +1979,7 @@ test "a thief who races with a change of password keeps nothing, unless the chan
       password_change(thief, "ann password", "the thief's own"),
       anonymous().new_request("POST", "/login", credentials("ann", "ann password")),
     ]
-    replies = simulate(only: [], () => tasks.map_index(3, i => calls[i].send()))
+    replies = send_at_once(calls)
     expect replies.map(reply => reply.status()) is [200, 401 | 403, 200 | 401]
       | [401 | 403, 200, 200 | 401]
     has_won = replies[0].status() == 200
@@ -2075,8 +2065,9 @@ fn catalog_samples(count: Size) -> List<(Text, Text)> {
   ]
 }
 
+// Expects the repeat to get the first reply, and returns that.
 fn send_twice(client: TestClient, method: Str, path: Str, body: Str = "") -> Reply {
-  call = client.with_header("idempotency-key", method).new_request(method, path, body)
+  call = repeatable(client, method, path, body, key: method)
   (first, repeat) = (call.send(), call.send())
   expect repeat.status() == first.status() and repeat.body == first.body
   expect repeat.contains("x-already-done") and not first.contains("x-already-done")
@@ -2114,11 +2105,7 @@ test "each list's pages have all of its rows, once each" with scenarios {
     ids = List.filled_by(3, _ => add(root, list, body))
     first = anonymous().get("{list}?limit=2")
     last = anonymous().get("{list}?limit=2&from={first.text_at("next")}")
-    listed = [first, last].flat_map(page => {
-      List.filled_by(page.int_at("items.size"), at => page.text_at("items.{at}.id"))
-    })
-
-    expect listed == ids and last.json_at("next") == "null"
+    expect ids_in(first) + ids_in(last) == ids and last.json_at("next") == "null"
   })
 }
 
@@ -2149,8 +2136,14 @@ fn restart_after_power_loss() {
   start([])
 }
 
-fn repeatable(client: TestClient, method: Str, path: Str, body: Str = "") -> Call {
-  client.with_header("idempotency-key", "key").new_request(method, path, body)
+fn repeatable(
+  client: TestClient,
+  method: Str,
+  path: Str,
+  body: Str = "",
+  key: Str = "key",
+) -> Call {
+  client.with_header("idempotency-key", key).new_request(method, path, body)
 }
 
 test "whatever fails, an acknowledged price is the one in the next plan" with scenarios {
