@@ -265,18 +265,22 @@ test "a thief's appointment that's still arriving when he's shut out isn't saved
   })
 }
 
-table Person | first_role: Role {
+// The last two have no account until the settings name them.
+table Person | first_role: Role? {
   root       | :admin
   mo         | :moderator
   may        | :moderator
   val        | :vendor
   ann        | :member
+  rescue     | none
+  backup     | none
 }
 
-// A client for each Person, in their order.
+// A client for each Person, in their order. Those without an account are guests.
 fn sign_up_everyone() -> List<TestClient> {
   Person.all.map(person => {
-    if person is :root { log_in("root") } else { sign_up_as(person.first_role.name, person.name) }
+    role = person.first_role else return anonymous()
+    if person is :root { log_in("root") } else { sign_up_as(role.name, person.name) }
   })
 }
 
@@ -287,16 +291,13 @@ test "staff list the members a page at a time, as /me shows them" with scenarios
     first = staff.get("/members?limit=2")
     second = staff.get("/members?limit=2&from={first.text_at("next")}")
     last = staff.get("/members?limit=2&from={second.text_at("next")}")
-    profiles = Person.all.map(person => {
+    profiles = Person.all.filter_map(person => {
+      role = try person.first_role
       id = everyone[Int(person)].get("/me").text_at("id")
-      json.object()
-        .put("id", id)
-        .put("name", person.name)
-        .put("role", person.first_role.name)
-        .finish()
+      json.object().put("id", id).put("name", person.name).put("role", role.name).finish()
     })
 
-    expect everyone.map(client => client.get("/me").body) == profiles
+    expect everyone[..5].map(client => client.get("/me").body) == profiles
     expect [first, second, last].map(page => page.json_at("items"))
       == profiles.chunks(2).map(page => "[{page.join(",")}]")
     expect last.json_at("next") == "null"
@@ -325,20 +326,17 @@ test "the list of members treats an odd limit or cursor as the other lists do" w
   })
 }
 
-// Each Person, and two who have no account until the settings name them.
-type Who = root | mo | may | val | ann | rescue | backup
-
 // A restart has the actor's name as ADMIN_NAME.
-type Act = give(Who, Role) | remove(Who) | leave | restart
+type Act = give(Person, Role) | remove(Person) | leave | restart
 
 // A plain model of the accounts.
 data Accounts {
-  roles: Map<Who, Role> = Map(),
-  used_names: List<Who> = [:root],
-  from_settings: List<Who> = [:root],  // Oldest first. Any other admin is an appointed one.
+  roles: Map<Person, Role> = Map(),
+  used_names: List<Person> = [:root],
+  from_settings: List<Person> = [:root],  // Oldest first. Any other admin is an appointed one.
 }
 
-fn Accounts.outranks(self, caller: Who, other: Who) -> Bool {
+fn Accounts.outranks(self, caller: Person, other: Person) -> Bool {
   if @roles[caller] is :admin and @roles[other] is :admin {
     return (@from_settings.find(caller) else -1) > (@from_settings.find(other) else -1)
   }
@@ -348,7 +346,7 @@ fn Accounts.outranks(self, caller: Who, other: Who) -> Bool {
 
 // Returns the status that the act should get. For a restart, it's that of a login with its
 // password.
-fn Accounts.act(edit self, caller: Who, act: Act) -> Int {
+fn Accounts.act(edit self, caller: Person, act: Act) -> Int {
   match act {
     :give(person, role) => {
       own = @roles.get(caller) else return 401
@@ -384,21 +382,23 @@ fn Accounts.act(edit self, caller: Who, act: Act) -> Int {
 }
 
 // Drawn acts seldom make this many admins.
-const four_admins: List<(Who, Act)> = [
+const four_admins: List<(Person, Act)> = [
   (:root, :give(:mo, :admin)),
   (:rescue, :restart),
   (:rescue, :give(:may, :admin)),
 ]
 
 test "whatever people do, roles follow the model, an admin remains, and a restart overrules them" (
-  acts: List<(Who, Act)>,
+  acts: List<(Person, Act)>,
 ) with scenarios {
   set_time_limit(120s)
   with_server(() => {
     var clients = sign_up_everyone(), model = Accounts {}
-    var paths = clients.map(path_of) + ["/members/nobody", "/members/nobody"]
-    clients += [anonymous(), anonymous()]
-    for at, person in Person.all { model.roles[Who.all[at]] = person.first_role }
+    var paths: List<Text> = List.filled(clients.size, "/members/nobody")
+    for at, person in Person.all {
+      model.roles[person] = person.first_role else continue
+      paths[at] = path_of(clients[at])
+    }
 
     for step, (caller, act) in four_admins[..each(0, four_admins.size)] + acts {
       client = clients[Int(caller)]
@@ -426,7 +426,7 @@ test "whatever people do, roles follow the model, an admin remains, and a restar
     })
 
     expect shown.has(some(:admin))
-    expect shown == Who.all.map(person => model.roles.get(person))
+    expect shown == Person.all.map(person => model.roles.get(person))
 
     restart_with_admin("operator")
     operator = log_in("operator")
@@ -698,20 +698,6 @@ test "a tolerance can't cover widths, and a misspelled side isn't a wildcard" wi
 const win_kit =
   `{"name":"Win","shop":"Odd Keys","price":6,"caps":[{"width":1.25,"row":"R1","label":"Win"}]}`
 
-// The ids of `pad`, `base_kit`, `win_kit` and `super_for_win`, and the vendor of the kits.
-data Catalog { pad: Text, base: Text, win: Text, super_for_win: Text, vendor: TestClient }
-
-fn fill_catalog() -> Catalog {
-  vendor = sign_up_as("vendor", "vi")
-  Catalog {
-    pad: add(vendor, "/layouts", pad),
-    base: add(vendor, "/kits", base_kit),
-    win: add(vendor, "/kits", win_kit),
-    super_for_win: add(log_in("root"), "/tolerances", super_for_win),
-    vendor,
-  }
-}
-
 // It leaves out `kits` or `sets` if there are none.
 fn question_json(
   kits: [Text],
@@ -737,27 +723,26 @@ fn ask(
 }
 
 test "a member learns of the odd key, and covers it with a second kit" with scenarios {
-  with_server(() => {
-    (ann, ids) = (sign_up("ann"), fill_catalog())
-    short = ask(ann, ids.pad, [ids.base])
+  with_catalog(catalog => {
+    Catalog { ann, base, win, .. } = catalog
+    short = ask(ann, catalog.pad, [base])
     expect short.status() == 200 and short.text_at("result") == "not_covered"
     expect short.int_at("missing.size") == 1 and short.text_at("missing.0.label") == "Win"
 
-    both = ask(ann, ids.pad, [ids.base, ids.win])
+    both = ask(ann, catalog.pad, [base, win])
     expect both.text_at("result") == "covered" and both.json_at("total") == "86.50"
     expect both.int_at("kits.size") == 2 and both.int_at("assignments.size") == 3
-    expect [0, 1, 2].map(at => both.text_at("assignments.{at}.cap.kit"))
-      == [ids.base, ids.win, ids.base]
+    expect [0, 1, 2].map(at => both.text_at("assignments.{at}.cap.kit")) == [base, win, base]
     expect [0, 1, 2].map(at => both.int_at("assignments.{at}.cap.line")) == [0, 0, 2]
   })
 }
 
 test "a tolerance saves a kit, and the plan says what's substituted" with scenarios {
-  with_server(() => {
-    (ann, ids) = (sign_up("ann"), fill_catalog())
-    plan = ask(ann, ids.pad, [ids.win, ids.base], tolerances: [ids.super_for_win])
+  with_catalog(catalog => {
+    Catalog { ann, base, win, .. } = catalog
+    plan = ask(ann, catalog.pad, [win, base], tolerances: [catalog.super_for_win])
     expect plan.json_at("total") == "80.50"
-    expect plan.int_at("kits.size") == 1 and plan.text_at("kits.0.id") == ids.base
+    expect plan.int_at("kits.size") == 1 and plan.text_at("kits.0.id") == base
     expect plan.text_at("assignments.1.key.label") == "Win"
     expect plan.text_at("assignments.1.cap.label") == "Super"
     expect plan.json_at("assignments.1.substituted") == `["label"]`
@@ -807,42 +792,43 @@ test "a plan's JSON has every field that README.md promises" with scenarios {
 }
 
 test "a plan is for the selected arrangement, which mustn't overlap" with scenarios {
-  with_server(() => {
-    (ann, ids) = (sign_up("ann"), fill_catalog())
-    split = ask(ann, ids.pad, [ids.base, ids.win], choices: [("space", "split")])
+  with_catalog(catalog => {
+    Catalog { ann, base, win, .. } = catalog
+    split = ask(ann, catalog.pad, [base, win], choices: [("space", "split")])
     expect split.int_at("missing.size") == 2 and split.json_at("missing.1.width") == "1.250"
 
-    clash = ask(ann, ids.pad, [ids.base], choices: [("space", "split"), ("corner", "fn")])
+    clash = ask(ann, catalog.pad, [base], choices: [("space", "split"), ("corner", "fn")])
     expect clash.status() == 422 and clash.text_at("error") == "overlap"
   })
 }
 
 test "a question that names something wrong is refused" with scenarios {
-  with_server(() => {
-    (ann, ids) = (sign_up("ann"), fill_catalog())
-    expect ask(anonymous(), ids.pad, [ids.base]).status() == 401
-    expect ask(ann, "gone", [ids.base]).status() == 404
-    expect ask(ann, ids.pad, [ids.base, "gone"]).text_at("field") == "kits[1]"
-    expect ask(ann, ids.pad, [ids.base], tolerances: ["gone"]).text_at("error")
+  with_catalog(catalog => {
+    Catalog { ann, base, .. } = catalog
+    expect ask(anonymous(), catalog.pad, [base]).status() == 401
+    expect ask(ann, "gone", [base]).status() == 404
+    expect ask(ann, catalog.pad, [base, "gone"]).text_at("field") == "kits[1]"
+    expect ask(ann, catalog.pad, [base], tolerances: ["gone"]).text_at("error")
       == "unknown_tolerance"
-    expect ask(ann, ids.pad, []).status() == 400
-    expect ask(ann, ids.pad, List.filled_by(9, at => "{at}")).status() == 400
+    expect ask(ann, catalog.pad, []).status() == 400
+    expect ask(ann, catalog.pad, List.filled_by(9, at => "{at}")).status() == 400
   })
 }
 
 test "a plan that races with a vendor's edit sees the old kit or the new one" with scenarios {
   with_server(() => {
-    (ann, ids) = (sign_up("ann"), fill_catalog())
+    (ann, vi) = (sign_up("ann"), sign_up_as("vendor", "vi"))
+    layout = add(vi, "/layouts", pad)
+    (base, win) = (add(vi, "/kits", base_kit), add(vi, "/kits", win_kit))
     improved = base_kit.replace("Super", "Win").replace("80.50", "82")
-    asking = ann.new_request("POST", "/layouts/{ids.pad}/plan", question_json([ids.base, ids.win]))
-    replies =
-      send_at_once([asking, ids.vendor.new_request("PUT", "/kits/{ids.base}", improved), asking])
+    asking = ann.new_request("POST", "/layouts/{layout}/plan", question_json([base, win]))
+    replies = send_at_once([asking, vi.new_request("PUT", "/kits/{base}", improved), asking])
 
     for plan in [replies[0], replies[2]] {
       expect (plan.json_at("total"), plan.int_at("kits.size")) is ("86.50", 2) | ("82.00", 1)
     }
 
-    expect ask(ann, ids.pad, [ids.base, ids.win]).json_at("total") == "82.00"
+    expect ask(ann, layout, [base, win]).json_at("total") == "82.00"
   })
 }
 
@@ -902,25 +888,25 @@ test "a member saves a set, reads it and deletes it" with scenarios {
 
 test "a set copies a kit as it is now, and the copy can be repeated once the kit is gone"
     with scenarios {
-  with_server(() => {
-    (ann, ids) = (sign_up("ann"), fill_catalog())
-    copying = repeatable(ann, "POST", "/me/sets", copy_json(ids.base))
+  with_catalog(catalog => {
+    Catalog { ann, val, base, .. } = catalog
+    copying = repeatable(ann, "POST", "/me/sets", copy_json(base))
     created = copying.send()
-    expect ids.vendor.delete("/kits/{ids.base}").status() == 204
+    expect val.delete("/kits/{base}").status() == 204
     set = ann.get("/me/sets/{created.text_at("id")}")
     expect set.int_at("caps.size") == 3 and set.int_at("caps.0.quantity") == 2
     expect set.text_at("name") == "Mine" and set.text_at("caps.1.label") == "Super"
 
     expect copying.send().body == created.body
-    refused = ann.post("/me/sets", copy_json(ids.base))
+    refused = ann.post("/me/sets", copy_json(base))
     expect refusal(refused) == "422 unknown_kit" and refused.text_at("field") == "kit"
   })
 }
 
 test "a set takes a name, and either a kit or caps under a kit's rules" with scenarios {
-  with_server(() => {
-    (ann, ids) = (sign_up("ann"), fill_catalog())
-    both = set_json("A").replace(`"caps"`, `"kit":"KIT","caps"`).replace("KIT", ids.base)
+  with_catalog(catalog => {
+    Catalog { ann, base, .. } = catalog
+    both = set_json("A").replace(`"caps"`, `"kit":"KIT","caps"`).replace("KIT", base)
     bad_caps = ["", "A ".repeat(501), "A*500 B", "A*0"].map(labels => set_json(labels))
     bad_names = ["", " Mine", "n".repeat(201)].map(name => set_json("A", name))
     for body in bad_caps + bad_names + [both, `{"name":"Mine"}`] {
@@ -968,35 +954,45 @@ fn kit_json(labels: Str, price: Str) -> Text {
     .finish()
 }
 
-// Ann, who owns nothing yet, and the ids of Bob's layouts, Val's kits and Mo's tolerance.
-data Club {
+// Ann, who owns nothing yet, and the ids of Bob's layouts, Val's kits and Mo's tolerances.
+data Catalog {
   ann: TestClient,
   bob: TestClient,
   val: TestClient,
   mo: TestClient,
   one: Text,
   duo: Text,
+  trio: Text,
   pad: Text,
   full: Text,
   alphas: Text,
   mods: Text,
   gift: Text,
+  base: Text,
+  win: Text,
   blanks: Text,
+  super_for_win: Text,
 }
 
-fn with_club(scenario: fn(Club)) {
+// A scene with a race or with faults adds just the rows that it needs instead. The less it sets up,
+// the more orders and faults are tried.
+fn with_catalog(scenario: fn(Catalog)) {
   with_server(() => {
     (bob, val, mo) = (sign_up("bob"), sign_up_as("vendor", "val"), sign_up_as("moderator", "mo"))
-    scenario(Club {
+    scenario(Catalog {
       ann: sign_up("ann"),
       one: add(bob, "/layouts", layout_json("A")),
       duo: add(bob, "/layouts", layout_json("A B")),
-      pad: add(bob, "/layouts", layout_json("A B Shift")),
+      trio: add(bob, "/layouts", layout_json("A B Shift")),
+      pad: add(bob, "/layouts", pad),
       full: add(val, "/kits", kit_json("A B Shift", "50")),
       alphas: add(val, "/kits", kit_json("A B", "40")),
       mods: add(val, "/kits", kit_json("Shift", "15")),
       gift: add(val, "/kits", kit_json("A B", "0")),
+      base: add(val, "/kits", base_kit),
+      win: add(val, "/kits", win_kit),
       blanks: add(mo, "/tolerances", `{"name":"Blanks","labels":[{"cap":""}]}`),
+      super_for_win: add(mo, "/tolerances", super_for_win),
       bob,
       val,
       mo,
@@ -1026,12 +1022,12 @@ fn placed(reply: Reply) -> List<Text> {
 }
 
 test "a member who owns the alphas buys just the mods" with scenarios {
-  with_club(club => {
-    Club { ann, alphas, mods, full, .. } = club
-    expect outcome(ask(ann, club.pad, [alphas, mods, full])) == "50.00 {full}"
+  with_catalog(catalog => {
+    Catalog { ann, alphas, mods, full, .. } = catalog
+    expect outcome(ask(ann, catalog.trio, [alphas, mods, full])) == "50.00 {full}"
 
     set = add(ann, "/me/sets", copy_json(alphas))
-    plan = ask(ann, club.pad, [alphas, mods, full], sets: [set])
+    plan = ask(ann, catalog.trio, [alphas, mods, full], sets: [set])
     expect outcome(plan) == "15.00 {mods}"
     expect placed(plan) == ["set {set} 0 []", "set {set} 1 []", "kit {mods} 0 []"]
     expect plan.json_at("assignments.1.cap")
@@ -1040,37 +1036,37 @@ test "a member who owns the alphas buys just the mods" with scenarios {
         set,
       )
 
-    expect outcome(ask(ann, club.pad, sets: [set])) == "missing Shift"
+    expect outcome(ask(ann, catalog.trio, sets: [set])) == "missing Shift"
     empty_shortlist = `{"kits":[],"sets":["ID"]}`.replace("ID", set)
-    expect outcome(ann.post("/layouts/{club.duo}/plan", empty_shortlist)) == "0.00"
+    expect outcome(ann.post("/layouts/{catalog.duo}/plan", empty_shortlist)) == "0.00"
     no_sets = `{"kits":["ID"],"sets":[]}`.replace("ID", alphas)
-    expect outcome(ann.post("/layouts/{club.duo}/plan", no_sets)) == "40.00 {alphas}"
+    expect outcome(ann.post("/layouts/{catalog.duo}/plan", no_sets)) == "40.00 {alphas}"
   })
 }
 
 test "own caps fit by a kit's rules, and give way to bought ones that fit better" with scenarios {
-  with_club(club => {
-    Club { ann, mods, full, blanks, .. } = club
+  with_catalog(catalog => {
+    Catalog { ann, mods, full, blanks, .. } = catalog
     set = add(ann, "/me/sets", set_json("_*2 Shift").replace("1.750", "1.5"))
-    expect outcome(ask(ann, club.pad, sets: [set], tolerances: [blanks])) == "missing Shift"
+    expect outcome(ask(ann, catalog.trio, sets: [set], tolerances: [blanks])) == "missing Shift"
 
-    cheap = ask(ann, club.pad, [full, mods], sets: [set], tolerances: [blanks])
+    cheap = ask(ann, catalog.trio, [full, mods], sets: [set], tolerances: [blanks])
     blank = `set ID 0 ["label"]`.replace("ID", set)
     expect outcome(cheap) == "15.00 {mods}" and placed(cheap) == [blank, blank, "kit {mods} 0 []"]
 
-    exact = ask(ann, club.pad, [full], sets: [set], tolerances: [blanks])
+    exact = ask(ann, catalog.trio, [full], sets: [set], tolerances: [blanks])
     expect outcome(exact) == "50.00 {full}"
     expect placed(exact) == [0, 1, 2].map(line => "kit {full} {line} []")
-    expect outcome(ask(ann, club.pad, [full, mods], sets: [set])) == "50.00 {full}"
+    expect outcome(ask(ann, catalog.trio, [full, mods], sets: [set])) == "50.00 {full}"
   })
 }
 
 test "a plan names a kit or a set, and up to 16 different sets of the member's own" with scenarios {
-  with_club(club => {
-    Club { ann, one, .. } = club
+  with_catalog(catalog => {
+    Catalog { ann, one, .. } = catalog
     sets = List.filled_by(17, _ => add(ann, "/me/sets", set_json("A")))
     expect outcome(ask(ann, one, sets: sets[..16])) == "0.00"
-    with_copies = ask(ann, one, [club.mods, club.mods], sets: sets[..15])
+    with_copies = ask(ann, one, [catalog.mods, catalog.mods], sets: sets[..15])
     expect refusal(with_copies) == "400 bad_request" and with_copies.text_at("field") == "sets"
     expect ask(ann, one, sets: sets).status() == 400
     expect ask(ann, one, sets: [sets[0], sets[0]]).status() == 400
@@ -1079,7 +1075,7 @@ test "a plan names a kit or a set, and up to 16 different sets of the member's o
       expect refusal(refused) == "400 bad_request" and refused.text_at("field") == "kits"
     }
 
-    for unknown in [add(club.bob, "/me/sets", set_json("A")), "", "0".repeat(100_000)] {
+    for unknown in [add(catalog.bob, "/me/sets", set_json("A")), "", "0".repeat(100_000)] {
       refused = ask(ann, one, sets: [sets[0], unknown])
       expect refusal(refused) == "422 unknown_set" and refused.text_at("field") == "sets[1]"
     }
@@ -1089,8 +1085,8 @@ test "a plan names a kit or a set, and up to 16 different sets of the member's o
 // Copies of a kit
 
 test "a cheap kit is bought twice if it's named twice, and only then" with scenarios {
-  with_club(club => {
-    Club { ann, val, .. } = club
+  with_catalog(catalog => {
+    Catalog { ann, val, .. } = catalog
     board = add(ann, "/layouts", layout_json("A A"))
     (one, two) = (add(val, "/kits", kit_json("A", "5")), add(val, "/kits", kit_json("A*2", "90")))
     for last in [two, one] {
@@ -1107,8 +1103,8 @@ test "a cheap kit is bought twice if it's named twice, and only then" with scena
 }
 
 test "each copy counts as a kit, in a tie and for the missing keys" with scenarios {
-  with_club(club => {
-    Club { ann, val, .. } = club
+  with_catalog(catalog => {
+    Catalog { ann, val, .. } = catalog
     (board, set) =
       (add(ann, "/layouts", layout_json("A A A A A")), add(ann, "/me/sets", set_json("A")))
     (pair, five) =
@@ -1122,8 +1118,8 @@ test "each copy counts as a kit, in a tie and for the missing keys" with scenari
 }
 
 test "the copies that a plan buys are in the shortlist's order" with scenarios {
-  with_club(club => {
-    Club { ann, alphas, mods, .. } = club
+  with_catalog(catalog => {
+    Catalog { ann, alphas, mods, .. } = catalog
     board = add(ann, "/layouts", layout_json("A Shift Shift"))
     expect outcome(ask(ann, board, [mods, alphas, alphas, mods, mods]))
       == "70.00 {mods} {alphas} {mods}"
@@ -1154,10 +1150,10 @@ fn free_in(member: TestClient, set: Str) -> List<Int> {
 }
 
 test "a build holds its caps until it's deleted, and a plan holds none" with scenarios {
-  with_club(club => {
-    Club { ann, duo, alphas, .. } = club
+  with_catalog(catalog => {
+    Catalog { ann, duo, alphas, .. } = catalog
     set = add(ann, "/me/sets", set_json("A*2 B"))
-    plan = ask(ann, duo, [club.gift], sets: [set])
+    plan = ask(ann, duo, [catalog.gift], sets: [set])
     expect outcome(plan) == "0.00" and free_in(ann, set) == [2, 1]
 
     created = ann.post("/me/builds", build_json(duo, [set]))
@@ -1184,8 +1180,8 @@ test "a build holds its caps until it's deleted, and a plan holds none" with sce
 }
 
 test "a build takes the closest cap, and isn't rearranged to make room" with scenarios {
-  with_club(club => {
-    Club { ann, one, blanks, .. } = club
+  with_catalog(catalog => {
+    Catalog { ann, one, blanks, .. } = catalog
     set = add(ann, "/me/sets", set_json("A _"))
     path = "/me/builds/{add(ann, "/me/builds", build_json(one, [set], [blanks]))}"
     first = ann.get(path)
@@ -1199,10 +1195,10 @@ test "a build takes the closest cap, and isn't rearranged to make room" with sce
 }
 
 test "a build draws on several sets, and one that it didn't need can be deleted" with scenarios {
-  with_club(club => {
-    ann = club.ann
+  with_catalog(catalog => {
+    ann = catalog.ann
     sets = ["C B", "C", "A*3"].map(labels => add(ann, "/me/sets", set_json(labels)))
-    build = ann.get("/me/builds/{add(ann, "/me/builds", build_json(club.duo, sets))}")
+    build = ann.get("/me/builds/{add(ann, "/me/builds", build_json(catalog.duo, sets))}")
     expect placed(build) == ["set {sets[2]} 0 []", "set {sets[0]} 1 []"]
     expect sets.map(set => free_in(ann, set)) == [[1, 0], [1], [2]]
     expect sets.map(set => ann.delete("/me/sets/{set}").status()) == [409, 204, 409]
@@ -1259,10 +1255,10 @@ test "any plan that's given can be built, and one is given for up to 16 kits and
 }
 
 test "a build is refused as a plan is, but for an unknown layout" with scenarios {
-  with_club(club => {
-    Club { ann, one, .. } = club
+  with_catalog(catalog => {
+    Catalog { ann, one, .. } = catalog
     sets = List.filled_by(17, _ => add(ann, "/me/sets", set_json("A")))
-    (set, options) = (sets[..1], add(ann, "/layouts", pad))
+    (set, options) = (sets[..1], catalog.pad)
     for (body, expected, field) in [
       (build_json(one, []), "400 bad_request", "sets"),
       (build_json(one, sets), "400 bad_request", "sets"),
@@ -1289,10 +1285,10 @@ test "a build is refused as a plan is, but for an unknown layout" with scenarios
 }
 
 test "a member has at most 50 builds, and one that's refused holds nothing" with scenarios {
-  with_club(club => {
-    ann = club.ann
+  with_catalog(catalog => {
+    ann = catalog.ann
     set = add(ann, "/me/sets", set_json("A*60"))
-    body = build_json(club.one, [set])
+    body = build_json(catalog.one, [set])
     ids = List.filled_by(50, _ => add(ann, "/me/builds", body))
     expect ann.post("/me/builds", body).status() == 409 and free_in(ann, set) == [10]
 
@@ -1304,8 +1300,8 @@ test "a member has at most 50 builds, and one that's refused holds nothing" with
 }
 
 test "a set and a build outlast their kit, layout and tolerance, and a kill" with scenarios {
-  with_club(club => {
-    Club { ann, bob, val, duo, alphas, blanks, .. } = club
+  with_catalog(catalog => {
+    Catalog { ann, bob, val, duo, alphas, blanks, .. } = catalog
     set = add(ann, "/me/sets", copy_json(alphas))
     paths = [
       "/me/sets/{set}",
@@ -1317,7 +1313,7 @@ test "a set and a build outlast their kit, layout and tolerance, and a kill" wit
     expect val.delete("/kits/{alphas}").status() == 204
     expect bob.put("/layouts/{duo}", layout_json("C D")).status() == 200
     expect bob.delete("/layouts/{duo}").status() == 204
-    expect club.mo.delete("/tolerances/{blanks}").status() == 204
+    expect catalog.mo.delete("/tolerances/{blanks}").status() == 204
     restart_after_kill()
 
     expect paths.map(path => ann.get(path).body) == before and free_in(ann, set) == [0, 0]
@@ -1338,11 +1334,14 @@ fn expect_shut_out(member: TestClient, layout: Str, set: Str, build: Str) {
 }
 
 test "sets and builds are private, even from staff, and go with their account" with scenarios {
-  with_club(club => {
-    Club { ann, one, .. } = club
+  with_catalog(catalog => {
+    Catalog { ann, one, .. } = catalog
     set = add(ann, "/me/sets", set_json("A*2"))
     build = add(ann, "/me/builds", build_json(one, [set]))
-    for other in [club.bob, club.mo, log_in("root")] { expect_shut_out(other, one, set, build) }
+    for other in [catalog.bob, catalog.mo, log_in("root")] {
+      expect_shut_out(other, one, set, build)
+    }
+
     for (list, id, body) in [
       ("/me/sets", set, set_json("A")),
       ("/me/builds", build, build_json(one, [set])),
@@ -1352,16 +1351,16 @@ test "sets and builds are private, even from staff, and go with their account" w
       expect replies.all(reply => reply.status() == 401)
     }
 
-    bobs = add(club.bob, "/me/sets", set_json("A"))
-    _ = add(club.bob, "/me/builds", build_json(one, [bobs]))
+    bobs = add(catalog.bob, "/me/sets", set_json("A"))
+    _ = add(catalog.bob, "/me/builds", build_json(one, [bobs]))
     expect free_in(ann, set) == [1] and own_rows() == 4
 
     is_removed = each(true, false)
-    expect (if is_removed { club.mo.delete(path_of(ann)) } else { ann.delete("/me") }).status()
+    expect (if is_removed { catalog.mo.delete(path_of(ann)) } else { ann.delete("/me") }).status()
       == 204
     expect_shut_out(sign_up("ann"), one, set, build)
     wait(5s)
-    expect free_in(club.bob, bobs) == [0] and own_rows() == 2
+    expect free_in(catalog.bob, bobs) == [0] and own_rows() == 2
   })
 }
 
@@ -1370,7 +1369,7 @@ fn own_rows() -> Int {
   stored_rows().count(row => row.table == "sets" or row.table == "builds")
 }
 
-// Gives Ann and her layout One. The less a race sets up, the more of its orders are tried.
+// Gives Ann and her layout One.
 fn with_builder(scenario: fn(TestClient, Text)) {
   with_server(() => {
     ann = sign_up("ann")
@@ -1468,25 +1467,25 @@ fn contents(member: TestClient, set: Str) -> Text {
 }
 
 test "a member corrects a mistyped width, and no longer has to buy that cap" with scenarios {
-  with_club(club => {
-    Club { ann, mods, .. } = club
+  with_catalog(catalog => {
+    Catalog { ann, mods, .. } = catalog
     mistyped = set_json("A B Shift", "Drawr").replace("1.750", "1.5")
     set = add(ann, "/me/sets", mistyped)
-    expect outcome(ask(ann, club.pad, [mods], sets: [set])) == "15.00 {mods}"
+    expect outcome(ask(ann, catalog.trio, [mods], sets: [set])) == "15.00 {mods}"
 
     corrected = correct(ann, set, "Shift A B", "Drawer")
     summary = json.object().put("id", set).put("name", "Drawer").finish()
     expect corrected.status() == 200 and corrected.body == summary
     expect ann.get("/me/sets").json_at("items") == "[{summary}]"
 
-    plan = ask(ann, club.pad, [mods], sets: [set])
+    plan = ask(ann, catalog.trio, [mods], sets: [set])
     expect outcome(plan) == "0.00" and placed(plan) == [1, 2, 0].map(line => "set {set} {line} []")
   })
 }
 
 test "caps that a correction drops are in no later plan or build" with scenarios {
-  with_club(club => {
-    Club { ann, duo, .. } = club
+  with_catalog(catalog => {
+    Catalog { ann, duo, .. } = catalog
     set = add(ann, "/me/sets", set_json("A*3 B"))
     expect correct(ann, set, "A").status() == 200
     expect contents(ann, set) == "Mine: A*1" and free_in(ann, set) == [1]
@@ -1496,20 +1495,20 @@ test "caps that a correction drops are in no later plan or build" with scenarios
 }
 
 test "spares can be added to a set that a build draws on" with scenarios {
-  with_club(club => {
-    ann = club.ann
+  with_catalog(catalog => {
+    ann = catalog.ann
     set = add(ann, "/me/sets", set_json("A"))
-    path = "/me/builds/{add(ann, "/me/builds", build_json(club.one, [set]))}"
+    path = "/me/builds/{add(ann, "/me/builds", build_json(catalog.one, [set]))}"
     before = ann.get(path).body
     expect correct(ann, set, "A*2 B").status() == 200 and free_in(ann, set) == [1, 1]
-    expect ann.post("/me/builds", build_json(club.duo, [set])).status() == 201
+    expect ann.post("/me/builds", build_json(catalog.duo, [set])).status() == 201
     expect free_in(ann, set) == [0, 0] and ann.get(path).body == before
   })
 }
 
 test "a correction copies a kit as it is now, and outlasts it and a kill" with scenarios {
-  with_club(club => {
-    Club { ann, val, alphas, .. } = club
+  with_catalog(catalog => {
+    Catalog { ann, val, alphas, .. } = catalog
     set = add(ann, "/me/sets", set_json("Shift"))
     copying = repeatable(ann, "PUT", "/me/sets/{set}", copy_json(alphas))
     corrected = copying.send()
@@ -1523,13 +1522,16 @@ test "a correction copies a kit as it is now, and outlasts it and a kill" with s
 }
 
 test "a correction is refused as a new set is, and only its owner may make one" with scenarios {
-  with_club(club => {
-    ann = club.ann
+  with_catalog(catalog => {
+    ann = catalog.ann
     set = add(ann, "/me/sets", set_json("A"))
     (path, good) = ("/me/sets/{set}", set_json("B"))
     before = ann.get(path).body
     for (body, expected) in [
-      (good.replace(`"caps"`, `"kit":"KIT","caps"`).replace("KIT", club.alphas), "400 bad_request"),
+      (
+        good.replace(`"caps"`, `"kit":"KIT","caps"`).replace("KIT", catalog.alphas),
+        "400 bad_request",
+      ),
       (json.object().put("name", "Mine").finish(), "400 bad_request"),
       (good.replace(`"name":"Mine",`, ""), "400 bad_request"),
       (set_json(""), "400 bad_request"),
@@ -1541,7 +1543,7 @@ test "a correction is refused as a new set is, and only its owner may make one" 
       expect refusal(refused) == expected and refused.body == ann.post("/me/sets", body).body
     }
 
-    for other in [club.bob, club.mo, log_in("root")] {
+    for other in [catalog.bob, catalog.mo, log_in("root")] {
       expect other.put(path, good).status() == 404 and ids_in(other.get("/me/sets")).is_empty()
     }
 
@@ -1567,11 +1569,11 @@ test "a correction works at the quota, and its repeat doesn't undo a later one" 
 }
 
 test "a correction can't drop or change a cap until its build is deleted" with scenarios {
-  with_club(club => {
-    ann = club.ann
+  with_catalog(catalog => {
+    ann = catalog.ann
     set = add(ann, "/me/sets", set_json("A*3 B"))
-    builds = [club.one, club.duo].map(layout => {
-      "/me/builds/{add(ann, "/me/builds", build_json(layout, [set], [club.blanks]))}"
+    builds = [catalog.one, catalog.duo].map(layout => {
+      "/me/builds/{add(ann, "/me/builds", build_json(layout, [set], [catalog.blanks]))}"
     })
 
     (path, kept) = ("/me/sets/{set}", set_json("A*3 B", "Renamed"))
@@ -1584,7 +1586,7 @@ test "a correction can't drop or change a cap until its build is deleted" with s
       kept.replace("1.000", "1.25"),
       kept.replace(`"row"`, `"height":2,"row"`),
       kept.replace("R1", "R2"),
-      copy_json(club.alphas, "Renamed"),
+      copy_json(catalog.alphas, "Renamed"),
     ] {
       expect refusal(ann.put(path, body)) == "409 in_use"
     }
@@ -1664,15 +1666,15 @@ test "in_use names 50 builds with the longest names, with an idempotency-key or 
 }
 
 test "builds keep their caps as lines are moved, dropped, split and merged" with scenarios {
-  with_club(club => {
-    Club { ann, one, duo, .. } = club
+  with_catalog(catalog => {
+    Catalog { ann, one, duo, .. } = catalog
     (set, other) =
       (add(ann, "/me/sets", set_json("C A*2 B")), add(ann, "/me/sets", set_json("Shift")))
-    paths = [club.pad, one].map(layout => {
+    paths = [catalog.trio, one].map(layout => {
       "/me/builds/{add(ann, "/me/builds", build_json(layout, [set, other]))}"
     })
 
-    // The lines are those of Pad's A and B, and of One's A.
+    // The lines are those of Trio's A and B, and of One's A.
     for (labels, lines, free) in [
       ("B C A*2", [2, 0, 2], "[0, 1, 0]"),
       ("B A*2", [1, 0, 1], "[0, 0]"),
@@ -1694,13 +1696,13 @@ test "builds keep their caps as lines are moved, dropped, split and merged" with
 }
 
 test "a build keeps its stand-in when a correction adds the cap that it wanted" with scenarios {
-  with_club(club => {
-    ann = club.ann
+  with_catalog(catalog => {
+    ann = catalog.ann
     set = add(ann, "/me/sets", set_json("_"))
-    path = "/me/builds/{add(ann, "/me/builds", build_json(club.one, [set], [club.blanks]))}"
+    path = "/me/builds/{add(ann, "/me/builds", build_json(catalog.one, [set], [catalog.blanks]))}"
     before = ann.get(path).body
-    expect club.mo.delete("/tolerances/{club.blanks}").status() == 204
-    expect club.bob.delete("/layouts/{club.one}").status() == 204
+    expect catalog.mo.delete("/tolerances/{catalog.blanks}").status() == 204
+    expect catalog.bob.delete("/layouts/{catalog.one}").status() == 204
 
     expect refusal(correct(ann, set, "A")) == "409 in_use"
     expect correct(ann, set, "A _").status() == 200 and free_in(ann, set) == [1, 0]
@@ -1806,14 +1808,12 @@ test "a removed vendor is shut out at once, her rows go despite a kill, and her 
 }
 
 test "a removed moderator's tolerance can still be read and used" with scenarios {
-  with_server(() => {
-    (may, ids) = (sign_up_as("moderator", "may"), fill_catalog())
-    tolerance = add(may, "/tolerances", super_for_win)
-    expect log_in("root").delete(path_of(may)).status() == 204
+  with_catalog(catalog => {
+    Catalog { val, mo, base, super_for_win: tolerance, .. } = catalog
+    expect log_in("root").delete(path_of(mo)).status() == 204
     wait(1m)
     expect anonymous().get("/tolerances/{tolerance}").status() == 200
-    expect ask(ids.vendor, ids.pad, [ids.base], tolerances: [tolerance]).text_at("result")
-      == "covered"
+    expect ask(val, catalog.pad, [base], tolerances: [tolerance]).text_at("result") == "covered"
   })
 }
 
@@ -1991,10 +1991,10 @@ test "a thief who races with a change of password keeps nothing, unless the chan
 // Limits
 
 // Calls `meanwhile` while the member has this many plans open, and expects each to be answered.
-fn while_asking(member: TestClient, ids: Catalog, count: Size, meanwhile: concurrent fn()) {
+fn while_asking(member: TestClient, catalog: Catalog, count: Size, meanwhile: concurrent fn()) {
   slow = member.with_slow_body(4s)
   (plans, _) = tasks.all(
-    () => tasks.map_index(count, _ => ask(slow, ids.pad, [ids.base])),
+    () => tasks.map_index(count, _ => ask(slow, catalog.pad, [catalog.base])),
     () => {
       wait(1s)
       meanwhile()
@@ -2004,19 +2004,19 @@ fn while_asking(member: TestClient, ids: Catalog, count: Size, meanwhile: concur
 }
 
 test "an account's 17th request at once gets 429, and nobody else's does" with scenarios {
-  with_server(() => {
-    (ann, bo, ids) = (sign_up("ann"), sign_up("bo"), fill_catalog())
-    other_session = log_in("ann")
-    while_asking(ann, ids, 15, () => { expect ask(ann, ids.pad, [ids.base]).status() == 200 })
-    while_asking(ann, ids, 16, () => {
-      expect ask(ann, ids.pad, [ids.base]).status() == 429
+  with_catalog(catalog => {
+    Catalog { ann, bob, base, .. } = catalog
+    (other_session, layouts) = (log_in("ann"), ids_in(ann.get("/layouts")))
+    while_asking(ann, catalog, 15, () => { expect ask(ann, catalog.pad, [base]).status() == 200 })
+    while_asking(ann, catalog, 16, () => {
+      expect ask(ann, catalog.pad, [base]).status() == 429
       expect other_session.post("/layouts", pad).status() == 429
-      expect ask(bo, ids.pad, [ids.base]).status() == 200
+      expect ask(bob, catalog.pad, [base]).status() == 200
       expect ann.get("/layouts").status() == 200  // A public route doesn't ask who is calling.
     })
 
-    expect ask(ann, ids.pad, [ids.base]).status() == 200
-    expect ann.get("/layouts").int_at("items.size") == 1
+    expect ask(ann, catalog.pad, [base]).status() == 200
+    expect ids_in(ann.get("/layouts")) == layouts
   })
 }
 
@@ -2148,11 +2148,13 @@ fn repeatable(
 
 test "whatever fails, an acknowledged price is the one in the next plan" with scenarios {
   with_server(() => {
-    ids = fill_catalog()
+    vi = sign_up_as("vendor", "vi")
+    layout = add(vi, "/layouts", pad)
+    (base, win) = (add(vi, "/kits", base_kit), add(vi, "/kits", win_kit))
     cheaper = base_kit.replace("80.50", "70")
-    change = repeatable(ids.vendor, "PUT", "/kits/{ids.base}", cheaper)
+    change = repeatable(vi, "PUT", "/kits/{base}", cheaper)
     expect_kept(change, 200, was: "86.50", now: "76.00", () => {
-      ask(ids.vendor, ids.pad, [ids.base, ids.win]).json_at("total")
+      ask(vi, layout, [base, win]).json_at("total")
     })
   })
 }
@@ -2160,18 +2162,17 @@ test "whatever fails, an acknowledged price is the one in the next plan" with sc
 test "whatever fails, what was acknowledged as deleted stays deleted" with scenarios {
   set_time_limit(120s)
   with_server(() => {
-    ids = fill_catalog()
-    paths = ["/layouts/{ids.pad}", "/kits/{ids.base}", "/tolerances/{ids.super_for_win}"]
+    (root, vi) = (log_in("root"), sign_up_as("vendor", "vi"))
+    (layout, base) = (add(vi, "/layouts", pad), add(vi, "/kits", base_kit))
+    paths = [
+      "/layouts/{layout}",
+      "/kits/{base}",
+      "/tolerances/{add(root, "/tolerances", super_for_win)}",
+    ]
     (at, now) = each((0, "404 200 200"), (1, "200 404 200"), (2, "200 200 404"))
-    expect_kept(
-      repeatable(log_in("root"), "DELETE", paths[at]),
-      204,
-      was: "200 200 200",
-      now,
-      () => {
-        paths.map(path => "{anonymous().get(path).status()}").join(" ")
-      },
-    )
+    expect_kept(repeatable(root, "DELETE", paths[at]), 204, was: "200 200 200", now, () => {
+      paths.map(path => "{anonymous().get(path).status()}").join(" ")
+    })
   })
 }
 
@@ -2238,12 +2239,14 @@ test "whatever fails as an admin is added, they outrank those before them and no
 test "whatever fails, a member who leaves goes with all of their rows, or stays with them"
     with scenarios {
   with_server(() => {
-    ids = fill_catalog()
-    reply = simulate(() => ids.vendor.delete("/me"))
+    vi = sign_up_as("vendor", "vi")
+    layout = add(vi, "/layouts", pad)
+    (base, win) = (add(vi, "/kits", base_kit), add(vi, "/kits", win_kit))
+    reply = simulate(() => vi.delete("/me"))
     restart_after_power_loss()
     wait(1m)
-    paths = ["/layouts/{ids.pad}", "/kits/{ids.base}", "/kits/{ids.win}"]
-    seen = (ids.vendor.get("/me").status(), paths.map(path => anonymous().get(path).status()))
+    paths = ["/layouts/{layout}", "/kits/{base}", "/kits/{win}"]
+    seen = (vi.get("/me").status(), paths.map(path => anonymous().get(path).status()))
     expect seen == (401, [404, 404, 404])
       or (seen == (200, [200, 200, 200]) and reply.end is not :status(204))
   })
@@ -2253,17 +2256,17 @@ test "whatever fails, an acknowledged removal holds, and takes just that account
     with scenarios {
   set_time_limit(120s)
   with_server(() => {
-    (root, ids) = (log_in("root"), fill_catalog())
-    paths = ["/layouts/{ids.pad}", "/kits/{ids.base}", "/kits/{add(root, "/kits", win_kit)}"]
-    removal = repeatable(root, "DELETE", path_of(ids.vendor))
+    (root, vi) = (log_in("root"), sign_up_as("vendor", "vi"))
+    (layout, base) = (add(vi, "/layouts", pad), add(vi, "/kits", base_kit))
+    paths = ["/layouts/{layout}", "/kits/{base}", "/kits/{add(root, "/kits", win_kit)}"]
+    removal = repeatable(root, "DELETE", path_of(vi))
     expect_kept(
       removal,
       204,
       was: "200 200 [200, 200, 200]",
       now: "401 401 [404, 404, 200]",
       () => {
-        (by_token, by_password) =
-          (ids.vendor.get("/me").status(), login_status("vi", "vi password"))
+        (by_token, by_password) = (vi.get("/me").status(), login_status("vi", "vi password"))
         wait(5s)
         "{by_token} {by_password} {paths.map(path => anonymous().get(path).status())}"
       },
