@@ -3,35 +3,17 @@ import json
 import tasks
 import server/access_test { Customer }
 import server/request_search
-import ./keycap
-import server/scenarios {
-  Call, Reply, TestClient, anonymous, as_user, day, kill, power_loss, start, stored_rows, wait,
+import server/scenarios { Reply, TestClient, anonymous, as_user, day, start, stored_rows, wait }
+import ./scenes/bodies {
+  base_kit, build_json, copy_json, credentials, kit_json, layout_json, pad, question_json, set_json,
+  super_for_win, win_kit,
 }
-
-fn with_server(scenario: fn()) {
-  scenarios.run(main, settings: ["ADMIN_NAME=root", "ADMIN_PASSWORD=root password"], scenario)
-}
-
-fn sign_up(name: Str) -> TestClient {
-  as_user(name).with_login(anonymous().post("/join", "name={name}&password={name}+password", :form))
-}
-
-fn log_in(name: Str) -> TestClient {
-  as_user(name)
-    .with_login(anonymous().post("/login", "name={name}&password={name}+password", :form))
-}
-
-fn path_of(member: TestClient) -> Text { "/members/{member.get("/me").text_at("id")}" }
-
-fn set_role(staff: TestClient, member: TestClient, role: Str) -> Int {
-  body = json.object().put("role", role).finish()
-  staff.put("{path_of(member)}/role", body).status()
-}
-
-fn sign_up_as(role: Str, name: Str) -> TestClient {
-  member = sign_up(name)
-  expect set_role(log_in("root"), member, role) == 204
-  member
+import ./scenes/replies { expect_in_use, ids_in, is_last_admin, outcome, placed, refusal }
+import ./scenes/setups { Catalog, Person, sign_up_everyone, with_builder, with_catalog }
+import ./scenes/steps {
+  add, ask, correct, expect_kept, free_in, gave_live_token, log_in, login_status, own_rows,
+  password_change, path_of, repeatable, restart_after_kill, restart_after_power_loss,
+  restart_with_admin, send_at_once, send_twice, set_role, sign_up, sign_up_as, with_server,
 }
 
 // Accounts
@@ -68,10 +50,6 @@ test "a demoted moderator can't be restored by another moderator" with scenarios
   })
 }
 
-fn credentials(name: Str, password: Str) -> Text {
-  json.object().put("name", name).put("password", password).finish()
-}
-
 test "joining and logging in give the role by name, beside the account's other fields"
     with scenarios {
   with_server(() => {
@@ -101,10 +79,6 @@ test "an old session needs the password to delete the account" with scenarios {
     expect ann.delete("/me").status() == 403
     expect ann.call("DELETE", "/me", `{"password":"ann password"}`).status() == 204
   })
-}
-
-fn is_last_admin(reply: Reply) -> Bool {
-  reply.status() == 409 and reply.text_at("error") == "last_admin"
 }
 
 test "an admin may leave only while another remains" with scenarios {
@@ -141,10 +115,6 @@ test "a member who becomes the only admin while they're leaving stays" with scen
     )
     expect is_last_admin(left) and ann.get("/me").text_at("role") == "admin"
   })
-}
-
-fn restart_with_admin(name: Str) {
-  start(["ADMIN_NAME={name}", "ADMIN_PASSWORD={name} password"])
 }
 
 fn expect_out_of_reach(admin: TestClient, other: TestClient) {
@@ -262,25 +232,6 @@ test "a thief's appointment that's still arriving when he's shut out isn't saved
       },
     )
     expect statuses == (403, 204) and friend.get("/me").text_at("role") == "member"
-  })
-}
-
-// The last two have no account until the settings name them.
-table Person | first_role: Role? {
-  root       | :admin
-  mo         | :moderator
-  may        | :moderator
-  val        | :vendor
-  ann        | :member
-  rescue     | none
-  backup     | none
-}
-
-// A client for each Person, in their order. Those without an account are guests.
-fn sign_up_everyone() -> List<TestClient> {
-  Person.all.map(person => {
-    role = person.first_role else return anonymous()
-    if person is :root { log_in("root") } else { sign_up_as(role.name, person.name) }
   })
 }
 
@@ -437,21 +388,6 @@ test "whatever people do, roles follow the model, an admin remains, and a restar
 
 // Layouts
 
-const pad = `
-  {"name":"Pad","keys":[
-    {"x":0,"y":0,"width":1,"row":"R1","label":"Esc"},
-    {"x":1,"y":0,"width":1.25,"row":"R1","label":"Win"}],
-   "options":[
-    {"name":"space","choices":[
-      {"name":"whole","keys":[{"x":0,"y":1,"width":2,"row":"R4","label":""}]},
-      {"name":"split","keys":[
-        {"x":0,"y":1,"width":1,"row":"R4","label":""},
-        {"x":1,"y":1,"width":1.25,"row":"R4","label":""}]}]},
-    {"name":"corner","choices":[
-      {"name":"blocker","keys":[]},
-      {"name":"fn","keys":[{"x":2,"y":1,"width":1,"row":"R4","label":"Fn"}]}]}]}
-  `
-
 test "a member defines a layout, and a guest can't" with scenarios {
   with_server(() => {
     created = sign_up("ann").post("/layouts", pad)
@@ -473,12 +409,6 @@ test "a key that makes no sense is refused, and the reply says which" with scena
     refused = sign_up("ann").post("/layouts", pad.replace(good, bad))
     expect refused.status() == 400 and refused.text_at("field") == field
   })
-}
-
-fn add(client: TestClient, list: Str, body: Str) -> Text {
-  created = client.post(list, body)
-  expect created.status() == 201
-  created.text_at("id")
 }
 
 test "anyone can browse the layouts, a page at a time" with scenarios {
@@ -579,14 +509,6 @@ test "whatever fails, an acknowledged layout is kept and a retry doesn't save it
 
 // Kits
 
-// This covers `pad` with its whole space bar, but for the key that's labeled Win.
-const base_kit = `
-  {"name":"Base","shop":"Caps & Co","price":80.50,"caps":[
-    {"width":1,"row":"R1","label":"Esc","quantity":2},
-    {"width":1.25,"row":"R1","label":"Super"},
-    {"width":2,"height":1,"row":"R4","label":""}]}
-  `
-
 test "a vendor lists a kit, and only they change its price" with scenarios {
   with_server(() => {
     (vi, rival) = (sign_up_as("vendor", "vi"), sign_up_as("vendor", "rival"))
@@ -645,7 +567,7 @@ test "an edit that's still arriving when its vendor is demoted isn't saved" with
     path = "/kits/{add(vi, "/kits", base_kit)}"
 
     // After 3 s, the library checks the sign-in again, and drops the request before its handler.
-    (delay, refusal) = each((2s, 403), (4s, 503))
+    (delay, status) = each((2s, 403), (4s, 503))
     (edited, demoted) = tasks.all(
       () => vi.with_slow_body(delay).put(path, base_kit.replace("80.50", "1")),
       () => {
@@ -653,14 +575,12 @@ test "an edit that's still arriving when its vendor is demoted isn't saved" with
         set_role(root, vi, "member")
       },
     )
-    expect demoted == 204 and edited.status() == refusal
+    expect demoted == 204 and edited.status() == status
     expect anonymous().get(path).json_at("price") == "80.50"
   })
 }
 
 // Tolerances
-
-const super_for_win = `{"name":"Super for Win","labels":[{"key":"Win","cap":"Super"}]}`
 
 test "only moderators define tolerances, and anyone can read them" with scenarios {
   with_server(() => {
@@ -694,33 +614,6 @@ test "a tolerance can't cover widths, and a misspelled side isn't a wildcard" wi
 }
 
 // Plans
-
-const win_kit =
-  `{"name":"Win","shop":"Odd Keys","price":6,"caps":[{"width":1.25,"row":"R1","label":"Win"}]}`
-
-// It leaves out `kits` or `sets` if there are none.
-fn question_json(
-  kits: [Text],
-  sets: [Text] = [],
-  tolerances: [Text] = [],
-  choices: [(Text, Text)] = [],
-) -> Text {
-  var body = json.object()
-  if not kits.is_empty() { body = body.put("kits", kits) }
-  if not sets.is_empty() { body = body.put("sets", sets) }
-  body.put("tolerances", tolerances).put("choices", Map.of_pairs(choices)).finish()
-}
-
-fn ask(
-  member: TestClient,
-  layout: Str,
-  kits: [Text] = [],
-  sets: [Text] = [],
-  tolerances: [Text] = [],
-  choices: [(Text, Text)] = [],
-) -> Reply {
-  member.post("/layouts/{layout}/plan", question_json(kits, sets, tolerances, choices))
-}
 
 test "a member learns of the odd key, and covers it with a second kit" with scenarios {
   with_catalog(catalog => {
@@ -834,37 +727,6 @@ test "a plan that races with a vendor's edit sees the old kit or the new one" wi
 
 // Sets
 
-// These are for a key or a cap in row R1. A Shift is 1.75 wide, and "_" stands for a blank.
-fn sized(label: Str) -> json.Writer {
-  width: keycap.Units = if label == "Shift" { 1.75 } else { 1 }
-  json.object().put("width", width).put("row", "R1").put("label", label.replace("_", ""))
-}
-
-// Each word of `labels` is one line, such as "A", or "A*2" for two of them.
-fn caps_json(labels: Str) -> Text {
-  lines = labels.words().map(word => {
-    (label, count) = word.cut('*')
-    sized(label).put("quantity", (count else "1").to_int() else panic("a quantity")).finish()
-  })
-
-  "[{lines.join(",")}]"
-}
-
-fn set_json(labels: Str, name: Str = "Mine") -> Text {
-  json.object().put("name", name).raw("caps", caps_json(labels)).finish()
-}
-
-// A set that copies a kit.
-fn copy_json(kit: Str, name: Str = "Mine") -> Text {
-  json.object().put("name", name).put("kit", kit).finish()
-}
-
-fn ids_in(page: Reply) -> List<Text> {
-  List.filled_by(page.int_at("items.size"), at => page.text_at("items.{at}.id"))
-}
-
-fn refusal(reply: Reply) -> Text { "{reply.status()} {reply.text_at("error")}" }
-
 test "a member saves a set, reads it and deletes it" with scenarios {
   with_server(() => {
     ann = sign_up("ann")
@@ -937,89 +799,6 @@ test "a member has at most 50 sets, and lists just their own, a page at a time" 
 }
 
 // Plans with sets
-
-// Each word of `labels` is one key.
-fn layout_json(labels: Str) -> Text {
-  words = labels.words().list()
-  keys = List.filled_by(words.size, at => sized(words[at]).put("x", 0).put("y", at).finish())
-  json.object().put("name", "Board").raw_list("keys", keys).finish()
-}
-
-fn kit_json(labels: Str, price: Str) -> Text {
-  json.object()
-    .put("name", "Kit")
-    .put("shop", "Shop")
-    .raw("price", price)
-    .raw("caps", caps_json(labels))
-    .finish()
-}
-
-// Ann, who owns nothing yet, and the ids of Bob's layouts, Val's kits and Mo's tolerances.
-data Catalog {
-  ann: TestClient,
-  bob: TestClient,
-  val: TestClient,
-  mo: TestClient,
-  one: Text,
-  duo: Text,
-  trio: Text,
-  pad: Text,
-  full: Text,
-  alphas: Text,
-  mods: Text,
-  gift: Text,
-  base: Text,
-  win: Text,
-  blanks: Text,
-  super_for_win: Text,
-}
-
-// A scene with a race or with faults adds just the rows that it needs instead. The less it sets up,
-// the more orders and faults are tried.
-fn with_catalog(scenario: fn(Catalog)) {
-  with_server(() => {
-    (bob, val, mo) = (sign_up("bob"), sign_up_as("vendor", "val"), sign_up_as("moderator", "mo"))
-    scenario(Catalog {
-      ann: sign_up("ann"),
-      one: add(bob, "/layouts", layout_json("A")),
-      duo: add(bob, "/layouts", layout_json("A B")),
-      trio: add(bob, "/layouts", layout_json("A B Shift")),
-      pad: add(bob, "/layouts", pad),
-      full: add(val, "/kits", kit_json("A B Shift", "50")),
-      alphas: add(val, "/kits", kit_json("A B", "40")),
-      mods: add(val, "/kits", kit_json("Shift", "15")),
-      gift: add(val, "/kits", kit_json("A B", "0")),
-      base: add(val, "/kits", base_kit),
-      win: add(val, "/kits", win_kit),
-      blanks: add(mo, "/tolerances", `{"name":"Blanks","labels":[{"cap":""}]}`),
-      super_for_win: add(mo, "/tolerances", super_for_win),
-      bob,
-      val,
-      mo,
-    })
-  })
-}
-
-// The total and the kits' ids, or else the labels of the missing keys.
-fn outcome(plan: Reply) -> Text {
-  if plan.text_at("result") == "not_covered" {
-    labels = List.filled_by(plan.int_at("missing.size"), at => plan.text_at("missing.{at}.label"))
-    return "missing {labels.join(" ")}"
-  }
-
-  kits = List.filled_by(plan.int_at("kits.size"), at => " {plan.text_at("kits.{at}.id")}")
-  plan.json_at("total") + kits.join("")
-}
-
-// For each key, its cap's kit or set, its line, and what's substituted.
-fn placed(reply: Reply) -> List<Text> {
-  List.filled_by(reply.int_at("assignments.size"), at => {
-    cap = json.parse(reply.json_at("assignments.{at}.cap")) catch _ { panic("a cap is JSON") }
-    sources = ["kit", "set"].filter_map(name => cap.at(name).as_text().map(id => "{name} {id}"))
-    line = reply.int_at("assignments.{at}.cap.line")
-    "{sources.join(" and ")} {line} {reply.json_at("assignments.{at}.substituted")}"
-  })
-}
 
 test "a member who owns the alphas buys just the mods" with scenarios {
   with_catalog(catalog => {
@@ -1127,27 +906,6 @@ test "the copies that a plan buys are in the shortlist's order" with scenarios {
 }
 
 // Builds
-
-fn build_json(
-  layout: Str,
-  sets: [Text],
-  tolerances: [Text] = [],
-  choices: [(Text, Text)] = [],
-  name: Str = "Desk",
-) -> Text {
-  json.object()
-    .put("name", name)
-    .put("layout", layout)
-    .put("sets", sets)
-    .put("tolerances", tolerances)
-    .put("choices", Map.of_pairs(choices))
-    .finish()
-}
-
-fn free_in(member: TestClient, set: Str) -> List<Int> {
-  shown = member.get("/me/sets/{set}")
-  List.filled_by(shown.int_at("caps.size"), at => shown.int_at("caps.{at}.free"))
-}
 
 test "a build holds its caps until it's deleted, and a plan holds none" with scenarios {
   with_catalog(catalog => {
@@ -1364,23 +1122,6 @@ test "sets and builds are private, even from staff, and go with their account" w
   })
 }
 
-// How many sets and builds the server keeps, of anyone's.
-fn own_rows() -> Int {
-  stored_rows().count(row => row.table == "sets" or row.table == "builds")
-}
-
-// Gives Ann and her layout One.
-fn with_builder(scenario: fn(TestClient, Text)) {
-  with_server(() => {
-    ann = sign_up("ann")
-    scenario(ann, add(ann, "/layouts", layout_json("A")))
-  })
-}
-
-fn send_at_once(calls: [Call]) -> List<Reply> {
-  simulate(only: [], () => tasks.map_index(calls.size, i => calls[i].send()))
-}
-
 test "of ten builds at once, as many are saved as there are caps for" with scenarios {
   set_time_limit(120s)
   with_builder((ann, one) => {
@@ -1451,10 +1192,6 @@ test "a set or a build that races with its owner's leaving doesn't outlast them"
 }
 
 // Correcting a set
-
-fn correct(member: TestClient, set: Str, labels: Str, name: Str = "Mine") -> Reply {
-  member.put("/me/sets/{set}", set_json(labels, name))
-}
 
 // The set's name and lines, as in "Mine: A*2 B*1".
 fn contents(member: TestClient, set: Str) -> Text {
@@ -1601,13 +1338,6 @@ test "a correction can't drop or change a cap until its build is deleted" with s
 fn add_build(member: TestClient, name: Str, labels: Str, sets: [Text]) -> Reply {
   layout = add(member, "/layouts", layout_json(labels))
   member.post("/me/builds", build_json(layout, sets, name: name))
-}
-
-// `builds` are the replies that saved them, each of which has just the `id` and `name`.
-fn expect_in_use(refused: Reply, builds: [Reply]) {
-  expect refusal(refused) == "409 in_use"
-    and refused.text_at("message").starts_with("a build holds")
-  expect refused.json_at("builds") == "[{builds.map(build => build.body).join(",")}]"
 }
 
 test "in_use names the builds in the way, and only to their owner" with scenarios {
@@ -1765,10 +1495,6 @@ test "a correction that races with a deletion never brings a set back" with scen
 
 // Removing an account
 
-fn login_status(name: Str, password: Str) -> Int {
-  anonymous().post("/login", credentials(name, password)).status()
-}
-
 test "an account is removed only by staff who outrank it" with scenarios {
   with_server(() => {
     (own, theirs) = (each(Role.all), each(Role.all))
@@ -1833,10 +1559,6 @@ test "a kit or a login that races with its account's removal doesn't outlast it"
   })
 }
 
-fn gave_live_token(reply: Reply) -> Bool {
-  reply.end is :status(200) and as_user("holder").with_login(reply).get("/me").status() == 200
-}
-
 test "a moderator can't remove someone who has just become their equal" with scenarios {
   with_server(() => {
     (root, mo, ann) = (log_in("root"), sign_up_as("moderator", "mo"), sign_up("ann"))
@@ -1852,11 +1574,6 @@ test "a moderator can't remove someone who has just become their equal" with sce
 // Changing a password
 
 const brand_new = "a brand new password"
-
-fn password_change(client: TestClient, old_password: Str, new_password: Str) -> Call {
-  body = json.object().put("old_password", old_password).put("new_password", new_password)
-  client.new_request("PUT", "/me/password", body.finish())
-}
 
 test "a new password ends the old one and every earlier token, even the first admin's"
     with scenarios {
@@ -2065,15 +1782,6 @@ fn catalog_samples(count: Size) -> List<(Text, Text)> {
   ]
 }
 
-// Expects the repeat to get the first reply, and returns that.
-fn send_twice(client: TestClient, method: Str, path: Str, body: Str = "") -> Reply {
-  call = repeatable(client, method, path, body, key: method)
-  (first, repeat) = (call.send(), call.send())
-  expect repeat.status() == first.status() and repeat.body == first.body
-  expect repeat.contains("x-already-done") and not first.contains("x-already-done")
-  first
-}
-
 type PartCount = Int where 1 <= it < 200
 
 test "a write of any size can be repeated, and leaves little behind once its row is gone" (
@@ -2110,41 +1818,6 @@ test "each list's pages have all of its rows, once each" with scenarios {
 }
 
 // Faults
-
-// Sends one change under faults, and then cuts the power. `look` reads what the change is about,
-// which goes from `was` to `now`. A change that wasn't acknowledged may have been saved or not.
-fn expect_kept(change: Call, acknowledged: Int, was: Str, now: Str, look: fn() -> Text) {
-  expect look() == was
-  reply = simulate(() => change.send())
-  restart_after_power_loss()
-  seen = look()
-  expect seen == now or (seen == was and reply.end != :status(acknowledged))
-
-  // A retry finishes the job, or is told that it was done.
-  expect change.send().status() == acknowledged
-  restart_after_power_loss()
-  expect look() == now
-}
-
-fn restart_after_kill() {
-  kill()
-  start([])
-}
-
-fn restart_after_power_loss() {
-  power_loss()
-  start([])
-}
-
-fn repeatable(
-  client: TestClient,
-  method: Str,
-  path: Str,
-  body: Str = "",
-  key: Str = "key",
-) -> Call {
-  client.with_header("idempotency-key", key).new_request(method, path, body)
-}
 
 test "whatever fails, an acknowledged price is the one in the next plan" with scenarios {
   with_server(() => {
