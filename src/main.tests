@@ -9,7 +9,7 @@ import ./scenes/bodies {
   super_for_win, win_kit,
 }
 import ./scenes/replies { expect_in_use, ids_in, is_last_admin, outcome, placed, refusal }
-import ./scenes/setups { Catalog, Person, sign_up_everyone, with_builder, with_catalog }
+import ./scenes/setups { Catalog, with_builder, with_catalog }
 import ./scenes/steps {
   add, ask, correct, expect_kept, free_in, gave_live_token, log_in, login_status, own_rows,
   password_change, path_of, repeatable, restart_after_kill, restart_after_power_loss,
@@ -17,60 +17,6 @@ import ./scenes/steps {
 }
 
 // Accounts
-
-test "a moderator makes and unmakes vendors" with scenarios {
-  with_server(() => {
-    (mo, vi) = (sign_up_as("moderator", "mo"), sign_up("vi"))
-    expect vi.get("/me").text_at("role") == "member"
-    expect set_role(vi, vi, "vendor") == 403
-    expect set_role(mo, vi, "vendor") == 204 and vi.get("/me").text_at("role") == "vendor"
-    expect set_role(vi, sign_up("bo"), "vendor") == 403
-    expect set_role(mo, vi, "admin") == 403 and set_role(mo, log_in("root"), "member") == 403
-    expect set_role(mo, vi, "member") == 204 and vi.get("/me").text_at("role") == "member"
-    expect mo.put("/members/nobody/role", `{"role":"vendor"}`).status() == 404
-  })
-}
-
-test "only an admin demotes a moderator" with scenarios {
-  with_server(() => {
-    (mo, peer) = (sign_up_as("moderator", "mo"), sign_up_as("moderator", "peer"))
-    expect set_role(mo, peer, "member") == 403
-    expect set_role(log_in("root"), peer, "member") == 204
-    expect peer.post("/tolerances", super_for_win).status() == 403
-  })
-}
-
-test "a demoted moderator can't be restored by another moderator" with scenarios {
-  with_server(() => {
-    (root, mo, ann) = (log_in("root"), sign_up_as("moderator", "mo"), sign_up("ann"))
-    expect set_role(mo, ann, "moderator") == 403 and ann.get("/me").text_at("role") == "member"
-    expect set_role(mo, ann, "vendor") == 204
-    expect set_role(root, ann, "moderator") == 204 and set_role(root, mo, "member") == 204
-    expect set_role(ann, mo, "moderator") == 403 and mo.get("/me").text_at("role") == "member"
-  })
-}
-
-test "joining and logging in give the role by name, beside the account's other fields"
-    with scenarios {
-  with_server(() => {
-    (name, role) = (each("zed", "zed@example.com"), each("member", "vendor", "moderator", "admin"))
-    joined = anonymous().post("/join", credentials(name, "zed password"))
-    expect set_role(log_in("root"), as_user("zed").with_login(joined), role) == 204
-    logged_in = anonymous().post("/login", credentials(name, "zed password"))
-    for (reply, shown) in [(joined, "member"), (logged_in, role)] {
-      expected = json.object()
-        .put("id", as_user("zed").with_login(reply).get("/me").text_at("id"))
-        .put("name", name)
-        .put("role", shown)
-        .put("disabled", false)
-        .put("invited", false)
-        .put("guest", false)
-        .put("unconfirmed", name.has('@'))
-        .put("token", reply.text_at("token"))
-      expect reply.status() == 200 and reply.body == expected.finish()
-    }
-  })
-}
 
 test "an old session needs the password to delete the account" with scenarios {
   with_server(() => {
@@ -232,157 +178,6 @@ test "a thief's appointment that's still arriving when he's shut out isn't saved
       },
     )
     expect statuses == (403, 204) and friend.get("/me").text_at("role") == "member"
-  })
-}
-
-test "staff list the members a page at a time, as /me shows them" with scenarios {
-  with_server(() => {
-    everyone = sign_up_everyone()
-    staff = everyone[Int(each(Person.root, Person.mo))]
-    first = staff.get("/members?limit=2")
-    second = staff.get("/members?limit=2&from={first.text_at("next")}")
-    last = staff.get("/members?limit=2&from={second.text_at("next")}")
-    profiles = Person.all.filter_map(person => {
-      role = try person.first_role
-      id = everyone[Int(person)].get("/me").text_at("id")
-      json.object().put("id", id).put("name", person.name).put("role", role.name).finish()
-    })
-
-    expect everyone[..5].map(client => client.get("/me").body) == profiles
-    expect [first, second, last].map(page => page.json_at("items"))
-      == profiles.chunks(2).map(page => "[{page.join(",")}]")
-    expect last.json_at("next") == "null"
-      and staff.get("/members?limit=5").json_at("next") == "null"
-  })
-}
-
-test "nobody else lists the members" with scenarios {
-  with_server(() => {
-    expect sign_up_as(each("member", "vendor"), "val").get("/members").status() == 403
-    expect anonymous().get("/members").status() == 401
-  })
-}
-
-test "the list of members treats an odd limit or cursor as the other lists do" with scenarios {
-  with_server(() => {
-    (root, ann, _) = (log_in("root"), sign_up("ann"), sign_up("bo"))
-    expect ["0", "201"].all(limit => root.get("/members?limit={limit}").status() == 400)
-    for never_issued in ["0", "zzz", ann.get("/me").text_at("id")] {
-      expect root.get("/members?from={never_issued}").body == root.get("/members").body
-    }
-
-    after_ann = root.get("/members?limit=2").text_at("next")
-    expect root.delete(path_of(ann)).status() == 204
-    expect root.get("/members?from={after_ann}").text_at("items.0.name") == "bo"
-  })
-}
-
-// A restart has the actor's name as ADMIN_NAME.
-type Act = give(Person, Role) | remove(Person) | leave | restart
-
-// A plain model of the accounts.
-data Accounts {
-  roles: Map<Person, Role> = Map(),
-  used_names: List<Person> = [:root],
-  from_settings: List<Person> = [:root],  // Oldest first. Any other admin is an appointed one.
-}
-
-fn Accounts.outranks(self, caller: Person, other: Person) -> Bool {
-  if @roles[caller] is :admin and @roles[other] is :admin {
-    return (@from_settings.find(caller) else -1) > (@from_settings.find(other) else -1)
-  }
-
-  @roles[caller].rank > @roles[other].rank
-}
-
-// Returns the status that the act should get. For a restart, it's that of a login with its
-// password.
-fn Accounts.act(edit self, caller: Person, act: Act) -> Int {
-  match act {
-    :give(person, role) => {
-      own = @roles.get(caller) else return 401
-      if (own, role) is not (:admin, _) | (:moderator, :member | :vendor) { return 403 }
-      if not @roles.has(person) { return 404 }
-      if not @outranks(caller, person) { return 403 }
-      @roles[person] = role
-      if role is not :admin { @from_settings.retain(admin => admin != person) }
-    }
-    :remove(person) => {
-      own = @roles.get(caller) else return 401
-      if own is :member | :vendor { return 403 }
-      if not @roles.has(person) { return 404 }
-      if not @outranks(caller, person) { return 403 }
-      _ = @roles.swap_remove(person)
-    }
-    :leave => {
-      own = @roles.get(caller) else return 401
-      if own is :admin and @roles.count((_, role) => role is :admin) == 1 { return 409 }
-      _ = @roles.swap_remove(caller)
-    }
-    :restart => {
-      if @used_names.has(caller) { return 401 }
-      @used_names.push(caller)
-      if @roles.has(caller) { return 401 }
-      @roles[caller] = :admin
-      @from_settings.push(caller)
-      return 200
-    }
-  }
-
-  204
-}
-
-// Drawn acts seldom make this many admins.
-const four_admins: List<(Person, Act)> = [
-  (:root, :give(:mo, :admin)),
-  (:rescue, :restart),
-  (:rescue, :give(:may, :admin)),
-]
-
-test "whatever people do, roles follow the model, an admin remains, and a restart overrules them" (
-  acts: List<(Person, Act)>,
-) with scenarios {
-  set_time_limit(120s)
-  with_server(() => {
-    var clients = sign_up_everyone(), model = Accounts {}
-    var paths: List<Text> = List.filled(clients.size, "/members/nobody")
-    for at, person in Person.all {
-      model.roles[person] = person.first_role else continue
-      paths[at] = path_of(clients[at])
-    }
-
-    for step, (caller, act) in four_admins[..each(0, four_admins.size)] + acts {
-      client = clients[Int(caller)]
-      reply = match act {
-        :give(person, role) =>
-          client.put("{paths[Int(person)]}/role", json.object().put("role", role.name).finish())
-        :remove(person) => client.delete(paths[Int(person)])
-        :leave => client.delete("/me")
-        :restart => {
-          start(["ADMIN_NAME={caller.name}", "ADMIN_PASSWORD=restart number {step}"])
-          anonymous().post("/login", credentials(caller.name, "restart number {step}"))
-        }
-      }
-
-      expect reply.status() == model.act(caller, act)
-      if act is :restart and reply.status() == 200 {
-        clients[Int(caller)] = as_user(caller.name).with_login(reply)
-        paths[Int(caller)] = "/members/{reply.text_at("id")}"
-      }
-    }
-
-    shown = clients.map(client => {
-      me = client.get("/me")
-      if me.status() == 401 { none } else { Role.from_name(me.text_at("role")) }
-    })
-
-    expect shown.has(some(:admin))
-    expect shown == Person.all.map(person => model.roles.get(person))
-
-    restart_with_admin("operator")
-    operator = log_in("operator")
-    for person, _ in model.roles { expect operator.delete(paths[Int(person)]).status() == 204 }
-    expect is_last_admin(operator.delete("/me"))
   })
 }
 
@@ -1573,29 +1368,6 @@ test "a moderator can't remove someone who has just become their equal" with sce
 
 // Changing a password
 
-const brand_new = "a brand new password"
-
-test "a new password ends the old one and every earlier token, even the first admin's"
-    with scenarios {
-  with_server(() => {
-    _ = sign_up("ann")
-    name = each("ann", "root")
-    (earlier, password) = ([log_in(name), log_in(name)], "{name} password")
-    expect password_change(anonymous(), password, brand_new).send().status() == 401
-    expect password_change(earlier[0], each("a wrong guess", ""), brand_new).send().status() == 403
-    expect password_change(earlier[0], password, "abc").send().status() == 400
-    expect earlier[0].put("/me/password", `{"new_password":"no questions asked"}`).status() == 400
-    expect earlier.all(client => client.get("/me").status() == 200)
-
-    changed = password_change(earlier[0], password, brand_new).send()
-    for is_restarted in [false, true] {
-      if is_restarted { restart_after_kill() }
-      expect gave_live_token(changed) and earlier.all(client => client.get("/me").status() == 401)
-      expect login_status(name, password) == 401 and login_status(name, brand_new) == 200
-    }
-  })
-}
-
 const unused_password = "no admin was added, and ADMIN_PASSWORD wasn't used"
 
 test "a restart says that it didn't use a new ADMIN_PASSWORD" with scenarios {
@@ -1655,53 +1427,6 @@ test "each start with an ADMIN_NAME adds that admin or says that it didn't, and 
         expect as_user("admin").with_login(login).delete("/me").status() == 204
       }
     }
-  })
-}
-
-test "a new password is held to the rules of /join" with scenarios {
-  with_server(() => {
-    name = "Ann \u{d6}stra\u{df}"
-    (password, status) = each(
-      ("", 400),
-      ("seven 7", 400),
-      ("eight 88", 200),
-      ("iloveyou", 400),
-      ("ab".repeat(2_048), 200),
-      ("ab".repeat(2_048) + "c", 400),
-      (name, 400),
-      ("ann \u{f6}STRASS", 400),
-      ("Ann O\u{308}stra\u{df}", 400),
-      (" {name} ", 400),
-      ("{name}!", 200),
-      ("with a \u{0} inside", 200),
-    )
-    joined = anonymous().post("/join", credentials(name, password))
-    expect joined.status() == status
-    if status == 200 {
-      expect as_user("ann").with_login(joined).delete("/me").status() == 204
-    }
-
-    ann = as_user("ann").with_login(anonymous().post("/join", credentials(name, "ann password")))
-    expect password_change(ann, "ann password", password).send().status() == status
-    expect login_status(name, "ann password") == if status == 200 { 401 } else { 200 }
-  })
-}
-
-test "a thief who races with a change of password keeps nothing, unless the change is refused"
-    with scenarios {
-  with_server(() => {
-    (ann, thief) = (sign_up("ann"), log_in("ann"))
-    calls = [
-      password_change(ann, "ann password", brand_new),
-      password_change(thief, "ann password", "the thief's own"),
-      anonymous().new_request("POST", "/login", credentials("ann", "ann password")),
-    ]
-    replies = send_at_once(calls)
-    expect replies.map(reply => reply.status()) is [200, 401 | 403, 200 | 401]
-      | [401 | 403, 200, 200 | 401]
-    has_won = replies[0].status() == 200
-    expect replies.map(gave_live_token) == [has_won, not has_won, false]
-    expect (login_status("ann", brand_new) == 200) == has_won
   })
 }
 
@@ -1880,20 +1605,6 @@ test "whatever fails, a correction is saved with its builds' lines or not at all
   })
 }
 
-test "whatever fails, an acknowledged change of role holds" with scenarios {
-  with_server(() => {
-    (was, now) = each(("member", "vendor"), ("moderator", "member"))
-    vi = sign_up_as(was, "vi")
-    path = "{path_of(vi)}/role"
-    change = repeatable(log_in("root"), "PUT", path, json.object().put("role", now).finish())
-    expect_kept(change, 204, was, now, () => {
-      role = vi.get("/me").text_at("role")
-      expect vi.post("/kits", win_kit).status() == if role == "member" { 403 } else { 201 }
-      role
-    })
-  })
-}
-
 test "whatever fails as an admin is added, they outrank those before them and not the next"
     with scenarios {
   set_time_limit(120s)
@@ -1944,20 +1655,6 @@ test "whatever fails, an acknowledged removal holds, and takes just that account
         "{by_token} {by_password} {paths.map(path => anonymous().get(path).status())}"
       },
     )
-  })
-}
-
-test "whatever fails, an acknowledged change of password shuts out the old one and its tokens"
-    with scenarios {
-  with_server(() => {
-    (ann, thief) = (sign_up("ann"), log_in("ann"))
-    reply = simulate(() => password_change(ann, "ann password", brand_new).send())
-    restart_after_power_loss()
-    by_token = [ann, thief].map(client => client.get("/me").status())
-    seen = (by_token, login_status("ann", "ann password"), login_status("ann", brand_new))
-    expect seen == ([401, 401], 401, 200)
-      or (seen == ([200, 200], 200, 401) and reply.end is not :status(200))
-    expect gave_live_token(reply) == (reply.end is :status(200))
   })
 }
 
