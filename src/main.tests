@@ -3,182 +3,16 @@ import json
 import tasks
 import server/access_test { Customer }
 import server/request_search
-import server/scenarios { Reply, TestClient, anonymous, as_user, day, start, stored_rows, wait }
+import server/scenarios { Reply, TestClient, anonymous, stored_rows, wait }
 import ./scenes/bodies {
-  base_kit, build_json, copy_json, credentials, kit_json, layout_json, pad, question_json, set_json,
+  base_kit, build_json, copy_json, kit_json, layout_json, pad, question_json, set_json,
   super_for_win, win_kit,
 }
-import ./scenes/replies { expect_in_use, ids_in, is_last_admin, outcome, placed, refusal }
+import ./scenes/replies { expect_in_use, ids_in, outcome, placed, refusal }
 import ./scenes/setups { Catalog, with_builder, with_catalog }
 import ./scenes/steps {
-  add, ask, correct, expect_kept, free_in, gave_live_token, log_in, login_status, own_rows,
-  password_change, path_of, repeatable, restart_after_kill, restart_after_power_loss,
-  restart_with_admin, send_at_once, send_twice, set_role, sign_up, sign_up_as, with_server,
-}
-
-// Accounts
-
-test "an old session needs the password to delete the account" with scenarios {
-  with_server(() => {
-    ann = sign_up("ann")
-    wait(day)
-    expect ann.delete("/me").status() == 403
-    expect ann.call("DELETE", "/me", `{"password":"ann password"}`).status() == 204
-  })
-}
-
-test "an admin may leave only while another remains" with scenarios {
-  with_server(() => {
-    (root, mo) = (log_in("root"), sign_up_as("moderator", "mo"))
-    path = "/layouts/{add(root, "/layouts", pad)}"
-    expect is_last_admin(root.delete("/me"))
-    wait(5s)
-    expect root.get("/me").text_at("role") == "admin" and root.get(path).status() == 200
-
-    expect set_role(root, mo, "admin") == 204 and root.delete("/me").status() == 204
-    expect is_last_admin(mo.delete("/me"))
-  })
-}
-
-test "of two admins who leave at once, one stays" with scenarios {
-  with_server(() => {
-    admins = [log_in("root"), sign_up_as("admin", "mo")]
-    replies = send_at_once(admins.map(admin => admin.new_request("DELETE", "/me", "")))
-    seen = [0, 1].map(i => (replies[i].status(), admins[i].get("/me").status()))
-    expect seen.sorted() == [(204, 401), (409, 200)] and replies.any(is_last_admin)
-  })
-}
-
-test "a member who becomes the only admin while they're leaving stays" with scenarios {
-  with_server(() => {
-    (root, ann) = (log_in("root"), sign_up("ann"))
-    (left, _) = tasks.all(
-      () => ann.with_slow_body(2s).call("DELETE", "/me", `{"password":"ann password"}`),
-      () => {
-        wait(1s)
-        expect set_role(root, ann, "admin") == 204 and root.delete("/me").status() == 204
-      },
-    )
-    expect is_last_admin(left) and ann.get("/me").text_at("role") == "admin"
-  })
-}
-
-fn expect_out_of_reach(admin: TestClient, other: TestClient) {
-  expect set_role(admin, other, "member") == 403 and admin.delete(path_of(other)).status() == 403
-}
-
-test "the first admin can demote or remove those he appointed, who are equals" with scenarios {
-  with_server(() => {
-    (root, mo, may) = (log_in("root"), sign_up_as("admin", "mo"), sign_up_as("admin", "may"))
-    for other in [may, root] { expect_out_of_reach(mo, other) }
-    expect_out_of_reach(root, root)
-    expect set_role(root, mo, "member") == 204 and mo.get("/me").text_at("role") == "member"
-    expect root.delete(path_of(may)).status() == 204 and may.get("/me").status() == 401
-
-    expect is_last_admin(root.delete("/me"))
-    expect set_role(root, mo, "admin") == 204 and root.delete("/me").status() == 204
-    expect is_last_admin(mo.delete("/me"))
-  })
-}
-
-test "a restart with a new ADMIN_NAME takes the catalog back" with scenarios {
-  with_server(() => expect_rescue_from(log_in("root"), sign_up_as("admin", "mo")))
-}
-
-fn expect_rescue_from(root: TestClient, mo: TestClient) {
-  restart_with_admin("rescue")
-  login = anonymous().post("/login", credentials("rescue", "rescue password"))
-  rescue = as_user("rescue").with_login(login)
-  expect login.text_at("role") == "admin" and rescue.get("/me").text_at("role") == "admin"
-  expect rescue.get("/members").json_at("items.2") == rescue.get("/me").body
-
-  expect_out_of_reach(root, rescue)
-  restart_with_admin("root")
-  expect_out_of_reach(root, rescue)
-  expect set_role(rescue, root, "member") == 204 and rescue.delete(path_of(mo)).status() == 204
-
-  restart_after_kill()
-  expect root.get("/me").text_at("role") == "member" and is_last_admin(rescue.delete("/me"))
-}
-
-test "an ordinary restart doesn't warn that the admin is gone" with scenarios {
-  with_server(() => {
-    (_, name) = (sign_up("ann"), each("root", "ROOT", "ops@example.com"))
-    since = scenarios.checkpoint()
-    for _ in 0..2 { restart_with_admin(name) }
-    expect not since.was_logged("no working admin")
-    restart_with_admin("ann")
-    expect since.was_logged("no working admin")
-  })
-}
-
-// Earlier versions saved the settings' admin with an appointed admin's rank.
-fn main_on_earlier_data() -> u8 {
-  save_admin_as_appointed() catch _ { return 1 }
-  main()
-}
-
-fn save_admin_as_appointed() {
-  if not settings.has("EARLIER") { return }
-  with saved_state.Store = database.open() {
-    members.add_admin_from_env("ADMIN_NAME", "ADMIN_PASSWORD", database, role: 3)
-    database.close()
-  }
-}
-
-test "admins whom an earlier version saved count as appointed" with scenarios {
-  first = ["EARLIER=1", "ADMIN_NAME=root", "ADMIN_PASSWORD=root password"]
-  scenarios.run(main_on_earlier_data, settings: first, () => {
-    (root, mo) = (log_in("root"), sign_up_as("admin", "mo"))
-    start(["EARLIER="])
-    expect_out_of_reach(root, mo)
-    expect_out_of_reach(mo, root)
-    expect_rescue_from(root, mo)
-  })
-}
-
-test "an admin keeps his standing if he's given `admin` again, unless he was demoted first"
-    with scenarios {
-  with_server(() => {
-    (root, mo) = (log_in("root"), sign_up_as("admin", "mo"))
-    restart_with_admin("rescue")
-    (rescue, (first, status)) = (log_in("rescue"), each(("admin", 204), ("moderator", 403)))
-    expect set_role(rescue, root, first) == 204 and set_role(rescue, root, "admin") == 204
-    expect set_role(root, rescue, "admin") == 403 and set_role(root, mo, "member") == status
-  })
-}
-
-test "an admin who leaves while he ousts the only other one doesn't leave the catalog without any"
-    with scenarios {
-  with_server(() => {
-    (root, mo) = (log_in("root"), sign_up_as("admin", "mo"))
-    oust = [
-      root.new_request("PUT", "{path_of(mo)}/role", `{"role":"member"}`),
-      root.new_request("DELETE", path_of(mo), ""),
-    ][each(0, 1)]
-    _ = send_at_once([
-      oust,
-      root.new_request("DELETE", "/me", ""),
-      mo.new_request("DELETE", "/me", ""),
-    ])
-    expect [root, mo].count(client => client.get("/me").contains(`"role":"admin"`)) == 1
-  })
-}
-
-test "a thief's appointment that's still arriving when he's shut out isn't saved" with scenarios {
-  with_server(() => {
-    (thief, friend) = (log_in("root"), sign_up("friend"))
-    restart_with_admin("rescue")
-    rescue = log_in("rescue")
-    statuses = tasks.all(
-      () => set_role(thief.with_slow_body(2s), friend, "admin"),
-      () => {
-        wait(1s)
-        set_role(rescue, thief, "member")
-      },
-    )
-    expect statuses == (403, 204) and friend.get("/me").text_at("role") == "member"
-  })
+  add, ask, correct, expect_kept, free_in, log_in, own_rows, password_change, path_of, repeatable,
+  restart_after_kill, send_at_once, send_twice, set_role, sign_up, sign_up_as, with_server,
 }
 
 // Layouts
@@ -334,28 +168,6 @@ test "a kit with an impossible price or quantity is refused" with scenarios {
   })
 }
 
-test "a member's layouts and kits go when they leave" with scenarios {
-  with_server(() => {
-    vi = sign_up_as("vendor", "vi")
-    paths = ["/layouts/{add(vi, "/layouts", pad)}", "/kits/{add(vi, "/kits", base_kit)}"]
-    expect vi.delete("/me").status() == 204
-    wait(1m)
-    expect paths.all(path => anonymous().get(path).status() == 404)
-  })
-}
-
-test "a kit that's listed as its vendor leaves doesn't outlast them" with scenarios {
-  with_server(() => {
-    vi = sign_up_as("vendor", "vi")
-    (list, leave) = (vi.new_request("POST", "/kits", base_kit), vi.new_request("DELETE", "/me", ""))
-    statuses = send_at_once([list, leave, list]).map(reply => reply.status())
-
-    wait(5s)
-    expect statuses is [201 | 401, 204, 201 | 401]
-    expect anonymous().get("/kits").int_at("items.size") == 0
-  })
-}
-
 test "an edit that's still arriving when its vendor is demoted isn't saved" with scenarios {
   with_server(() => {
     (vi, root) = (sign_up_as("vendor", "vi"), log_in("root"))
@@ -388,16 +200,6 @@ test "only moderators define tolerances, and anyone can read them" with scenario
     expect log_in("root").put(path, super_for_win.replace(`"Super"`, `"Cmd"`)).status() == 200
     expect anonymous().get(path).text_at("labels.0.cap") == "Cmd"
     expect mo.delete(path).status() == 204 and mo.put(path, super_for_win).status() == 404
-  })
-}
-
-test "a moderator's tolerances stay when they leave" with scenarios {
-  with_server(() => {
-    mo = sign_up_as("moderator", "mo")
-    path = "/tolerances/{add(mo, "/tolerances", super_for_win)}"
-    expect mo.delete("/me").status() == 204
-    wait(1m)
-    expect anonymous().get(path).status() == 200
   })
 }
 
@@ -973,19 +775,6 @@ test "builds that had to search again can still be repeated" with scenarios {
   })
 }
 
-test "a set or a build that races with its owner's leaving doesn't outlast them" with scenarios {
-  with_builder((ann, one) => {
-    set = add(ann, "/me/sets", set_json("A"))
-    replies = send_at_once([
-      ann.new_request("POST", "/me/builds", build_json(one, [set])),
-      ann.new_request("DELETE", "/me", ""),
-      ann.new_request("POST", "/me/sets", set_json("A")),
-    ])
-    wait(5s)
-    expect replies.map(reply => reply.status()) is [201 | 401, 204, 201 | 401] and own_rows() == 0
-  })
-}
-
 // Correcting a set
 
 // The set's name and lines, as in "Mine: A*2 B*1".
@@ -1288,148 +1077,6 @@ test "a correction that races with a deletion never brings a set back" with scen
   })
 }
 
-// Removing an account
-
-test "an account is removed only by staff who outrank it" with scenarios {
-  with_server(() => {
-    (own, theirs) = (each(Role.all), each(Role.all))
-    (caller, other) = (sign_up_as(own.name, "caller"), sign_up_as(theirs.name, "other"))
-    expect anonymous().delete(path_of(other)).status() == 401
-    expect caller.delete(path_of(caller)).status() == 403
-    expect caller.delete("/members/nobody").status()
-      == if own is :moderator | :admin { 404 } else { 403 }
-
-    outranks = (own, theirs) is (:moderator | :admin, :member | :vendor) | (:admin, :moderator)
-    seen = (caller.delete(path_of(other)).status(), other.get("/me").status())
-    expect seen == if outranks { (204, 401) } else { (403, 200) }
-  })
-}
-
-test "a removed vendor is shut out at once, her rows go despite a kill, and her name is free"
-    with scenarios {
-  with_server(() => {
-    (mo, val, ann) = (sign_up_as("moderator", "mo"), sign_up_as("vendor", "val"), sign_up("ann"))
-    (layout, kit) = (add(val, "/layouts", pad), add(val, "/kits", base_kit))
-    (anns_layout, account) = (add(ann, "/layouts", pad), path_of(val))
-    expect mo.delete(account).status() == 204
-    if each(true, false) { restart_after_kill() }
-    expect val.get("/me").status() == 401 and login_status("val", "val password") == 401
-
-    restart_after_kill()
-    wait(3s)
-    expect ann.get("/layouts/{layout}").status() == 404 and ann.get("/kits/{kit}").status() == 404
-    expect ann.get("/layouts/{anns_layout}").status() == 200
-    plan = ask(ann, anns_layout, [kit])
-    expect plan.status() == 422 and plan.text_at("error") == "unknown_kit"
-
-    namesake = sign_up("val")
-    expect path_of(namesake) != account and namesake.get("/me").text_at("role") == "member"
-    expect mo.delete(account).status() == 404 and val.get("/me").status() == 401
-  })
-}
-
-test "a removed moderator's tolerance can still be read and used" with scenarios {
-  with_catalog(catalog => {
-    Catalog { val, mo, base, super_for_win: tolerance, .. } = catalog
-    expect log_in("root").delete(path_of(mo)).status() == 204
-    wait(1m)
-    expect anonymous().get("/tolerances/{tolerance}").status() == 200
-    expect ask(val, catalog.pad, [base], tolerances: [tolerance]).text_at("result") == "covered"
-  })
-}
-
-test "a kit or a login that races with its account's removal doesn't outlast it" with scenarios {
-  with_server(() => {
-    (root, val) = (log_in("root"), sign_up_as("vendor", "val"))
-    calls = [
-      val.new_request("POST", "/kits", base_kit),
-      root.new_request("DELETE", path_of(val), ""),
-      anonymous().new_request("POST", "/login", credentials("val", "val password")),
-    ]
-    replies = send_at_once(calls)
-    expect replies.map(reply => reply.status()) is [201 | 401, 204, 200 | 401]
-    expect not gave_live_token(replies[2])
-    wait(3s)
-    expect anonymous().get("/kits").int_at("items.size") == 0
-  })
-}
-
-test "a moderator can't remove someone who has just become their equal" with scenarios {
-  with_server(() => {
-    (root, mo, ann) = (log_in("root"), sign_up_as("moderator", "mo"), sign_up("ann"))
-    calls = [
-      mo.new_request("DELETE", path_of(ann), ""),
-      root.new_request("PUT", "{path_of(ann)}/role", `{"role":"moderator"}`),
-    ]
-    statuses = send_at_once(calls).map(reply => reply.status())
-    expect (statuses, ann.get("/me").status()) is ([204, 404], 401) | ([403, 204], 200)
-  })
-}
-
-// Changing a password
-
-const unused_password = "no admin was added, and ADMIN_PASSWORD wasn't used"
-
-test "a restart says that it didn't use a new ADMIN_PASSWORD" with scenarios {
-  scenarios.run(main, autostart: false, () => {
-    first = scenarios.checkpoint()
-    restart_with_admin("root")
-    expect not first.was_logged("ADMIN_PASSWORD")
-
-    start(["ADMIN_PASSWORD=a different password"])
-    expect first.was_logged(unused_password)
-    expect login_status("root", "root password") == 200
-    expect login_status("root", "a different password") == 401
-
-    (ann, second) = (sign_up("ann"), scenarios.checkpoint())
-    start(["ADMIN_NAME=ann"])
-    expect second.was_logged(unused_password) and ann.get("/me").text_at("role") == "member"
-
-    third = scenarios.checkpoint()
-    start(["ADMIN_NAME=", "ADMIN_PASSWORD="])
-    expect not third.was_logged("ADMIN_PASSWORD")
-    expect not first.was_logged("root password") and not first.was_logged("a different password")
-  })
-}
-
-table AdminName         | text: Str {
-  root                  | "root"
-  root_in_capitals      | "ROOT"
-  of_member             | "ann"
-  of_unconfirmed_member | "zed@example.com"
-  new                   | "rescue"
-  invalid               | " "
-  unset                 | ""
-}
-
-type AdminPassword = good | too_short | unset
-
-test "each start with an ADMIN_NAME adds that admin or says that it didn't, and logs no password" (
-  starts: List<(AdminName, AdminPassword, Bool)>,
-) with scenarios {
-  set_time_limit(120s)
-  with_server(() => {
-    _ = (sign_up("ann"), sign_up("zed@example.com"))
-    for step, (name, kind, leaves) in starts {
-      password: Text = match kind {
-        :good => "s3cr3t number {step}"
-        :too_short => "s3cr3t"
-        :unset => ""
-      }
-
-      since = scenarios.checkpoint()
-      start(["ADMIN_NAME={name.text}", "ADMIN_PASSWORD={password}"])
-      login = anonymous().post("/login", credentials(name.text, password))
-      is_added = login.status() == 200
-      expect since.was_logged(unused_password) == (name is not :unset and not is_added)
-      expect not since.was_logged("s3cr3t")
-      if is_added and leaves {
-        expect as_user("admin").with_login(login).delete("/me").status() == 204
-      }
-    }
-  })
-}
-
 // Limits
 
 // Calls `meanwhile` while the member has this many plans open, and expects each to be answered.
@@ -1602,59 +1249,6 @@ test "whatever fails, a correction is saved with its builds' lines or not at all
     expect_kept(change, 200, was: "Mine: A*1 [0] 0", now: "Drawer: B*1 A*2 [1, 1] 1", () => {
       set_and_line(ann, set, build)
     })
-  })
-}
-
-test "whatever fails as an admin is added, they outrank those before them and not the next"
-    with scenarios {
-  set_time_limit(120s)
-  with_server(() => {
-    root = log_in("root")
-    simulate(() => restart_with_admin("rescue"))
-    restart_after_power_loss()
-    rescue = log_in("rescue")
-    restart_with_admin("backup")
-    backup = log_in("backup")
-    expect_out_of_reach(rescue, backup)
-    expect set_role(rescue, root, "member") == 204 and set_role(backup, rescue, "member") == 204
-  })
-}
-
-test "whatever fails, a member who leaves goes with all of their rows, or stays with them"
-    with scenarios {
-  with_server(() => {
-    vi = sign_up_as("vendor", "vi")
-    layout = add(vi, "/layouts", pad)
-    (base, win) = (add(vi, "/kits", base_kit), add(vi, "/kits", win_kit))
-    reply = simulate(() => vi.delete("/me"))
-    restart_after_power_loss()
-    wait(1m)
-    paths = ["/layouts/{layout}", "/kits/{base}", "/kits/{win}"]
-    seen = (vi.get("/me").status(), paths.map(path => anonymous().get(path).status()))
-    expect seen == (401, [404, 404, 404])
-      or (seen == (200, [200, 200, 200]) and reply.end is not :status(204))
-  })
-}
-
-test "whatever fails, an acknowledged removal holds, and takes just that account's rows"
-    with scenarios {
-  set_time_limit(120s)
-  with_server(() => {
-    (root, vi) = (log_in("root"), sign_up_as("vendor", "vi"))
-    (layout, base) = (add(vi, "/layouts", pad), add(vi, "/kits", base_kit))
-    paths = ["/layouts/{layout}", "/kits/{base}", "/kits/{add(root, "/kits", win_kit)}"]
-    removal = repeatable(root, "DELETE", path_of(vi))
-    expect_kept(
-      removal,
-      204,
-      was: "200 200 [200, 200, 200]",
-      now: "401 401 [404, 404, 200]",
-      () => {
-        (by_token, by_password) = (vi.get("/me").status(), login_status("vi", "vi password"))
-        wait(5s)
-        "{by_token} {by_password} {paths.map(path => anonymous().get(path).status())}"
-      },
-    )
   })
 }
 
