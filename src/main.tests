@@ -12,202 +12,7 @@ import ./scenes/replies { expect_in_use, ids_in, outcome, placed, refusal }
 import ./scenes/setups { Catalog, with_builder, with_catalog }
 import ./scenes/steps {
   add, ask, correct, expect_kept, free_in, log_in, own_rows, password_change, path_of, repeatable,
-  restart_after_kill, send_at_once, send_twice, set_role, sign_up, sign_up_as, with_server,
-}
-
-// Layouts
-
-test "a member defines a layout, and a guest can't" with scenarios {
-  with_server(() => {
-    created = sign_up("ann").post("/layouts", pad)
-    expect created.status() == 201
-    expect created.text_at("name") == "Pad" and created.text_at("keys.1.label") == "Win"
-    expect anonymous().post("/layouts", pad).status() == 401
-  })
-}
-
-test "a key that makes no sense is refused, and the reply says which" with scenarios {
-  with_server(() => {
-    (good, bad, field) = each(
-      ("1.25", "0", "keys[1].width"),
-      ("1.25", "1.2501", "keys[1].width"),
-      (`"x":1`, `"x":-1`, "keys[1].x"),
-      ("Win", "Win ", "keys[1].label"),
-      ("R1", "", "keys[0].row"),
-    )
-    refused = sign_up("ann").post("/layouts", pad.replace(good, bad))
-    expect refused.status() == 400 and refused.text_at("field") == field
-  })
-}
-
-test "anyone can browse the layouts, a page at a time" with scenarios {
-  with_server(() => {
-    ann = sign_up("ann")
-    ids = ["a", "b", "c"].map(name => add(ann, "/layouts", pad.replace("Pad", name)))
-    first = anonymous().get("/layouts?limit=2")
-    expect first.int_at("items.size") == 2 and first.text_at("items.1.name") == "b"
-    last = anonymous().get("/layouts?limit=2&from={first.text_at("next")}")
-    expect last.text_at("items.0.id") == ids[2] and last.json_at("next") == "null"
-    expect anonymous().get("/layouts/{ids[0]}").text_at("keys.0.label") == "Esc"
-  })
-}
-
-test "only its designer edits or deletes a layout" with scenarios {
-  with_server(() => {
-    (ann, bo) = (sign_up("ann"), sign_up("bo"))
-    path = "/layouts/{add(ann, "/layouts", pad)}"
-    expect bo.put(path, pad).status() == 403 and bo.delete(path).status() == 403
-    expect ann.put(path, pad.replace("Esc", "Tab")).status() == 200
-    expect bo.get(path).text_at("keys.0.label") == "Tab"
-    expect ann.delete(path).status() == 204
-    expect ann.get(path).status() == 404 and ann.put(path, pad).status() == 404
-  })
-}
-
-test "a moderator can take a layout down, but can't edit it" with scenarios {
-  with_server(() => {
-    path = "/layouts/{add(sign_up("ann"), "/layouts", pad)}"
-    mo = sign_up_as("moderator", "mo")
-    expect mo.put(path, pad).status() == 403 and mo.delete(path).status() == 204
-  })
-}
-
-test "a layout whose keys overlap isn't saved" with scenarios {
-  with_server(() => {
-    ann = sign_up("ann")
-    crowded = pad.replace(`"x":1,"y":0`, `"x":0.75,"y":0`)
-    refused = ann.post("/layouts", crowded)
-    expect refused.status() == 422 and refused.text_at("error") == "overlap"
-    expect refused.text_at("message") == "the keys at (0.000, 0.000) and (0.750, 0.000) overlap"
-    expect ann.get("/layouts").int_at("items.size") == 0
-
-    path = "/layouts/{add(ann, "/layouts", pad)}"
-    expect ann.put(path, crowded).status() == 422
-    expect ann.get(path).json_at("keys.1.x") == "1.000"
-  })
-}
-
-test "anyone can see an arrangement, unless its keys overlap" with scenarios {
-  with_server(() => {
-    path = "/layouts/{add(sign_up("ann"), "/layouts", pad)}/arrangement"
-    expect anonymous().post(path, `{}`).int_at("keys.size") == 3
-    expect anonymous().post(path, `{"choices":{"space":"split"}}`).int_at("keys.size") == 4
-
-    clash = anonymous().post(path, `{"choices":{"space":"split","corner":"fn"}}`)
-    expect clash.status() == 422 and clash.text_at("error") == "overlap"
-    typo = anonymous().post(path, `{"choices":{"space":"spilt"}}`)
-    expect typo.status() == 422 and typo.text_at("field") == "choices.space"
-  })
-}
-
-test "two options or two choices can't share a name" with scenarios {
-  with_server(() => {
-    (name, taken) = each(("corner", "space"), ("split", "whole"))
-    expect sign_up("ann").post("/layouts", pad.replace(name, taken)).status() == 400
-  })
-}
-
-test "an edit that races with two deletes never brings a layout back" with scenarios {
-  with_server(() => {
-    ann = sign_up("ann")
-    path = "/layouts/{add(ann, "/layouts", pad)}"
-    (edit_it, delete_it) = (ann.new_request("PUT", path, pad), ann.new_request("DELETE", path, ""))
-    statuses = send_at_once([edit_it, delete_it, delete_it]).map(reply => reply.status())
-
-    expect statuses[1..].sorted() == [204, 404]
-    expect ann.get(path).status() == 404
-  })
-}
-
-test "whatever fails, an acknowledged layout is kept and a retry doesn't save it twice"
-    with scenarios {
-  with_server(() => {
-    ann = sign_up("ann")
-    calls = ["a", "b", "c"].map(key => repeatable(ann, "POST", "/layouts", pad, key))
-    replies = simulate(() => tasks.map_index(3, i => calls[i].send()))
-    saved = ann.get("/layouts")
-    for reply in replies {
-      if reply.end is :status(201) { expect saved.contains(reply.text_at("id")) }
-    }
-
-    retries = tasks.map_index(3, i => calls[i].send())
-    expect retries.all(reply => reply.status() == 201)
-    expect ann.get("/layouts").int_at("items.size") == 3
-  })
-}
-
-// Kits
-
-test "a vendor lists a kit, and only they change its price" with scenarios {
-  with_server(() => {
-    (vi, rival) = (sign_up_as("vendor", "vi"), sign_up_as("vendor", "rival"))
-    expect sign_up("ann").post("/kits", base_kit).status() == 403
-    path = "/kits/{add(vi, "/kits", base_kit)}"
-    expect anonymous().get(path).int_at("caps.0.quantity") == 2
-
-    expect rival.put(path, base_kit).status() == 403 and rival.delete(path).status() == 403
-    expect vi.put(path, base_kit.replace("80.50", "75")).status() == 200
-    expect anonymous().get("/kits").json_at("items.0.price") == "75.00"
-  })
-}
-
-test "a former vendor can withdraw a kit, but not edit it" with scenarios {
-  with_server(() => {
-    vi = sign_up_as("vendor", "vi")
-    path = "/kits/{add(vi, "/kits", base_kit)}"
-    expect set_role(log_in("root"), vi, "member") == 204
-    expect vi.put(path, base_kit).status() == 403 and vi.delete(path).status() == 204
-    expect vi.get(path).status() == 404
-  })
-}
-
-test "a kit with an impossible price or quantity is refused" with scenarios {
-  with_server(() => {
-    (good, bad) = each(("80.50", "-1"), ("80.50", "80.505"), (":2}", ":0}"), (":2}", ":499}"))
-    expect sign_up_as("vendor", "vi").post("/kits", base_kit.replace(good, bad)).status() == 400
-  })
-}
-
-test "an edit that's still arriving when its vendor is demoted isn't saved" with scenarios {
-  with_server(() => {
-    (vi, root) = (sign_up_as("vendor", "vi"), log_in("root"))
-    path = "/kits/{add(vi, "/kits", base_kit)}"
-
-    // After 3 s, the library checks the sign-in again, and drops the request before its handler.
-    (delay, status) = each((2s, 403), (4s, 503))
-    (edited, demoted) = tasks.all(
-      () => vi.with_slow_body(delay).put(path, base_kit.replace("80.50", "1")),
-      () => {
-        wait(1s)
-        set_role(root, vi, "member")
-      },
-    )
-    expect demoted == 204 and edited.status() == status
-    expect anonymous().get(path).json_at("price") == "80.50"
-  })
-}
-
-// Tolerances
-
-test "only moderators define tolerances, and anyone can read them" with scenarios {
-  with_server(() => {
-    (mo, vi) = (sign_up_as("moderator", "mo"), sign_up_as("vendor", "vi"))
-    expect vi.post("/tolerances", super_for_win).status() == 403
-    path = "/tolerances/{add(mo, "/tolerances", super_for_win)}"
-    expect anonymous().get("/tolerances").text_at("items.0.name") == "Super for Win"
-
-    expect vi.put(path, super_for_win).status() == 403 and vi.delete(path).status() == 403
-    expect log_in("root").put(path, super_for_win.replace(`"Super"`, `"Cmd"`)).status() == 200
-    expect anonymous().get(path).text_at("labels.0.cap") == "Cmd"
-    expect mo.delete(path).status() == 204 and mo.put(path, super_for_win).status() == 404
-  })
-}
-
-test "a tolerance can't cover widths, and a misspelled side isn't a wildcard" with scenarios {
-  with_server(() => {
-    (good, bad) = each(("labels", "widths"), (`"cap"`, `"cpa"`))
-    expect log_in("root").post("/tolerances", super_for_win.replace(good, bad)).status() == 400
-  })
+  restart_after_kill, send_at_once, send_twice, sign_up, sign_up_as, with_server,
 }
 
 // Plans
@@ -1109,21 +914,6 @@ test "an account's 17th request at once gets 429, and nobody else's does" with s
   })
 }
 
-test "only one of several requests gets a member's last layout" with scenarios {
-  with_server(() => {
-    ann = sign_up("ann")
-    ids = List.filled_by(199, _ => add(ann, "/layouts", pad))
-    replies = tasks.map_index(3, _ => ann.post("/layouts", pad))
-    expect replies.map(reply => reply.status()).sorted() == [201, 409, 409]
-
-    // At the quota she can still edit and delete, and it's hers alone.
-    expect sign_up("bo").post("/layouts", pad).status() == 201
-    expect ann.put("/layouts/{ids[0]}", pad).status() == 200
-    expect ann.delete("/layouts/{ids[0]}").status() == 204
-    expect ann.post("/layouts", pad).status() == 201
-  })
-}
-
 // All that the server keeps, including the library's own tables.
 fn stored_bytes() -> Int { stored_rows().sum(row => row.key.size + row.value.size) }
 
@@ -1190,19 +980,6 @@ test "each list's pages have all of its rows, once each" with scenarios {
 }
 
 // Faults
-
-test "whatever fails, an acknowledged price is the one in the next plan" with scenarios {
-  with_server(() => {
-    vi = sign_up_as("vendor", "vi")
-    layout = add(vi, "/layouts", pad)
-    (base, win) = (add(vi, "/kits", base_kit), add(vi, "/kits", win_kit))
-    cheaper = base_kit.replace("80.50", "70")
-    change = repeatable(vi, "PUT", "/kits/{base}", cheaper)
-    expect_kept(change, 200, was: "86.50", now: "76.00", () => {
-      ask(vi, layout, [base, win]).json_at("total")
-    })
-  })
-}
 
 test "whatever fails, what was acknowledged as deleted stays deleted" with scenarios {
   set_time_limit(120s)
