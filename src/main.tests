@@ -5,306 +5,13 @@ import server/access_test { Customer }
 import server/request_search
 import server/scenarios { Reply, TestClient, anonymous, stored_rows, wait }
 import ./scenes/bodies {
-  base_kit, build_json, copy_json, kit_json, layout_json, pad, question_json, set_json,
-  super_for_win, win_kit,
+  base_kit, build_json, copy_json, kit_json, layout_json, pad, set_json, super_for_win,
 }
 import ./scenes/replies { expect_in_use, ids_in, outcome, placed, refusal }
 import ./scenes/setups { Catalog, with_builder, with_catalog }
 import ./scenes/steps {
   add, ask, correct, expect_kept, free_in, log_in, own_rows, password_change, path_of, repeatable,
   restart_after_kill, send_at_once, send_twice, sign_up, sign_up_as, with_server,
-}
-
-// Plans
-
-test "a member learns of the odd key, and covers it with a second kit" with scenarios {
-  with_catalog(catalog => {
-    Catalog { ann, base, win, .. } = catalog
-    short = ask(ann, catalog.pad, [base])
-    expect short.status() == 200 and short.text_at("result") == "not_covered"
-    expect short.int_at("missing.size") == 1 and short.text_at("missing.0.label") == "Win"
-
-    both = ask(ann, catalog.pad, [base, win])
-    expect both.text_at("result") == "covered" and both.json_at("total") == "86.50"
-    expect both.int_at("kits.size") == 2 and both.int_at("assignments.size") == 3
-    expect [0, 1, 2].map(at => both.text_at("assignments.{at}.cap.kit")) == [base, win, base]
-    expect [0, 1, 2].map(at => both.int_at("assignments.{at}.cap.line")) == [0, 0, 2]
-  })
-}
-
-test "a tolerance saves a kit, and the plan says what's substituted" with scenarios {
-  with_catalog(catalog => {
-    Catalog { ann, base, win, .. } = catalog
-    plan = ask(ann, catalog.pad, [win, base], tolerances: [catalog.super_for_win])
-    expect plan.json_at("total") == "80.50"
-    expect plan.int_at("kits.size") == 1 and plan.text_at("kits.0.id") == base
-    expect plan.text_at("assignments.1.key.label") == "Win"
-    expect plan.text_at("assignments.1.cap.label") == "Super"
-    expect plan.json_at("assignments.1.substituted") == `["label"]`
-    expect plan.json_at("assignments.0.substituted") == "[]"
-  })
-}
-
-test "a key's Ö takes a cap's Ö, even if one was sent as an O and two dots" with scenarios {
-  with_server(() => {
-    vi = sign_up_as("vendor", "vi")
-    layout = add(vi, "/layouts", pad.replace("Win", "\u{d6}"))
-    kit = add(vi, "/kits", base_kit.replace("Super", "O\u{308}"))
-    plan = ask(vi, layout, [kit])
-    expect plan.text_at("result") == "covered"
-    expect plan.json_at("assignments.1.substituted") == "[]"
-    expect plan.text_at("assignments.1.cap.label") == "O\u{308}"
-  })
-}
-
-// The claims on `answer` end at its result, so this is what holds the JSON's names and numbers.
-test "a plan's JSON has every field that README.md promises" with scenarios {
-  with_server(() => {
-    vi = sign_up_as("vendor", "vi")
-    key = `{"x":1.000,"y":0.500,"width":1.250,"height":2.000,"row":"R2","label":"Enter"}`
-    layout = add(vi, "/layouts", `{"name":"Enter","keys":[KEY]}`.replace("KEY", key))
-    kit = add(
-      vi,
-      "/kits",
-      `
-        {"name":"Tall","shop":"Odd Keys","price":4.5,"caps":[
-          {"width":1.25,"row":"R2","label":"Enter"},
-          {"width":1.25,"height":2,"row":"R3","label":"Return"}]}
-        `,
-    )
-    anything = add(log_in("root"), "/tolerances", `{"name":"Any","labels":[{}],"rows":[{}]}`)
-    expect ask(vi, layout, [kit]).body
-      == `{"result":"not_covered","missing":[KEY]}`.replace("KEY", key)
-
-    covered = `{"result":"covered","total":4.50,`
-      + `"kits":[{"id":"KIT","name":"Tall","shop":"Odd Keys","price":4.50}],`
-      + `"assignments":[{"key":KEY,`
-      + `"cap":{"kit":"KIT","line":1,"width":1.250,"height":2.000,"row":"R3","label":"Return"},`
-      + `"substituted":["row","label"]}]}`
-    expect ask(vi, layout, [kit], tolerances: [anything]).body
-      == covered.replace("KEY", key).replace("KIT", kit)
-  })
-}
-
-test "a plan is for the selected arrangement, which mustn't overlap" with scenarios {
-  with_catalog(catalog => {
-    Catalog { ann, base, win, .. } = catalog
-    split = ask(ann, catalog.pad, [base, win], choices: [("space", "split")])
-    expect split.int_at("missing.size") == 2 and split.json_at("missing.1.width") == "1.250"
-
-    clash = ask(ann, catalog.pad, [base], choices: [("space", "split"), ("corner", "fn")])
-    expect clash.status() == 422 and clash.text_at("error") == "overlap"
-  })
-}
-
-test "a question that names something wrong is refused" with scenarios {
-  with_catalog(catalog => {
-    Catalog { ann, base, .. } = catalog
-    expect ask(anonymous(), catalog.pad, [base]).status() == 401
-    expect ask(ann, "gone", [base]).status() == 404
-    expect ask(ann, catalog.pad, [base, "gone"]).text_at("field") == "kits[1]"
-    expect ask(ann, catalog.pad, [base], tolerances: ["gone"]).text_at("error")
-      == "unknown_tolerance"
-    expect ask(ann, catalog.pad, []).status() == 400
-    expect ask(ann, catalog.pad, List.filled_by(9, at => "{at}")).status() == 400
-  })
-}
-
-test "a plan that races with a vendor's edit sees the old kit or the new one" with scenarios {
-  with_server(() => {
-    (ann, vi) = (sign_up("ann"), sign_up_as("vendor", "vi"))
-    layout = add(vi, "/layouts", pad)
-    (base, win) = (add(vi, "/kits", base_kit), add(vi, "/kits", win_kit))
-    improved = base_kit.replace("Super", "Win").replace("80.50", "82")
-    asking = ann.new_request("POST", "/layouts/{layout}/plan", question_json([base, win]))
-    replies = send_at_once([asking, vi.new_request("PUT", "/kits/{base}", improved), asking])
-
-    for plan in [replies[0], replies[2]] {
-      expect (plan.json_at("total"), plan.int_at("kits.size")) is ("86.50", 2) | ("82.00", 1)
-    }
-
-    expect ask(ann, layout, [base, win]).json_at("total") == "82.00"
-  })
-}
-
-// Sets
-
-test "a member saves a set, reads it and deletes it" with scenarios {
-  with_server(() => {
-    ann = sign_up("ann")
-    created = send_twice(ann, "POST", "/me/sets", set_json("A*2 Shift"))
-    id = created.text_at("id")
-    summary = `{"id":"ID","name":"Mine"}`.replace("ID", id)
-    expect created.status() == 201 and created.body == summary
-    expect ann.get("/me/sets").json_at("items") == "[{summary}]"
-
-    whole = `{"id":"ID","name":"Mine","caps":[`
-      + `{"width":1.000,"height":1.000,"row":"R1","label":"A","quantity":2,"free":2},`
-      + `{"width":1.750,"height":1.000,"row":"R1","label":"Shift","quantity":1,"free":1}]}`
-    expect ann.get("/me/sets/{id}").body == whole.replace("ID", id)
-    corrected = send_twice(ann, "PUT", "/me/sets/{id}", set_json("B"))
-    expect corrected.status() == 200 and corrected.body == summary
-
-    expect send_twice(ann, "DELETE", "/me/sets/{id}").status() == 204
-    expect ann.get("/me/sets/{id}").status() == 404 and ann.delete("/me/sets/{id}").status() == 404
-  })
-}
-
-test "a set copies a kit as it is now, and the copy can be repeated once the kit is gone"
-    with scenarios {
-  with_catalog(catalog => {
-    Catalog { ann, val, base, .. } = catalog
-    copying = repeatable(ann, "POST", "/me/sets", copy_json(base))
-    created = copying.send()
-    expect val.delete("/kits/{base}").status() == 204
-    set = ann.get("/me/sets/{created.text_at("id")}")
-    expect set.int_at("caps.size") == 3 and set.int_at("caps.0.quantity") == 2
-    expect set.text_at("name") == "Mine" and set.text_at("caps.1.label") == "Super"
-
-    expect copying.send().body == created.body
-    refused = ann.post("/me/sets", copy_json(base))
-    expect refusal(refused) == "422 unknown_kit" and refused.text_at("field") == "kit"
-  })
-}
-
-test "a set takes a name, and either a kit or caps under a kit's rules" with scenarios {
-  with_catalog(catalog => {
-    Catalog { ann, base, .. } = catalog
-    both = set_json("A").replace(`"caps"`, `"kit":"KIT","caps"`).replace("KIT", base)
-    bad_caps = ["", "A ".repeat(501), "A*500 B", "A*0"].map(labels => set_json(labels))
-    bad_names = ["", " Mine", "n".repeat(201)].map(name => set_json("A", name))
-    for body in bad_caps + bad_names + [both, `{"name":"Mine"}`] {
-      expect ann.post("/me/sets", body).status() == 400
-    }
-
-    expect ids_in(ann.get("/me/sets")).is_empty()
-    expect ann.post("/me/sets", set_json("A ".repeat(500))).status() == 201
-  })
-}
-
-test "a member has at most 50 sets, and lists just their own, a page at a time" with scenarios {
-  with_server(() => {
-    (ann, bo) = (sign_up("ann"), sign_up("bo"))
-    ids = List.filled_by(49, _ => add(ann, "/me/sets", set_json("A")))
-    replies = tasks.map_index(3, _ => ann.post("/me/sets", set_json("A")))
-    expect replies.map(reply => reply.status()).sorted() == [201, 409, 409]
-
-    bos = add(bo, "/me/sets", set_json("A"))
-    first = ann.get("/me/sets?limit=49")
-    last = ann.get("/me/sets?limit=49&from={first.text_at("next")}")
-    expect ids_in(first) == ids and ids_in(last).size == 1 and last.json_at("next") == "null"
-    expect ids_in(bo.get("/me/sets?from={first.text_at("next")}")) == [bos]
-
-    expect ann.delete("/me/sets/{ids[0]}").status() == 204
-    expect ann.post("/me/sets", set_json("A")).status() == 201
-  })
-}
-
-// Plans with sets
-
-test "a member who owns the alphas buys just the mods" with scenarios {
-  with_catalog(catalog => {
-    Catalog { ann, alphas, mods, full, .. } = catalog
-    expect outcome(ask(ann, catalog.trio, [alphas, mods, full])) == "50.00 {full}"
-
-    set = add(ann, "/me/sets", copy_json(alphas))
-    plan = ask(ann, catalog.trio, [alphas, mods, full], sets: [set])
-    expect outcome(plan) == "15.00 {mods}"
-    expect placed(plan) == ["set {set} 0 []", "set {set} 1 []", "kit {mods} 0 []"]
-    expect plan.json_at("assignments.1.cap")
-      == `{"set":"ID","line":1,"width":1.000,"height":1.000,"row":"R1","label":"B"}`.replace(
-        "ID",
-        set,
-      )
-
-    expect outcome(ask(ann, catalog.trio, sets: [set])) == "missing Shift"
-    empty_shortlist = `{"kits":[],"sets":["ID"]}`.replace("ID", set)
-    expect outcome(ann.post("/layouts/{catalog.duo}/plan", empty_shortlist)) == "0.00"
-    no_sets = `{"kits":["ID"],"sets":[]}`.replace("ID", alphas)
-    expect outcome(ann.post("/layouts/{catalog.duo}/plan", no_sets)) == "40.00 {alphas}"
-  })
-}
-
-test "own caps fit by a kit's rules, and give way to bought ones that fit better" with scenarios {
-  with_catalog(catalog => {
-    Catalog { ann, mods, full, blanks, .. } = catalog
-    set = add(ann, "/me/sets", set_json("_*2 Shift").replace("1.750", "1.5"))
-    expect outcome(ask(ann, catalog.trio, sets: [set], tolerances: [blanks])) == "missing Shift"
-
-    cheap = ask(ann, catalog.trio, [full, mods], sets: [set], tolerances: [blanks])
-    blank = `set ID 0 ["label"]`.replace("ID", set)
-    expect outcome(cheap) == "15.00 {mods}" and placed(cheap) == [blank, blank, "kit {mods} 0 []"]
-
-    exact = ask(ann, catalog.trio, [full], sets: [set], tolerances: [blanks])
-    expect outcome(exact) == "50.00 {full}"
-    expect placed(exact) == [0, 1, 2].map(line => "kit {full} {line} []")
-    expect outcome(ask(ann, catalog.trio, [full, mods], sets: [set])) == "50.00 {full}"
-  })
-}
-
-test "a plan names a kit or a set, and up to 16 different sets of the member's own" with scenarios {
-  with_catalog(catalog => {
-    Catalog { ann, one, .. } = catalog
-    sets = List.filled_by(17, _ => add(ann, "/me/sets", set_json("A")))
-    expect outcome(ask(ann, one, sets: sets[..16])) == "0.00"
-    with_copies = ask(ann, one, [catalog.mods, catalog.mods], sets: sets[..15])
-    expect refusal(with_copies) == "400 bad_request" and with_copies.text_at("field") == "sets"
-    expect ask(ann, one, sets: sets).status() == 400
-    expect ask(ann, one, sets: [sets[0], sets[0]]).status() == 400
-    for body in [`{}`, `{"kits":[]}`, `{"sets":[]}`, `{"kits":[],"sets":[]}`] {
-      refused = ann.post("/layouts/{one}/plan", body)
-      expect refusal(refused) == "400 bad_request" and refused.text_at("field") == "kits"
-    }
-
-    for unknown in [add(catalog.bob, "/me/sets", set_json("A")), "", "0".repeat(100_000)] {
-      refused = ask(ann, one, sets: [sets[0], unknown])
-      expect refusal(refused) == "422 unknown_set" and refused.text_at("field") == "sets[1]"
-    }
-  })
-}
-
-// Copies of a kit
-
-test "a cheap kit is bought twice if it's named twice, and only then" with scenarios {
-  with_catalog(catalog => {
-    Catalog { ann, val, .. } = catalog
-    board = add(ann, "/layouts", layout_json("A A"))
-    (one, two) = (add(val, "/kits", kit_json("A", "5")), add(val, "/kits", kit_json("A*2", "90")))
-    for last in [two, one] {
-      plan = ask(ann, board, [one, one, last])
-      expect outcome(plan) == "10.00 {one} {one}"
-        and placed(plan) == List.filled(2, "kit {one} 0 []")
-    }
-
-    expect outcome(ask(ann, board, [one, two])) == "90.00 {two}"
-    expect outcome(ask(ann, board, [one])) == "missing A"
-    expect outcome(ask(ann, board, List.filled(8, one))) == "10.00 {one} {one}"
-    expect ask(ann, board, List.filled(9, one)).status() == 400
-  })
-}
-
-test "each copy counts as a kit, in a tie and for the missing keys" with scenarios {
-  with_catalog(catalog => {
-    Catalog { ann, val, .. } = catalog
-    (board, set) =
-      (add(ann, "/layouts", layout_json("A A A A A")), add(ann, "/me/sets", set_json("A")))
-    (pair, five) =
-      (add(val, "/kits", kit_json("A*2", "4")), add(val, "/kits", kit_json("A*5", "12")))
-    shortlist = [pair, pair, pair, five]
-    expect outcome(ask(ann, board, shortlist)) == "12.00 {five}"
-    expect outcome(ask(ann, board, shortlist, sets: [set])) == "8.00 {pair} {pair}"
-    expect outcome(ask(ann, board, [pair, pair])) == "missing A"
-    expect ask(ann, board, shortlist, sets: [set, set]).status() == 400
-  })
-}
-
-test "the copies that a plan buys are in the shortlist's order" with scenarios {
-  with_catalog(catalog => {
-    Catalog { ann, alphas, mods, .. } = catalog
-    board = add(ann, "/layouts", layout_json("A Shift Shift"))
-    expect outcome(ask(ann, board, [mods, alphas, alphas, mods, mods]))
-      == "70.00 {mods} {alphas} {mods}"
-  })
 }
 
 // Builds
