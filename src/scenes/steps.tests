@@ -92,6 +92,16 @@ pub fn correct(member: TestClient, set: Str, labels: Str, name: Str = "Mine") ->
   member.put("/me/sets/{set}", set_json(labels, name))
 }
 
+// The set's name and lines, as in "Mine: A*2 B*1".
+pub fn contents(member: TestClient, set: Str) -> Text {
+  shown = member.get("/me/sets/{set}")
+  lines = List.filled_by(shown.int_at("caps.size"), at => {
+    "{shown.text_at("caps.{at}.label")}*{shown.int_at("caps.{at}.quantity")}"
+  })
+
+  "{shown.text_at("name")}: {lines.join(" ")}"
+}
+
 pub fn free_in(member: TestClient, set: Str) -> List<Int> {
   shown = member.get("/me/sets/{set}")
   List.filled_by(shown.int_at("caps.size"), at => shown.int_at("caps.{at}.free"))
