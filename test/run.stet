@@ -145,10 +145,26 @@ fn enter(path: Url, login: Login) -> (Text, web.Client) {
   (session.id, api)
 }
 
-fn plan_the_largest() {
-  var server = start()
-  (_, api) = enter("/login", admin)
+fn status_of(api: web.Client, method: Str, path: Url, body: web.Body = :empty) -> Int {
+  :response(response) = api.send(path, web.Request { method, body }) else panic("no response came")
+  response.status
+}
 
+fn in_time<T: Owned, E>(what: Str, send: fn() -> T fails E) -> T {
+  began = Clock.monotonic()
+  reply = send()
+  took = Clock.monotonic() - began
+  Console.print("{what} took {took}.")
+  if took > 10s { panic("that's too slow") }
+  reply
+}
+
+fn post_in_time<T: Json + Owned>(api: web.Client, what: Str, path: Url, body: Str) -> T {
+  in_time(what, () => api.post_json<T>(path, body))
+}
+
+// Returns the largest layout's id, and a question that names every kit and tolerance.
+fn save_the_largest(api: web.Client) -> (Text, Question) {
   _ = api.post_json<Saved>("/layouts", json.encode(hardest_layout_to_save()))
   layout = api.post_json<Saved>("/layouts", json.encode(largest_layout())).id
   var question = Question { kits: [], tolerances: [] }
@@ -161,39 +177,20 @@ fn plan_the_largest() {
     question.tolerances.push(api.post_json<Saved>("/tolerances", body).id)
   }
 
-  // All of that is really on the disk.
-  _ = exec.stop(server, :kill, 0s)
-  server = start()
+  (layout, question)
+}
 
+// Returns the ids of eight of the largest sets, which are numbered from `first`.
+fn save_eight_sets(api: web.Client, first: Int) -> List<Text> {
+  List.filled_by(8, at => api.post_json<Saved>("/me/sets", json.encode(largest_set(first + at))).id)
+}
+
+fn plan_the_largest(api: web.Client, layout: Str, question: Question, sets: [Text]) {
   // The kits have no 1-unit cap for the first 8 labels, and no wide cap for the last 8.
   check_plan(api, layout, question, substituted: 2 * kit_count)
 
   // The sets have the first 8.
-  for number in 0..8 {
-    question.sets.push(api.post_json<Saved>("/me/sets", json.encode(largest_set(number))).id)
-  }
-
-  check_plan(api, layout, question, substituted: kit_count)
-  for number in 8..16 {
-    question.sets.push(api.post_json<Saved>("/me/sets", json.encode(largest_set(number))).id)
-  }
-
-  build_the_largest(api, question)
-  correct_the_largest()
-  stop(server)
-}
-
-fn post_in_time<T: Json + Owned>(api: web.Client, what: Str, path: Url, body: Str) -> T {
-  in_time(what, () => api.post_json<T>(path, body))
-}
-
-fn in_time<T: Owned, E>(what: Str, send: fn() -> T fails E) -> T {
-  began = Clock.monotonic()
-  reply = send()
-  took = Clock.monotonic() - began
-  Console.print("{what} took {took}.")
-  if took > 10s { panic("that's too slow") }
-  reply
+  check_plan(api, layout, Question { ..question, sets }, substituted: kit_count)
 }
 
 fn check_plan(api: web.Client, layout: Str, question: Question, substituted: Int) {
@@ -213,18 +210,13 @@ fn check_assignments(assignments: [Assignment], boards: Int, substituted: Int) {
 }
 
 // Every cap of the sets fits every key. One build goes alone, and then three go at once.
-fn build_the_largest(api: web.Client, question: Question) {
+fn build_the_largest(api: web.Client, sets: [Text], tolerances: [Text]) {
   var narrow = largest_layout()
   for edit key in narrow.keys { key.width = 1 }
   layout = api.post_json<Saved>("/layouts", json.encode(narrow)).id
-  body = json.encode(NewBuild {
-    name: long_name(0),
-    layout,
-    sets: question.sets,
-    tolerances: question.tolerances,
-  })
+  body = json.encode(NewBuild { name: long_name(0), layout, sets, tolerances })
 
-  own = json.encode(Question { ..question, kits: [] })
+  own = json.encode(Question { kits: [], sets, tolerances })
   plan = post_in_time<Plan>(api, "The largest plan with 16 sets", "/layouts/{layout}/plan", own)
   check_assignments(plan.assignments, boards: 1, substituted: 0)
 
@@ -287,9 +279,20 @@ fn correct_the_largest() {
   }
 }
 
-fn status_of(api: web.Client, method: Str, path: Url, body: web.Body = :empty) -> Int {
-  :response(response) = api.send(path, web.Request { method, body }) else panic("no response came")
-  response.status
+fn use_the_largest() {
+  var server = start()
+  (_, api) = enter("/login", admin)
+  (layout, question) = save_the_largest(api)
+
+  // All of that is really on the disk.
+  _ = exec.stop(server, :kill, 0s)
+  server = start()
+
+  sets = save_eight_sets(api, first: 0)
+  plan_the_largest(api, layout, question, sets)
+  build_the_largest(api, sets + save_eight_sets(api, first: 8), question.tolerances)
+  correct_the_largest()
+  stop(server)
 }
 
 // Saves the layout until the server refuses it with 507 ten times in a row. At the edge of its
@@ -344,6 +347,6 @@ fn make_room_on_a_full_server() {
 }
 
 fn main() {
-  plan_the_largest()
+  use_the_largest()
   make_room_on_a_full_server()
 }
