@@ -2,8 +2,12 @@
 import json
 import server/scenarios { anonymous, as_user }
 import ./bodies { credentials }
+import ./replies { refusal }
 import ./setups { Person, sign_up_everyone }
-import ./steps { log_in, path_of, set_role, sign_up, sign_up_as, with_server }
+import ./steps {
+  gave_live_token, log_in, login_status, password_change, path_of, repeatable, restart_after_kill,
+  set_role, sign_up, sign_up_as, with_server,
+}
 
 test "joining and logging in give the role by name, beside the account's other fields"
     with scenarios {
@@ -24,6 +28,61 @@ test "joining and logging in give the role by name, beside the account's other f
         .put("token", reply.text_at("token"))
       expect reply.status() == 200 and reply.body == expected.finish()
     }
+  })
+}
+
+test "a name has up to 64 bytes and no stray space, and is taken in any case" with scenarios {
+  with_server(() => {
+    (name, expected) = each(
+      ("ROOT", "409 taken"),
+      ("root ", "400 bad_name"),
+      ("ro\u{200b}ot", "400 bad_name"),
+      ("n".repeat(65), "400 bad_name"),
+    )
+    expect refusal(anonymous().post("/join", credentials(name, "zed password"))) == expected
+  })
+}
+
+test "the longest name joins as a member, and so does one that only looks like the admin's"
+    with scenarios {
+  with_server(() => {
+    name = each("n".repeat(64), "r\u{43e}ot")
+    joined = anonymous().post("/join", credentials(name, "zed password"))
+    expect joined.status() == 200 and joined.text_at("role") == "member"
+  })
+}
+
+test "an account's 21st token ends its first, and logging out ends just one" with scenarios {
+  with_server(() => {
+    joined = sign_up("ann")
+    sessions = List.filled_by(20, _ => log_in("ann"))
+    expect joined.get("/me").status() == 401
+    expect sessions.all(ann => ann.get("/me").status() == 200)
+
+    expect sessions[19].post("/logout", "").status() == 204
+    for is_restarted in [false, true] {
+      if is_restarted { restart_after_kill() }
+      expect [joined, sessions[19]].all(ann => ann.get("/me").status() == 401)
+      expect sessions[..19].all(ann => ann.get("/me").status() == 200)
+    }
+  })
+}
+
+test "a repeated join, login or change of password doesn't get its first reply" with scenarios {
+  with_server(() => {
+    body = credentials("zed", "zed password")
+    join = repeatable(anonymous(), "POST", "/join", body, key: "first")
+    expect join.send().status() == 200
+    expect refusal(join.send()) == "409 taken"
+
+    login = repeatable(anonymous(), "POST", "/login", body, key: "second")
+    logins = [login.send(), login.send()]
+    expect logins[0].text_at("token") != logins[1].text_at("token") and logins.all(gave_live_token)
+
+    zed = as_user("zed").with_login(logins[0]).with_header("idempotency-key", "third")
+    change = password_change(zed, "zed password", "another password")
+    expect [change.send().status(), change.send().status()] == [200, 401]
+    expect login_status("zed", "another password") == 200
   })
 }
 

@@ -34,6 +34,9 @@ pub const win_kit =
 
 pub const super_for_win = `{"name":"Super for Win","labels":[{"key":"Win","cap":"Super"}]}`
 
+// That many different labels, as in "0 1 2".
+pub fn numbers(count: Size) -> Text { List.filled_by(count, at => "{at}").join(" ") }
+
 // These are for a key or a cap in row R1. A Shift is 1.75 wide, and "_" stands for a blank.
 fn sized(label: Str) -> json.Writer {
   width: keycap.Units = if label == "Shift" { 1.75 } else { 1 }
@@ -50,11 +53,13 @@ fn caps_json(labels: Str) -> Text {
   "[{lines.join(",")}]"
 }
 
-// Each word of `labels` is one key.
-pub fn layout_json(labels: Str) -> Text {
+// Each word of `labels` is one fixed key. It leaves out `options` if there are none.
+pub fn layout_json(labels: Str, options: [Text] = []) -> Text {
   words = labels.words().list()
   keys = List.filled_by(words.size, at => sized(words[at]).put("x", 0).put("y", at).finish())
-  json.object().put("name", "Board").raw_list("keys", keys).finish()
+  var body = json.object().put("name", "Board").raw_list("keys", keys)
+  if not options.is_empty() { body = body.raw_list("options", options) }
+  body.finish()
 }
 
 pub fn kit_json(labels: Str, price: Str) -> Text {
@@ -64,6 +69,12 @@ pub fn kit_json(labels: Str, price: Str) -> Text {
     .raw("price", price)
     .raw("caps", caps_json(labels))
     .finish()
+}
+
+// Any key may take a cap that has one of these `labels`.
+pub fn tolerance_json(labels: Str) -> Text {
+  substitutions = labels.words().map(label => json.object().put("cap", label).finish())
+  json.object().put("name", "Tolerance").raw_list("labels", substitutions).finish()
 }
 
 pub fn set_json(labels: Str, name: Str = "Mine") -> Text {

@@ -2,7 +2,7 @@
 import json
 import server/scenarios { TestClient, anonymous, wait }
 import ./bodies { build_json, copy_json, kit_json, layout_json, set_json }
-import ./replies { ids_in, outcome, placed, refusal }
+import ./replies { expect_in_use, ids_in, outcome, placed, refusal }
 import ./setups { Catalog, with_builder, with_catalog }
 import ./steps {
   add, ask, correct, expect_kept, free_in, log_in, own_rows, path_of, repeatable,
@@ -62,6 +62,24 @@ test "a build draws on several sets, and one that it didn't need can be deleted"
     expect placed(build) == ["set {sets[2]} 0 []", "set {sets[0]} 1 []"]
     expect sets.map(set => free_in(ann, set)) == [[1, 0], [1], [2]]
     expect sets.map(set => ann.delete("/me/sets/{set}").status()) == [409, 204, 409]
+  })
+}
+
+test "each copy of a kit has to become a set before a build can use it" with scenarios {
+  with_server(() => {
+    root = log_in("root")
+    board = add(root, "/layouts", layout_json("A A"))
+    one = add(root, "/kits", kit_json("A", "5"))
+    expect outcome(ask(root, board, [one, one])) == "10.00 {one} {one}"
+
+    first = add(root, "/me/sets", copy_json(one))
+    expect refusal(root.post("/me/builds", build_json(board, [first]))) == "409 not_covered"
+    expect outcome(ask(root, board, [one, one], sets: [first])) == "5.00 {one}"
+
+    second = add(root, "/me/sets", copy_json(one))
+    desk = root.post("/me/builds", build_json(board, [first, second]))
+    expect desk.status() == 201
+    for set in [first, second] { expect_in_use(root.delete("/me/sets/{set}"), [desk]) }
   })
 }
 

@@ -1,7 +1,8 @@
 // Listing, editing and withdrawing a kit.
 import tasks
 import server/scenarios { anonymous, wait }
-import ./bodies { base_kit, pad, win_kit }
+import ./bodies { base_kit, kit_json, pad, win_kit }
+import ./replies { refusal }
 import ./steps {
   add, ask, expect_kept, log_in, repeatable, set_role, sign_up, sign_up_as, with_server,
 }
@@ -16,6 +17,24 @@ test "a vendor lists a kit, and only they change its price" with scenarios {
     expect rival.put(path, base_kit).status() == 403 and rival.delete(path).status() == 403
     expect vi.put(path, base_kit.replace("80.50", "75")).status() == 200
     expect anonymous().get("/kits").json_at("items.0.price") == "75.00"
+  })
+}
+
+test "a kit that was read can be sent back only without its id and owner" with scenarios {
+  with_server(() => {
+    root = log_in("root")
+    path = "/kits/{add(root, "/kits", kit_json("A", "5.00"))}"
+    shown = root.get(path)
+    var edited = shown.body.replace(`"price":5.00`, `"price":6.00`)
+    refused = root.put(path, edited)
+    expect refusal(refused) == "400 unknown_name" and refused.text_at("field") == "id"
+    expect root.get(path).body == shown.body
+
+    for name in ["id", "owner"] {
+      edited = edited.replace("\"{name}\":{shown.json_at(name)},", "")
+    }
+
+    expect root.put(path, edited).status() == 200 and root.get(path).json_at("price") == "6.00"
   })
 }
 

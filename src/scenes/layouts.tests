@@ -1,8 +1,10 @@
 // Layouts and their arrangements.
+import json
 import tasks
 import server/scenarios { anonymous }
-import ./bodies { pad }
-import ./steps { add, repeatable, send_at_once, sign_up, sign_up_as, with_server }
+import ./bodies { layout_json, pad }
+import ./replies { refusal }
+import ./steps { add, log_in, repeatable, send_at_once, sign_up, sign_up_as, with_server }
 
 test "a member defines a layout, and a guest can't" with scenarios {
   with_server(() => {
@@ -84,6 +86,49 @@ test "anyone can see an arrangement, unless its keys overlap" with scenarios {
     expect clash.status() == 422 and clash.text_at("error") == "overlap"
     typo = anonymous().post(path, `{"choices":{"space":"spilt"}}`)
     expect typo.status() == 422 and typo.text_at("field") == "choices.space"
+  })
+}
+
+test "a choice that overlaps another option's only one is saved, but can't be selected"
+    with scenarios {
+  with_server(() => {
+    layout = `
+      {"name":"Knobbed","keys":[{"x":0,"y":0,"width":1,"row":"R1","label":"Esc"}],
+       "options":[
+        {"name":"Knob","choices":[
+          {"name":"Only","keys":[{"x":1,"y":0,"width":1,"row":"R1","label":"Mute"}]}]},
+        {"name":"Shift","choices":[
+          {"name":"Short","keys":[{"x":2,"y":0,"width":1,"row":"R1","label":"Shift"}]},
+          {"name":"Long","keys":[{"x":1,"y":0,"width":2,"row":"R1","label":"Shift"}]}]}]}
+      `
+    path = "/layouts/{add(log_in("root"), "/layouts", layout)}/arrangement"
+    expect anonymous().post(path, `{}`).int_at("keys.size") == 3
+    expect refusal(anonymous().post(path, `{"choices":{"Shift":"Long"}}`)) == "422 overlap"
+  })
+}
+
+test "a label has at most 64 bytes, however few characters that is" with scenarios {
+  with_server(() => {
+    (root, longest) = (log_in("root"), "\u{d6}".repeat(32))
+    expect root.post("/layouts", layout_json(longest)).status() == 201
+    refused = root.post("/layouts", layout_json("{longest}A"))
+    expect refused.status() == 400 and refused.text_at("field") == "keys[0].label"
+  })
+}
+
+test "a layout has at most 50 options, and an option 20 choices" with scenarios {
+  with_server(() => {
+    (option_count, choice_count, status) =
+      each((50, 1, 201), (51, 1, 400), (1, 20, 201), (1, 21, 400))
+    choices = List.filled_by(choice_count, at => {
+      json.object().put("name", "{at}").raw("keys", "[]").finish()
+    })
+
+    options = List.filled_by(option_count, at => {
+      json.object().put("name", "{at}").raw_list("choices", choices).finish()
+    })
+
+    expect log_in("root").post("/layouts", layout_json("A", options)).status() == status
   })
 }
 

@@ -1,7 +1,7 @@
 // Asking what to buy.
 import server/scenarios { anonymous }
 import ./bodies {
-  base_kit, copy_json, kit_json, layout_json, pad, question_json, set_json, win_kit,
+  base_kit, copy_json, kit_json, layout_json, pad, question_json, set_json, super_for_win, win_kit,
 }
 import ./replies { outcome, placed, refusal }
 import ./setups { Catalog, with_catalog }
@@ -46,6 +46,28 @@ test "a key's Ö takes a cap's Ö, even if one was sent as an O and two dots" wi
     expect plan.text_at("result") == "covered"
     expect plan.json_at("assignments.1.substituted") == "[]"
     expect plan.text_at("assignments.1.cap.label") == "O\u{308}"
+  })
+}
+
+test "a label that differs in case, or by an invisible character, is another label" with scenarios {
+  with_server(() => {
+    root = log_in("root")
+    board = add(root, "/layouts", layout_json("Esc"))
+    kits = ["ESC", "Esc\u{200b}"].map(label => add(root, "/kits", kit_json(label, "5")))
+    expect outcome(ask(root, board, kits)) == "missing Esc"
+  })
+}
+
+test "a tie goes to the earlier kit, even if a later one needs no substitution" with scenarios {
+  with_catalog(catalog => {
+    Catalog { ann, val, blanks, .. } = catalog
+    board = add(ann, "/layouts", layout_json("Esc"))
+    blank = add(val, "/kits", kit_json("_", "40"))
+    exact = add(val, "/kits", kit_json("Esc", "40"))
+    for (first, second, substituted) in [(blank, exact, `["label"]`), (exact, blank, "[]")] {
+      plan = ask(ann, board, [first, second], tolerances: [blanks])
+      expect outcome(plan) == "40.00 {first}" and placed(plan) == ["kit {first} 0 {substituted}"]
+    }
   })
 }
 
@@ -99,6 +121,15 @@ test "a question that names something wrong is refused" with scenarios {
       == "unknown_tolerance"
     expect ask(ann, catalog.pad, []).status() == 400
     expect ask(ann, catalog.pad, List.filled_by(9, at => "{at}")).status() == 400
+  })
+}
+
+test "a plan takes at most 50 tolerances" with scenarios {
+  with_catalog(catalog => {
+    Catalog { ann, mo, one, alphas, .. } = catalog
+    tolerances = List.filled_by(51, _ => add(mo, "/tolerances", super_for_win))
+    expect ask(ann, one, [alphas], tolerances: tolerances[..50]).status() == 200
+    expect ask(ann, one, [alphas], tolerances: tolerances).status() == 400
   })
 }
 

@@ -1,12 +1,18 @@
-// What the routes have in common: the limit on open requests, repeats, pages and deletions.
-import json
+// What the routes have in common: limits on requests, repeats, pages and deletions.
 import tasks
 import server/scenarios { TestClient, anonymous, stored_rows, wait }
-import ./bodies { base_kit, kit_json, layout_json, pad, super_for_win }
+import ./bodies { base_kit, kit_json, layout_json, numbers, pad, super_for_win, tolerance_json }
 import ./replies { ids_in }
 import ./setups { Catalog, with_catalog }
 import ./steps {
   add, ask, expect_kept, log_in, repeatable, send_twice, sign_up, sign_up_as, with_server,
+}
+
+test "a body has at most 1 MiB" with scenarios {
+  with_server(() => {
+    (size, status) = each((1_048_576, 201), (1_048_577, 413))
+    expect log_in("root").post("/layouts", layout_json("A").pad_end(size)).status() == status
+  })
 }
 
 // Calls `meanwhile` while the member has this many plans open, and expects each to be answered.
@@ -42,9 +48,6 @@ test "an account's 17th request at once gets 429, and nobody else's does" with s
 // All that the server keeps, including the library's own tables.
 fn stored_bytes() -> Int { stored_rows().sum(row => row.key.size + row.value.size) }
 
-// That many different labels, as in "0 1 2".
-fn numbers(count: Size) -> Text { List.filled_by(count, at => "{at}").join(" ") }
-
 test "saving one layout again and again doesn't take the room of many" with scenarios {
   with_server(() => {
     (ann, layout) = (sign_up("ann"), layout_json(numbers(300)))
@@ -61,11 +64,10 @@ test "saving one layout again and again doesn't take the room of many" with scen
 // Where each kind of thing is listed, and one that has `count` keys, caps or substitutions.
 fn catalog_samples(count: Size) -> List<(Text, Text)> {
   labels = numbers(count)
-  substitutions = labels.words().map(label => json.object().put("cap", label).finish())
   [
     ("/layouts", layout_json(labels)),
     ("/kits", kit_json(labels, "1")),
-    ("/tolerances", json.object().put("name", "Any").raw_list("labels", substitutions).finish()),
+    ("/tolerances", tolerance_json(labels)),
   ]
 }
 

@@ -1,6 +1,6 @@
 // Defining a tolerance.
 import server/scenarios { anonymous }
-import ./bodies { super_for_win }
+import ./bodies { numbers, super_for_win, tolerance_json }
 import ./steps { add, log_in, sign_up_as, with_server }
 
 test "only moderators define tolerances, and anyone can read them" with scenarios {
@@ -21,5 +21,12 @@ test "a tolerance can't cover widths, and a misspelled side isn't a wildcard" wi
   with_server(() => {
     (good, bad) = each(("labels", "widths"), (`"cap"`, `"cpa"`))
     expect log_in("root").post("/tolerances", super_for_win.replace(good, bad)).status() == 400
+  })
+}
+
+test "a tolerance has at most 200 labels" with scenarios {
+  with_server(() => {
+    (count, status) = each((200, 201), (201, 400))
+    expect log_in("root").post("/tolerances", tolerance_json(numbers(count))).status() == status
   })
 }
