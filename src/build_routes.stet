@@ -4,7 +4,7 @@ import json { Json }
 import server/http { Request, Response, SignedIn }
 import server/verbs { Verbs }
 import ./assignment { Assignment }
-import ./cover { Build, Piece }
+import ./cover { Problem, Piece }
 import ./keycap { Name }
 import ./layout { Selection }
 import ./owned { BuildRow, BuildSummary }
@@ -77,21 +77,21 @@ fn create(caller: SignedIn<Text>, request: Request, new: NewBuild) -> Response {
 
 // A request, with what its search was given and what that found. There's no search if the request
 // named something wrong.
-type Draft { new: NewBuild, search: (Build, Answer)? }
-  claim if @search is some((build, answer)) {
+type Draft { new: NewBuild, search: (Problem, Answer)? }
+  claim if @search is some((problem, answer)) {
     match answer {
-      :covered(plan) => uses_free_caps(plan, build, @new)
-      :not_covered(_) => not can_be_covered(build)
+      :covered(plan) => uses_free_caps(plan, problem, @new)
+      :not_covered(_) => not can_be_covered(problem)
     }
   }
 
-spec fn uses_free_caps(plan: Covered, build: Build, new: NewBuild) -> Bool {
-  plan_routes.can_be_followed(plan, build, new.question())
-    and plan_routes.has_enough_caps(plan, build, new.question())
+spec fn uses_free_caps(plan: Covered, problem: Problem, new: NewBuild) -> Bool {
+  plan_routes.can_be_followed(plan, problem, new.question())
+    and plan_routes.has_enough_caps(plan, problem, new.question())
 }
 
-spec fn can_be_covered(build: Build) -> Bool {
-  any pieces: List<Piece> { cover.covers(build, [], pieces) }
+spec fn can_be_covered(problem: Problem) -> Bool {
+  any pieces: List<Piece> { cover.covers(problem, [], pieces) }
 }
 
 // It leaves refusing to the change, since a repeated request has to get its first reply.
@@ -113,9 +113,9 @@ fn draft_for(state: State, member: Str, new: NewBuild) -> Draft {
 // that it's saved in, however old the draft is.
 fn row_for(state: State, member: Str, draft: Draft) -> BuildRow? {
   claim if succeeds and result is some(row) {
-    plan_routes.look_up(state, member, draft.new.layout, draft.new.question()) returns build
+    plan_routes.look_up(state, member, draft.new.layout, draft.new.question()) returns problem
       and any plan: Covered {
-        plan.assignments == row.assignments and uses_free_caps(plan, build, draft.new)
+        plan.assignments == row.assignments and uses_free_caps(plan, problem, draft.new)
       }
   }
 
@@ -124,8 +124,8 @@ fn row_for(state: State, member: Str, draft: Draft) -> BuildRow? {
     member,
     draft.new.layout,
     draft.new.question(),
-  ) returns build {
-    if can_be_covered(build) { succeeds }
+  ) returns problem {
+    if can_be_covered(problem) { succeeds }
   }
 
   new = draft.new
@@ -136,9 +136,9 @@ fn row_for(state: State, member: Str, draft: Draft) -> BuildRow? {
     )
   }
 
-  build = plan_routes.look_up(state, member, new.layout, new.question())
+  problem = plan_routes.look_up(state, member, new.layout, new.question())
   (searched, answer) = try draft.search
-  if searched != build { return none }
+  if searched != problem { return none }
   :covered(plan) = answer
     else fail error.conflict("the sets' free caps don't cover the board", code: "not_covered")
   BuildRow { name: new.name, layout: new.layout, assignments: plan.assignments }

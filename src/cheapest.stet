@@ -24,29 +24,29 @@ pub spec fn is_as_early(a: [Bool], b: [Bool]) -> Bool {
 
 pub fn cheapest_order(stock: Stock) -> Order? {
   claim if result is some(order) {
-    order.total.units == cents(stock.build.kits, order.buys)
-      and any pieces: List<Piece> { covers(stock.build, order.buys, pieces) }
+    order.total.units == cents(stock.problem.kits, order.buys)
+      and any pieces: List<Piece> { covers(stock.problem, order.buys, pieces) }
   }
 
   claim every buys: List<Bool> {
     every pieces: List<Piece> {
-      if covers(stock.build, buys, pieces) {
-        result is some(order) and order.total.units <= cents(stock.build.kits, buys)
+      if covers(stock.problem, buys, pieces) {
+        result is some(order) and order.total.units <= cents(stock.problem.kits, buys)
       }
     }
   }
 
   claim every buys: List<Bool> {
     every pieces: List<Piece> {
-      if covers(stock.build, buys, pieces)
+      if covers(stock.problem, buys, pieces)
           and result is some(order)
-          and order.total.units == cents(stock.build.kits, buys) {
+          and order.total.units == cents(stock.problem.kits, buys) {
         wins_tie(order.buys, buys)
       }
     }
   }
 
-  kits = stock.build.kits
+  kits = stock.problem.kits
   all = combinations(kits.size).map(buys => Order { buys, total: total_of(kits, buys) })
 
   orders = by_preference(all)

@@ -1,14 +1,14 @@
-import ./samples { build_of, kit_of }
+import ./samples { kit_of, problem_of }
 
 fn bought(labels: Str, kits: [Kit]) -> List<Bool>? {
-  cheapest_order(Stock(build_of(labels, kits)))?.buys
+  cheapest_order(Stock(problem_of(labels, kits)))?.buys
 }
 
 test "two small kits beat a large one only if they cost less" {
   (left, right) = (kit_of("A", 30), kit_of("B", 20.01))
   expect bought("A B", [kit_of("A B", 50), left, right]) == [true, false, false]
   expect bought("A B", [kit_of("A B", 50.02), left, right]) == [false, true, true]
-  expect cheapest_order(Stock(build_of("A B", [left, right])))?.total == 50.01
+  expect cheapest_order(Stock(problem_of("A B", [left, right])))?.total == 50.01
 }
 
 test "the kit that's cheapest by the key needn't be in the cheapest order" {

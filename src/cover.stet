@@ -6,68 +6,68 @@ import ./matching
 import ./owned { OwnedLine }
 import ./tolerance { Tolerance }
 
-// What a member asks about. `kits` is their shortlist, and `sets` are caps that they own.
-pub data Build {
+// The planner's input. `kits` is a member's shortlist, and `sets` are caps that they own.
+pub data Problem {
   keys: List<Key>,
   kits: List<Kit>,
   sets: List<List<OwnedLine>> = [],
   tolerances: List<Tolerance>,
 }
 
-// A position in a Build's `kits`, or in its `sets`.
+// A position in a Problem's `kits`, or in its `sets`.
 pub type Source = kit(Size) | set(Size)
 
 // One physical cap: a kit or a set, a line of its contents, and which of that line's free caps.
 pub data Piece { source: Source, line: Size, nth: Size }
 
 // Whether the sets and the kits that `buys` marks cover the board, with `pieces[i]` on key i.
-pub spec fn covers(build: Build, buys: [Bool], pieces: [Piece]) -> Bool {
-  buys.size == build.kits.size
-    and pieces.size == build.keys.size
+pub spec fn covers(problem: Problem, buys: [Bool], pieces: [Piece]) -> Bool {
+  buys.size == problem.kits.size
+    and pieces.size == problem.keys.size
     and are_different(pieces)
     and every key, piece in pieces {
-      exists(build, piece)
+      exists(problem, piece)
         and (piece.source is not :kit(at) or buys[at])
-        and fits_on(build, build.keys[key], piece)
+        and fits_on(problem, problem.keys[key], piece)
     }
 }
 
 // Whether the sets and the whole shortlist cover the board but for the `bare` keys, which are those
 // whose piece is none.
-pub spec fn covers_all_but(build: Build, bare: [Key], pieces: [Piece?]) -> Bool {
-  pieces.size == build.keys.size
+pub spec fn covers_all_but(problem: Problem, bare: [Key], pieces: [Piece?]) -> Bool {
+  pieces.size == problem.keys.size
     and bare
-      == range_list(0, pieces.size).filter(at => pieces[at] is none).map(at => build.keys[at])
+      == range_list(0, pieces.size).filter(at => pieces[at] is none).map(at => problem.keys[at])
     and every key, placed in pieces {
       if placed is some(piece) {
-        exists(build, piece)
-          and fits_on(build, build.keys[key], piece)
+        exists(problem, piece)
+          and fits_on(problem, problem.keys[key], piece)
           and every other in 0..key { pieces[other] != piece }
       }
     }
 }
 
-pub spec fn exists(build: Build, piece: Piece) -> Bool {
-  piece.nth < supply(build, piece.source, piece.line)
+pub spec fn exists(problem: Problem, piece: Piece) -> Bool {
+  piece.nth < supply(problem, piece.source, piece.line)
 }
 
 // How many caps a line has to offer, which is none if there's no such line.
-pub spec fn supply(build: Build, source: Source, line: Size) -> Int {
+pub spec fn supply(problem: Problem, source: Source, line: Size) -> Int {
   match source {
-    :kit(at) => build.kits.get(at)?.caps.get(line)?.quantity else 0
-    :set(at) => build.sets.get(at)?.get(line)?.free else 0
+    :kit(at) => problem.kits.get(at)?.caps.get(line)?.quantity else 0
+    :set(at) => problem.sets.get(at)?.get(line)?.free else 0
   }
 }
 
-pub spec fn cap_of(build: Build, piece: Piece) -> Cap? {
+pub spec fn cap_of(problem: Problem, piece: Piece) -> Cap? {
   match piece.source {
-    :kit(at) => build.kits.get(at)?.caps.get(piece.line)
-    :set(at) => build.sets.get(at)?.get(piece.line)?.cap
+    :kit(at) => problem.kits.get(at)?.caps.get(piece.line)
+    :set(at) => problem.sets.get(at)?.get(piece.line)?.cap
   }
 }
 
-pub spec fn fits_on(build: Build, key: Key, piece: Piece) -> Bool {
-  cap_of(build, piece) is some(cap) and fits(key, cap, build.tolerances)
+pub spec fn fits_on(problem: Problem, key: Key, piece: Piece) -> Bool {
+  cap_of(problem, piece) is some(cap) and fits(key, cap, problem.tolerances)
 }
 
 pub spec fn are_different(pieces: [Piece]) -> Bool {
@@ -77,16 +77,16 @@ pub spec fn are_different(pieces: [Piece]) -> Bool {
 }
 
 // Different pieces take no more caps from a line than it has.
-pub proof fn line_isnt_overdrawn(build: Build, pieces: [Piece], source: Source, line: Size) {
-  require are_different(pieces), every piece in pieces { exists(build, piece) }
+pub proof fn line_isnt_overdrawn(problem: Problem, pieces: [Piece], source: Source, line: Size) {
+  require are_different(pieces), every piece in pieces { exists(problem, piece) }
   claim pieces.count(piece => piece.source == source and piece.line == line)
-    <= supply(build, source, line)
+    <= supply(problem, source, line)
 
   taken = pieces.filter(piece => piece.source == source and piece.line == line)
-  pigeonhole_in_range(taken, piece => piece.nth, 0, supply(build, source, line))
+  pigeonhole_in_range(taken, piece => piece.nth, 0, supply(problem, source, line))
 }
 
-pub fn Build.cap(self, piece: Piece) -> Cap {
+pub fn Problem.cap(self, piece: Piece) -> Cap {
   proved require exists(self, piece)
   claim cap_of(self, piece) == result
 
@@ -96,7 +96,7 @@ pub fn Build.cap(self, piece: Piece) -> Cap {
   }
 }
 
-fn Build.pieces(self) -> List<Piece> {
+fn Problem.pieces(self) -> List<Piece> {
   claim are_different(result)
   claim every piece: Piece { result.has(piece) == exists(self, piece) }
 
@@ -148,34 +148,34 @@ fn unpack(source: Source, counts: [Size]) -> List<Piece> {
 // Every free cap in the sets and on the shortlist, and for each key the positions of those that fit
 // it.
 pub type Stock {
-  pub readonly build: Build,
+  pub readonly problem: Problem,
   pub readonly pieces: List<Piece>,
   pub readonly candidates: List<List<Size>>,
 }
   claim are_different(@pieces)
-  claim every piece in @pieces { exists(@build, piece) }
+  claim every piece in @pieces { exists(@problem, piece) }
   claim every piece: Piece {
-    if exists(@build, piece) { @pieces.has(piece) }
+    if exists(@problem, piece) { @pieces.has(piece) }
   }
-  claim @candidates.size == @build.keys.size and matching.are_below(@candidates, @pieces.size)
+  claim @candidates.size == @problem.keys.size and matching.are_below(@candidates, @pieces.size)
   claim every key in 0..@candidates.size {
     every at, piece in @pieces {
-      @candidates[key].has(at) == fits_on(@build, @build.keys[key], piece)
+      @candidates[key].has(at) == fits_on(@problem, @problem.keys[key], piece)
     }
   }
 
-pub fn Stock.new(take build: Build) -> Stock {
-  claim result.build == build
+pub fn Stock.new(take problem: Problem) -> Stock {
+  claim result.problem == problem
 
-  pieces = build.pieces()
-  caps = pieces.map(piece => build.cap(piece))
-  candidates = fit.candidates(build.keys, caps, build.tolerances)
-  Stock { build, pieces, candidates }
+  pieces = problem.pieces()
+  caps = pieces.map(piece => problem.cap(piece))
+  candidates = fit.candidates(problem.keys, caps, problem.tolerances)
+  Stock { problem, pieces, candidates }
 }
 
 // For each key, its candidates that are in the sets, or in the kits that `buys` marks.
 pub fn Stock.candidates_in(self, buys: [Bool]) -> List<List<Size>> {
-  proved require buys.size == @build.kits.size
+  proved require buys.size == @problem.kits.size
   claim result.size == @candidates.size and matching.are_below(result, @pieces.size)
   claim every key in 0..result.size {
     every at, piece in @pieces {
@@ -189,20 +189,20 @@ pub fn Stock.candidates_in(self, buys: [Bool]) -> List<List<Size>> {
 }
 
 pub fn Stock.is_covered_by(self, buys: [Bool]) -> Bool {
-  proved require buys.size == @build.kits.size
-  claim result == any pieces: List<Piece> { covers(@build, buys, pieces) }
+  proved require buys.size == @problem.kits.size
+  claim result == any pieces: List<Piece> { covers(@problem, buys, pieces) }
 
   candidates = @candidates_in(buys)
   prove every caps: List<Size> {
     if matching.is_matching(candidates, caps) {
-      any pieces: List<Piece> { covers(@build, buys, pieces) }
+      any pieces: List<Piece> { covers(@problem, buys, pieces) }
     }
   } by {
-    prove covers(@build, buys, caps.map(at => @pieces[at]))
+    prove covers(@problem, buys, caps.map(at => @pieces[at]))
   }
 
   prove every pieces: List<Piece> {
-    if covers(@build, buys, pieces) {
+    if covers(@problem, buys, pieces) {
       any caps: List<Size> { matching.is_matching(candidates, caps) }
     }
   } by {

@@ -2,7 +2,7 @@
 import graph
 import ./assignment { Difference }
 import ./cheapest { cents, Order, wins_tie }
-import ./cover { Build, covers, covers_all_but, Piece, Stock }
+import ./cover { Problem, covers, covers_all_but, Piece, Stock }
 import ./fit { Form }
 import ./layout { Key }
 
@@ -10,35 +10,35 @@ pub type Plan =
   | covered(order: Order, pieces: List<Piece>)  // Key i takes `pieces[i]`.
   | missing(keys: List<Key>)                    // These are left bare even if every kit is bought.
 
-pub fn plan_for(build: Build) -> Plan {
+pub fn plan_for(problem: Problem) -> Plan {
   claim if result is :covered(order, pieces) {
-    covers(build, order.buys, pieces) and order.total.units == cents(build.kits, order.buys)
+    covers(problem, order.buys, pieces) and order.total.units == cents(problem.kits, order.buys)
   }
 
   // Nobody is told that their kits fall short when they don't, or pays more than they have to.
   claim every buys: List<Bool> {
     every pieces: List<Piece> {
-      if covers(build, buys, pieces) {
+      if covers(problem, buys, pieces) {
         result is :covered(order, _)
-          and order.total.units <= cents(build.kits, buys)
-          and (order.total.units < cents(build.kits, buys) or wins_tie(order.buys, buys))
+          and order.total.units <= cents(problem.kits, buys)
+          and (order.total.units < cents(problem.kits, buys) or wins_tie(order.buys, buys))
       }
     }
   }
 
   // Someone who finds caps for the missing keys won't then discover that another is missing.
   claim if result is :missing(keys) {
-    any pieces: List<Piece?> { covers_all_but(build, keys, pieces) }
+    any pieces: List<Piece?> { covers_all_but(problem, keys, pieces) }
   }
 
-  stock = Stock(build)
+  stock = Stock(problem)
   order = cheapest.cheapest_order(stock) else return :missing(bare_keys(stock))
   :covered(order, assign(stock, order.buys))
 }
 
 fn assign(stock: Stock, buys: [Bool]) -> List<Piece> {
-  proved require buys.size == stock.build.kits.size
-  claim covers(stock.build, buys, result)
+  proved require buys.size == stock.problem.kits.size
+  claim covers(stock.problem, buys, result)
 
   var pieces = List<Piece>()
   for at in checked_fit(stock, stock.candidates_in(buys)) {
@@ -49,18 +49,18 @@ fn assign(stock: Stock, buys: [Bool]) -> List<Piece> {
 }
 
 fn bare_keys(stock: Stock) -> List<Key> {
-  claim any pieces: List<Piece?> { covers_all_but(stock.build, result, pieces) }
+  claim any pieces: List<Piece?> { covers_all_but(stock.problem, result, pieces) }
 
   pieces = checked_fit(stock, stock.candidates).map(cap => cap.map(at => stock.pieces[at]))
   var bare = List<Key>()
   for key, piece in pieces {
     invariant bare
-      == range_list(0, key).filter(at => pieces[at] is none).map(at => stock.build.keys[at])
+      == range_list(0, key).filter(at => pieces[at] is none).map(at => stock.problem.keys[at])
 
-    if piece is none { bare.push(stock.build.keys[key]) }
+    if piece is none { bare.push(stock.problem.keys[key]) }
   }
 
-  prove covers_all_but(stock.build, bare, pieces)
+  prove covers_all_but(stock.problem, bare, pieces)
   bare
 }
 
@@ -87,8 +87,8 @@ fn checked_fit(stock: Stock, candidates: [List<Size>]) -> List<Size?> {
 fn closest_fit(stock: Stock, candidates: [List<Size>]) -> List<Size?> {
   (key_count, cap_count) = (candidates.size, stock.pieces.size)
   misfit = u32(2 * key_count + 1)  // One bare key is worse than two substitutions on every key.
-  keys = stock.build.keys.map(key => Form.of_key(key))
-  caps = stock.pieces.map(piece => Form.of_cap(stock.build.cap(piece)))
+  keys = stock.problem.keys.map(key => Form.of_key(key))
+  caps = stock.pieces.map(piece => Form.of_cap(stock.problem.cap(piece)))
   var costs = List.filled(key_count * cap_count, misfit)
   for key, fitting in candidates {
     for at in fitting {

@@ -2,27 +2,27 @@ import random
 import unicode
 import ./kit { Cap, Kit }
 import ./owned { OwnedLine }
-import ./samples { build_of, kit_of }
+import ./samples { kit_of, problem_of }
 import ./tolerance { Substitution, Tolerance }
 import ./keycap
 
 // The labels of the caps on the keys, or of the keys that are missing.
-fn describe(build: Build) -> Text {
-  match plan_for(build) {
-    :covered(_, pieces) => pieces.map(piece => build.cap(piece).label).join(" ")
+fn describe(problem: Problem) -> Text {
+  match plan_for(problem) {
+    :covered(_, pieces) => pieces.map(piece => problem.cap(piece).label).join(" ")
     :missing(keys) => "missing {keys.map(key => key.label).join(" ")}"
   }
 }
 
 test "a key takes its own cap, even if any other would do" {
-  var build = build_of("Q W E", [kit_of("X E W Q")])
-  build.tolerances = [Tolerance { name: "Any label", labels: [Substitution {}] }]
-  expect describe(build) == "Q W E"
+  var problem = problem_of("Q W E", [kit_of("X E W Q")])
+  problem.tolerances = [Tolerance { name: "Any label", labels: [Substitution {}] }]
+  expect describe(problem) == "Q W E"
 }
 
 test "a key gives up its own cap if that covers the board" {
   allowed = [("Alt", "Option"), ("AltGr", "Alt")]
-  expect describe(build_of("Alt AltGr", [kit_of("Alt Option")], allowed)) == "Option Alt"
+  expect describe(problem_of("Alt AltGr", [kit_of("Alt Option")], allowed)) == "Option Alt"
 }
 
 // Every key but the first has its very own cap, so leaving the first one bare would save two
@@ -32,22 +32,22 @@ test "every key takes two substitutions, if that's the only way to cover the boa
   keys = List.filled_by(count, at => Key { x: 0, y: 0, width: 1, row: "{at}", label: "{at}" })
   caps = List.filled_by(count, at => Cap { width: 1, row: "{at + 1}", label: "{at + 1}" })
   next = List.filled_by(count, at => Substitution { key: "{at}", cap: "{at + 1}" })
-  build = Build {
+  problem = Problem {
     keys,
     kits: [Kit { name: "Shifted", shop: "Shop", price: 10, caps }],
     tolerances: [Tolerance { name: "Next", labels: next, rows: next }],
   }
 
-  expect describe(build) == caps.map(cap => cap.label).join(" ")
+  expect describe(problem) == caps.map(cap => cap.label).join(" ")
 }
 
 test "an exact cap in a kit that isn't bought isn't used" {
-  expect describe(build_of("Win", [kit_of("Win", 11), kit_of("Cmd")], [("Win", "Cmd")])) == "Cmd"
+  expect describe(problem_of("Win", [kit_of("Win", 11), kit_of("Cmd")], [("Win", "Cmd")])) == "Cmd"
 }
 
 test "the odd keys that no kit has are named" {
-  expect describe(build_of("A Fn B B", [kit_of("A"), kit_of("B")])) == "missing Fn B"
-  expect describe(build_of("Fn Alt", [kit_of("Alt")], [("Fn", "Alt")])) == "missing Fn"
+  expect describe(problem_of("A Fn B B", [kit_of("A"), kit_of("B")])) == "missing Fn B"
+  expect describe(problem_of("Fn Alt", [kit_of("Alt")], [("Fn", "Alt")])) == "missing Fn"
 }
 
 // A slow model, from the words of SPEC.md and README.md. It tries every way to put caps on keys.
@@ -101,8 +101,8 @@ fn Shape.key(self, at: Size) -> Key {
 
 fn Rule.substitution(self) -> Substitution { Substitution { key: @key?.name, cap: @cap?.name } }
 
-fn small_build(shapes: [Shape], kits: [SmallKit], tolerances: [SmallTolerance]) -> Build {
-  Build {
+fn small_problem(shapes: [Shape], kits: [SmallKit], tolerances: [SmallTolerance]) -> Problem {
+  Problem {
     keys: List.filled_by(shapes.size, at => shapes[at].key(at)),
     kits: kits.map(each => Kit {
       name: "Kit",
@@ -119,9 +119,9 @@ fn small_build(shapes: [Shape], kits: [SmallKit], tolerances: [SmallTolerance]) 
 }
 
 // Builds hold the rest of each line's two caps.
-fn with_sets(take build: Build, shapes: [Shape], sets: SmallSets) -> Build {
-  Build {
-    ..build,
+fn with_sets(take problem: Problem, shapes: [Shape], sets: SmallSets) -> Problem {
+  Problem {
+    ..problem,
     sets: sets.map(lines => lines.map(((line, free)) => OwnedLine {
       cap: line.shape(shapes).cap(2),
       free,
@@ -139,23 +139,23 @@ fn model_swaps(rules: [Substitution], wanted: Str, offered: Str) -> Int? {
 }
 
 // How many substitutions it takes to put the cap on the key, or none if it can't go there.
-fn model_fit(build: Build, key: Key, cap: Cap) -> Int? {
+fn model_fit(problem: Problem, key: Key, cap: Cap) -> Int? {
   if key.width != cap.width or key.height != cap.height { return none }
-  rows = try model_swaps(build.tolerances.flat_map(each => each.rows), key.row, cap.row)
-  rows + try model_swaps(build.tolerances.flat_map(each => each.labels), key.label, cap.label)
+  rows = try model_swaps(problem.tolerances.flat_map(each => each.rows), key.row, cap.row)
+  rows + try model_swaps(problem.tolerances.flat_map(each => each.labels), key.label, cap.label)
 }
 
 // The fewest bare keys, and then the fewest substitutions. `box` has each cap that's left, and how
 // many of it.
-fn model_best(build: Build, keys: [Key], edit box: List<(Cap, Int)>) -> (Int, Int) {
+fn model_best(problem: Problem, keys: [Key], edit box: List<(Cap, Int)>) -> (Int, Int) {
   key = keys.first() else return (0, 0)
-  skipping = model_best(build, keys[1..], edit box)
+  skipping = model_best(problem, keys[1..], edit box)
   var best = (skipping.0 + 1, skipping.1)
   for at in 0..box.size {
     if box[at].1 == 0 { continue }
-    swaps = model_fit(build, key, box[at].0) else continue
+    swaps = model_fit(problem, key, box[at].0) else continue
     box[at].1 -= 1
-    rest = model_best(build, keys[1..], edit box)
+    rest = model_best(problem, keys[1..], edit box)
     best = min(best, (rest.0, rest.1 + swaps))
     box[at].1 += 1
   }
@@ -164,10 +164,10 @@ fn model_best(build: Build, keys: [Key], edit box: List<(Cap, Int)>) -> (Int, In
 }
 
 // `bought` has positions on the shortlist. The member's free caps are always at hand.
-fn model_buying(build: Build, keys: [Key], bought: [Int]) -> (Int, Int) {
-  var box = bought.flat_map(at => build.kits[at].caps.map(cap => (cap, Int(cap.quantity))))
-  for lines in build.sets { box += lines.map(line => (line.cap, Int(line.free))) }
-  model_best(build, keys, edit box)
+fn model_buying(problem: Problem, keys: [Key], bought: [Int]) -> (Int, Int) {
+  var box = bought.flat_map(at => problem.kits[at].caps.map(cap => (cap, Int(cap.quantity))))
+  for lines in problem.sets { box += lines.map(line => (line.cap, Int(line.free))) }
+  model_best(problem, keys, edit box)
 }
 
 fn positions_where(count: Size, is_wanted: fn(Int) -> Bool) -> List<Int> {
@@ -176,41 +176,41 @@ fn positions_where(count: Size, is_wanted: fn(Int) -> Bool) -> List<Int> {
 
 // The total and the kits of the order that wins: the cheapest, then the one with the fewest kits,
 // and then the one whose kits come first.
-fn model_order(build: Build) -> (Int, List<Int>)? {
+fn model_order(problem: Problem) -> (Int, List<Int>)? {
   var orders = List<(Int, Int, List<Int>)>()
-  for mask in 0..1 << build.kits.size {
-    bought = positions_where(build.kits.size, at => ((mask >> at) & 1) == 1)
-    if model_buying(build, build.keys, bought).0 > 0 { continue }
-    orders.push((bought.sum(at => build.kits[at].price.units), bought.size, bought))
+  for mask in 0..1 << problem.kits.size {
+    bought = positions_where(problem.kits.size, at => ((mask >> at) & 1) == 1)
+    if model_buying(problem, problem.keys, bought).0 > 0 { continue }
+    orders.push((bought.sum(at => problem.kits[at].price.units), bought.size, bought))
   }
 
   (total, _, bought) = try orders.min()
   (total, bought)
 }
 
-fn expect_same_as_model(build: Build) {
-  match plan_for(build) {
+fn expect_same_as_model(problem: Problem) {
+  match plan_for(problem) {
     :missing(missing) => {
-      expect model_order(build) is none
-      expect missing == build.keys.filter(key => missing.has(key))
+      expect model_order(problem) is none
+      expect missing == problem.keys.filter(key => missing.has(key))
 
       // As few keys are missing as can be, the others can all be covered at once, and leaving out
       // other keys wouldn't save a substitution.
-      every_kit = positions_where(build.kits.size, _ => true)
-      (bare, swaps) = model_buying(build, build.keys, every_kit)
+      every_kit = positions_where(problem.kits.size, _ => true)
+      (bare, swaps) = model_buying(problem, problem.keys, every_kit)
       expect missing.size == bare
-      expect model_buying(build, build.keys.filter(key => not missing.has(key)), every_kit)
+      expect model_buying(problem, problem.keys.filter(key => not missing.has(key)), every_kit)
         == (0, swaps)
     }
     :covered(order, pieces) => {
-      bought = positions_where(build.kits.size, at => order.buys[at])
-      expect model_order(build) == (order.total.units, bought)
+      bought = positions_where(problem.kits.size, at => order.buys[at])
+      expect model_order(problem) == (order.total.units, bought)
       var swaps = 0
-      for at, key in build.keys {
-        swaps += model_fit(build, key, build.cap(pieces[at])) else panic("the cap doesn't fit")
+      for at, key in problem.keys {
+        swaps += model_fit(problem, key, problem.cap(pieces[at])) else panic("the cap doesn't fit")
       }
 
-      expect model_buying(build, build.keys, bought) == (0, swaps)
+      expect model_buying(problem, problem.keys, bought) == (0, swaps)
     }
   }
 }
@@ -221,7 +221,7 @@ test "a plan agrees with trying every assignment" (
   kits: [SmallKit; 4],
   tolerances: SmallTolerances,
 ) {
-  expect_same_as_model(small_build(shapes, kits, tolerances))
+  expect_same_as_model(small_problem(shapes, kits, tolerances))
 }
 
 test "a plan with the member's own caps agrees with trying every assignment" (
@@ -231,7 +231,7 @@ test "a plan with the member's own caps agrees with trying every assignment" (
   tolerances: SmallTolerances,
 ) {
   shortlist = kits[..each(0, 1, 3)]
-  expect_same_as_model(with_sets(small_build(shapes, shortlist, tolerances), shapes, sets))
+  expect_same_as_model(with_sets(small_problem(shapes, shortlist, tolerances), shapes, sets))
 }
 
 // Puts a dot above a word, in either of Unicode's spellings.
@@ -251,7 +251,7 @@ test "a plan doesn't depend on how each label and row shape is spelled" (
   tolerances: SmallTolerances,
   seed: u64,
 ) {
-  plain = small_build(shapes, kits, tolerances)
+  plain = small_problem(shapes, kits, tolerances)
   var dotted = copy plain, rng = random.new(seed)
   for edit key in dotted.keys {
     key.row = with_dot(key.row, edit rng)

@@ -6,7 +6,7 @@ import server/http { Request, SignedIn }
 import server/verbs { Verbs }
 import ./assignment { AssignedCap, Assignment }
 import ./cheapest { Order }
-import ./cover { Build, Piece }
+import ./cover { Problem, Piece }
 import ./keycap { are_distinct }
 import ./fit { Form }
 import ./kit { Cap, Kit, Money }
@@ -68,10 +68,10 @@ fn make_plan(caller: SignedIn<Text>, request: Request, id: Str, question: Questi
 // These claims join the others, from the saved catalog to what the member reads.
 pub fn answer(state: State, member: Str, layout_id: Str, question: Question) -> Answer {
   claim succeeds == is_answerable(state, member, layout_id, question)
-  claim if look_up(state, member, layout_id, question) returns build {
+  claim if look_up(state, member, layout_id, question) returns problem {
     if succeeds and result is :covered(reply) {
-      can_be_followed(reply, build, question)
-        and has_enough_caps(reply, build, question)
+      can_be_followed(reply, problem, question)
+        and has_enough_caps(reply, problem, question)
         and reply.total.units == reply.kits.sum(listed => listed.price.units)
         and every listed in reply.kits {
           question.kits.has(listed.id) and state.kits.row(listed.id)?.kit.price == listed.price
@@ -79,32 +79,32 @@ pub fn answer(state: State, member: Str, layout_id: Str, question: Question) -> 
     }
   }
 
-  claim if look_up(state, member, layout_id, question) returns build {
+  claim if look_up(state, member, layout_id, question) returns problem {
     every buys: List<Bool> {
       every pieces: List<Piece> {
-        if cover.covers(build, buys, pieces) {
+        if cover.covers(problem, buys, pieces) {
           succeeds
             and result is :covered(reply)
-            and reply.total.units <= cheapest.cents(build.kits, buys)
+            and reply.total.units <= cheapest.cents(problem.kits, buys)
         }
       }
     }
   }
 
   // So the rest of what `plan_for` claims, about ties and missing keys, holds for the reply too.
-  claim if look_up(state, member, layout_id, question) returns build {
-    if succeeds and plan.plan_for(build) returns planned {
+  claim if look_up(state, member, layout_id, question) returns problem {
+    if succeeds and plan.plan_for(problem) returns planned {
       match planned {
         :covered(order, _) =>
-          result is :covered(reply) and lists(reply.kits, build.kits, question.kits, order.buys)
+          result is :covered(reply) and lists(reply.kits, problem.kits, question.kits, order.buys)
         :missing(keys) => result is :not_covered(reply) and reply.missing == keys
       }
     }
   }
 
-  build = look_up(state, member, layout_id, question)
-  match plan.plan_for(build) {
-    :covered(order, pieces) => :covered(describe(build, question, order, pieces))
+  problem = look_up(state, member, layout_id, question)
+  match plan.plan_for(problem) {
+    :covered(order, pieces) => :covered(describe(problem, question, order, pieces))
     :missing(keys) => :not_covered(NotCovered { missing: keys })
   }
 }
@@ -119,39 +119,39 @@ spec fn is_answerable(state: State, member: Str, layout_id: Str, question: Quest
     and (every id in question.tolerances { state.tolerances.row(id) is not none })
 }
 
-// Whether the build has just the keys, kits, sets and tolerances that the question names, in its
+// Whether the problem has just the keys, kits, sets and tolerances that the question names, in its
 // order.
 spec fn is_asked_about(
-  build: Build,
+  problem: Problem,
   state: State,
   member: Str,
   layout_id: Str,
   question: Question,
 ) -> Bool {
   state.layouts.row(layout_id) is some(row)
-    and build.keys == row.layout.selected_keys(question.choices)
-    and build.kits.size == question.kits.size
-    and (every at, id in question.kits { state.kits.row(id)?.kit == build.kits[at] })
-    and build.sets.size == question.sets.size
-    and (every at, id in question.sets { state.has_lines(member, id, build.sets[at]) })
-    and build.tolerances.size == question.tolerances.size
-    and (every at, id in question.tolerances { state.tolerances.row(id) == build.tolerances[at] })
+    and problem.keys == row.layout.selected_keys(question.choices)
+    and problem.kits.size == question.kits.size
+    and (every at, id in question.kits { state.kits.row(id)?.kit == problem.kits[at] })
+    and problem.sets.size == question.sets.size
+    and (every at, id in question.sets { state.has_lines(member, id, problem.sets[at]) })
+    and problem.tolerances.size == question.tolerances.size
+    and (every at, id in question.tolerances { state.tolerances.row(id) == problem.tolerances[at] })
 }
 
-pub fn look_up(state: State, member: Str, layout_id: Str, question: Question) -> Build {
+pub fn look_up(state: State, member: Str, layout_id: Str, question: Question) -> Problem {
   claim succeeds == is_answerable(state, member, layout_id, question)
   claim if succeeds { is_asked_about(result, state, member, layout_id, question) }
 
   board = error.found(state.layouts.get(layout_id)).layout.arrange(question.choices)
-  var build = Build { keys: board.keys, kits: [], tolerances: [] }
-  for at, id in question.kits { build.kits.push(state.listed_kit(id, field: "kits[{at}]")) }
+  var problem = Problem { keys: board.keys, kits: [], tolerances: [] }
+  for at, id in question.kits { problem.kits.push(state.listed_kit(id, field: "kits[{at}]")) }
 
   for at, id in question.sets {
     lines = state.owned_lines(member, id) else fail error.with_field(
       error.new(422, "you have no such set", code: "unknown_set"),
       "sets[{at}]",
     )
-    build.sets.push(lines)
+    problem.sets.push(lines)
   }
 
   for at, id in question.tolerances {
@@ -159,30 +159,30 @@ pub fn look_up(state: State, member: Str, layout_id: Str, question: Question) ->
       error.new(422, "there's no such tolerance", code: "unknown_tolerance"),
       "tolerances[{at}]",
     )
-    build.tolerances.push(tolerance)
+    problem.tolerances.push(tolerance)
   }
 
-  build
+  problem
 }
 
 // Whether a member who buys the kits that the reply lists, and follows its assignments, has a cap
-// that fits on every key. `question` has the ids of the build's kits and sets.
-pub spec fn can_be_followed(reply: Covered, build: Build, question: Question) -> Bool {
-  reply.assignments.size == build.keys.size
+// that fits on every key. `question` has the ids of the problem's kits and sets.
+pub spec fn can_be_followed(reply: Covered, problem: Problem, question: Question) -> Bool {
+  reply.assignments.size == problem.keys.size
     and (every at, each in reply.assignments {
-      each.key == build.keys[at]
+      each.key == problem.keys[at]
         and (each.cap.kit is not some(id) or reply.kits.any(listed => listed.id == id))
-        and cap_named(each.cap, build, question) is some(cap)
-        and fit.fits(each.key, cap, build.tolerances)
+        and cap_named(each.cap, problem, question) is some(cap)
+        and fit.fits(each.key, cap, problem.tolerances)
         and tells_of(each, cap)
     })
 }
 
 // The line of a kit or a set that the reply sends the member to.
-spec fn cap_named(assigned: AssignedCap, build: Build, question: Question) -> Cap? {
+spec fn cap_named(assigned: AssignedCap, problem: Problem, question: Question) -> Cap? {
   match (assigned.kit, assigned.set) {
-    (some(id), none) => (try build.kits.get(try question.kits.find(id))).caps.get(assigned.line)
-    (none, some(id)) => (try build.sets.get(try question.sets.find(id))).get(assigned.line)?.cap
+    (some(id), none) => (try problem.kits.get(try question.kits.find(id))).caps.get(assigned.line)
+    (none, some(id)) => (try problem.sets.get(try question.sets.find(id))).get(assigned.line)?.cap
     else => none
   }
 }
@@ -197,16 +197,16 @@ spec fn tells_of(assignment: Assignment, cap: Cap) -> Bool {
 
 // Whether no line is put on more keys than the bought copies of a kit have caps of it, or a set has
 // free ones.
-pub spec fn has_enough_caps(reply: Covered, build: Build, question: Question) -> Bool {
-  question.kits.size == build.kits.size
-    and question.sets.size == build.sets.size
-    and (every at, kit in build.kits {
+pub spec fn has_enough_caps(reply: Covered, problem: Problem, question: Question) -> Bool {
+  question.kits.size == problem.kits.size
+    and question.sets.size == problem.sets.size
+    and (every at, kit in problem.kits {
       every line, cap in kit.caps {
         reply.assignments.count(each => each.cap.kit == question.kits[at] and each.cap.line == line)
           <= cap.quantity * reply.kits.count(listed => listed.id == question.kits[at])
       }
     })
-    and (every at, lines in build.sets {
+    and (every at, lines in problem.sets {
       every line, mine in lines {
         reply.assignments.count(each => each.cap.set == question.sets[at] and each.cap.line == line)
           <= mine.free
@@ -249,33 +249,33 @@ fn list_bought(kits: [Kit], ids: [Text], buys: [Bool]) -> List<KitSummary> {
   bought
 }
 
-fn describe(build: Build, question: Question, order: Order, pieces: [Piece]) -> Covered {
-  proved require cover.covers(build, order.buys, pieces)
-  proved require are_ids_of(question.kits, build.kits)
-  proved require question.sets.size == build.sets.size and question.sets.all_distinct(id => id)
+fn describe(problem: Problem, question: Question, order: Order, pieces: [Piece]) -> Covered {
+  proved require cover.covers(problem, order.buys, pieces)
+  proved require are_ids_of(question.kits, problem.kits)
+  proved require question.sets.size == problem.sets.size and question.sets.all_distinct(id => id)
   claim result.total == order.total
-  claim lists(result.kits, build.kits, question.kits, order.buys)
-  claim result.kits.sum(listed => listed.price.units) == cheapest.cents(build.kits, order.buys)
-  claim can_be_followed(result, build, question)
-  claim has_enough_caps(result, build, question)
+  claim lists(result.kits, problem.kits, question.kits, order.buys)
+  claim result.kits.sum(listed => listed.price.units) == cheapest.cents(problem.kits, order.buys)
+  claim can_be_followed(result, problem, question)
+  claim has_enough_caps(result, problem, question)
 
-  kits = list_bought(build.kits, question.kits, order.buys)
+  kits = list_bought(problem.kits, question.kits, order.buys)
   var assignments = List<Assignment>()
   prove every at, id in question.kits {
-    question.kits.find(id) is some(first) and build.kits[first] == build.kits[at]
+    question.kits.find(id) is some(first) and problem.kits[first] == problem.kits[at]
   }
 
   prove every at, id in question.sets { question.sets.find(id) == at }
   for at, piece in pieces {
     invariant assignments.size == at
     invariant every i, each in assignments {
-      each.key == build.keys[i]
+      each.key == problem.keys[i]
         and points_to(each.cap, pieces[i], question)
-        and cover.cap_of(build, pieces[i]) is some(cap)
+        and cover.cap_of(problem, pieces[i]) is some(cap)
         and tells_of(each, cap)
     }
 
-    (key, cap) = (build.keys[at], build.cap(piece))
+    (key, cap) = (problem.keys[at], problem.cap(piece))
     assigned = AssignedCap {
       kit: if piece.source is :kit(kit) { question.kits[kit] } else { none },
       set: if piece.source is :set(set) { question.sets[set] } else { none },
@@ -291,10 +291,10 @@ fn describe(build: Build, question: Question, order: Order, pieces: [Piece]) -> 
   }
 
   prove every i, each in assignments {
-    cap_named(each.cap, build, question) == cover.cap_of(build, pieces[i])
+    cap_named(each.cap, problem, question) == cover.cap_of(problem, pieces[i])
   }
 
-  prove every at, kit in build.kits {
+  prove every at, kit in problem.kits {
     every line, cap in kit.caps {
       assignments.count(each => each.cap.kit == question.kits[at] and each.cap.line == line)
         <= cap.quantity * kits.count(listed => listed.id == question.kits[at])
@@ -303,10 +303,10 @@ fn describe(build: Build, question: Question, order: Order, pieces: [Piece]) -> 
     (ids, id) = (question.kits, question.kits[at])
     prove assignments.count(each => each.cap.kit == id and each.cap.line == line)
       == pieces.count(piece => is_from_copy(piece, ids, id, ids.size) and piece.line == line)
-    copies_arent_overdrawn(build, order.buys, pieces, ids, at, line, ids.size)
+    copies_arent_overdrawn(problem, order.buys, pieces, ids, at, line, ids.size)
   }
 
-  prove every at, lines in build.sets {
+  prove every at, lines in problem.sets {
     every line, mine in lines {
       assignments.count(each => each.cap.set == question.sets[at] and each.cap.line == line)
         <= mine.free
@@ -314,7 +314,7 @@ fn describe(build: Build, question: Question, order: Order, pieces: [Piece]) -> 
   } by {
     prove assignments.count(each => each.cap.set == question.sets[at] and each.cap.line == line)
       == pieces.count(piece => piece.source == :set(at) and piece.line == line)
-    cover.line_isnt_overdrawn(build, pieces, :set(at), line)
+    cover.line_isnt_overdrawn(problem, pieces, :set(at), line)
   }
 
   Covered { total: order.total, kits, assignments }
@@ -347,7 +347,7 @@ spec fn copies_bought(buys: [Bool], ids: [Text], id: Str, count: Int) -> Int {
 
 // The copies of the kit at `at` give no more caps of a line than those that are bought have in all.
 proof fn copies_arent_overdrawn(
-  build: Build,
+  problem: Problem,
   buys: [Bool],
   pieces: [Piece],
   ids: [Text],
@@ -355,15 +355,15 @@ proof fn copies_arent_overdrawn(
   line: Size,
   count: Size,
 ) {
-  require cover.covers(build, buys, pieces), are_ids_of(ids, build.kits)
-  require at < ids.size, line < build.kits[at].caps.size, count <= ids.size
+  require cover.covers(problem, buys, pieces), are_ids_of(ids, problem.kits)
+  require at < ids.size, line < problem.kits[at].caps.size, count <= ids.size
   claim pieces.count(piece => is_from_copy(piece, ids, ids[at], count) and piece.line == line)
-    <= build.kits[at].caps[line].quantity * copies_bought(buys, ids, ids[at], count)
+    <= problem.kits[at].caps[line].quantity * copies_bought(buys, ids, ids[at], count)
 
   if count > 0 {
     (id, last) = (ids[at], count - 1)
-    copies_arent_overdrawn(build, buys, pieces, ids, at, line, last)
-    cover.line_isnt_overdrawn(build, pieces, :kit(last), line)
+    copies_arent_overdrawn(problem, buys, pieces, ids, at, line, last)
+    cover.line_isnt_overdrawn(problem, pieces, :kit(last), line)
     earlier = pieces.count(piece => is_from_copy(piece, ids, id, last) and piece.line == line)
     in_all = pieces.count(piece => is_from_copy(piece, ids, id, count) and piece.line == line)
     if buys[last] and ids[last] == id {

@@ -1,5 +1,5 @@
 // Small boards and kits for tests, whose keys and caps differ only in their labels.
-import ./cover { Build }
+import ./cover { Problem }
 import ./kit { Cap, Kit, Price }
 import ./layout { Key }
 import ./tolerance { Substitution, Tolerance }
@@ -12,8 +12,8 @@ pub fn kit_of(labels: Str, price: Price = 10) -> Kit {
 
 // Each word of `labels` is one key. Each of `allowed` is a key's label and a cap's that may go on
 // it.
-pub fn build_of(labels: Str, kits: [Kit], allowed: [(Str, Str)] = []) -> Build {
+pub fn problem_of(labels: Str, kits: [Kit], allowed: [(Str, Str)] = []) -> Problem {
   keys = labels.words().map(label => Key { x: 0, y: 0, width: 1, row: "R1", label })
   substitutions = allowed.map(((key, cap)) => Substitution { key, cap })
-  Build { keys, kits, tolerances: [Tolerance { name: "Allowed", labels: substitutions }] }
+  Problem { keys, kits, tolerances: [Tolerance { name: "Allowed", labels: substitutions }] }
 }
