@@ -7,9 +7,11 @@ import ./assignment { Assignment }
 import ./cover { Problem, Piece }
 import ./keycap { Name }
 import ./layout { Selection }
+import ./lookup { look_up }
 import ./owned { BuildRow, BuildSummary }
 import ./paging { Listing, Wanted }
-import ./plan_routes { Answer, Covered, Question, SetIds, ToleranceIds }
+import ./plan_routes { Answer, Covered }
+import ./question { Question, SetIds, ToleranceIds }
 import ./receipt
 import ./state { database, State }
 
@@ -99,7 +101,7 @@ fn draft_for(state: State, member: Str, new: NewBuild) -> Draft {
   question = new.question()
   search = some(
     (
-      plan_routes.look_up(state, member, new.layout, question),
+      look_up(state, member, new.layout, question),
       plan_routes.answer(state, member, new.layout, question),
     )
   ) catch _ {
@@ -113,18 +115,13 @@ fn draft_for(state: State, member: Str, new: NewBuild) -> Draft {
 // that it's saved in, however old the draft is.
 fn row_for(state: State, member: Str, draft: Draft) -> BuildRow? {
   claim if succeeds and result is some(row) {
-    plan_routes.look_up(state, member, draft.new.layout, draft.new.question()) returns problem
+    look_up(state, member, draft.new.layout, draft.new.question()) returns problem
       and any plan: Covered {
         plan.assignments == row.assignments and uses_free_caps(plan, problem, draft.new)
       }
   }
 
-  claim if plan_routes.look_up(
-    state,
-    member,
-    draft.new.layout,
-    draft.new.question(),
-  ) returns problem {
+  claim if look_up(state, member, draft.new.layout, draft.new.question()) returns problem {
     if can_be_covered(problem) { succeeds }
   }
 
@@ -136,7 +133,7 @@ fn row_for(state: State, member: Str, draft: Draft) -> BuildRow? {
     )
   }
 
-  problem = plan_routes.look_up(state, member, new.layout, new.question())
+  problem = look_up(state, member, new.layout, new.question())
   (searched, answer) = try draft.search
   if searched != problem { return none }
   :covered(plan) = answer

@@ -1,42 +1,23 @@
 // The route that tells a member which kits to buy. A plan isn't saved, so it always has the
 // catalog's current prices, and holds none of their caps.
-import error
 import json { Json }
 import server/http { Request, SignedIn }
 import server/verbs { Verbs }
 import ./assignment { AssignedCap, Assignment }
 import ./cheapest { Order }
 import ./cover { Problem, Piece }
-import ./keycap { are_distinct }
 import ./fit { Form }
 import ./kit { Cap, Kit, Money }
 import ./kit_routes { KitSummary }
-import ./layout { Key, Selection }
+import ./layout { Key }
+import ./lookup { is_answerable, look_up }
 import ./plan
+import ./question { Question }
 import ./state { database, State }
 
 pub fn add_routes(edit router: http.Router<Text>) {
   // The largest plans take longer than a request usually may, so they go on behind other work.
   router.with(http.Options { slow: :cut }, group => group.read("POST /layouts/:id/plan", make_plan))
-}
-
-// Each mention of a kit is one copy that may be bought, and doubles the time that the search takes.
-// It may be empty if the question names a set.
-type Shortlist = List<Text> where it.size <= 8, "must have 1 to 8 kits"
-
-// The most kits and sets in a plan. A build takes as many sets, since a bought kit becomes one.
-const max_sources = 16
-
-pub type SetIds = List<Text>
-  where it.size <= max_sources and are_distinct(it), "must have at most 16 different sets"
-
-pub type ToleranceIds = List<Text> where it.size <= 50
-
-pub data Question is Json {
-  choices: Selection = Map(),
-  kits: Shortlist = [],
-  sets: SetIds = [],
-  tolerances: ToleranceIds = [],
 }
 
 pub type Answer = covered(Covered) | not_covered(NotCovered)
@@ -54,14 +35,7 @@ fn make_plan(caller: SignedIn<Text>, request: Request, id: Str, question: Questi
     any answer(_, _, _, _) returned reply { identical(reply, result) }
   }
 
-  if question.kits.is_empty() and question.sets.is_empty() {
-    fail error.with_field(error.bad_request("must have 1 to 8 kits"), "kits")
-  }
-
-  if question.kits.size + question.sets.size > max_sources {
-    fail error.with_field(error.bad_request("must have at most 16 kits and sets together"), "sets")
-  }
-
+  question.validate()
   database.read(request, state => answer(state, caller.id, id, question))
 }
 
@@ -107,62 +81,6 @@ pub fn answer(state: State, member: Str, layout_id: Str, question: Question) -> 
     :covered(order, pieces) => :covered(describe(problem, question, order, pieces))
     :missing(keys) => :not_covered(NotCovered { missing: keys })
   }
-}
-
-// Whether all that the question names exists, its sets are the member's own, and the selected keys
-// don't overlap.
-spec fn is_answerable(state: State, member: Str, layout_id: Str, question: Question) -> Bool {
-  state.layouts.row(layout_id) is some(row)
-    and row.layout.can_arrange(question.choices)
-    and (every id in question.kits { state.kits.row(id) is not none })
-    and (every id in question.sets { state.sets.row((member, id)) is not none })
-    and (every id in question.tolerances { state.tolerances.row(id) is not none })
-}
-
-// Whether the problem has just the keys, kits, sets and tolerances that the question names, in its
-// order.
-spec fn is_asked_about(
-  problem: Problem,
-  state: State,
-  member: Str,
-  layout_id: Str,
-  question: Question,
-) -> Bool {
-  state.layouts.row(layout_id) is some(row)
-    and problem.keys == row.layout.selected_keys(question.choices)
-    and problem.kits.size == question.kits.size
-    and (every at, id in question.kits { state.kits.row(id)?.kit == problem.kits[at] })
-    and problem.sets.size == question.sets.size
-    and (every at, id in question.sets { state.has_lines(member, id, problem.sets[at]) })
-    and problem.tolerances.size == question.tolerances.size
-    and (every at, id in question.tolerances { state.tolerances.row(id) == problem.tolerances[at] })
-}
-
-pub fn look_up(state: State, member: Str, layout_id: Str, question: Question) -> Problem {
-  claim succeeds == is_answerable(state, member, layout_id, question)
-  claim if succeeds { is_asked_about(result, state, member, layout_id, question) }
-
-  board = error.found(state.layouts.get(layout_id)).layout.arrange(question.choices)
-  var problem = Problem { keys: board.keys, kits: [], tolerances: [] }
-  for at, id in question.kits { problem.kits.push(state.listed_kit(id, field: "kits[{at}]")) }
-
-  for at, id in question.sets {
-    lines = state.owned_lines(member, id) else fail error.with_field(
-      error.new(422, "you have no such set", code: "unknown_set"),
-      "sets[{at}]",
-    )
-    problem.sets.push(lines)
-  }
-
-  for at, id in question.tolerances {
-    tolerance = state.tolerances.get(id) else fail error.with_field(
-      error.new(422, "there's no such tolerance", code: "unknown_tolerance"),
-      "tolerances[{at}]",
-    )
-    problem.tolerances.push(tolerance)
-  }
-
-  problem
 }
 
 // Whether a member who buys the kits that the reply lists, and follows its assignments, has a cap
