@@ -5,12 +5,13 @@ import server/http { Request, Response, SignedIn }
 import server/verbs { Verbs }
 import ./assignment { Assignment }
 import ./cover { Problem, Piece }
+import ./covered { Covered }
 import ./keycap { Name }
 import ./layout { Selection }
 import ./lookup { look_up }
 import ./owned { BuildRow, BuildSummary }
 import ./paging { Listing, Wanted }
-import ./plan_routes { Answer, Covered }
+import ./planner { Answer }
 import ./question { Question, SetIds, ToleranceIds }
 import ./receipt
 import ./state { database, State }
@@ -88,8 +89,8 @@ type Draft { new: NewBuild, search: (Problem, Answer)? }
   }
 
 spec fn uses_free_caps(plan: Covered, problem: Problem, new: NewBuild) -> Bool {
-  plan_routes.can_be_followed(plan, problem, new.question())
-    and plan_routes.has_enough_caps(plan, problem, new.question())
+  covered.can_be_followed(plan, problem, new.question())
+    and covered.has_enough_caps(plan, problem, new.question())
 }
 
 spec fn can_be_covered(problem: Problem) -> Bool {
@@ -102,7 +103,7 @@ fn draft_for(state: State, member: Str, new: NewBuild) -> Draft {
   search = some(
     (
       look_up(state, member, new.layout, question),
-      plan_routes.answer(state, member, new.layout, question),
+      planner.answer(state, member, new.layout, question),
     )
   ) catch _ {
     none

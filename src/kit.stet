@@ -23,3 +23,10 @@ pub type Caps = List<Cap>
 
 // `shop` tells a buyer where it's sold.
 pub data Kit is Json { name: Name, shop: Name, price: Price, caps: Caps }
+
+// A kit as a list or a plan shows it.
+pub data KitSummary is Json { id: Text, name: Text, shop: Text, price: Price }
+
+pub fn KitSummary.new(id: Str, kit: Kit) -> KitSummary {
+  KitSummary { id, name: kit.name, shop: kit.shop, price: kit.price }
+}

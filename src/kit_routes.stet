@@ -5,7 +5,7 @@ import json { Json }
 import server/http { Anyone, Request, Response, SignedIn }
 import server/verbs { Verbs }
 import ./access { Vendor }
-import ./kit { Kit, Price }
+import ./kit { Kit, KitSummary }
 import ./paging { Listing, Wanted }
 import ./receipt
 import ./state { database, KitRow }
@@ -24,15 +24,9 @@ fn reply_for(id: Str, row: KitRow) -> KitReply {
   KitReply { id, owner: row.owner, kit: format.Flat(row.kit) }
 }
 
-pub data KitSummary is Json { id: Text, name: Text, shop: Text, price: Price }
-
-pub fn summarize(id: Str, kit: Kit) -> KitSummary {
-  KitSummary { id, name: kit.name, shop: kit.shop, price: kit.price }
-}
-
 fn list(_: Anyone, request: Request, wanted: Wanted) -> Listing<KitSummary> {
   database.read(request, state => {
-    Listing(state.kits.all().page(wanted.from, wanted.limit, (id, row) => summarize(id, row.kit)))
+    Listing(state.kits.all().page(wanted.from, wanted.limit, (id, row) => KitSummary(id, row.kit)))
   })
 }
 

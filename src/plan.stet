@@ -1,4 +1,4 @@
-// The answer to a member's question: what to buy and where each cap goes, or what's missing.
+// Solves a Problem: what to buy and where each cap goes, or what's missing.
 import graph
 import ./assignment { Difference }
 import ./cheapest { cents, Order, wins_tie }
