@@ -15,6 +15,7 @@ import ./planner { Answer }
 import ./question { Question, SetIds, ToleranceIds }
 import ./receipt
 import ./state { database, State }
+import ./unknown
 
 pub fn add_routes(edit router: http.Router<Text>) {
   router.read("GET /me/builds", list)
@@ -127,12 +128,7 @@ fn row_for(state: State, member: Str, draft: Draft) -> BuildRow? {
   }
 
   new = draft.new
-  if not state.layouts.has(new.layout) {
-    fail error.with_field(
-      error.new(422, "there's no such layout", code: "unknown_layout"),
-      "layout",
-    )
-  }
+  if not state.layouts.has(new.layout) { fail unknown.refusal(:layout, "layout") }
 
   problem = look_up(state, member, new.layout, new.question())
   (searched, answer) = try draft.search

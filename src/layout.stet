@@ -2,6 +2,7 @@
 import error
 import json { Json }
 import ./keycap { are_distinct, Label, Length, Name, RowShape, Units }
+import ./unknown
 
 pub const max_keys = 300
 
@@ -119,7 +120,7 @@ pub fn Layout.arrange(self, selection: Selection) -> Board {
 
   for name, _ in selection {
     if not @options.any(option => option.name == name) {
-      fail unknown(name, error.new(422, "the layout has no such option", code: "unknown_option"))
+      fail unknown.refusal(:option, "choices.{name}")
     }
   }
 
@@ -128,18 +129,12 @@ pub fn Layout.arrange(self, selection: Selection) -> Board {
     invariant keys == @keys + @options[..done].flat_map(each => each.selected_keys(selection))
 
     name = selection.get(option.name) else option.choices[0].name
-    choice = option.choices.first_where(each => each.name == name) else fail unknown(
-      option.name,
-      error.new(422, "it has no such choice", code: "unknown_choice"),
-    )
+    choice = option.choices.first_where(each => each.name == name)
+      else fail unknown.refusal(:choice, "choices.{option.name}")
     keys.extend(choice.keys)
   }
 
   Board(keys)
-}
-
-fn unknown(option: Str, take failure: error.Error) -> error.Error {
-  error.with_field(failure, "choices.{option}")
 }
 
 // Whether the layout is fit for the catalog. Choices of different options may overlap, since a

@@ -3,6 +3,7 @@ import error
 import ./cover { Problem }
 import ./question { Question }
 import ./state { State }
+import ./unknown
 
 // Whether all that the question names exists, its sets are the member's own, and the selected keys
 // don't overlap.
@@ -39,21 +40,18 @@ pub fn look_up(state: State, member: Str, layout_id: Str, question: Question) ->
 
   board = error.found(state.layouts.get(layout_id)).layout.arrange(question.choices)
   var problem = Problem { keys: board.keys, kits: [], tolerances: [] }
-  for at, id in question.kits { problem.kits.push(state.listed_kit(id, field: "kits[{at}]")) }
+  for at, id in question.kits {
+    row = state.kits.get(id) else fail unknown.refusal(:kit, "kits[{at}]")
+    problem.kits.push(row.kit)
+  }
 
   for at, id in question.sets {
-    lines = state.owned_lines(member, id) else fail error.with_field(
-      error.new(422, "you have no such set", code: "unknown_set"),
-      "sets[{at}]",
-    )
+    lines = state.owned_lines(member, id) else fail unknown.refusal(:set, "sets[{at}]")
     problem.sets.push(lines)
   }
 
   for at, id in question.tolerances {
-    tolerance = state.tolerances.get(id) else fail error.with_field(
-      error.new(422, "there's no such tolerance", code: "unknown_tolerance"),
-      "tolerances[{at}]",
-    )
+    tolerance = state.tolerances.get(id) else fail unknown.refusal(:tolerance, "tolerances[{at}]")
     problem.tolerances.push(tolerance)
   }
 

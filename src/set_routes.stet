@@ -10,6 +10,7 @@ import ./owned { BuildSummary, SetRow }
 import ./paging { Listing, Wanted }
 import ./receipt
 import ./state { database, InUse, State }
+import ./unknown
 
 pub fn add_routes(edit router: http.Router<Text>) {
   router.read("GET /me/sets", list)
@@ -74,7 +75,7 @@ fn correct(caller: SignedIn<Text>, request: Request, id: Str, new: NewSet) -> Re
 fn caps_of(new: NewSet, state: State) -> Caps {
   match (new.caps, new.kit) {
     (some(caps), none) => caps
-    (none, some(id)) => state.listed_kit(id, field: "kit").caps
+    (none, some(id)) => state.kits.get(id)?.kit.caps else fail unknown.refusal(:kit, "kit")
     else => fail error.bad_request("a set takes either caps or a kit")
   }
 }

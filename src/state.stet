@@ -48,13 +48,6 @@ pub State is store.Tables
 
 pub const database = saved_state.Database<State>.new()
 
-// The kit that a request names in `field`.
-pub fn State.listed_kit(self, id: Str, field: Str) -> Kit {
-  row = @kits.get(id)
-    else fail error.with_field(error.new(422, "there's no such kit", code: "unknown_kit"), field)
-  row.kit
-}
-
 fn State.builds_of(self, member: Str) -> List<BuildRow> {
   // It has each of the member's builds once, and no others.
   claim any keys: List<OwnKey> {
