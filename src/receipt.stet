@@ -12,10 +12,13 @@ data Receipt is Json { id: Text }
 pub fn created(id: Str) -> Response { http.json_of(201, Receipt { id }) }
 pub fn updated(id: Str) -> Response { http.json_of(200, Receipt { id }) }
 
-// Turns a receipt into the response that the client gets. `reply_for` is given the row's id.
-pub fn fill_in<T: Json>(receipt: Response, reply_for: fn(Str) -> T) -> Response {
-  body = receipt.bytes()?.utf8() else panic("a receipt is plain JSON")
+// Turns a receipt into the response that the client gets. `reply_for` is given the row's id. A
+// change that responded with a refusal gave no receipt, so the client gets that as it is.
+pub fn fill_in<T: Json>(take response: Response, reply_for: fn(Str) -> T) -> Response {
+  if response.status >= 400 { return response }
+
+  body = response.bytes()?.utf8() else panic("a receipt is plain JSON")
   saved = json.try_decode<Receipt>(body) else panic("a receipt has an id")
-  full = http.json(receipt.status, json.encode(reply_for(saved.id)))
-  if receipt.is_repeat { full.as_repeat() } else { full }
+  full = http.json(response.status, json.encode(reply_for(saved.id)))
+  if response.is_repeat { full.as_repeat() } else { full }
 }

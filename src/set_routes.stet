@@ -4,12 +4,13 @@ import format
 import json { Json }
 import server/http { Request, Response, SignedIn }
 import server/verbs { Verbs }
+import ./correction { InUse }
 import ./keycap { Name }
 import ./kit { Cap, Caps }
 import ./owned { BuildSummary, SetRow }
 import ./paging { Listing, Wanted }
 import ./receipt
-import ./state { database, InUse, State }
+import ./state { database, State }
 import ./unknown
 
 pub fn add_routes(edit router: http.Router<Text>) {
@@ -60,15 +61,13 @@ fn create(caller: SignedIn<Text>, request: Request, new: NewSet) -> Response {
 fn correct(caller: SignedIn<Text>, request: Request, id: Str, new: NewSet) -> Response {
   saved = database.write(request, caller, (state, tx) => {
     row = SetRow { name: new.name, caps: caps_of(new, state) }
-    state.correct_set(tx.user_id, id, row) catch InUse {} {
-      builds = state.builds_in_the_way(tx.user_id, id, row.caps)
+    correction.correct_set(edit state, tx.user_id, id, row) catch InUse { builds } {
       return in_use("a build holds a cap that the set would lose", builds)
     }
 
     receipt.updated(id)
   })
 
-  if saved.status == 409 { return saved }
   receipt.fill_in(saved, _ => SetSummary { id, name: new.name })
 }
 
@@ -82,11 +81,10 @@ fn caps_of(new: NewSet, state: State) -> Caps {
 
 fn delete(caller: SignedIn<Text>, request: Request, id: Str) -> Response {
   database.write(request, caller, (state, tx) => {
-    if not state.sets.has((tx.user_id, id)) { fail error.not_found() }
-    builds = state.builds_in_the_way(tx.user_id, id, caps: [])
-    if not builds.is_empty() { return in_use("a build holds some of its caps", builds) }
+    correction.delete_set(edit state, tx.user_id, id) catch InUse { builds } {
+      return in_use("a build holds some of its caps", builds)
+    }
 
-    state.sets.remove((tx.user_id, id))
     http.empty(204)
   })
 }

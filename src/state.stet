@@ -1,13 +1,12 @@
 // The stored data, and the rules that it follows. Rows are kept in memory, and each change is
 // synced to a log on disk before its response is sent. The whole catalog is public, and a member's
 // own caps are private.
-import error
 import server/saved_state { Tx }
 import server/store
 import ./access { has_role, Role }
-import ./kit { Cap, Kit }
+import ./kit { Kit }
 import ./layout { Layout }
-import ./owned { BuildRow, BuildSummary, OwnedLine, SetRow }
+import ./owned { Build, BuildRow, OwnedLine, SetRow }
 import ./tolerance { Tolerance }
 
 const max_layouts_per_member = 200
@@ -48,19 +47,18 @@ pub State is store.Tables
 
 pub const database = saved_state.Database<State>.new()
 
-fn State.builds_of(self, member: Str) -> List<BuildRow> {
+// Oldest first.
+pub fn State.builds_of(self, member: Str) -> List<Build> {
   // It has each of the member's builds once, and no others.
-  claim any keys: List<OwnKey> {
-    keys.size == result.size
-      and keys.all_distinct(key => key)
-      and (every key: OwnKey {
-        keys.has(key) == (key.0 == member and @builds.row(key) is not none)
-      })
-      and (every at, key in keys { @builds.row(key) == result[at] })
+  claim result.all_distinct(build => build.id)
+  claim every build in result { @builds.row((member, build.id)) == build.row }
+  claim every id: Text {
+    if @builds.row((member, id)) is not none { result.any(build => build.id == id) }
   }
 
-  keys = @builds.keys_in(:under(member))
-  keys.map(key => @builds.get(key) else panic("the key was just listed"))
+  @builds.keys_in(:under(member)).map(key => {
+    Build { id: key.1, row: @builds.get(key) else panic("the key was just listed") }
+  })
 }
 
 // Whether these are the lines of one of this member's sets, less the caps that their builds hold.
@@ -81,57 +79,13 @@ pub fn State.owned_lines(self, member: Str, set_id: Str) -> List<OwnedLine>? {
   owned.lines_of(set_id, row.caps, @builds_of(member))
 }
 
-// The builds that keep this member's set from having just these `caps`.
-pub fn State.builds_in_the_way(self, member: Str, set_id: Str, caps: [Cap]) -> List<BuildSummary> {
-  // A refusal never names anyone else's build.
-  claim every named in result { @builds.row((member, named.id))?.name == named.name }
-
-  keys = @builds.keys_in(:under(member))
-  builds = keys.map(key => @builds.get(key) else panic("the key was just listed"))
-  var found = List<BuildSummary>()
-  for at, is_in_the_way in owned.are_in_the_way(set_id, caps, builds) {
-    if is_in_the_way {
-      found.push(BuildSummary { id: keys[at].1, name: builds[at].name })
-    }
-  }
-
-  found
-}
-
-// A correction would lose a cap that a build holds.
-pub data InUse {}
-
-// A build knows a cap by its line, so the builds follow their caps to the set's new lines.
-pub fn State.correct_set(edit self, member: Str, set_id: Str, row: SetRow) {
-  claim if succeeds {
-    (old @sets).row((member, set_id)) is not none
-      and @sets.row((member, set_id)) == row
-      and @sets.differs_only_at(old @sets, (member, set_id))
-  }
-
-  claim if fails { identical(self, old self) }
-  claim every key: OwnKey {
-    (@builds.row(key) is none) == ((old @builds).row(key) is none)
-  }
-
-  if not @sets.has((member, set_id)) { fail error.not_found() }
-  keys = @builds.keys_in(:under(member))
-  builds = keys.map(key => @builds.get(key) else panic("the key was just listed"))
-  renumbered = owned.renumber(set_id, row.caps, builds) else fail InUse {}
-
-  @sets.put((member, set_id), row)
-  for at, key in keys {
-    if renumbered[at] != builds[at] { @builds.put(key, renumbered[at]) }
-  }
-}
-
 // Whether each key of this member's builds has a cap to itself, from a set of theirs, and that cap
 // is as the build describes it. It counts them afresh, and doesn't rely on the `owned_lines` that
 // the builds are made from.
 fn State.has_caps_for_builds(self, member: Str) -> Bool {
   var taken = Map<(Text, Int), Int>()
   for build in @builds_of(member) {
-    for each in build.assignments {
+    for each in build.row.assignments {
       (set_id, line) = (each.cap.set else return false, each.cap.line)
       edit count = taken.get_or_insert((set_id, line), 0)
       count += 1

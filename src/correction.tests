@@ -1,3 +1,4 @@
+import ./assignment { AssignedCap, Assignment }
 import ./layout { Key }
 
 // Caps that differ in one way each. The first two are the same cap, in two spellings.
@@ -24,7 +25,7 @@ fn Line.cap(self) -> Cap {
 
 // Three builds that hold all the caps of these lines, both in the set "mine" and in the set
 // "other".
-fn builds_holding(lines: [Line]) -> List<BuildRow> {
+fn builds_holding(lines: [Line]) -> List<Build> {
   List.filled_by(3, nth => {
     var assignments = List<Assignment>()
     for line, each in lines {
@@ -39,7 +40,7 @@ fn builds_holding(lines: [Line]) -> List<BuildRow> {
       }
     }
 
-    BuildRow { name: "Desk", layout: "0", assignments }
+    Build { id: "{nth}", row: BuildRow { name: "Desk", layout: "0", assignments } }
   })
 }
 
@@ -49,15 +50,18 @@ fn count_of(sample: Sample, lines: [Line]) -> Int {
 
 fn expect_follows_the_count(was: [Line], now: [Line]) {
   builds = builds_holding(was)
-  result = renumber("mine", now.map(line => line.cap()), builds)
-  expect (result is none) == Sample.all.any(sample => count_of(sample, now) < count_of(sample, was))
+  is_short = Sample.all.any(sample => count_of(sample, now) < count_of(sample, was))
+  moves = find_moves("mine", now.map(line => line.cap()), builds) catch refusal {
+    expect is_short
+    scarce = was.filter(line => count_of(line.sample, now) < count_of(line.sample, was))
+    holders = [0, 1, 2].filter(nth => scarce.any(line => nth < line.quantity))
+    expect refusal.builds.map(named => named.id) == holders.map(nth => "{nth}")
+    return
+  }
 
-  scarce = was.filter(line => count_of(line.sample, now) < count_of(line.sample, was))
-  expect are_in_the_way("mine", now.map(line => line.cap()), builds)
-    == List.filled_by(builds.size, nth => scarce.any(line => nth < line.quantity))
-
-  before = builds.flat_map(build => build.assignments)
-  after = (result else return).flat_map(build => build.assignments)
+  expect not is_short
+  before = builds.flat_map(build => build.row.assignments)
+  after = renumber(builds, moves).flat_map(row => row.assignments)
   for at, each in after {
     (old_line, line) = (before[at].cap.line, each.cap.line)
     if each.cap.set == "other" {
