@@ -7,7 +7,7 @@ import server/verbs
 const vendor_rank = 1
 
 // Each role includes those before it. Accounts store the rank, so a rank can't be changed.
-// `admin` has an appointed admin's rank. Each admin whom the settings add has a higher one.
+// `admin` has an appointed admin's rank. ranks.stet says who ranks higher.
 pub table Role | rank: Int {
   member       | 0
   vendor       | vendor_rank
@@ -16,11 +16,6 @@ pub table Role | rank: Int {
 }
 
 pub Role is Json
-
-pub fn Role.of_rank(rank: Int) -> Role {
-  if rank > Role.admin.rank { return :admin }
-  Role.all.first_where(role => role.rank == rank) else panic("a saved rank is a Role's")
-}
 
 // A caller who may list kits.
 pub type Vendor = verbs.HasRole<Text, vendor_rank>

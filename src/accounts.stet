@@ -1,7 +1,6 @@
 // Signing up, logging in, passwords, roles, and removing an account.
 import error
 import json { Json }
-import settings
 import unicode
 import server/account
 import server/http { Anyone, NoLimit, Request, Response, SignedIn, Staff }
@@ -9,6 +8,7 @@ import server/members { Member }
 import server/verbs { Verbs }
 import ./access { Role }
 import ./paging { Listing, Wanted }
+import ./ranks
 import ./state { database, State }
 
 pub fn add_routes(edit router: http.Router<Text>) {
@@ -29,29 +29,6 @@ pub fn add_routes(edit router: http.Router<Text>) {
   members.on_removed(edit router, database, State.remove_member)
 }
 
-// The new admin outranks everyone, so whoever runs the server can always take the catalog back.
-// Call this before serving.
-pub fn add_admin_from_settings() {
-  top_rank = database.state().top_rank
-
-  // A member's name adds nobody, but the library warns that anyone below `rank` isn't an admin.
-  is_taken = Env.get("ADMIN_NAME") is some(name) and database.members().by_name(name) is not none
-  rank = if is_taken { Role.admin.rank } else { top_rank + 1 }
-  members.add_admin_from_env_with(
-    "ADMIN_NAME",
-    "ADMIN_PASSWORD",
-    database,
-    role: rank,
-    (draft, _) => { draft.state.top_rank = rank },
-  )
-
-  if settings.has("ADMIN_NAME") and database.state().top_rank == top_rank {
-    Log.line(
-      "app: no admin was added, and ADMIN_PASSWORD wasn't used. To change a password, use PUT /me/password"
-    )
-  }
-}
-
 // The library adds a `token` to this.
 data LoginReply is Json {
   id: Text,
@@ -65,7 +42,7 @@ data LoginReply is Json {
 
 fn welcome(member: Member) -> Response {
   Member { id, name, role: rank, disabled, invited, guest, unconfirmed } = member
-  role = Role.of_rank(rank)
+  role = ranks.role_of(rank)
   http.json_of(200, LoginReply { id, name, role, disabled, invited, guest, unconfirmed })
 }
 
@@ -142,12 +119,12 @@ fn is_only_admin(everyone: members.Members, id: Str) -> Bool {
   }
 }
 
-fn is_admin(member: Member) -> Bool { Role.of_rank(member.role) is :admin }
+fn is_admin(member: Member) -> Bool { ranks.role_of(member.role) is :admin }
 
 data Profile is Json { id: Text, name: Text, role: Role }
 
 fn profile_of(member: Member) -> Profile {
-  Profile { id: member.id, name: member.name, role: Role.of_rank(member.role) }
+  Profile { id: member.id, name: member.name, role: ranks.role_of(member.role) }
 }
 
 fn show_me(caller: SignedIn<Text>) -> Profile {
@@ -166,9 +143,7 @@ fn set_role(caller: Staff<Text>, request: Request, id: Str, new: NewRole) -> Res
   database.write(request, caller, (_, tx) => {
     if new.role is :moderator | :admin { access.check_role(tx, :admin) }
 
-    // An admin who is given `admin` again keeps their standing.
-    held = error.found(tx.members.get(id)).role
-    rank = if Role.of_rank(held) == new.role { held } else { new.role.rank }
+    rank = ranks.rank_when_given(new.role, held: error.found(tx.members.get(id)).role)
     members.set_role(edit tx, id, rank, members.as_staff(caller), database)
     http.empty(204)
   })

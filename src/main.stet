@@ -14,6 +14,7 @@ import ./build_routes
 import ./kit_routes
 import ./layout_routes
 import ./plan_routes
+import ./ranks
 import ./receipt
 import ./set_routes
 import ./state { database }
@@ -51,7 +52,7 @@ fn main() {
   // Check the settings first, since opening the data may upgrade it, and that can't be undone.
   http_config.validate(host)
   with saved_state.Store = database.open() {
-    accounts.add_admin_from_settings()
+    ranks.add_admin_from_settings()
     cores.each(config.core_count(port), _ => {
       http.serve(
         host,

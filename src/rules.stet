@@ -2,6 +2,7 @@
 // them, and rules.tests breaks each on purpose.
 import server/saved_state { Tx }
 import ./access { has_role, Role }
+import ./ranks
 import ./state { State }
 
 const max_layouts_per_member = 200
@@ -127,8 +128,6 @@ pub fn check_ranks(before: State, after: State, edit tx: Tx) {
   appoints_staff = tx.members.new_roles().any(given => given.role >= Role.moderator.rank)
   tx.guard_rule("only an admin appoints staff", not appoints_staff or has_role(tx, :admin))
 
-  // The change that adds an admin from the settings has their rank as `tx.role`.
-  is_on_top = after.top_rank >= max(before.top_rank, tx.role)
-    and tx.members.new_roles().all(given => given.role <= after.top_rank)
+  is_on_top = ranks.keeps_top_rank(before, after, tx)
   tx.guard_rule("the settings' next admin will outrank everyone", is_on_top)
 }

@@ -33,8 +33,7 @@ pub type State {
   pub sets: store.Table<OwnKey, SetRow> = store.Table(),
   pub builds: store.Table<OwnKey, BuildRow> = store.Table(),
 
-  // The rank of the last admin whom the settings added, even if they've left. Nobody has a higher
-  // one.
+  // The rank of the last admin whom the settings added, even if they've left. See ranks.stet.
   pub top_rank: Int = Role.admin.rank,
 }
 
