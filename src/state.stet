@@ -139,5 +139,9 @@ pub State is saved_state.Stored {
     rules.check_builds(before, after, edit tx)
     rules.check_held_caps(before, after, edit tx)
     rules.check_ranks(before, after, edit tx)
+
+    // Each route has to prove the `proved require` lines of those functions. Stet passes them on to
+    // the routes only if this function has such a line too.
+    proved require true
   }
 }
