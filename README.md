@@ -1,17 +1,20 @@
 # Keyboard Layouts And Keycaps
 
-An HTTP catalog of keyboard layouts and keycap kits. A member picks a layout, its optional
-arrangements, a few kits and the substitutions that they'd put up with. They get the cheapest
-combination of those kits with a cap for every key, or else the keys that are missing. A plan can
-count the caps that they already own, and a build keeps track of which board those are on.
+This is an HTTP catalog of keyboard layouts and keycap kits, which tells a keyboard builder what to
+buy so that no odd key is left bare. A member picks a layout, its optional arrangements, a few kits
+and the substitutions that they'd put up with. They get a *plan*, which is the cheapest combination
+of those kits with a cap for every key, or else the keys that are missing. They can save caps that
+they own as a *set* for plans to count, and save a board as a *build*, which holds the caps on it.
 
 ## Running it
+
+Build the server, and start it:
 
     stet build
     ADMIN_NAME=root ADMIN_PASSWORD='a long password' tmp/main
 
 It listens on 127.0.0.1:8080 and keeps its data in data/. HOST, PORT and DATA change those. The two
-ADMIN settings add the first admin, who can do everything in this example:
+ADMIN settings add the first admin, who can do everything in this example. Run it in another shell:
 
 ```sh
 api() { curl -s "127.0.0.1:8080$1" -H "Authorization: Bearer $TOKEN" --json "$2"; }
@@ -44,6 +47,43 @@ MINE='"sets": ["'$SET'"], "tolerances": ["'$SUPER'"], "choices": {"space": "spli
 api /layouts/$LAYOUT/plan "{$MINE}"
 api /me/builds '{"name": "Desk", "layout": "'$LAYOUT'", '"$MINE"'}'
 ```
+
+The first plan's reply lists the keys that are missing:
+
+```json
+{"result": "not_covered", "missing": [
+  {"x": 0.000, "y": 0.000, "width": 1.250, "height": 1.000, "row": "R4", "label": "Win"},
+  {"x": 1.250, "y": 0.000, "width": 4.500, "height": 1.000, "row": "R4", "label": ""}]}
+```
+
+The second says what to buy, and which cap goes on each key. `KIT` stands for the kit's id here:
+
+```json
+{"result": "covered", "total": 24.50,
+ "kits": [{"id": "KIT", "name": "Mods", "shop": "Caps & Co", "price": 24.50}],
+ "assignments": [
+  {"key": {"x": 0.000, "y": 0.000, "width": 1.250, "height": 1.000, "row": "R4", "label": "Win"},
+   "cap": {"kit": "KIT", "line": 0, "width": 1.250, "height": 1.000, "row": "R4", "label": "Super"},
+   "substituted": ["label"]},
+  {"key": {"x": 1.250, "y": 0.000, "width": 2.250, "height": 1.000, "row": "R4", "label": ""},
+   "cap": {"kit": "KIT", "line": 1, "width": 2.250, "height": 1.000, "row": "R4", "label": ""},
+   "substituted": []},
+  {"key": {"x": 3.500, "y": 0.000, "width": 2.250, "height": 1.000, "row": "R4", "label": ""},
+   "cap": {"kit": "KIT", "line": 1, "width": 2.250, "height": 1.000, "row": "R4", "label": ""},
+   "substituted": []}]}
+```
+
+### Before you open it to others
+
+- Wrong passwords from one address can get the right one a 429. Behind a proxy, that's everyone's
+  address unless STET_BEHIND_PROXY is set.
+- Two accounts' names can look alike, as `root` does with a Cyrillic letter for an o. So staff should
+  confirm an account's `id` before they promote or remove it.
+- Only the quotas below limit what an account stores, so a few accounts can fill a small server's
+  memory. Writes that add data then get 507, or sometimes 503 if they're large, until staff remove
+  an account. A full server can also refuse `/join` with 503, a member's `/login` with 507, and a
+  large plan with either. Give it at least 112 MB (STET_MEMORY), or staff may be unable to log in.
+- Deleted data stays in the server's files for a while, which can be up to a day.
 
 ### Changing a password
 
@@ -111,8 +151,9 @@ at fault. Overlapping keys get 422 `overlap`.
   that asks for the first take a cap that has the second. A side that's left out stands for
   anything, so `{"cap": ""}` accepts blank caps, and `{}` accepts any.
 - **A shortlist,** which is a plan's `kits`, may name a kit more than once. Each mention is one copy
-  that may be bought, and the reply's `kits` has an entry for each copy bought, in the shortlist's
-  order. A kit that's named once is bought once at most, so name it twice if two might do.
+  that may be bought, and counts as a kit of its own for the total, ties and missing keys. The
+  reply's `kits` has an entry for each copy bought, in the shortlist's order. A kit that's named once
+  is bought once at most, so name it twice if two might do.
 - **A plan's** `result` is `covered` or `not_covered`. The first has the `total`, the `kits` to buy,
   and `assignments`. Each of those has a `key`, its `cap` (with its `kit` or its `set`, and its
   `line` in that one's `caps`, from 0), and what's `substituted`. The second has the `missing` keys.
@@ -141,95 +182,56 @@ at fault. Overlapping keys get 422 `overlap`.
 - A correction takes under a tenth of a second, even if it moves caps of 50 of the largest builds.
 - Prices are all in one currency, without shipping.
 - Anyone may join, as a member. Staff appoint vendors. A forgotten password can't be reset.
-- One account can have 200 layouts, 2,000 kits, 50 sets and 50 builds, so a few accounts can fill a
-  small server's memory. Writes that add data then get 507, or sometimes 503 if they're large, until
-  staff remove an account. Give the server at least 112 MB (STET_MEMORY), or they may be unable to
-  log in then.
+- One account can have 200 layouts, 2,000 kits, 50 sets and 50 builds.
 
-## What's proved, and what isn't
+## What's proved, and what's only tested
 
-**Proved of a plan.** Each mention on the shortlist counts here as a kit of its own. Buying more
-copies than were named might cover a board that the plan doesn't, or cost less.
-- It uses the layout's fixed keys and those of each selected or default choice, and just the kits,
-  sets and tolerances that were named.
-- There's no plan if the selected keys overlap, or if the request names something that doesn't exist
-  or someone else's set. The planner refuses nothing else.
-- It counts as free just those of the member's caps that none of their builds holds.
-- It never says that keys are missing if the kits and the free caps can cover the board.
-- The kits that it says to buy cover the board, together with the free caps. They have the catalog's
-  ids, names, shops and prices, and the total is the sum of those prices.
-- No cheaper combination of the shortlisted kits would do. A tie goes to fewer kits, and then to the
-  earlier ones.
+`stet prove --thorough` checks the proofs, and `stet test --thorough --scripts` runs the tests.
 
-**Proved of a build:** it isn't refused as `not_covered` if its sets' free caps can cover the board,
-even if they changed while it was being worked out.
+**As a builder, you can rely on these, which are proved:**
+- If the copies on your shortlist and your free caps can cover the board, a plan never says that
+  they can't. Nor is a build refused as `not_covered` if its sets' free caps can.
+- What a plan says to buy covers the board with your free caps, at the catalog's prices. No cheaper
+  combination from your shortlist would do. A tie goes to fewer kits, and then to the earlier ones.
+- A plan uses just the arrangement, kits, sets and tolerances that you named, and no cap that a
+  build holds. There's no plan if the selected keys overlap, or if you name something unknown or
+  someone else's set.
+- In a covered plan or a new build, every key has a cap to itself, of exactly its width and height.
+  Its row shape or label differs only as your tolerances allow, and each difference is named. If keys
+  are missing, the rest can all be covered at once. An unproved library picks the caps, so this is
+  checked on every call. What's proved is the check, and a wrong pick would get a 500.
 
-**Proved of layouts and saved data:**
-- An arrangement has just the fixed and selected keys, and no two of them overlap. Keys that are
-  apart aren't refused as overlapping.
-- Whatever the route, a layout isn't saved if its default arrangement overlaps, if a choice overlaps
-  itself or a fixed key, or if it has over 300 keys. Nor is one that has no fixed key, repeats an
-  option's or a choice's name, or is over another limit. No other layout is judged invalid.
-- Whatever the route, only its owner saves a layout or a kit, and only they or a moderator remove
-  it. Only a vendor saves a kit, and only a moderator changes a tolerance.
-- Whatever the route, only its owner adds, changes or removes a set or a build, short of staff
-  removing their account. Nothing in a saved build changes but its caps' line numbers.
-- An accepted correction replaces one existing set's name and caps. It changes no other set, and adds
-  or removes no build. One that's refused as unknown or `in_use` changes nothing.
-- Each build that's found to be in the way of a member's correction or deletion is that member's own,
-  with its saved name. That the 409 shows just those, and leaves none out, is only tested.
-- Clearing up after a removed account deletes all of its layouts, kits, sets and builds, nobody
-  else's, and no tolerance. That this happens whenever someone leaves or is removed is only tested.
+**These are proved of the saved data:**
+- No route saves a layout that's over a limit, repeats an option's or a choice's name, or whose
+  default arrangement overlaps. Nor may a choice overlap itself or a fixed key.
+- Only its owner saves a layout or a kit, and only they or a moderator remove it. Only a vendor saves
+  a kit, and only a moderator changes a tolerance.
+- Only its owner changes a set or a build, short of staff removing their account. Nothing in a saved
+  build changes but its caps' line numbers.
+- A correction replaces just one set, and adds or removes no build. One that's refused as unknown or
+  `in_use` changes nothing, and the builds that are found in its way are the member's own.
+- Clearing up after a removed account deletes its layouts, kits, sets and builds, nobody else's, and
+  no tolerance.
 
-**Checked on every call:**
-- An unproved library picks which cap goes on which key. Its answer is checked, and a wrong one would
-  get a 500. It's proved that once the check has passed:
-  - In a `covered` plan or a new build, every key has a cap to itself. That's a free cap of a named
-    set, or one from a copy of a kit that the plan buys.
-  - Each cap has exactly its key's width and height, and differs in row shape or label only as a
-    picked tolerance allows. The cap is described as it is, and each substitution is named.
-  - In a `not_covered` plan, the missing keys are keys of the board, and the shortlist and the free
-    caps can cover all the others at once.
-- Whatever the route, a change is refused if it would leave a member's builds with more caps of a
-  line than the set has, with a cap that differs from its line's, or with one from a set that's gone
-  or isn't theirs.
-- The quotas of layouts, kits, sets and builds are checked at every change.
-- So is the rule that only an admin gives the role `moderator` or `admin`.
-- So is the rule that nobody gets a rank which the settings' next admin wouldn't outrank.
+Some rules aren't proved, but are checked at every change. Those are the quotas, that each key of a
+member's builds has a cap to itself from their sets, that only an admin appoints staff, and that the
+settings' next admin will outrank everyone.
 
-**Where the proofs stop:**
-- They don't show that a route accepts a good request, or that a write saves what was sent. That's
-  only tested, for plans, builds and corrections as for the rest.
-- They say nothing of a call that panics, or runs out of time or memory. A server that's short of
-  memory can refuse a large plan with 503 or 507.
-- They trust the server library's sign-in and store, and Stet's other libraries, including the one
-  that says which spellings are the same text.
-- The rules for saved data apply as it's written. What was saved before a rule existed isn't checked.
+The proofs trust Stet's libraries, including sign-in, the store and Unicode's spellings. They say
+nothing of a call that panics or runs out of time or memory, or of data saved before a rule existed.
 
-**Only tested:**
-- That the library's assignment passes the check and has the fewest substitutions, and that the
-  fewest keys are called missing. These are compared with a search of every assignment, on drawn
-  boards of four keys, with four kits, or with up to three kits and two sets.
-- The HTTP side: reading and writing JSON, each refusal's status and code, that a route shows what
-  was saved, that an arrangement is of the layout that was named, the lists' pages, and the 429 past
-  16 open requests.
-- That nobody else can read or list a member's sets and builds, or build from those sets.
-- That a correction gets `in_use` just if it has too few of a held cap, which builds are in the way,
-  and that held caps stay on their lines where they can. Drawn sets are compared with a plain count.
-- Who may list the members, change whose role and remove whom, and that the last admin can't leave.
-  Drawn runs of role changes, removals, leaving and restarts are compared with a plain model.
-- That a new ADMIN_NAME takes the catalog back, after any such run, after faults as it's added, and
-  on a built server whose memory is full.
-- That a start whose ADMIN_NAME adds nobody says so, and that no start logs the password.
-- That the sets and kits of a `covered` plan make a build, for each number of both that a plan takes.
-- That a removal or a new password shuts out the old password and tokens.
-- That a repeated write gets its first reply, and that little is stored for that. Joining, logging in
-  and changing a password are exceptions, and don't get their first reply again.
-- Races between edits, corrections, deletions, plans, builds, changes of role or password, logins,
-  removals and leaving.
-- That what was acknowledged outlasts crashes, power cuts and disk faults. That's simulated for a
-  new layout, set or build, a changed price, a correction together with its builds' lines, each kind
-  of deletion, a change of role or password, a removal and leaving.
-- That the built server saves the largest layouts, kits, sets and tolerances, and plans, builds
-  and corrects with them within ten seconds.
-- That a removal works while the built server's memory is full, and frees the room.
+**Everything else is only tested,** including these:
+- The routes accept a good request, save what was sent, show what was saved, and refuse with the
+  right status. Lists come in pages, and a repeated write gets its first reply, except for joining,
+  logging in and changing a password.
+- The library's pick passes the check, and has the fewest substitutions and missing keys. Small
+  boards are compared with a search of every assignment.
+- A correction or a deletion gets `in_use` just if it would lose a held cap, and names the right
+  builds. Held caps stay on their lines where they can.
+- Nobody else can read a member's sets and builds, or build from those sets.
+- Roles work as described, the last admin can't leave, and a new ADMIN_NAME takes the catalog back.
+  A removal or a new password shuts out the old password and tokens, and each removal is cleared up.
+- The rules hold when requests race, and what was acknowledged outlasts simulated crashes, power cuts
+  and disk faults.
+- The built server plans, builds and corrects at the limits within ten seconds, and removes an
+  account while its memory is full.
